@@ -1,0 +1,32 @@
+// Helpers for the tests that run the real server on a simulated network, disk and clock.
+import json
+import server/scenarios { Reply, TestClient, as_user }
+import ./main
+
+const artist_token = "the-artists-token-0123456789"
+
+// The server's clock starts on 2027-03-01.
+pub fn with_server(scene: fn()) {
+  scenarios.run(main.main, settings: ["ARTIST_TOKENS=mira:{artist_token}"], scene)
+}
+
+pub fn artist() -> TestClient {
+  as_user("artist").with_header("authorization", "Bearer {artist_token}")
+}
+
+pub fn is_refused(reply: Reply, status: Int, code: Str) -> Bool {
+  reply.status() == status and reply.text_at("error") == code
+}
+
+// It includes two variants. A renewal costs $5, and another variant $2.
+pub fn artwork_json(id: Str, worth_cents: Int = 1000) -> Text {
+  json.object()
+    .put("id", id)
+    .put("title", "Artwork")
+    .put("kind", "theme")
+    .put("worth_cents", worth_cents)
+    .put("included_variants", 2)
+    .put("renewal_cents", 500)
+    .put("variant_cents", 200)
+    .finish()
+}

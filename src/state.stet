@@ -1,0 +1,24 @@
+// The stored data, and the rules that every change has to follow, whichever route makes it.
+import server/saved_state { Tx }
+import server/store
+import ./access { artist_role }
+import ./catalog { Catalog }
+
+pub type State { pub catalog: Catalog = Catalog() }
+pub State is store.Tables
+
+pub const database = saved_state.Database<State>.new()
+
+pub State is saved_state.Stored {
+  fn rules(before: State, after: State, edit tx: Tx) {
+    State { catalog } = after  // A new table won't compile until it's listed here.
+    catalog_rules(before.catalog, catalog, edit tx)
+  }
+}
+
+fn catalog_rules(before: Catalog, after: Catalog, edit tx: Tx) {
+  Catalog { artwork } = after
+
+  is_unchanged = artwork.all_changes(before.artwork, (_, _, _) => false)
+  tx.guard_rule("only the artist changes the catalog", tx.role >= artist_role or is_unchanged)
+}

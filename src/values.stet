@@ -1,0 +1,13 @@
+// The small values that requests and stored rows share. Each is checked as it's read.
+
+const id_characters = ascii_set_where(c => c is 'a'..='z' | 'A'..='Z' | '0'..='9' | '-' | '_' | '.')
+
+// The artist and the shop choose ids, which appear in paths. Upper and lower case differ.
+pub type Id = Text
+  where 1 <= it.size <= 64 and it.bytes.all(c => id_characters.has(c)) and not it.starts_with("."),
+    "must be 1 to 64 letters, digits, dashes, underscores or dots, and not start with a dot"
+
+pub type Title = Text where not it.is_blank() and it.size <= 200, "must have 1 to 200 bytes"
+
+// An amount in the shop's one currency.
+pub type Cents = Int where 0 <= it <= 100_000_000
