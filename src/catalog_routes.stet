@@ -1,17 +1,26 @@
-// The routes by which the artist records the catalog.
+// The routes by which the artist records the catalog, and anyone reads it.
 import format { Flat }
 import json { Json }
-import server/http { Created, Reply, Request, Response }
+import server/http { Anyone, Created, Reply, Request, Response }
 import server/verbs { Verbs }
 import ./access { Artist }
-import ./catalog { Artwork }
+import ./catalog { Artwork, ArtworkIds, Catalog, Listing, Pack }
 import ./state { database }
-import ./values { Id }
+import ./values { Cents, Id }
 
 pub fn add_routes(edit router: http.Router<Text>) {
   // allow(mass-assignment): Every field of an Artwork is the artist's to set.
   router.write("POST /artwork", add_artwork)
+  router.read("GET /artwork/:id", show_artwork)
+  router.write("PUT /artwork/:id/prices", reprice_artwork)
+  router.write("POST /packs", add_pack)
+  router.read("GET /packs", list_packs)
+  router.read("GET /packs/:id", show_pack)
+  router.write("PUT /packs/:id/price", reprice_pack)
 }
+
+type PageSize = Int where 1 <= it <= 200
+data WantedPage is http.Query { from: Text = "", limit: PageSize = 50 }
 
 data NamedArtwork is Json { id: Id, artwork: Flat<Artwork> }
 
@@ -19,5 +28,55 @@ fn add_artwork(artist: Artist, request: Request, new: NamedArtwork) -> Response 
   database.write(request, artist.caller, (state, _) => {
     state.catalog.add_artwork(new.id, new.artwork.value)
     Created(new).respond()
+  })
+}
+
+fn show_artwork(_: Anyone, id: Id) -> NamedArtwork {
+  NamedArtwork { id, artwork: Flat(database.state().catalog.find_artwork(id)) }
+}
+
+data ArtworkPrices is Json { renewal_cents: Cents, variant_cents: Cents }
+
+fn reprice_artwork(artist: Artist, request: Request, id: Id, prices: ArtworkPrices) -> Response {
+  database.write(request, artist.caller, (state, _) => {
+    state.catalog.reprice_artwork(id, prices.renewal_cents, prices.variant_cents)
+    http.empty(204)
+  })
+}
+
+data NamedPack is Json { id: Text, pack: Flat<Pack> }
+
+fn named_pack(catalog: Catalog, id: Str) -> NamedPack {
+  NamedPack { id, pack: Flat(catalog.find_pack(id)) }
+}
+
+data NewPack is Json { listing: Flat<Listing>, artwork: ArtworkIds }
+
+fn add_pack(artist: Artist, request: Request, new: NewPack) -> Response {
+  database.write(request, artist.caller, (state, _) => {
+    state.catalog.add_pack(new.listing.value, new.artwork)
+    Created(named_pack(state.catalog, new.listing.value.id)).respond()
+  })
+}
+
+data PackList is Json { packs: List<NamedPack>, next: Text? }
+
+fn list_packs(_: Anyone, request: Request, wanted: WantedPage) -> PackList {
+  database.read(request, state => {
+    page = state.catalog.packs.all()
+      .page(wanted.from, wanted.limit, (id, pack) => { NamedPack { id, pack: Flat(pack) } })
+
+    PackList { packs: page.items, next: page.next }
+  })
+}
+
+fn show_pack(_: Anyone, id: Id) -> NamedPack { named_pack(database.state().catalog, id) }
+
+data PackPrice is Json { price_cents: Cents }
+
+fn reprice_pack(artist: Artist, request: Request, id: Id, price: PackPrice) -> Response {
+  database.write(request, artist.caller, (state, _) => {
+    state.catalog.reprice_pack(id, price.price_cents)
+    http.empty(204)
   })
 }

@@ -1,5 +1,5 @@
 import server/scenarios { anonymous, kill, start }
-import ./scene { artist, artwork_json, is_refused, with_server }
+import ./scene { artist, artwork_json, is_refused, pack_json, sell_pack, with_server }
 
 with scenarios
 
@@ -22,5 +22,48 @@ test "artwork needs an id that fits in a path, and some worth" {
     }
 
     expect artist().post("/artwork", artwork_json("dusk", worth_cents: 0)).status() == 400
+  })
+}
+
+test "a pack has known artwork that no other pack has" {
+  with_server(() => {
+    sell_pack("night", 3000, ["dusk", "moon"])
+    expect anonymous().get("/packs/night").json_at("artwork") == `["dusk","moon"]`
+
+    expect artist().post("/artwork", artwork_json("sun")).status() == 201
+    expect is_refused(artist().post("/packs", pack_json("night", 1, ["sun"])), 409, "id_taken")
+    expect is_refused(
+      artist().post("/packs", pack_json("day", 1, ["sun", "moon"])),
+      409,
+      "already_packed",
+    )
+    expect is_refused(artist().post("/packs", pack_json("day", 1, ["fog"])), 404, "no_such_artwork")
+    expect artist().post("/packs", pack_json("day", 1, [])).status() == 400
+    expect artist().post("/packs", pack_json("day", -1, ["sun"])).status() == 400
+    expect is_refused(anonymous().get("/packs/day"), 404, "no_such_pack")
+  })
+}
+
+test "packs are listed a page at a time" {
+  with_server(() => {
+    sell_pack("night", 3000, ["moon"])
+    sell_pack("day", 3000, ["sun"])
+    first = anonymous().get("/packs?limit=1")
+    expect first.int_at("packs.size") == 1 and first.text_at("packs.0.id") == "day"
+    expect anonymous().get("/packs?from={first.text_at("next")}").text_at("packs.0.id") == "night"
+  })
+}
+
+test "the artist changes prices" {
+  with_server(() => {
+    sell_pack("night", 3000, ["moon"])
+    expect artist().put("/packs/night/price", `{"price_cents":2500}`).status() == 204
+    expect anonymous().get("/packs/night").int_at("price_cents") == 2500
+
+    prices = `{"renewal_cents":600,"variant_cents":50}`
+    expect artist().put("/artwork/moon/prices", prices).status() == 204
+    moon = anonymous().get("/artwork/moon")
+    expect moon.int_at("renewal_cents") == 600 and moon.int_at("variant_cents") == 50
+    expect artist().put("/artwork/fog/prices", prices).status() == 404
   })
 }

@@ -30,3 +30,20 @@ pub fn artwork_json(id: Str, worth_cents: Int = 1000) -> Text {
     .put("variant_cents", 200)
     .finish()
 }
+
+pub fn listing(id: Str, price_cents: Int) -> json.Writer {
+  json.object().put("id", id).put("title", "Pack").put("price_cents", price_cents)
+}
+
+pub fn pack_json(id: Str, price_cents: Int, artwork: List<Text>) -> Text {
+  listing(id, price_cents).put("artwork", artwork).finish()
+}
+
+// Adds a pack of new artwork, whose pieces are all worth the same.
+pub fn sell_pack(id: Str, price_cents: Int, artwork: List<Text>) {
+  for artwork_id in artwork {
+    expect artist().post("/artwork", artwork_json(artwork_id)).status() == 201
+  }
+
+  expect artist().post("/packs", pack_json(id, price_cents, artwork)).status() == 201
+}

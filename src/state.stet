@@ -17,8 +17,21 @@ pub State is saved_state.Stored {
 }
 
 fn catalog_rules(before: Catalog, after: Catalog, edit tx: Tx) {
-  Catalog { artwork } = after
+  Catalog { artwork, packs } = after
 
   is_unchanged = artwork.all_changes(before.artwork, (_, _, _) => false)
+    and packs.all_changes(before.packs, (_, _, _) => false)
   tx.guard_rule("only the artist changes the catalog", tx.role >= artist_role or is_unchanged)
+
+  artwork_is_kept = artwork.all_changes(before.artwork, (_, earlier, later) => {
+    earlier is none or later?.included_variants == earlier?.included_variants
+  })
+
+  tx.guard_rule("artwork is never removed, and keeps its number of variants", artwork_is_kept)
+
+  packs_are_kept = packs.all_changes(before.packs, (_, earlier, later) => {
+    earlier is none or later?.artwork == earlier?.artwork
+  })
+
+  tx.guard_rule("a pack is never removed, and keeps its artwork", packs_are_kept)
 }
