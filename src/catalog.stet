@@ -1,5 +1,6 @@
 // What the artist sells. It knows nothing of buyers, whose rights name artwork and never a pack.
 import error
+import format { Flat }
 import json { Json }
 import server/store
 import ./values { Cents, Id, Title }
@@ -23,15 +24,29 @@ pub type ArtworkIds = Set<Id> where 1 <= it.size <= 500, "must name 1 to 500 pie
 // What the artist chooses about any new pack, however it comes about.
 pub data Listing is Json { id: Id, title: Title, price_cents: Cents }
 
-// Some artwork that's sold together. Which artwork that is never changes.
-pub data Pack is Json { title: Title, price_cents: Cents, artwork: ArtworkIds }
+pub type Origin = original | merge | split | bundle
 
-// A piece of artwork's home is the one pack that it's sold in.
-pub data PackIndexes { home: store.Index<Text> }
+// Some artwork that's sold together. Which artwork that is never changes, so a merge or a split
+// makes new packs and takes the old ones off sale.
+pub data Pack is Json {
+  title: Title,
+  price_cents: Cents,
+  artwork: ArtworkIds,
+  origin: Origin,
+  made_from: Set<Id>,
+  is_on_sale: Bool = true,
+}
+
+// These have only the packs that are on sale. A piece of artwork's home is the one pack that it's
+// sold in, apart from bundles.
+pub data PackIndexes { home: store.Index<Text>, bundles: store.Index<Text> }
 
 pub PackIndexes is store.Indexes<Text, Pack> {
   fn add_keys(edit self, _id: Text, pack: Pack) {
-    for artwork_id in pack.artwork { @home.add_unique(artwork_id) }
+    if not pack.is_on_sale { return }
+    for id in pack.artwork {
+      if pack.origin is :bundle { @bundles.add(id) } else { @home.add_unique(id) }
+    }
   }
 }
 
@@ -75,16 +90,103 @@ pub fn Catalog.add_pack(edit self, listing: Listing, artwork: ArtworkIds) {
     }
   }
 
-  if @packs.has(listing.id) { fail id_taken() }
-  @packs.insert(listing.id, Pack {
-    title: listing.title,
-    price_cents: listing.price_cents,
-    artwork,
-  })
+  @list(listing, artwork, :original, Set())
 }
 
 pub fn Catalog.reprice_pack(edit self, id: Str, price_cents: Cents) {
   @packs.put(id, Pack { ..@find_pack(id), price_cents })
+}
+
+pub type PackIds = Set<Id> where 2 <= it.size <= 500, "must name 2 to 500 packs"
+
+pub fn Catalog.merge(edit self, pack_ids: PackIds, into: Listing) {
+  artwork = @artwork_in(pack_ids)
+  for id in pack_ids { @retire(id) }
+  @list(into, artwork, :merge, pack_ids)
+}
+
+pub data Part is Json { listing: Flat<Listing>, artwork: ArtworkIds }
+pub type Parts = List<Part> where 2 <= it.size <= 500, "must have 2 to 500 packs"
+
+pub fn Catalog.split(edit self, pack_id: Id, parts: Parts) {
+  if not is_partition(parts, @find_pack(pack_id).artwork) {
+    fail error.conflict("Each piece of the pack has to be in exactly one part.", code: "bad_split")
+  }
+
+  @retire(pack_id)
+  for part in parts {
+    @list(part.listing.value, part.artwork, :split, Set.of([pack_id]))
+  }
+}
+
+fn is_partition(parts: Parts, whole: ArtworkIds) -> Bool {
+  var left: Set<Id> = copy whole
+  for part in parts {
+    if not left.has_all(part.artwork) { return false }
+    left.remove_all(part.artwork)
+  }
+
+  left.is_empty()
+}
+
+// A quote prices each bundle that has the missing artwork, so this bounds its work.
+pub const max_bundles_with_artwork = 100
+
+pub fn Catalog.add_bundle(edit self, listing: Listing, pack_ids: PackIds) {
+  artwork = @artwork_in(pack_ids)
+  if artwork.any(id => @packs.count_by(it => it.bundles, id) >= max_bundles_with_artwork) {
+    fail error.conflict("Some of that artwork is in too many bundles.", code: "too_many_bundles")
+  }
+
+  @list(listing, artwork, :bundle, pack_ids)
+}
+
+// Only a bundle can be withdrawn, so that there's always a price for a release's artwork.
+pub fn Catalog.withdraw_bundle(edit self, id: Str) {
+  bundle = @find_pack(id)
+  if bundle.origin is not :bundle {
+    fail error.conflict("That's no bundle.", code: "not_a_bundle")
+  }
+
+  @packs.put(id, Pack { ..bundle, is_on_sale: false })
+}
+
+pub fn Catalog.find_pack_on_sale(self, id: Str) -> Pack {
+  pack = @find_pack(id)
+  if not pack.is_on_sale {
+    fail error.conflict("That pack is off sale.", code: "not_on_sale")
+  }
+
+  pack
+}
+
+fn Catalog.artwork_in(self, pack_ids: PackIds) -> ArtworkIds {
+  var artwork = Set<Id>()
+  for id in pack_ids { artwork.add_all(@find_pack_on_sale(id).artwork) }
+  ArtworkIds.of(artwork)
+    else fail error.conflict("That's too much artwork for one pack.", code: "too_much_artwork")
+}
+
+// The caller has to give the pack's artwork a new home.
+fn Catalog.retire(edit self, id: Str) {
+  pack = @find_pack_on_sale(id)
+  if pack.origin is :bundle {
+    fail error.conflict("A bundle can't be merged or split.", code: "is_a_bundle")
+  }
+
+  @packs.put(id, Pack { ..pack, is_on_sale: false })
+}
+
+fn Catalog.list(
+  edit self,
+  listing: Listing,
+  artwork: ArtworkIds,
+  origin: Origin,
+  made_from: Set<Id>,
+) {
+  Listing { id, title, price_cents } = listing
+  if @packs.has(id) { fail id_taken() }
+  @packs.insert(id, Pack { title, price_cents, artwork, origin, made_from })
 }
 
 fn id_taken() -> error.Error { error.conflict("That id is in use.", code: "id_taken") }

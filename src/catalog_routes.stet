@@ -4,7 +4,7 @@ import json { Json }
 import server/http { Anyone, Created, Reply, Request, Response }
 import server/verbs { Verbs }
 import ./access { Artist }
-import ./catalog { Artwork, ArtworkIds, Catalog, Listing, Pack }
+import ./catalog { Artwork, ArtworkIds, Catalog, Listing, Pack, PackIds, Parts }
 import ./state { database }
 import ./values { Cents, Id }
 
@@ -17,6 +17,10 @@ pub fn add_routes(edit router: http.Router<Text>) {
   router.read("GET /packs", list_packs)
   router.read("GET /packs/:id", show_pack)
   router.write("PUT /packs/:id/price", reprice_pack)
+  router.write("POST /merges", merge)
+  router.write("POST /splits", split)
+  router.write("POST /bundles", add_bundle)
+  router.write("DELETE /bundles/:id", withdraw_bundle)
 }
 
 type PageSize = Int where 1 <= it <= 200
@@ -77,6 +81,39 @@ data PackPrice is Json { price_cents: Cents }
 fn reprice_pack(artist: Artist, request: Request, id: Id, price: PackPrice) -> Response {
   database.write(request, artist.caller, (state, _) => {
     state.catalog.reprice_pack(id, price.price_cents)
+    http.empty(204)
+  })
+}
+
+data Combination is Json { listing: Flat<Listing>, packs: PackIds }
+
+fn merge(artist: Artist, request: Request, new: Combination) -> Response {
+  database.write(request, artist.caller, (state, _) => {
+    state.catalog.merge(new.packs, new.listing.value)
+    Created(named_pack(state.catalog, new.listing.value.id)).respond()
+  })
+}
+
+data Split is Json { pack: Id, into: Parts }
+
+fn split(artist: Artist, request: Request, new: Split) -> Response {
+  database.write(request, artist.caller, (state, _) => {
+    state.catalog.split(new.pack, new.into)
+    packs = new.into.map(part => named_pack(state.catalog, part.listing.value.id))
+    Created(PackList { packs, next: none }).respond()
+  })
+}
+
+fn add_bundle(artist: Artist, request: Request, new: Combination) -> Response {
+  database.write(request, artist.caller, (state, _) => {
+    state.catalog.add_bundle(new.listing.value, new.packs)
+    Created(named_pack(state.catalog, new.listing.value.id)).respond()
+  })
+}
+
+fn withdraw_bundle(artist: Artist, request: Request, id: Id) -> Response {
+  database.write(request, artist.caller, (state, _) => {
+    state.catalog.withdraw_bundle(id)
     http.empty(204)
   })
 }

@@ -1,5 +1,8 @@
 import server/scenarios { anonymous, kill, start }
-import ./scene { artist, artwork_json, is_refused, pack_json, sell_pack, with_server }
+import ./scene {
+  artist, artwork_json, bundle_packs, is_refused, merge_packs, split_pack, pack_json, sell_pack,
+  with_server,
+}
 
 with scenarios
 
@@ -65,5 +68,60 @@ test "the artist changes prices" {
     moon = anonymous().get("/artwork/moon")
     expect moon.int_at("renewal_cents") == 600 and moon.int_at("variant_cents") == 50
     expect artist().put("/artwork/fog/prices", prices).status() == 404
+  })
+}
+
+fn is_on_sale(id: Str) -> Bool {
+  anonymous().get("/packs/{id}").json_at("is_on_sale") == "true"
+}
+
+test "a merge replaces its packs with one that has all of their artwork" {
+  with_server(() => {
+    sell_pack("night", 3000, ["dusk", "moon"])
+    sell_pack("day", 2000, ["sun"])
+    expect merge_packs("sky", 4000, ["night", "night"]).status() == 400
+    expect is_refused(merge_packs("day", 4000, ["night", "day"]), 409, "id_taken")
+    expect is_on_sale("night") and is_on_sale("day")
+
+    sky = merge_packs("sky", 4000, ["night", "day"])
+    expect sky.json_at("artwork") == `["dusk","moon","sun"]`
+    expect sky.text_at("origin") == "merge" and sky.json_at("made_from") == `["night","day"]`
+    expect is_on_sale("sky") and not is_on_sale("night") and not is_on_sale("day")
+    expect is_refused(merge_packs("again", 4000, ["sky", "day"]), 409, "not_on_sale")
+  })
+}
+
+test "a split puts each piece of artwork in exactly one part" {
+  with_server(() => {
+    sell_pack("sky", 4000, ["dusk", "moon", "sun"])
+    day = pack_json("day", 2000, ["sun"])
+    wrong_parts: List<List<Text>> = [["dusk"], ["dusk", "moon", "sun"], ["dusk", "moon", "fog"]]
+    for wrong in wrong_parts {
+      expect is_refused(split_pack("sky", [day, pack_json("night", 3000, wrong)]), 409, "bad_split")
+    }
+
+    expect is_refused(
+      split_pack("sky", [day, pack_json("day", 1, ["dusk", "moon"])]),
+      409,
+      "id_taken",
+    )
+    parts = split_pack("sky", [day, pack_json("night", 3000, ["dusk", "moon"])])
+    expect parts.status() == 201 and parts.json_at("packs.1.made_from") == `["sky"]`
+    expect is_on_sale("day") and is_on_sale("night") and not is_on_sale("sky")
+  })
+}
+
+test "a bundle is sold beside its packs, outlasts their merge, and can be withdrawn" {
+  with_server(() => {
+    sell_pack("night", 3000, ["moon"])
+    sell_pack("day", 2000, ["sun"])
+    expect bundle_packs("all", 4000, ["night", "day"]).json_at("artwork") == `["moon","sun"]`
+    expect is_refused(merge_packs("sky", 4000, ["all", "day"]), 409, "is_a_bundle")
+    expect merge_packs("sky", 4500, ["night", "day"]).status() == 201
+    expect is_on_sale("all")
+
+    expect is_refused(artist().delete("/bundles/sky"), 409, "not_a_bundle")
+    expect artist().delete("/bundles/all").status() == 204
+    expect not is_on_sale("all")
   })
 }

@@ -47,3 +47,16 @@ pub fn sell_pack(id: Str, price_cents: Int, artwork: List<Text>) {
 
   expect artist().post("/packs", pack_json(id, price_cents, artwork)).status() == 201
 }
+
+pub fn merge_packs(id: Str, price_cents: Int, packs: List<Text>) -> Reply {
+  artist().post("/merges", listing(id, price_cents).put("packs", packs).finish())
+}
+
+pub fn bundle_packs(id: Str, price_cents: Int, packs: List<Text>) -> Reply {
+  artist().post("/bundles", listing(id, price_cents).put("packs", packs).finish())
+}
+
+// Each part is a `pack_json`.
+pub fn split_pack(id: Str, parts: List<Text>) -> Reply {
+  artist().post("/splits", "\{\"pack\":\"{id}\",\"into\":[{parts.join(",")}]}")
+}

@@ -34,4 +34,10 @@ fn catalog_rules(before: Catalog, after: Catalog, edit tx: Tx) {
   })
 
   tx.guard_rule("a pack is never removed, and keeps its artwork", packs_are_kept)
+
+  stays_on_sale = packs.all_old_rows(before.packs, pack => {
+    pack.artwork.all(id => packs.count_by(it => it.home, id) > 0)
+  })
+
+  tx.guard_rule("artwork that has been in a pack stays on sale", stays_on_sale)
 }
