@@ -2,6 +2,7 @@
 import error
 import format { Flat }
 import json { Json }
+import time { Date }
 import server/store
 import ./values { Cents, Id, Title }
 
@@ -50,9 +51,20 @@ pub PackIndexes is store.Indexes<Text, Pack> {
   }
 }
 
+// A version of all the artwork in a pack. A repair has the pack and the `counts_as_of` of the
+// release that it repairs, and those two alone decide who is entitled to it.
+pub data Release is Json { pack: Id, released_on: Date, counts_as_of: Date, repairs: Id? }
+
+pub data ReleaseIndexes { pack: store.Index<Text> }
+
+pub ReleaseIndexes is store.Indexes<Text, Release> {
+  fn add_keys(edit self, _id: Text, release: Release) { @pack.add(release.pack) }
+}
+
 pub type Catalog {
   pub readonly artwork: store.Table<Text, Artwork> = store.Table(),
   pub readonly packs: store.Table<Text, Pack, store.InMemory, PackIndexes> = store.Table(),
+  pub readonly releases: store.Table<Text, Release, store.InMemory, ReleaseIndexes> = store.Table(),
 }
 
 pub Catalog is store.Tables
@@ -65,6 +77,10 @@ pub fn Catalog.find_artwork(self, id: Str) -> Artwork {
 
 pub fn Catalog.find_pack(self, id: Str) -> Pack {
   @packs.get(id) else fail error.new(404, "There's no such pack.", code: "no_such_pack")
+}
+
+pub fn Catalog.find_release(self, id: Str) -> Release {
+  @releases.get(id) else fail error.new(404, "There's no such release.", code: "no_such_release")
 }
 
 // Returns none if the artwork hasn't been put in a pack yet.
@@ -187,6 +203,23 @@ fn Catalog.list(
   Listing { id, title, price_cents } = listing
   if @packs.has(id) { fail id_taken() }
   @packs.insert(id, Pack { title, price_cents, artwork, origin, made_from })
+}
+
+// The pack may be off sale, since the artist may still owe its buyers updates.
+pub fn Catalog.add_release(edit self, id: Id, pack: Id, released_on: Date) {
+  _ = @find_pack(pack)
+  if @releases.has(id) { fail id_taken() }
+  @releases.insert(id, Release { pack, released_on, counts_as_of: released_on, repairs: none })
+}
+
+pub fn Catalog.add_repair(edit self, id: Id, repaired_id: Id, released_on: Date) {
+  repaired = @find_release(repaired_id)
+  if released_on < repaired.released_on {
+    fail error.conflict("A repair can't come before what it repairs.", code: "repair_too_early")
+  }
+
+  if @releases.has(id) { fail id_taken() }
+  @releases.insert(id, Release { ..repaired, released_on, repairs: repaired_id })
 }
 
 fn id_taken() -> error.Error { error.conflict("That id is in use.", code: "id_taken") }

@@ -1,12 +1,13 @@
 // The routes by which the artist records the catalog, and anyone reads it.
 import format { Flat }
 import json { Json }
+import time { Date }
 import server/http { Anyone, Created, Reply, Request, Response }
 import server/verbs { Verbs }
 import ./access { Artist }
-import ./catalog { Artwork, ArtworkIds, Catalog, Listing, Pack, PackIds, Parts }
+import ./catalog { Artwork, ArtworkIds, Catalog, Listing, Pack, PackIds, Parts, Release }
 import ./state { database }
-import ./values { Cents, Id }
+import ./values { Cents, Id, date_or_today }
 
 pub fn add_routes(edit router: http.Router<Text>) {
   // allow(mass-assignment): Every field of an Artwork is the artist's to set.
@@ -21,6 +22,10 @@ pub fn add_routes(edit router: http.Router<Text>) {
   router.write("POST /splits", split)
   router.write("POST /bundles", add_bundle)
   router.write("DELETE /bundles/:id", withdraw_bundle)
+  router.write("POST /packs/:id/releases", add_release)
+  router.read("GET /packs/:id/releases", list_releases)
+  router.read("GET /releases/:id", show_release)
+  router.write("POST /releases/:id/repairs", add_repair)
 }
 
 type PageSize = Int where 1 <= it <= 200
@@ -117,3 +122,41 @@ fn withdraw_bundle(artist: Artist, request: Request, id: Id) -> Response {
     http.empty(204)
   })
 }
+
+data NamedRelease is Json { id: Text, release: Flat<Release> }
+
+fn named_release(catalog: Catalog, id: Str) -> NamedRelease {
+  NamedRelease { id, release: Flat(catalog.find_release(id)) }
+}
+
+data NewRelease is Json { id: Id, released_on: Date? }
+
+fn add_release(artist: Artist, request: Request, id: Id, new: NewRelease) -> Response {
+  database.write(request, artist.caller, (state, tx) => {
+    state.catalog.add_release(new.id, id, date_or_today(new.released_on, tx.now))
+    Created(named_release(state.catalog, new.id)).respond()
+  })
+}
+
+fn add_repair(artist: Artist, request: Request, id: Id, new: NewRelease) -> Response {
+  database.write(request, artist.caller, (state, tx) => {
+    state.catalog.add_repair(new.id, id, date_or_today(new.released_on, tx.now))
+    Created(named_release(state.catalog, new.id)).respond()
+  })
+}
+
+data ReleaseList is Json { releases: List<NamedRelease>, next: Text? }
+
+fn list_releases(_: Anyone, request: Request, id: Id, wanted: WantedPage) -> ReleaseList {
+  database.read(request, state => {
+    _ = state.catalog.find_pack(id)
+    rows = state.catalog.releases.all_with_key(it => it.pack, id)
+    page = rows.page(wanted.from, wanted.limit, (release_id, release) => {
+      NamedRelease { id: release_id, release: Flat(release) }
+    })
+
+    ReleaseList { releases: page.items, next: page.next }
+  })
+}
+
+fn show_release(_: Anyone, id: Id) -> NamedRelease { named_release(database.state().catalog, id) }

@@ -1,7 +1,7 @@
 import server/scenarios { anonymous, kill, start }
 import ./scene {
-  artist, artwork_json, bundle_packs, is_refused, merge_packs, split_pack, pack_json, sell_pack,
-  with_server,
+  artist, artwork_json, bundle_packs, is_refused, merge_packs, split_pack, pack_json, publish,
+  repair, sell_pack, with_server,
 }
 
 with scenarios
@@ -123,5 +123,33 @@ test "a bundle is sold beside its packs, outlasts their merge, and can be withdr
     expect is_refused(artist().delete("/bundles/sky"), 409, "not_a_bundle")
     expect artist().delete("/bundles/all").status() == 204
     expect not is_on_sale("all")
+  })
+}
+
+test "a release is dated today or earlier" {
+  with_server(() => {
+    sell_pack("night", 3000, ["moon"])
+    expect artist().post("/packs/night/releases", `{"id":"v2"}`).text_at("released_on")
+      == "2027-03-01"
+    expect publish("night", "v1", "2020-02-29").status() == 201
+    expect is_refused(publish("night", "v3", "2027-03-02"), 400, "future_date")
+    expect is_refused(publish("night", "v1", "2027-03-01"), 409, "id_taken")
+    expect is_refused(publish("day", "v3", "2027-03-01"), 404, "no_such_pack")
+    expect anonymous().get("/packs/night/releases").int_at("releases.size") == 2
+  })
+}
+
+test "a repair, even of a repair, counts as the first release" {
+  with_server(() => {
+    sell_pack("night", 3000, ["moon"])
+    expect publish("night", "v1", "2025-05-05").status() == 201
+    expect is_refused(repair("v1", "v1.1", "2025-05-04"), 409, "repair_too_early")
+    expect is_refused(repair("v1", "v1", "2026-01-01"), 409, "id_taken")
+    expect repair("v1", "v1.1", "2026-01-01").status() == 201
+    expect repair("v1.1", "v1.2", "2027-01-01").status() == 201
+
+    latest = anonymous().get("/releases/v1.2")
+    expect latest.text_at("pack") == "night" and latest.text_at("repairs") == "v1.1"
+    expect latest.text_at("counts_as_of") == "2025-05-05"
   })
 }

@@ -60,3 +60,15 @@ pub fn bundle_packs(id: Str, price_cents: Int, packs: List<Text>) -> Reply {
 pub fn split_pack(id: Str, parts: List<Text>) -> Reply {
   artist().post("/splits", "\{\"pack\":\"{id}\",\"into\":[{parts.join(",")}]}")
 }
+
+fn release_json(id: Str, date: Str) -> Text {
+  json.object().put("id", id).put("released_on", date).finish()
+}
+
+pub fn publish(pack: Str, id: Str, date: Str) -> Reply {
+  artist().post("/packs/{pack}/releases", release_json(id, date))
+}
+
+pub fn repair(release: Str, id: Str, date: Str) -> Reply {
+  artist().post("/releases/{release}/repairs", release_json(id, date))
+}

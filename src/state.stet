@@ -17,10 +17,11 @@ pub State is saved_state.Stored {
 }
 
 fn catalog_rules(before: Catalog, after: Catalog, edit tx: Tx) {
-  Catalog { artwork, packs } = after
+  Catalog { artwork, packs, releases } = after
 
   is_unchanged = artwork.all_changes(before.artwork, (_, _, _) => false)
     and packs.all_changes(before.packs, (_, _, _) => false)
+    and releases.all_changes(before.releases, (_, _, _) => false)
   tx.guard_rule("only the artist changes the catalog", tx.role >= artist_role or is_unchanged)
 
   artwork_is_kept = artwork.all_changes(before.artwork, (_, earlier, later) => {
@@ -40,4 +41,16 @@ fn catalog_rules(before: Catalog, after: Catalog, edit tx: Tx) {
   })
 
   tx.guard_rule("artwork that has been in a pack stays on sale", stays_on_sale)
+
+  tx.guard_rule("a release never changes", releases.all_old_rows(before.releases, _ => false))
+
+  repairs_match = releases.all_changes(before.releases, (_, _, later) => {
+    repair = later else return true
+    repaired_id = repair.repairs else return true
+    releases.get(repaired_id) is some(repaired)
+      and repaired.pack == repair.pack
+      and repaired.counts_as_of == repair.counts_as_of
+  })
+
+  tx.guard_rule("a repair counts as the release that it repairs", repairs_match)
 }

@@ -1,4 +1,6 @@
 // The small values that requests and stored rows share. Each is checked as it's read.
+import error
+import time { Date }
 
 const id_characters = ascii_set_where(c => c is 'a'..='z' | 'A'..='Z' | '0'..='9' | '-' | '_' | '.')
 
@@ -11,3 +13,14 @@ pub type Title = Text where not it.is_blank() and it.size <= 200, "must have 1 t
 
 // An amount in the shop's one currency.
 pub type Cents = Int where 0 <= it <= 100_000_000
+
+// When something happened, in UTC. An earlier date is for recording history.
+pub fn date_or_today(given: Date?, now: Moment) -> Date {
+  today = time.date(now)
+  date = given else today
+  if date > today {
+    fail error.bad_request("That date is in the future.", code: "future_date")
+  }
+
+  date
+}
