@@ -6,13 +6,21 @@ import settings
 import system
 import server/config
 import server/http
+import server/private_rows
 import server/saved_state
 import ./access
+import ./buyer_routes
 import ./catalog_routes
+import ./shop_routes
 import ./state { database }
+
+// An account can only be read through a Viewer, and these two have claims about who gets one.
+claim never uses private_rows.read_as except [access.viewer_for, access.writer_for]
 
 fn add_routes(edit router: http.Router<Text>) {
   catalog_routes.add_routes(edit router)
+  shop_routes.add_routes(edit router)
+  buyer_routes.add_routes(edit router)
   router.health("/healthz", () => true)
 }
 
@@ -21,7 +29,7 @@ fn main() {
   host = settings.host("HOST") else "127.0.0.1"
   port = settings.port("PORT") else 8080
   staff = access.staff_tokens_from_env()
-  http_config = http.Config { max_body: 131_072 }
+  http_config = http.Config { max_body: 131_072, staff_role: access.shop_role }
 
   // Check the settings first, since opening the data may upgrade it, and that can't be undone.
   http_config.validate(host)

@@ -4,14 +4,23 @@ import server/scenarios { Reply, TestClient, as_user }
 import ./main
 
 const artist_token = "the-artists-token-0123456789"
+const shop_token = "the-shops-token-0123456789"
 
 // The server's clock starts on 2027-03-01.
 pub fn with_server(scene: fn()) {
-  scenarios.run(main.main, settings: ["ARTIST_TOKENS=mira:{artist_token}"], scene)
+  scenarios.run(
+    main.main,
+    settings: ["ARTIST_TOKENS=mira:{artist_token}", "SHOP_TOKENS=till:{shop_token}"],
+    scene,
+  )
 }
 
 pub fn artist() -> TestClient {
   as_user("artist").with_header("authorization", "Bearer {artist_token}")
+}
+
+pub fn shop() -> TestClient {
+  as_user("shop").with_header("authorization", "Bearer {shop_token}")
 }
 
 pub fn is_refused(reply: Reply, status: Int, code: Str) -> Bool {
@@ -71,4 +80,22 @@ pub fn publish(pack: Str, id: Str, date: Str) -> Reply {
 
 pub fn repair(release: Str, id: Str, date: Str) -> Reply {
   artist().post("/releases/{release}/repairs", release_json(id, date))
+}
+
+// `item` is JSON, as in {"pack":"night"}.
+pub fn order_json(id: Str, item: Str, paid_cents: Int) -> json.Writer {
+  json.object()
+    .put("id", id)
+    .put("item", json.parse(item).root().tree())
+    .put("paid_cents", paid_cents)
+}
+
+// The shop reports an order of Ann's.
+pub fn order(id: Str, item: Str, paid_cents: Int) -> Reply {
+  shop().post("/buyers/ann/orders", order_json(id, item, paid_cents).finish())
+}
+
+pub fn order_on(date: Str, id: Str, item: Str, paid_cents: Int) -> Reply {
+  shop()
+    .post("/buyers/ann/orders", order_json(id, item, paid_cents).put("purchased_on", date).finish())
 }

@@ -1,18 +1,30 @@
 // The stored data, and the rules that every change has to follow, whichever route makes it.
+import server/private_rows { Private }
 import server/saved_state { Tx }
 import server/store
-import ./access { artist_role }
+import ./access { artist_role, shop_role }
+import ./account { Account }
 import ./catalog { Catalog }
 
-pub type State { pub catalog: Catalog = Catalog() }
+pub type State {
+  pub catalog: Catalog = Catalog(),
+  pub accounts: store.Table<Text, Private<Account>> = store.Table(),  // by buyer
+}
+
 pub State is store.Tables
 
 pub const database = saved_state.Database<State>.new()
 
 pub State is saved_state.Stored {
   fn rules(before: State, after: State, edit tx: Tx) {
-    State { catalog } = after  // A new table won't compile until it's listed here.
+    State { catalog, accounts } = after  // A new table won't compile until it's listed here.
     catalog_rules(before.catalog, catalog, edit tx)
+
+    by_right = accounts.all_changes(before.accounts, (buyer, _, later) => {
+      tx.role >= shop_role and later?.owner == buyer
+    })
+
+    tx.guard_rule("only the staff change an account, and nobody removes one", by_right)
   }
 }
 

@@ -1,0 +1,78 @@
+// One buyer's orders, and the rights that follow from them. A right names artwork and never a pack,
+// and nothing here reads the clock. So neither time nor a change to the catalog can take one away.
+import error
+import json { Json }
+import time { Date }
+import server/store
+import ./catalog { ArtworkIds }
+import ./values { Cents, Id }
+
+// What an order is for.
+pub type Item = pack(Id)
+pub Item is Json
+
+pub data Order is Json {
+  id: Id,
+  item: Item,
+  artwork: ArtworkIds,
+  purchased_on: Date,
+  paid_cents: Cents,
+}
+
+// An account is one stored row, which these keep to a few megabytes.
+pub const max_orders = 1_000
+pub const max_ordered_artwork = 20_000
+
+// The orders are in the sequence that they were reported.
+pub type Account { pub readonly orders: List<Order> = [] }
+pub Account is store.Row
+
+pub fn Account.new() -> Account { Account {} }
+
+pub fn Account.find_order(self, id: Str) -> read Order? {
+  @orders.first_where(order => order.id == id)
+}
+
+pub fn Account.add_order(edit self, take order: Order) {
+  require @find_order(order.id) is none
+
+  ordered_artwork = @orders.sum(earlier => earlier.artwork.size) + order.artwork.size
+  if @orders.size >= max_orders or ordered_artwork > max_ordered_artwork {
+    fail error.conflict("This buyer has too many orders.", code: "too_many_orders")
+  }
+
+  @orders.push(order)
+}
+
+// ## Rights
+
+fn Order.gives(self, artwork: Str) -> Bool { @artwork.has(artwork) }
+
+pub fn Account.owns(self, artwork: Str) -> Bool { @orders.any(order => order.gives(artwork)) }
+
+pub fn Account.owned_artwork(self) -> Set<Id> {
+  var owned = Set<Id>()
+  for order in @orders { owned.add_all(order.artwork) }
+  owned
+}
+
+// Returns the last day whose releases of the artwork are the buyer's, or none if they don't own it.
+pub fn Account.updates_through(self, artwork: Str) -> Date? {
+  var through: Date? = none
+  for order in @orders { through = order.extend_updates(artwork, through) }
+  through
+}
+
+fn Order.extend_updates(self, artwork: Str, through: Date?) -> Date? {
+  if not @artwork.has(artwork) { return through }
+  some(later(through, year_after(@purchased_on)))
+}
+
+fn later(a: Date?, b: Date) -> Date {
+  if a is some(date) and date > b { date } else { b }
+}
+
+const last_date = Date { year: 9999, month: 12, day: 31 }
+
+// No release can be dated after `last_date`, so updates through it are as good as any later ones.
+fn year_after(date: Date) -> Date { date.plus_months(12) else last_date }

@@ -1,0 +1,28 @@
+// The routes that say what's a buyer's.
+import json { Json }
+import time { Date }
+import server/http { Request, SignedIn }
+import server/verbs { Verbs }
+import ./access
+import ./account { Order }
+import ./state { database }
+import ./values { Id }
+
+pub fn add_routes(edit router: http.Router<Text>) {
+  router.read("GET /buyers/:buyer", show_account)
+}
+
+data OwnedArtwork is Json { id: Id, updates_through: Date }
+data AccountView is Json { artwork: List<OwnedArtwork>, orders: List<Order> }
+
+fn show_account(caller: SignedIn<Text>, request: Request, buyer: Id) -> AccountView {
+  database.read(request, state => {
+    account = access.viewer_for(caller, buyer).account(state)
+    artwork = account.owned_artwork().map(id => OwnedArtwork {
+      id,
+      updates_through: account.updates_through(id) else panic("owned artwork has updates"),
+    })
+
+    AccountView { artwork, orders: account.orders }
+  })
+}
