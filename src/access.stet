@@ -1,4 +1,5 @@
 // Who is calling, and what each kind of caller may do.
+import codec
 import error
 import server/auth
 import server/config
@@ -7,9 +8,10 @@ import server/private_rows { Private, Reader }
 import server/saved_state { Tx }
 import server/verbs
 import ./account { Account }
-import ./state { State }
+import ./state { database, State }
 
 // A role includes those below it. The shop and the artist are the staff.
+const buyer_role = 0
 pub const shop_role = 1
 pub const artist_role = 2
 
@@ -30,10 +32,14 @@ pub fn sign_in(staff: StaffTokens, request: http.SignInRequest) -> auth.SignIn<T
     return auth.by_proof_lookup(proof, proven => :found("shop:{proven.subject}", shop_role))
   }
 
-  auth.by_proof_lookup(
-    auth.verify_token(request.bearer(), staff.artist),
-    proven => :found("artist:{proven.subject}", artist_role),
-  )
+  if auth.verify_token(request.bearer(), staff.artist) is some(proof) {
+    return auth.by_proof_lookup(proof, proven => :found("artist:{proven.subject}", artist_role))
+  }
+
+  auth.by_hash(request.bearer(), hash => {
+    (buyer, _) = database.state().keys.find(it => it.hash, codec.hex(hash)) else return :unknown
+    :found(buyer, buyer_role)
+  })
 }
 
 // The right to work with one buyer's account, which only that buyer and the staff have.

@@ -50,6 +50,11 @@ fn Order.gives(self, artwork: Str) -> Bool { @artwork.has(artwork) }
 
 pub fn Account.owns(self, artwork: Str) -> Bool { @orders.any(order => order.gives(artwork)) }
 
+// Whether the buyer may have the artwork as it was released on that date.
+pub fn Account.is_entitled(self, artwork: Str, date: Date) -> Bool {
+  @updates_through(artwork) is some(through) and date <= through
+}
+
 pub fn Account.owned_artwork(self) -> Set<Id> {
   var owned = Set<Id>()
   for order in @orders { owned.add_all(order.artwork) }

@@ -5,11 +5,13 @@ import server/http { Request, SignedIn }
 import server/verbs { Verbs }
 import ./access
 import ./account { Order }
+import ./permission { ReleaseAnswer }
 import ./state { database }
 import ./values { Id }
 
 pub fn add_routes(edit router: http.Router<Text>) {
   router.read("GET /buyers/:buyer", show_account)
+  router.read("GET /buyers/:buyer/releases/:id", ask_for_release)
 }
 
 data OwnedArtwork is Json { id: Id, updates_through: Date }
@@ -24,5 +26,11 @@ fn show_account(caller: SignedIn<Text>, request: Request, buyer: Id) -> AccountV
     })
 
     AccountView { artwork, orders: account.orders }
+  })
+}
+
+fn ask_for_release(caller: SignedIn<Text>, request: Request, buyer: Id, id: Id) -> ReleaseAnswer {
+  database.read(request, state => {
+    permission.for_release(state.catalog, access.viewer_for(caller, buyer).account(state), id)
   })
 }

@@ -23,6 +23,11 @@ pub fn shop() -> TestClient {
   as_user("shop").with_header("authorization", "Bearer {shop_token}")
 }
 
+// Has the shop issue a new key for this buyer.
+pub fn buyer(id: Str) -> TestClient {
+  as_user(id).with_login(shop().post("/buyers/{id}/key", ""), token_at: "key")
+}
+
 pub fn is_refused(reply: Reply, status: Int, code: Str) -> Bool {
   reply.status() == status and reply.text_at("error") == code
 }
@@ -67,7 +72,7 @@ pub fn bundle_packs(id: Str, price_cents: Int, packs: List<Text>) -> Reply {
 
 // Each part is a `pack_json`.
 pub fn split_pack(id: Str, parts: List<Text>) -> Reply {
-  artist().post("/splits", "\{\"pack\":\"{id}\",\"into\":[{parts.join(",")}]}")
+  artist().post("/splits", json.object().put("pack", id).raw_list("into", parts).finish())
 }
 
 fn release_json(id: Str, date: Str) -> Text {
@@ -84,10 +89,7 @@ pub fn repair(release: Str, id: Str, date: Str) -> Reply {
 
 // `item` is JSON, as in {"pack":"night"}.
 pub fn order_json(id: Str, item: Str, paid_cents: Int) -> json.Writer {
-  json.object()
-    .put("id", id)
-    .put("item", json.parse(item).root().tree())
-    .put("paid_cents", paid_cents)
+  json.object().put("id", id).raw("item", item).put("paid_cents", paid_cents)
 }
 
 // The shop reports an order of Ann's.

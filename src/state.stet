@@ -1,4 +1,5 @@
 // The stored data, and the rules that every change has to follow, whichever route makes it.
+import error
 import server/private_rows { Private }
 import server/saved_state { Tx }
 import server/store
@@ -6,9 +7,18 @@ import ./access { artist_role, shop_role }
 import ./account { Account }
 import ./catalog { Catalog }
 
+// Only the hash of a buyer's key is stored.
+pub data BuyerKey { hash: Text }
+pub data KeyIndexes { hash: store.Index<Text> }
+
+pub KeyIndexes is store.Indexes<Text, BuyerKey> {
+  fn add_keys(edit self, _buyer: Text, key: BuyerKey) { @hash.add_unique(key.hash) }
+}
+
 pub type State {
   pub catalog: Catalog = Catalog(),
-  pub accounts: store.Table<Text, Private<Account>> = store.Table(),  // by buyer
+  pub accounts: store.Table<Text, Private<Account>> = store.Table(),                  // by buyer
+  pub keys: store.Table<Text, BuyerKey, store.InMemory, KeyIndexes> = store.Table(),  // by buyer
 }
 
 pub State is store.Tables
@@ -16,8 +26,14 @@ pub State is store.Tables
 pub const database = saved_state.Database<State>.new()
 
 pub State is saved_state.Stored {
+  // A key may be replaced while a request that used it is still running.
+  fn check_caller(self, user: saved_state.AppUser, _now: Moment) {
+    hash = user.key_hash else return
+    if @keys.get(user.id)?.hash != hash { fail error.new(401, code: "key_replaced") }
+  }
+
   fn rules(before: State, after: State, edit tx: Tx) {
-    State { catalog, accounts } = after  // A new table won't compile until it's listed here.
+    State { catalog, accounts, keys } = after  // A new table won't compile until it's listed here.
     catalog_rules(before.catalog, catalog, edit tx)
 
     by_right = accounts.all_changes(before.accounts, (buyer, _, later) => {
@@ -25,6 +41,9 @@ pub State is saved_state.Stored {
     })
 
     tx.guard_rule("only the staff change an account, and nobody removes one", by_right)
+
+    keys_by_staff = keys.all_changes(before.keys, (_, _, _) => tx.role >= shop_role)
+    tx.guard_rule("only the staff issue keys", keys_by_staff)
   }
 }
 

@@ -1,0 +1,51 @@
+// Tests of the whole server, which find each route by themselves.
+import server/access_test { Customer }
+import server/request_search
+import server/scenarios
+import ./scene { artist, buyer, bundle_packs, order_json, publish, sell_pack, shop, with_server }
+
+with scenarios
+
+fn with_catalog(steps: fn()) {
+  with_server(() => {
+    sell_pack("night", 3000, ["dusk", "moon"])
+    sell_pack("day", 2000, ["sun"])
+    expect bundle_packs("all", 4000, ["night", "day"]).status() == 201
+    expect publish("night", "night-1", "2027-01-01").status() == 201
+    expect publish("day", "day-1", "2027-01-01").status() == 201
+    steps()
+  })
+}
+
+fn set_up_buyer(name: Str) -> Customer {
+  client = buyer(name)
+  report = order_json("{name}-order", `{"pack":"night"}`, 3000).finish()
+  expect shop().post("/buyers/{name}/orders", report).status() == 201
+  expect client.get("/buyers/{name}/releases/night-1").status() == 200
+  Customer {
+    people: [client],
+    staff: [artist(), shop()],
+    staff_only: [
+      "POST PUT DELETE /artwork/*",
+      "POST PUT DELETE /packs/*",
+      "POST /merges",
+      "POST /splits",
+      "POST DELETE /bundles/*",
+      "POST /releases/*",
+      "POST /buyers/*",
+    ],
+  }
+}
+
+test "each route keeps buyers apart" {
+  set_time_limit(5m)
+  access_test.run(with_catalog, set_up_buyer, [
+    :shared("/artwork/*"),
+    :shared("/packs/*"),
+    :shared("/releases/*"),
+  ])
+}
+
+test "no sequence of requests breaks a rule" (seed: request_search.Seed) {
+  request_search.run(with_catalog, seed, set_up_buyer)
+}
