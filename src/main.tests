@@ -2,7 +2,10 @@
 import server/access_test { Customer }
 import server/request_search
 import server/scenarios
-import ./scene { artist, buyer, bundle_packs, order_json, publish, sell_pack, shop, with_server }
+import ./scene {
+  artist, buyer, bundle_packs, order_json, pack_json, publish, sell_pack, shop, split_pack,
+  with_server,
+}
 
 with scenarios
 
@@ -18,10 +21,19 @@ fn with_catalog(steps: fn()) {
 }
 
 fn set_up_buyer(name: Str) -> Customer {
+  // The test only tries a route that it can make work, so this shows it a split.
+  sell_pack("{name}-pair", 1000, ["{name}-left", "{name}-right"])
+  parts = [
+    pack_json("{name}-1", 600, ["{name}-left"]),
+    pack_json("{name}-2", 600, ["{name}-right"]),
+  ]
+  expect split_pack("{name}-pair", parts).status() == 201
+  expect publish("{name}-pair", "{name}-release", "2027-01-01").status() == 201
+
   client = buyer(name)
-  report = order_json("{name}-order", `{"pack":"night"}`, 3000).finish()
+  report = order_json("{name}-order", "\{\"pack\":\"{name}-1\"}", 600).finish()
   expect shop().post("/buyers/{name}/orders", report).status() == 201
-  expect client.get("/buyers/{name}/releases/night-1").status() == 200
+  expect client.get("/buyers/{name}/releases/{name}-release").status() == 200
   Customer {
     people: [client],
     staff: [artist(), shop()],
@@ -43,6 +55,8 @@ test "each route keeps buyers apart" {
     :shared("/artwork/*"),
     :shared("/packs/*"),
     :shared("/releases/*"),
+    // The catalog is public, and the answer comes from the asker's own account.
+    :shared_input("GET /buyers/:buyer/releases/:id", "id"),
   ])
 }
 
