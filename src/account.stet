@@ -8,7 +8,7 @@ import ./catalog { ArtworkIds }
 import ./values { Cents, Id }
 
 // What an order is for.
-pub type Item = pack(Id)
+pub type Item = pack(Id) | renewal(ArtworkIds)
 pub Item is Json
 
 pub data Order is Json {
@@ -46,7 +46,7 @@ pub fn Account.add_order(edit self, take order: Order) {
 
 // ## Rights
 
-fn Order.gives(self, artwork: Str) -> Bool { @artwork.has(artwork) }
+fn Order.gives(self, artwork: Str) -> Bool { @item is :pack(_) and @artwork.has(artwork) }
 
 pub fn Account.owns(self, artwork: Str) -> Bool { @orders.any(order => order.gives(artwork)) }
 
@@ -57,12 +57,16 @@ pub fn Account.is_entitled(self, artwork: Str, date: Date) -> Bool {
 
 pub fn Account.owned_artwork(self) -> Set<Id> {
   var owned = Set<Id>()
-  for order in @orders { owned.add_all(order.artwork) }
+  for order in @orders {
+    if order.item is :pack(_) { owned.add_all(order.artwork) }
+  }
+
   owned
 }
 
 // Returns the last day whose releases of the artwork are the buyer's, or none if they don't own it.
 pub fn Account.updates_through(self, artwork: Str) -> Date? {
+  if not @owns(artwork) { return none }
   var through: Date? = none
   for order in @orders { through = order.extend_updates(artwork, through) }
   through
@@ -70,7 +74,11 @@ pub fn Account.updates_through(self, artwork: Str) -> Date? {
 
 fn Order.extend_updates(self, artwork: Str, through: Date?) -> Date? {
   if not @artwork.has(artwork) { return through }
-  some(later(through, year_after(@purchased_on)))
+  match @item {
+    :pack(_) => later(through, year_after(@purchased_on))
+    // Renewing early loses no days, and renewing late doesn't pay for the gap.
+    :renewal(_) => year_after(later(through, @purchased_on))
+  }
 }
 
 fn later(a: Date?, b: Date) -> Date {

@@ -17,10 +17,15 @@ pub fn record(catalog: Catalog, edit account: Account, report: Report, now: Mome
     fail error.conflict("That order was reported with other details.", code: "order_differs")
   }
 
+  artwork = artwork_of(catalog, report.item)
+  if report.item is not :pack(_) and not account.owned_artwork().has_all(artwork) {
+    fail error.conflict("The buyer doesn't own that artwork.", code: "not_owned")
+  }
+
   account.add_order(Order {
     id: report.id,
     item: report.item,
-    artwork: artwork_of(catalog, report.item),
+    artwork,
     purchased_on: date_or_today(report.purchased_on, now),
     paid_cents: report.paid_cents,
   })
@@ -38,5 +43,6 @@ fn artwork_of(catalog: Catalog, item: Item) -> ArtworkIds {
   match item {
     // It may have gone off sale since the buyer paid.
     :pack(id) => catalog.find_pack(id).artwork
+    :renewal(artwork) => artwork
   }
 }

@@ -52,3 +52,39 @@ test "a stranger can't report an order, and the shop can't change the catalog" {
     expect shop().post("/artwork", artwork_json("moon")).status() == 403
   })
 }
+
+fn updates_through() -> Text {
+  shop().get("/buyers/ann").text_at("artwork.0.updates_through")
+}
+
+test "a renewal adds a year to the updates that are left, or starts a new one" {
+  with_server(() => {
+    sell_pack("night", 3000, ["dusk", "moon"])
+    expect order_on("2020-05-05", "o1", `{"pack":"night"}`, 3000).status() == 201
+    expect order_on("2020-12-24", "early", `{"renewal":["dusk"]}`, 500).status() == 201
+    expect updates_through() == "2022-05-05"
+    expect order("late", `{"renewal":["dusk"]}`, 500).status() == 201
+    expect updates_through() == "2028-03-01"
+    expect shop().get("/buyers/ann").text_at("artwork.1.updates_through") == "2021-05-05"
+  })
+}
+
+test "buying a pack again doesn't cut short the years that were renewed" {
+  with_server(() => {
+    sell_pack("night", 3000, ["moon"])
+    expect order("o1", `{"pack":"night"}`, 3000).status() == 201
+    expect order("o2", `{"renewal":["moon"]}`, 500).status() == 201
+    expect order("o3", `{"pack":"night"}`, 3000).status() == 201
+    expect updates_through() == "2029-03-01"
+  })
+}
+
+test "only artwork that's owned can be renewed" {
+  with_server(() => {
+    sell_pack("night", 3000, ["moon"])
+    sell_pack("day", 2000, ["sun"])
+    expect order("o1", `{"pack":"night"}`, 3000).status() == 201
+    expect is_refused(order("o2", `{"renewal":["moon","sun"]}`, 1000), 409, "not_owned")
+    expect order("o2", `{"renewal":[]}`, 0).status() == 400
+  })
+}
