@@ -5,6 +5,7 @@ import json { Json }
 import time { Date }
 import server/store
 import ./catalog { ArtworkIds }
+import ./ledger { Ledger, Share }
 import ./values { Cents, Id }
 
 // What an order is for.
@@ -17,6 +18,7 @@ pub data Order is Json {
   artwork: ArtworkIds,
   purchased_on: Date,
   paid_cents: Cents,
+  credit_cents: Cents,  // what earlier purchases put toward it
 }
 
 // An account is one stored row, which these keep to a few megabytes.
@@ -24,7 +26,7 @@ pub const max_orders = 1_000
 pub const max_ordered_artwork = 20_000
 
 // The orders are in the sequence that they were reported.
-pub type Account { pub readonly orders: List<Order> = [] }
+pub type Account { pub readonly orders: List<Order> = [], pub readonly ledger: Ledger = Ledger() }
 pub Account is store.Row
 
 pub fn Account.new() -> Account { Account {} }
@@ -33,14 +35,18 @@ pub fn Account.find_order(self, id: Str) -> read Order? {
   @orders.first_where(order => order.id == id)
 }
 
-pub fn Account.add_order(edit self, take order: Order) {
+// `shares` are what later upgrades may take as credit.
+pub fn Account.add_order(edit self, take order: Order, shares: [Share]) {
   require @find_order(order.id) is none
+  require order.credit_cents <= @ledger.unspent(order.artwork)
 
   ordered_artwork = @orders.sum(earlier => earlier.artwork.size) + order.artwork.size
   if @orders.size >= max_orders or ordered_artwork > max_ordered_artwork {
     fail error.conflict("This buyer has too many orders.", code: "too_many_orders")
   }
 
+  @ledger.spend(@orders.size, order.artwork, order.credit_cents)
+  @ledger.deposit(@orders.size, shares)
   @orders.push(order)
 }
 

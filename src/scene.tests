@@ -101,3 +101,18 @@ pub fn order_on(date: Str, id: Str, item: Str, paid_cents: Int) -> Reply {
   shop()
     .post("/buyers/ann/orders", order_json(id, item, paid_cents).put("purchased_on", date).finish())
 }
+
+pub fn upgrade(id: Str, pack: Str, paid_cents: Int, credit_cents: Int) -> Reply {
+  report = order_json(id, json.object().put("pack", pack).finish(), paid_cents)
+  shop().post("/buyers/ann/orders", report.put("credit_cents", credit_cents).finish())
+}
+
+// Three packs of $30 each, and bundles of them.
+pub fn sell_sky() {
+  sell_pack("night", 3000, ["dusk", "moon"])
+  sell_pack("day", 3000, ["sun"])
+  sell_pack("storm", 3000, ["rain"])
+  expect bundle_packs("night-day", 5000, ["night", "day"]).status() == 201
+  expect bundle_packs("night-storm", 5000, ["night", "storm"]).status() == 201
+  expect bundle_packs("all", 7000, ["night", "day", "storm"]).status() == 201
+}

@@ -1,6 +1,8 @@
+import tasks
 import server/scenarios { anonymous, day, move_clock }
 import ./scene {
-  artwork_json, order_on, is_refused, merge_packs, order, sell_pack, shop, with_server,
+  artwork_json, order_on, is_refused, merge_packs, order, pack_json, sell_pack, sell_sky, shop,
+  split_pack, upgrade, artist, bundle_packs, with_server,
 }
 
 with scenarios
@@ -86,5 +88,72 @@ test "only artwork that's owned can be renewed" {
     expect order("o1", `{"pack":"night"}`, 3000).status() == 201
     expect is_refused(order("o2", `{"renewal":["moon","sun"]}`, 1000), 409, "not_owned")
     expect order("o2", `{"renewal":[]}`, 0).status() == 400
+  })
+}
+
+fn lacks_credit(reply: scenarios.Reply) -> Bool { is_refused(reply, 409, "not_enough_credit") }
+
+test "credit is what was really paid, and can be spent once" {
+  with_server(() => {
+    sell_sky()
+    expect order("o1", `{"pack":"night"}`, 2400).status() == 201
+    expect lacks_credit(upgrade("o2", "night-day", 2599, 2401))
+    expect upgrade("o2", "night-day", 2600, 2400).status() == 201
+    expect upgrade("o2", "night-day", 2600, 2400).status() == 200
+    expect lacks_credit(upgrade("o3", "night-storm", 4999, 1))
+
+    // What was paid for the upgrade itself hasn't been credited yet.
+    expect lacks_credit(upgrade("o3", "all", 4399, 2601))
+    expect upgrade("o3", "all", 4400, 2600).status() == 201
+  })
+}
+
+test "credit that an upgrade doesn't take is left for the next" {
+  with_server(() => {
+    sell_sky()
+    expect order("o1", `{"pack":"night"}`, 3000).status() == 201
+    expect upgrade("o2", "night-day", 3001, 1999).status() == 201
+    expect lacks_credit(upgrade("o3", "night-storm", 3998, 1002))
+    expect upgrade("o3", "night-storm", 3999, 1001).status() == 201
+  })
+}
+
+test "there's no credit for the same pack again, for another pack, or from a renewal" {
+  with_server(() => {
+    sell_sky()
+    expect order("o1", `{"pack":"night"}`, 3000).status() == 201
+    expect order("o2", `{"renewal":["moon"]}`, 500).status() == 201
+    expect lacks_credit(upgrade("o3", "night", 2999, 1))
+    expect lacks_credit(upgrade("o3", "day", 2999, 1))
+    expect lacks_credit(upgrade("o3", "all", 3999, 3001))
+  })
+}
+
+test "after a split, credit follows each piece of artwork by its worth" {
+  with_server(() => {
+    expect artist().post("/artwork", artwork_json("dusk", worth_cents: 900)).status() == 201
+    expect artist().post("/artwork", artwork_json("moon", worth_cents: 300)).status() == 201
+    expect artist().post("/packs", pack_json("night", 1000, ["dusk", "moon"])).status() == 201
+    sell_pack("day", 3000, ["sun"])
+    expect order("o1", `{"pack":"night"}`, 1000).status() == 201
+
+    parts = [pack_json("evening", 900, ["dusk"]), pack_json("midnight", 300, ["moon"])]
+    expect split_pack("night", parts).status() == 201
+    expect bundle_packs("orbs", 3100, ["midnight", "day"]).status() == 201
+    expect lacks_credit(upgrade("o2", "orbs", 2849, 251))
+    expect upgrade("o2", "orbs", 2850, 250).status() == 201
+  })
+}
+
+test "when two upgrades race for the same credit, only one gets it" {
+  with_server(() => {
+    sell_sky()
+    expect order("o1", `{"pack":"night"}`, 3000).status() == 201
+    bundles = ["night-day", "night-storm"]
+    statuses = simulate(only: [], () => {
+      tasks.map_index(2, i => upgrade("race-{i}", bundles[i], 2000, 3000).status())
+    })
+
+    expect statuses.sorted() == [201, 409]
   })
 }
