@@ -12,6 +12,10 @@ import ./values { Cents, Id }
 pub type Item = pack(Id) | renewal(ArtworkIds)
 pub Item is Json
 
+// Only a standing order gives any rights. An upgrade is voided when a purchase that was credited
+// toward it is refunded, but what was paid for it still counts as credit.
+pub type Status = standing | refunded | voided
+
 pub data Order is Json {
   id: Id,
   item: Item,
@@ -19,6 +23,7 @@ pub data Order is Json {
   purchased_on: Date,
   paid_cents: Cents,
   credit_cents: Cents,  // what earlier purchases put toward it
+  status: Status = :standing,
 }
 
 // An account is one stored row, which these keep to a few megabytes.
@@ -50,9 +55,28 @@ pub fn Account.add_order(edit self, take order: Order, shares: [Share]) {
   @orders.push(order)
 }
 
+// Refunding an order again changes nothing.
+pub fn Account.refund(edit self, id: Str) {
+  number = @orders.find_where(order => order.id == id)
+    else fail error.new(404, "There's no such order.", code: "no_such_order")
+
+  var undone = @ledger.upgrades_funded_by(number)
+  undone.add(number)
+  for at in 0..@orders.size {
+    if undone.has(at) {
+      @orders[at].status = if at == number { :refunded } else { :voided }
+    }
+  }
+
+  @ledger.withdraw(number)
+  @ledger.free_credit(undone)
+}
+
 // ## Rights
 
-fn Order.gives(self, artwork: Str) -> Bool { @item is :pack(_) and @artwork.has(artwork) }
+fn Order.applies_to(self, artwork: Str) -> Bool { @status is :standing and @artwork.has(artwork) }
+
+fn Order.gives(self, artwork: Str) -> Bool { @item is :pack(_) and @applies_to(artwork) }
 
 pub fn Account.owns(self, artwork: Str) -> Bool { @orders.any(order => order.gives(artwork)) }
 
@@ -64,7 +88,7 @@ pub fn Account.is_entitled(self, artwork: Str, date: Date) -> Bool {
 pub fn Account.owned_artwork(self) -> Set<Id> {
   var owned = Set<Id>()
   for order in @orders {
-    if order.item is :pack(_) { owned.add_all(order.artwork) }
+    if order.item is :pack(_) and order.status is :standing { owned.add_all(order.artwork) }
   }
 
   owned
@@ -79,7 +103,7 @@ pub fn Account.updates_through(self, artwork: Str) -> Date? {
 }
 
 fn Order.extend_updates(self, artwork: Str, through: Date?) -> Date? {
-  if not @artwork.has(artwork) { return through }
+  if not @applies_to(artwork) { return through }
   match @item {
     :pack(_) => later(through, year_after(@purchased_on))
     // Renewing early loses no days, and renewing late doesn't pay for the gap.

@@ -47,3 +47,22 @@ pub fn Ledger.spend(edit self, upgrade: OrderNumber, artwork: Set<Id>, amount: C
 
   @lots = lots
 }
+
+pub fn Ledger.upgrades_funded_by(self, order: OrderNumber) -> Set<OrderNumber> {
+  var upgrades = Set<OrderNumber>()
+  for lot in @lots {
+    if lot.order == order and lot.credited_to is some(upgrade) { upgrades.add(upgrade) }
+  }
+
+  upgrades
+}
+
+// The order's cents have gone back to the buyer.
+pub fn Ledger.withdraw(edit self, order: OrderNumber) { @lots.retain(lot => lot.order != order) }
+
+// These upgrades have been undone, so the cents that they took can be credited again.
+pub fn Ledger.free_credit(edit self, upgrades: Set<OrderNumber>) {
+  for edit lot in @lots {
+    if lot.credited_to is some(upgrade) and upgrades.has(upgrade) { lot.credited_to = none }
+  }
+}

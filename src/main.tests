@@ -33,6 +33,12 @@ fn set_up_buyer(name: Str) -> Customer {
   client = buyer(name)
   report = order_json("{name}-order", "\{\"pack\":\"{name}-1\"}", 600).finish()
   expect shop().post("/buyers/{name}/orders", report).status() == 201
+  renewal = order_json("{name}-renewal", `{"renewal":["dusk","moon"]}`, 1000).finish()
+  upgrade = order_json("{name}-upgrade", `{"pack":"all"}`, 1000).put("credit_cents", 3000).finish()
+  for body in [order_json("{name}-night", `{"pack":"night"}`, 3000).finish(), renewal, upgrade] {
+    expect shop().post("/buyers/{name}/orders", body).status() == 201
+  }
+
   expect client.get("/buyers/{name}/releases/{name}-release").status() == 200
   Customer {
     people: [client],

@@ -116,3 +116,5 @@ pub fn sell_sky() {
   expect bundle_packs("night-storm", 5000, ["night", "storm"]).status() == 201
   expect bundle_packs("all", 7000, ["night", "day", "storm"]).status() == 201
 }
+
+pub fn refund(id: Str) -> Reply { shop().post("/buyers/ann/orders/{id}/refund", "") }

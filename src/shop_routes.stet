@@ -1,6 +1,6 @@
 // The routes by which the shop reports what buyers have done.
 import codec
-import json
+import json { Json }
 import server/auth
 import server/http { Request, Response, Staff }
 import server/verbs { Verbs }
@@ -11,6 +11,7 @@ import ./values { Id }
 
 pub fn add_routes(edit router: http.Router<Text>) {
   router.write("POST /buyers/:buyer/orders", report_order)
+  router.write("POST /buyers/:buyer/orders/:id/refund", report_refund)
   router.write("POST /buyers/:buyer/key", issue_key)
 }
 
@@ -22,6 +23,21 @@ fn report_order(shop: Staff<Text>, request: Request, buyer: Id, report: Report) 
     if outcome is :recorded { viewer.save(edit state, account) }
     order = account.find_order(report.id) else panic("a reported order is in the account")
     http.json_of(if outcome is :recorded { 201 } else { 200 }, order)
+  })
+}
+
+// `voided_orders` are all of the buyer's that were paid for and no longer stand, so that the shop
+// can offer to refund them too.
+data RefundAnswer is Json { voided_orders: List<Id> }
+
+fn report_refund(shop: Staff<Text>, request: Request, buyer: Id, id: Id) -> Response {
+  database.write(request, shop, (state, tx) => {
+    viewer = access.writer_for(tx, buyer)
+    var account = viewer.account(state)
+    account.refund(id)
+    viewer.save(edit state, account)
+    voided_orders = account.orders.filter(order => order.status is :voided).map(order => order.id)
+    http.json_of(200, RefundAnswer { voided_orders })
   })
 }
 

@@ -1,8 +1,8 @@
 import tasks
 import server/scenarios { anonymous, day, move_clock }
 import ./scene {
-  artwork_json, order_on, is_refused, merge_packs, order, pack_json, sell_pack, sell_sky, shop,
-  split_pack, upgrade, artist, bundle_packs, with_server,
+  artwork_json, order_on, is_refused, merge_packs, order, pack_json, sell_pack, sell_sky, refund,
+  shop, split_pack, upgrade, artist, bundle_packs, with_server,
 }
 
 with scenarios
@@ -155,5 +155,70 @@ test "when two upgrades race for the same credit, only one gets it" {
     })
 
     expect statuses.sorted() == [201, 409]
+  })
+}
+
+fn owned_count() -> Int { shop().get("/buyers/ann").int_at("artwork.size") }
+
+test "a refund ends an order's rights and its credit, even if the order is reported again" {
+  with_server(() => {
+    sell_sky()
+    expect is_refused(refund("o1"), 404, "no_such_order")
+    expect order("o1", `{"pack":"night"}`, 3000).status() == 201
+    expect order("o2", `{"renewal":["moon"]}`, 500).status() == 201
+    for _ in 0..2 { expect refund("o1").body == `{"voided_orders":[]}` }
+    expect order("o1", `{"pack":"night"}`, 3000).text_at("status") == "refunded"
+    expect owned_count() == 0
+    expect lacks_credit(upgrade("o3", "all", 6999, 1))
+  })
+}
+
+test "refunding one of two renewals takes off one year" {
+  with_server(() => {
+    sell_pack("night", 3000, ["moon"])
+    expect order("o1", `{"pack":"night"}`, 3000).status() == 201
+    for id in ["o2", "o3"] {
+      expect order(id, `{"renewal":["moon"]}`, 500).status() == 201
+    }
+
+    expect refund("o2").status() == 200
+    expect updates_through() == "2029-03-01"
+  })
+}
+
+test "refunding an upgrade leaves the earlier purchase, and gives its credit back" {
+  with_server(() => {
+    sell_sky()
+    expect order("o1", `{"pack":"night"}`, 3000).status() == 201
+    expect upgrade("o2", "night-day", 2000, 3000).status() == 201
+    expect refund("o2").status() == 200
+    expect owned_count() == 2
+    expect lacks_credit(upgrade("o3", "all", 3999, 3001))
+    expect upgrade("o3", "all", 4000, 3000).status() == 201
+  })
+}
+
+test "refunding what was credited voids the upgrade, which the same amount buys back" {
+  with_server(() => {
+    sell_sky()
+    expect order("o1", `{"pack":"night"}`, 3000).status() == 201
+    expect order("o2", `{"pack":"day"}`, 2500).status() == 201
+    expect upgrade("o3", "all", 1500, 5500).status() == 201
+    expect refund("o1").body == `{"voided_orders":["o3"]}`
+    expect owned_count() == 1
+    expect lacks_credit(upgrade("o4", "all", 2999, 4001))
+    expect upgrade("o4", "all", 3000, 4000).status() == 201
+  })
+}
+
+test "when a refund races with an upgrade, the buyer doesn't keep both the money and the credit" {
+  with_server(() => {
+    sell_sky()
+    expect order("o1", `{"pack":"night"}`, 3000).status() == 201
+    _ = simulate(
+      only: [],
+      () => tasks.all(() => refund("o1"), () => upgrade("o2", "all", 4000, 3000)),
+    )
+    expect owned_count() == 0
   })
 }
