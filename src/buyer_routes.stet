@@ -6,12 +6,15 @@ import server/verbs { Verbs }
 import ./access
 import ./account { Order }
 import ./permission { ReleaseAnswer }
+import ./pricing { Quote }
 import ./state { database }
 import ./values { Id }
 
 pub fn add_routes(edit router: http.Router<Text>) {
   router.read("GET /buyers/:buyer", show_account)
   router.read("GET /buyers/:buyer/releases/:id", ask_for_release)
+  router.read("GET /buyers/:buyer/packs/:id/price", quote_pack)
+  router.read("GET /buyers/:buyer/packs/:id/renewal", quote_renewal)
 }
 
 data OwnedArtwork is Json { id: Id, updates_through: Date }
@@ -32,5 +35,17 @@ fn show_account(caller: SignedIn<Text>, request: Request, buyer: Id) -> AccountV
 fn ask_for_release(caller: SignedIn<Text>, request: Request, buyer: Id, id: Id) -> ReleaseAnswer {
   database.read(request, state => {
     permission.for_release(state.catalog, access.viewer_for(caller, buyer).account(state), id)
+  })
+}
+
+fn quote_pack(caller: SignedIn<Text>, request: Request, buyer: Id, id: Id) -> Quote {
+  database.read(request, state => {
+    pricing.for_pack(state.catalog, access.viewer_for(caller, buyer).account(state), id)
+  })
+}
+
+fn quote_renewal(caller: SignedIn<Text>, request: Request, buyer: Id, id: Id) -> Quote {
+  database.read(request, state => {
+    pricing.for_renewal(state.catalog, access.viewer_for(caller, buyer).account(state), id)
   })
 }

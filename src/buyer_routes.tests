@@ -1,7 +1,7 @@
 import server/scenarios { TestClient, day, move_clock }
 import ./scene {
-  buyer, is_refused, merge_packs, order, order_on, pack_json, publish, repair, sell_pack, shop,
-  split_pack, with_server,
+  buyer, is_refused, merge_packs, order, order_on, pack_json, publish, repair, sell_pack, sell_sky,
+  upgrade, artist, bundle_packs, shop, split_pack, with_server,
 }
 
 with scenarios
@@ -60,5 +60,85 @@ test "a buyer's artwork and updates follow it through a split and a merge" {
     expect orbs.json_at("granted") == "false"
     expect orbs.json_at("granted_artwork") == `["moon"]`
     expect orbs.json_at("missing_artwork") == `["sun"]`
+  })
+}
+
+test "a bundle's price is after credit, and never below nothing" {
+  with_server(() => {
+    sell_sky()
+    ann = buyer("ann")
+    expect ann.get("/buyers/ann/packs/all/price").int_at("due_cents") == 7000
+    expect order("o1", `{"pack":"night"}`, 3000).status() == 201
+    expect ann.get("/buyers/ann/packs/all/price").json_at("lines")
+      == `[{"item":{"pack":"all"},"price_cents":7000,"credit_cents":3000,"due_cents":4000}]`
+    expect is_refused(ann.get("/buyers/ann/packs/night/price"), 409, "already_owned")
+
+    expect artist().put("/packs/all/price", `{"price_cents":1000}`).status() == 204
+    cheap = ann.get("/buyers/ann/packs/all/price")
+    expect cheap.int_at("due_cents") == 0 and cheap.int_at("lines.0.credit_cents") == 1000
+    expect artist().delete("/bundles/all").status() == 204
+    expect is_refused(ann.get("/buyers/ann/packs/all/price"), 409, "not_on_sale")
+  })
+}
+
+test "a pack's renewal charges only for the artwork that's owned" {
+  with_server(() => {
+    sell_sky()
+    expect order("o1", `{"pack":"night"}`, 3000).status() == 201
+    ann = buyer("ann")
+    renewal = ann.get("/buyers/ann/packs/all/renewal")
+    expect renewal.json_at("lines.0.item") == `{"renewal":["dusk","moon"]}`
+    expect renewal.int_at("due_cents") == 1000
+    expect is_refused(ann.get("/buyers/ann/packs/day/renewal"), 409, "not_owned")
+  })
+}
+
+// ## The price of what's missing
+
+fn quote_for(release: Str) -> scenarios.Reply { shop().get("/buyers/ann/releases/{release}") }
+
+test "a lapsed buyer is quoted a renewal of just the artwork that has lapsed" {
+  with_server(() => {
+    sell_sky()
+    expect order_on("2025-01-01", "o1", `{"pack":"night"}`, 3000).status() == 201
+    expect order("o2", `{"renewal":["dusk"]}`, 500).status() == 201
+    expect publish("night", "v2", "2027-03-01").status() == 201
+    expect quote_for("v2").json_at("quote.lines")
+      == `[{"item":{"renewal":["moon"]},"price_cents":500,"credit_cents":0,"due_cents":500}]`
+    expect order("o3", `{"renewal":["moon"]}`, 500).status() == 201
+    expect is_granted(shop(), "v2") and not quote_for("v2").contains("quote")
+  })
+}
+
+test "the quote is for a bundle if credit makes that cheaper than the pack" {
+  with_server(() => {
+    sell_sky()
+    expect publish("storm", "v1", "2027-03-01").status() == 201
+    expect quote_for("v1").json_at("quote.lines.0.item") == `{"pack":"storm"}`
+    expect order("o1", `{"pack":"night"}`, 3000).status() == 201
+    expect quote_for("v1").json_at("quote.lines.0.item") == `{"pack":"night-storm"}`
+    expect order("o2", `{"pack":"day"}`, 3000).status() == 201
+    expect quote_for("v1").int_at("quote.due_cents") == 1000
+    expect upgrade("o3", "all", 1000, 6000).status() == 201
+    expect is_granted(shop(), "v1")
+  })
+}
+
+test "a release of a pack that has been split is quoted in today's packs" {
+  with_server(() => {
+    sell_pack("sky", 4000, ["dusk", "moon", "sun"])
+    expect publish("sky", "v1", "2027-03-01").status() == 201
+    parts = [
+      pack_json("a", 1100, ["dusk"]),
+      pack_json("b", 1200, ["moon"]),
+      pack_json("c", 1300, ["sun"]),
+    ]
+    expect split_pack("sky", parts).status() == 201
+    expect order_on("2025-01-01", "o1", `{"pack":"a"}`, 1100).status() == 201
+
+    answer = quote_for("v1")
+    items = [0, 1, 2].map(at => answer.json_at("quote.lines.{at}.item"))
+    expect items.join(" ") == `{"pack":"b"} {"pack":"c"} {"renewal":["dusk"]}`
+    expect answer.int_at("quote.due_cents") == 3000
   })
 }

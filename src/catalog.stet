@@ -4,10 +4,10 @@ import format { Flat }
 import json { Json }
 import time { Date }
 import server/store
-import ./values { Cents, Id, Title }
+import ./values { Price, Id, Title }
 
 pub type Kind = theme | icon_set | cursor
-pub type Worth = Cents where it >= 1
+pub type Worth = Price where it >= 1
 pub type VariantCount = Int where 0 <= it <= 100
 
 // One theme, icon set or cursor, which is the smallest thing that a buyer can own.
@@ -16,14 +16,14 @@ pub data Artwork is Json {
   kind: Kind,
   worth_cents: Worth,  // What's paid for a pack is shared among its artwork in this proportion.
   included_variants: VariantCount,
-  renewal_cents: Cents,
-  variant_cents: Cents,
+  renewal_cents: Price,
+  variant_cents: Price,
 }
 
 pub type ArtworkIds = Set<Id> where 1 <= it.size <= 500, "must name 1 to 500 pieces of artwork"
 
 // What the artist chooses about any new pack, however it comes about.
-pub data Listing is Json { id: Id, title: Title, price_cents: Cents }
+pub data Listing is Json { id: Id, title: Title, price_cents: Price }
 
 pub type Origin = original | merge | split | bundle
 
@@ -31,7 +31,7 @@ pub type Origin = original | merge | split | bundle
 // makes new packs and takes the old ones off sale.
 pub data Pack is Json {
   title: Title,
-  price_cents: Cents,
+  price_cents: Price,
   artwork: ArtworkIds,
   origin: Origin,
   made_from: Set<Id>,
@@ -89,12 +89,16 @@ pub fn Catalog.home_of(self, artwork_id: Str) -> Text? {
   pack_id
 }
 
+pub fn Catalog.bundles_with(self, artwork_id: Str) -> List<Text> {
+  @packs.all_with_key(it => it.bundles, artwork_id).keys()
+}
+
 pub fn Catalog.add_artwork(edit self, id: Id, take artwork: Artwork) {
   if @artwork.has(id) { fail id_taken() }
   @artwork.insert(id, artwork)
 }
 
-pub fn Catalog.reprice_artwork(edit self, id: Str, renewal_cents: Cents, variant_cents: Cents) {
+pub fn Catalog.reprice_artwork(edit self, id: Str, renewal_cents: Price, variant_cents: Price) {
   @artwork.put(id, Artwork { ..@find_artwork(id), renewal_cents, variant_cents })
 }
 
@@ -109,7 +113,7 @@ pub fn Catalog.add_pack(edit self, listing: Listing, artwork: ArtworkIds) {
   @list(listing, artwork, :original, Set())
 }
 
-pub fn Catalog.reprice_pack(edit self, id: Str, price_cents: Cents) {
+pub fn Catalog.reprice_pack(edit self, id: Str, price_cents: Price) {
   @packs.put(id, Pack { ..@find_pack(id), price_cents })
 }
 

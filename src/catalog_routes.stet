@@ -7,7 +7,7 @@ import server/verbs { Verbs }
 import ./access { Artist }
 import ./catalog { Artwork, ArtworkIds, Catalog, Listing, Pack, PackIds, Parts, Release }
 import ./state { database }
-import ./values { Cents, Id, date_or_today }
+import ./values { Price, Id, date_or_today }
 
 pub fn add_routes(edit router: http.Router<Text>) {
   // allow(mass-assignment): Every field of an Artwork is the artist's to set.
@@ -44,7 +44,7 @@ fn show_artwork(_: Anyone, id: Id) -> NamedArtwork {
   NamedArtwork { id, artwork: Flat(database.state().catalog.find_artwork(id)) }
 }
 
-data ArtworkPrices is Json { renewal_cents: Cents, variant_cents: Cents }
+data ArtworkPrices is Json { renewal_cents: Price, variant_cents: Price }
 
 fn reprice_artwork(artist: Artist, request: Request, id: Id, prices: ArtworkPrices) -> Response {
   database.write(request, artist.caller, (state, _) => {
@@ -81,7 +81,7 @@ fn list_packs(_: Anyone, request: Request, wanted: WantedPage) -> PackList {
 
 fn show_pack(_: Anyone, id: Id) -> NamedPack { named_pack(database.state().catalog, id) }
 
-data PackPrice is Json { price_cents: Cents }
+data PackPrice is Json { price_cents: Price }
 
 fn reprice_pack(artist: Artist, request: Request, id: Id, price: PackPrice) -> Response {
   database.write(request, artist.caller, (state, _) => {

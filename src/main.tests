@@ -63,6 +63,7 @@ test "each route keeps buyers apart" {
     :shared("/releases/*"),
     // The catalog is public, and the answer comes from the asker's own account.
     :shared_input("GET /buyers/:buyer/releases/:id", "id"),
+    :shared_input("GET /buyers/:buyer/packs/*", "id"),
   ])
 }
 

@@ -11,8 +11,9 @@ pub type Id = Text
 
 pub type Title = Text where not it.is_blank() and it.size <= 200, "must have 1 to 200 bytes"
 
-// An amount in the shop's one currency.
-pub type Cents = Int where 0 <= it <= 100_000_000
+// An amount in the shop's one currency. One order may pay 500 prices, as when it renews a pack.
+pub type Cents = Int where 0 <= it <= 50_000_000_000
+pub type Price = Cents where it <= 100_000_000
 
 // When something happened, in UTC. An earlier date is for recording history.
 pub fn date_or_today(given: Date?, now: Moment) -> Date {
