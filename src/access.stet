@@ -8,6 +8,7 @@ import server/private_rows { Private, Reader }
 import server/saved_state { Tx }
 import server/verbs
 import ./account { Account }
+import ./permission { IncludedColors }
 import ./state { database, State }
 
 // A role includes those below it. The shop and the artist are the staff.
@@ -72,4 +73,13 @@ pub fn Viewer.account(self, state: State) -> Account {
 
 pub fn Viewer.save(self, edit state: State, take account: Account) {
   state.accounts.put(@reader.owner, Private(@reader.owner, account))
+}
+
+pub fn Viewer.included_colors(self, state: State, artwork: Str) -> IncludedColors {
+  stored = state.colors.get((@reader.owner, artwork)) else return IncludedColors {}
+  stored.read(@reader) else panic("colors are stored under their owner")
+}
+
+pub fn Viewer.save_colors(self, edit state: State, artwork: Str, take included: IncludedColors) {
+  state.colors.put((@reader.owner, artwork), Private(@reader.owner, included))
 }

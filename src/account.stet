@@ -6,10 +6,12 @@ import time { Date }
 import server/store
 import ./catalog { ArtworkIds }
 import ./ledger { Ledger, Share }
-import ./values { Cents, Id }
+import ./values { Cents, Color, Id }
+
+pub data Variant is Json { artwork: Id, color: Color }
 
 // What an order is for.
-pub type Item = pack(Id) | renewal(ArtworkIds)
+pub type Item = pack(Id) | renewal(ArtworkIds) | variant(Variant)
 pub Item is Json
 
 // Only a standing order gives any rights. An upgrade is voided when a purchase that was credited
@@ -94,6 +96,12 @@ pub fn Account.owned_artwork(self) -> Set<Id> {
   owned
 }
 
+pub fn Account.bought_colors(self, artwork: Str) -> List<Color> {
+  @orders.filter_map(order => {
+    if order.item is :variant(variant) and order.applies_to(artwork) { variant.color } else { none }
+  })
+}
+
 // Returns the last day whose releases of the artwork are the buyer's, or none if they don't own it.
 pub fn Account.updates_through(self, artwork: Str) -> Date? {
   if not @owns(artwork) { return none }
@@ -108,6 +116,7 @@ fn Order.extend_updates(self, artwork: Str, through: Date?) -> Date? {
     :pack(_) => later(through, year_after(@purchased_on))
     // Renewing early loses no days, and renewing late doesn't pay for the gap.
     :renewal(_) => year_after(later(through, @purchased_on))
+    :variant(_) => through
   }
 }
 

@@ -1,7 +1,9 @@
+import json
+import tasks
 import server/scenarios { TestClient, day, move_clock }
 import ./scene {
   buyer, is_refused, merge_packs, order, order_on, pack_json, publish, repair, sell_pack, sell_sky,
-  upgrade, artist, bundle_packs, shop, split_pack, with_server,
+  refund, upgrade, artist, bundle_packs, shop, split_pack, with_server,
 }
 
 with scenarios
@@ -140,5 +142,82 @@ test "a release of a pack that has been split is quoted in today's packs" {
     items = [0, 1, 2].map(at => answer.json_at("quote.lines.{at}.item"))
     expect items.join(" ") == `{"pack":"b"} {"pack":"c"} {"renewal":["dusk"]}`
     expect answer.int_at("quote.due_cents") == 3000
+  })
+}
+
+// ## Variants
+
+fn ask(client: TestClient, artwork: Str, color: Str) -> scenarios.Reply {
+  client.post(
+    "/buyers/ann/variants",
+    json.object().put("artwork", artwork).put("color", color).finish(),
+  )
+}
+
+fn gets(client: TestClient, artwork: Str, color: Str) -> Bool {
+  ask(client, artwork, color).json_at("granted") == "true"
+}
+
+test "variants are free up to the limit, and then each has a price" {
+  with_server(() => {
+    sell_sky()
+    ann = buyer("ann").with_header("idempotency-key", "always-the-same")
+    expect ask(ann, "moon", "#000001").json_at("quote.lines.0.item") == `{"pack":"night"}`
+    expect order_on("2020-01-01", "o1", `{"pack":"night"}`, 3000).status() == 201
+    for color in ["#ff0000", "#ff0000", "#00ff00"] { expect gets(ann, "moon", color) }
+    expect gets(ann, "dusk", "#0000ff")
+
+    blue = `{"variant":{"artwork":"moon","color":"#0000ff"}}`
+    third = ask(ann, "moon", "#0000ff")
+    expect third.json_at("quote.lines.0.item") == blue and third.int_at("quote.due_cents") == 200
+    expect order("o2", blue, 200).status() == 201
+    expect gets(ann, "moon", "#0000ff") and not gets(ann, "moon", "#000001")
+    expect ann.get("/buyers/ann/artwork/moon/variants").body
+      == `{"colors":["#ff0000","#00ff00","#0000ff"],"included_left":0}`
+
+    expect refund("o2").status() == 200
+    expect not gets(ann, "moon", "#0000ff") and gets(ann, "moon", "#00ff00")
+  })
+}
+
+test "a merge or a second purchase neither takes variants away nor adds any" {
+  with_server(() => {
+    sell_sky()
+    ann = buyer("ann")
+    expect order("o1", `{"pack":"night"}`, 3000).status() == 201
+    for color in ["#ff0000", "#00ff00"] { expect gets(ann, "moon", color) }
+    expect merge_packs("sky", 5000, ["night", "day"]).status() == 201
+    expect gets(ann, "moon", "#ff0000")
+
+    expect refund("o1").status() == 200
+    expect ask(ann, "moon", "#ff0000").int_at("quote.due_cents") == 5000
+    expect ask(ann, "moon", "#0000ff").int_at("quote.due_cents") == 5200
+    expect order("o2", `{"pack":"sky"}`, 5000).status() == 201
+    expect gets(ann, "moon", "#ff0000") and not gets(ann, "moon", "#0000ff")
+  })
+}
+
+test "a variant needs known artwork and a color, and is its buyer's to choose" {
+  with_server(() => {
+    sell_sky()
+    ann = buyer("ann")
+    for color in ["", "red", "#FF0000", "#ff000"] { expect ask(ann, "moon", color).status() == 400 }
+    expect is_refused(ask(ann, "fog", "#ff0000"), 404, "no_such_artwork")
+    expect is_refused(ask(buyer("bo"), "moon", "#ff0000"), 403, "not_your_account")
+    expect is_refused(
+      order("o1", `{"variant":{"artwork":"moon","color":"#0000ff"}}`, 200),
+      409,
+      "not_owned",
+    )
+  })
+}
+
+test "when three colors race for two variants, two are granted" {
+  with_server(() => {
+    sell_sky()
+    ann = buyer("ann")
+    expect order("o1", `{"pack":"night"}`, 3000).status() == 201
+    answers = simulate(only: [], () => tasks.map_index(3, i => gets(ann, "moon", "#00000{i}")))
+    expect answers.count(granted => granted) == 2
   })
 }

@@ -61,6 +61,7 @@ fn artwork_of(catalog: Catalog, item: Item) -> ArtworkIds {
     // It may have gone off sale since the buyer paid.
     :pack(id) => catalog.find_pack(id).artwork
     :renewal(artwork) => artwork
+    :variant(variant) => Set.of([variant.artwork])
   }
 }
 

@@ -1,4 +1,5 @@
 // Tests of the whole server, which find each route by themselves.
+import json
 import server/access_test { Customer }
 import server/request_search
 import server/scenarios
@@ -40,6 +41,9 @@ fn set_up_buyer(name: Str) -> Customer {
   }
 
   expect client.get("/buyers/{name}/releases/{name}-release").status() == 200
+  variant = json.object().put("artwork", "{name}-left").put("color", "#1a2b3c").finish()
+  expect client.post("/buyers/{name}/variants", variant).status() == 200
+  expect client.get("/buyers/{name}/packs/{name}-2/price").status() == 200
   Customer {
     people: [client],
     staff: [artist(), shop()],
@@ -50,7 +54,8 @@ fn set_up_buyer(name: Str) -> Customer {
       "POST /splits",
       "POST DELETE /bundles/*",
       "POST /releases/*",
-      "POST /buyers/*",
+      "POST /buyers/:buyer/key",
+      "POST /buyers/:buyer/orders/*",
     ],
   }
 }
@@ -64,6 +69,8 @@ test "each route keeps buyers apart" {
     // The catalog is public, and the answer comes from the asker's own account.
     :shared_input("GET /buyers/:buyer/releases/:id", "id"),
     :shared_input("GET /buyers/:buyer/packs/*", "id"),
+    :shared_input("GET /buyers/:buyer/artwork/:id/variants", "id"),
+    :shared_input("POST /buyers/:buyer/variants", "artwork"),
   ])
 }
 

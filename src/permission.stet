@@ -1,9 +1,9 @@
 // Answers a buyer who asks for something.
 import json { Json }
-import ./account { Account }
+import ./account { Account, Variant }
 import ./catalog { Catalog }
 import ./pricing { Quote }
-import ./values { Id }
+import ./values { Color, Id }
 
 // After a merge, a release may have some artwork that's the buyer's and some that isn't. They may
 // have `granted_artwork` even if the whole release isn't granted.
@@ -22,4 +22,51 @@ pub fn for_release(catalog: Catalog, account: Account, release_id: Str) -> Relea
   granted = missing_artwork.is_empty()
   quote = if granted { none } else { some(pricing.for_missing(catalog, account, missing_artwork)) }
   ReleaseAnswer { granted, granted_artwork, missing_artwork, quote }
+}
+
+// The colors that a buyer has chosen as the variants that come with one piece of artwork. They
+// outlast a refund, so that buying the artwork again doesn't bring new ones.
+pub data IncludedColors { colors: Set<Color> = Set() }
+
+pub data VariantAnswer is Json { granted: Bool, quote: Quote? }
+
+// Uses up an included variant only if the answer is yes. Variants don't need updates.
+pub fn for_variant(
+  catalog: Catalog,
+  account: Account,
+  edit included: IncludedColors,
+  variant: Variant,
+) -> VariantAnswer {
+  Variant { artwork, color } = variant
+  has_room = included.colors.size < catalog.find_artwork(artwork).included_variants
+  has_color = included.colors.has(color) or account.bought_colors(artwork).has(color)
+  is_owned = account.owns(artwork)
+  if is_owned and (has_color or has_room) {
+    if not has_color { included.colors.add(color) }
+    return VariantAnswer { granted: true, quote: none }
+  }
+
+  var lines = List<pricing.Line>()
+  if not is_owned {
+    lines = pricing.for_missing(catalog, account, Set.of([artwork])).lines
+  }
+
+  if not (has_color or has_room) { lines.push(pricing.variant_line(catalog, variant)) }
+  VariantAnswer { granted: false, quote: Quote(lines) }
+}
+
+pub data VariantList is Json { colors: Set<Color>, included_left: Int }
+
+pub fn list_variants(
+  catalog: Catalog,
+  account: Account,
+  included: IncludedColors,
+  artwork: Id,
+) -> VariantList {
+  included_left = catalog.find_artwork(artwork).included_variants - included.colors.size
+  if not account.owns(artwork) { return VariantList { colors: Set(), included_left: 0 } }
+  VariantList {
+    colors: Set.of(included.colors.keys() + account.bought_colors(artwork)),
+    included_left,
+  }
 }

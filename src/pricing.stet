@@ -1,7 +1,7 @@
 // What things cost a particular buyer.
 import error
 import json { Json }
-import ./account { Account, Item }
+import ./account { Account, Item, Variant }
 import ./catalog { ArtworkIds, Catalog, Pack }
 import ./values { Cents, Id }
 
@@ -40,6 +40,10 @@ fn line_without_credit(take item: Item, price_cents: Int) -> Line {
 fn renewal_line(catalog: Catalog, artwork: Set<Id>) -> Line? {
   price_cents = artwork.map(id => Int(catalog.find_artwork(id).renewal_cents)).sum()
   line_without_credit(:renewal(try ArtworkIds.of(artwork)), price_cents)
+}
+
+pub fn variant_line(catalog: Catalog, variant: Variant) -> Line {
+  line_without_credit(:variant(variant), catalog.find_artwork(variant.artwork).variant_cents)
 }
 
 pub fn for_pack(catalog: Catalog, account: Account, id: Id) -> Quote {

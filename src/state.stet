@@ -6,6 +6,7 @@ import server/store
 import ./access { artist_role, shop_role }
 import ./account { Account }
 import ./catalog { Catalog }
+import ./permission { IncludedColors }
 
 // Only the hash of a buyer's key is stored.
 pub data BuyerKey { hash: Text }
@@ -18,6 +19,7 @@ pub KeyIndexes is store.Indexes<Text, BuyerKey> {
 pub type State {
   pub catalog: Catalog = Catalog(),
   pub accounts: store.Table<Text, Private<Account>> = store.Table(),                  // by buyer
+  pub colors: store.Table<(Text, Text), Private<IncludedColors>> = store.Table(),     // and artwork
   pub keys: store.Table<Text, BuyerKey, store.InMemory, KeyIndexes> = store.Table(),  // by buyer
 }
 
@@ -33,7 +35,8 @@ pub State is saved_state.Stored {
   }
 
   fn rules(before: State, after: State, edit tx: Tx) {
-    State { catalog, accounts, keys } = after  // A new table won't compile until it's listed here.
+    // A new table won't compile until it's listed here.
+    State { catalog, accounts, colors, keys } = after
     catalog_rules(before.catalog, catalog, edit tx)
 
     by_right = accounts.all_changes(before.accounts, (buyer, _, later) => {
@@ -41,6 +44,12 @@ pub State is saved_state.Stored {
     })
 
     tx.guard_rule("only the staff change an account, and nobody removes one", by_right)
+
+    own_colors = colors.all_changes(before.colors, ((buyer, _), _, later) => {
+      (tx.role >= shop_role or tx.user_id == buyer) and later?.owner == buyer
+    })
+
+    tx.guard_rule("no other buyer chooses a buyer's colors, and nobody removes them", own_colors)
 
     keys_by_staff = keys.all_changes(before.keys, (_, _, _) => tx.role >= shop_role)
     tx.guard_rule("only the staff issue keys", keys_by_staff)

@@ -11,6 +11,11 @@ pub type Id = Text
 
 pub type Title = Text where not it.is_blank() and it.size <= 200, "must have 1 to 200 bytes"
 
+// It has only one spelling, so that the same color can't use up two variants.
+pub type Color = Text
+  where it.size == 7 and it.starts_with("#") and it.bytes[1..].all(c => c is '0'..='9' | 'a'..='f'),
+    "must be like #1a2b3c, in lower case"
+
 // An amount in the shop's one currency. One order may pay 500 prices, as when it renews a pack.
 pub type Cents = Int where 0 <= it <= 50_000_000_000
 pub type Price = Cents where it <= 100_000_000
