@@ -1,11 +1,12 @@
 // Tests of the whole server, which find each route by themselves.
 import json
+import tasks
 import server/access_test { Customer }
 import server/request_search
 import server/scenarios
 import ./scene {
-  artist, buyer, bundle_packs, order_json, pack_json, publish, sell_pack, shop, split_pack,
-  with_server,
+  artist, buyer, bundle_packs, order_json, pack_json, publish, is_refused, order, refund, upgrade,
+  sell_pack, shop, split_pack, with_server,
 }
 
 with scenarios
@@ -22,21 +23,16 @@ fn with_catalog(steps: fn()) {
 }
 
 fn set_up_buyer(name: Str) -> Customer {
-  // The test only tries a route that it can make work, so this shows it a split.
-  sell_pack("{name}-pair", 1000, ["{name}-left", "{name}-right"])
-  parts = [
-    pack_json("{name}-1", 600, ["{name}-left"]),
-    pack_json("{name}-2", 600, ["{name}-right"]),
-  ]
-  expect split_pack("{name}-pair", parts).status() == 201
-  expect publish("{name}-pair", "{name}-release", "2027-01-01").status() == 201
+  sell_pack("{name}-1", 600, ["{name}-left"])
+  sell_pack("{name}-2", 600, ["{name}-right"])
+  expect publish("{name}-1", "{name}-release", "2027-01-01").status() == 201
 
   client = buyer(name)
   report = order_json("{name}-order", "\{\"pack\":\"{name}-1\"}", 600).finish()
   expect shop().post("/buyers/{name}/orders", report).status() == 201
   renewal = order_json("{name}-renewal", `{"renewal":["dusk","moon"]}`, 1000).finish()
-  upgrade = order_json("{name}-upgrade", `{"pack":"all"}`, 1000).put("credit_cents", 3000).finish()
-  for body in [order_json("{name}-night", `{"pack":"night"}`, 3000).finish(), renewal, upgrade] {
+  bundle = order_json("{name}-upgrade", `{"pack":"all"}`, 1000).put("credit_cents", 3000).finish()
+  for body in [order_json("{name}-night", `{"pack":"night"}`, 3000).finish(), renewal, bundle] {
     expect shop().post("/buyers/{name}/orders", body).status() == 201
   }
 
@@ -44,6 +40,11 @@ fn set_up_buyer(name: Str) -> Customer {
   variant = json.object().put("artwork", "{name}-left").put("color", "#1a2b3c").finish()
   expect client.post("/buyers/{name}/variants", variant).status() == 200
   expect client.get("/buyers/{name}/packs/{name}-2/price").status() == 200
+
+  // The tests only try a route that they can make work, so this shows them a split.
+  sell_pack("{name}-pair", 1000, ["{name}-up", "{name}-down"])
+  parts = [pack_json("{name}-3", 600, ["{name}-up"]), pack_json("{name}-4", 600, ["{name}-down"])]
+  expect split_pack("{name}-pair", parts).status() == 201
   Customer {
     people: [client],
     staff: [artist(), shop()],
@@ -76,4 +77,56 @@ test "each route keeps buyers apart" {
 
 test "no sequence of requests breaks a rule" (seed: request_search.Seed) {
   request_search.run(with_catalog, seed, set_up_buyer)
+}
+
+test "a buyer can't read another's quotes, or send a report" {
+  with_catalog(() => {
+    bo = buyer("bo")
+    for path in ["packs/all/price", "packs/all/renewal", "releases/day-1", "artwork/sun/variants"] {
+      expect is_refused(bo.get("/buyers/ann/{path}"), 403, "not_your_account")
+    }
+
+    expect bo.post("/buyers/bo/orders", order_json("o1", `{"pack":"all"}`, 0).finish()).status()
+      == 403
+  })
+}
+
+test "neither the shop nor a buyer can change the catalog" {
+  with_catalog(() => {
+    posts = [
+      "/artwork", "/packs", "/merges", "/splits", "/bundles", "/packs/day/releases",
+      "/releases/day-1/repairs",
+    ]
+    for client in [shop(), buyer("ann")] {
+      for path in posts { expect client.post(path, "\{}").status() == 403 }
+      for path in ["/artwork/sun/prices", "/packs/day/price"] {
+        expect client.put(path, "\{}").status() == 403
+      }
+
+      expect client.delete("/bundles/all").status() == 403
+    }
+  })
+}
+
+// This runs many times, with a crash, a power loss or a disk's fault at each write and sync in
+// turn.
+test "whatever fails, an acknowledged report is kept, and a retry counts once" {
+  set_time_limit(120s)
+  with_catalog(() => {
+    expect order("o1", `{"pack":"night"}`, 3000).status() == 201
+    expect order("o2", `{"renewal":["moon"]}`, 500).status() == 201
+    (upgraded, refunded) =
+      simulate(() => tasks.all(() => upgrade("o3", "all", 1000, 3000), () => refund("o2")))
+
+    saved = shop().get("/buyers/ann")
+    if upgraded.end is :status(201) { expect saved.int_at("artwork.size") == 3 }
+    if refunded.end is :status(200) { expect saved.text_at("orders.1.status") == "refunded" }
+
+    was_saved = saved.int_at("orders.size") == 3
+    expect upgrade("o3", "all", 1000, 3000).status() == if was_saved { 200 } else { 201 }
+    expect refund("o2").status() == 200
+    ann = shop().get("/buyers/ann")
+    expect ann.int_at("orders.size") == 3
+    expect ann.text_at("artwork.1.updates_through") == "2028-03-01"
+  })
 }
