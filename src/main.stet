@@ -29,7 +29,7 @@ fn main() {
   host = settings.host("HOST") else "127.0.0.1"
   port = settings.port("PORT") else 8080
   staff = access.staff_tokens_from_env()
-  http_config = http.Config { max_body: 131_072, staff_role: access.shop_role }
+  http_config = http.Config { max_body: 1 << 20, staff_role: access.shop_role }
 
   // Check the settings first, since opening the data may upgrade it, and that can't be undone.
   http_config.validate(host)
