@@ -5,7 +5,7 @@ import json { Json }
 import time { Date }
 import server/store
 import ./catalog { ArtworkIds }
-import ./ledger { Ledger, Share }
+import ./ledger { Ledger, Share, credited_toward }
 import ./values { Cents, Color, Id }
 
 pub data Variant is Json { artwork: Id, color: Color }
@@ -34,6 +34,28 @@ pub const max_ordered_artwork = 20_000
 
 // The orders are in the sequence that they were reported.
 pub type Account { pub readonly orders: List<Order> = [], pub readonly ledger: Ledger = Ledger() }
+  // allow(slow-guard): `max_orders` and `max_ordered_artwork` keep it small.
+  // The ledger has every cent that was paid for a pack and not refunded, once, and no others.
+  claim every number, order in @orders {
+    @ledger.lots.sum(lot => if lot.order == number { lot.cents } else { 0 })
+      == if order.item is :pack(_) and order.status is not :refunded { order.paid_cents } else { 0 }
+  }
+  // allow(slow-guard): The same limits apply.
+  // An order that stands has all of its credit from those cents, and no other order has any.
+  claim every number, order in @orders {
+    @ledger.lots.sum(lot => if lot.credited_to is some(it) and it == number {
+      lot.cents
+    } else {
+      0
+    }) == if order.status is :standing { order.credit_cents } else { 0 }
+  }
+  claim every lot in @ledger.lots { lot.order < @orders.size }
+  claim every lot in @ledger.lots {
+    if lot.credited_to is some(number) {
+      number < @orders.size and @orders[number].status is :standing
+    }
+  }
+
 pub Account is store.Row
 
 pub fn Account.new() -> Account { Account {} }
@@ -45,7 +67,15 @@ pub fn Account.find_order(self, id: Str) -> read Order? {
 // `shares` are what later upgrades may take as credit.
 pub fn Account.add_order(edit self, take order: Order, shares: [Share]) {
   require @find_order(order.id) is none
+  require order.status is :standing
   require order.credit_cents <= @ledger.unspent(order.artwork)
+  require shares.sum(share => share.cents)
+    == if order.item is :pack(_) { order.paid_cents } else { 0 }
+  claim if succeeds {
+    identical(@orders, old @orders + [old order])
+  } else {
+    identical(self, old self)
+  }
 
   ordered_artwork = @orders.sum(earlier => earlier.artwork.size) + order.artwork.size
   if @orders.size >= max_orders or ordered_artwork > max_ordered_artwork {
@@ -70,8 +100,18 @@ pub fn Account.refund(edit self, id: Str) {
     }
   }
 
-  @ledger.withdraw(number)
   @ledger.free_credit(undone)
+  @ledger.withdraw(number)
+  prove every at, order in @orders {
+    credited_toward(@ledger.lots, at)
+      == if order.status is :standing { order.credit_cents } else { 0 }
+  } by {
+    prove credited_toward(@ledger.lots, at)
+      == if undone.has(at) { 0 } else { credited_toward((old @ledger).lots, at) }
+    prove (order.status is :standing)
+      == ((old @orders)[at].status is :standing and not undone.has(at))
+    prove order.credit_cents == (old @orders)[at].credit_cents
+  }
 }
 
 // ## Rights

@@ -19,8 +19,22 @@ pub Ledger is store.Row
 
 pub fn Ledger.new() -> Ledger { Ledger {} }
 
+pub spec fn paid_by(lots: [Lot], order: Int) -> Int {
+  lots.sum(lot => if lot.order == order { lot.cents } else { 0 })
+}
+
+pub spec fn credited_toward(lots: [Lot], upgrade: Int) -> Int {
+  lots.sum(lot => if lot.credited_to is some(it) and it == upgrade { lot.cents } else { 0 })
+}
+
+spec fn free_for(lots: [Lot], artwork: Set<Id>) -> Int {
+  lots.sum(lot => if lot.credited_to is none and artwork.has(lot.artwork) { lot.cents } else { 0 })
+}
+
 // What was paid for this artwork, and hasn't been credited toward anything.
 pub fn Ledger.unspent(self, artwork: Set<Id>) -> Int {
+  claim result == free_for(@lots, artwork) and result >= 0
+
   @lots.sum(lot => if lot.is_free_for(artwork) { lot.cents } else { 0 })
 }
 
@@ -28,6 +42,13 @@ pub fn Ledger.unspent(self, artwork: Set<Id>) -> Int {
 pub data Share { artwork: Id, cents: Cents }
 
 pub fn Ledger.deposit(edit self, order: OrderNumber, shares: [Share]) {
+  claim every n: Int {
+    paid_by(@lots, n)
+      == paid_by(old @lots, n) + if n == order { shares.sum(share => share.cents) } else { 0 }
+  }
+
+  claim every n: Int { credited_toward(@lots, n) == credited_toward(old @lots, n) }
+
   for share in shares {
     @lots.push(Lot { order, artwork: share.artwork, cents: share.cents })
   }
@@ -36,9 +57,24 @@ pub fn Ledger.deposit(edit self, order: OrderNumber, shares: [Share]) {
 // Credits the oldest unspent cents that were paid for this artwork.
 pub fn Ledger.spend(edit self, upgrade: OrderNumber, artwork: Set<Id>, amount: Cents) {
   require amount <= @unspent(artwork)
+  claim every n: Int { paid_by(@lots, n) == paid_by(old @lots, n) }
+  claim every n: Int {
+    credited_toward(@lots, n)
+      == credited_toward(old @lots, n) + if n == upgrade { amount } else { 0 }
+  }
+
+  claim free_for(@lots, artwork) == free_for(old @lots, artwork) - amount
 
   var lots = List<Lot>(), left = amount
-  for lot in @lots {
+  for at, lot in @lots {
+    invariant left == max(amount - free_for(@lots[..at], artwork), 0)
+    invariant free_for(lots, artwork) == free_for(@lots[..at], artwork) - (amount - left)
+    invariant every n: Int { paid_by(lots, n) == paid_by(@lots[..at], n) }
+    invariant every n: Int {
+      credited_toward(lots, n)
+        == credited_toward(@lots[..at], n) + if n == upgrade { amount - left } else { 0 }
+    }
+
     taken = if lot.is_free_for(artwork) { min(left, lot.cents) } else { 0 }
     if taken > 0 { lots.push(Lot { ..lot, cents: taken, credited_to: upgrade }) }
     if taken < lot.cents { lots.push(Lot { ..lot, cents: lot.cents - taken }) }
@@ -49,6 +85,14 @@ pub fn Ledger.spend(edit self, upgrade: OrderNumber, artwork: Set<Id>, amount: C
 }
 
 pub fn Ledger.upgrades_funded_by(self, order: OrderNumber) -> Set<OrderNumber> {
+  claim every lot in @lots {
+    if lot.order == order and lot.credited_to is some(upgrade) { result.has(upgrade) }
+  }
+
+  claim every n: OrderNumber {
+    result.has(n) == any lot in @lots { lot.order == order and lot.credited_to == n }
+  }
+
   var upgrades = Set<OrderNumber>()
   for lot in @lots {
     if lot.order == order and lot.credited_to is some(upgrade) { upgrades.add(upgrade) }
@@ -57,12 +101,39 @@ pub fn Ledger.upgrades_funded_by(self, order: OrderNumber) -> Set<OrderNumber> {
   upgrades
 }
 
-// The order's cents have gone back to the buyer.
-pub fn Ledger.withdraw(edit self, order: OrderNumber) { @lots.retain(lot => lot.order != order) }
-
 // These upgrades have been undone, so the cents that they took can be credited again.
 pub fn Ledger.free_credit(edit self, upgrades: Set<OrderNumber>) {
-  for edit lot in @lots {
+  claim @lots.size == (old @lots).size
+  claim every at, lot in @lots {
+    earlier = (old @lots)[at]
+    is_freed = earlier.credited_to is some(upgrade) and upgrades.has(upgrade)
+    lot.order == earlier.order
+      and lot.credited_to == if is_freed { none } else { earlier.credited_to }
+  }
+
+  claim every n: Int { paid_by(@lots, n) == paid_by(old @lots, n) }
+  claim every n: OrderNumber {
+    credited_toward(@lots, n) == if upgrades.has(n) { 0 } else { credited_toward(old @lots, n) }
+  }
+
+  for at, edit lot in @lots {
+    invariant every n: OrderNumber {
+      credited_toward(@lots[..at], n)
+        == if upgrades.has(n) { 0 } else { credited_toward((old @lots)[..at], n) }
+    }
+
     if lot.credited_to is some(upgrade) and upgrades.has(upgrade) { lot.credited_to = none }
   }
+}
+
+// The order's cents have gone back to the buyer, so no upgrade may still be counting on them.
+pub fn Ledger.withdraw(edit self, order: OrderNumber) {
+  proved require every lot in @lots { lot.order != order or lot.credited_to is none }
+  claim every n: Int {
+    paid_by(@lots, n) == if n == order { 0 } else { paid_by(old @lots, n) }
+  }
+
+  claim every n: Int { credited_toward(@lots, n) == credited_toward(old @lots, n) }
+
+  @lots.retain(lot => lot.order != order)
 }
