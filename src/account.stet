@@ -77,6 +77,20 @@ pub fn Account.add_order(edit self, take order: Order, shares: [Share]) {
     identical(self, old self)
   }
 
+  // A new order never takes anything away.
+  claim every artwork: Text, date: Date {
+    if entitles(old @orders, artwork, date) { entitles(@orders, artwork, date) }
+  }
+
+  // A pack, or a renewal of what's owned, gives every release up to a year after it was bought.
+  claim every artwork in (old order).artwork, date: Date {
+    adds_updates = (old order).item is :pack(_)
+      or ((old order).item is :renewal(_) and has_bought(old @orders, artwork))
+    if succeeds and adds_updates and date <= year_after((old order).purchased_on) {
+      entitles(@orders, artwork, date)
+    }
+  }
+
   ordered_artwork = @orders.sum(earlier => earlier.artwork.size) + order.artwork.size
   if @orders.size >= max_orders or ordered_artwork > max_ordered_artwork {
     fail error.conflict("This buyer has too many orders.", code: "too_many_orders")
@@ -89,6 +103,18 @@ pub fn Account.add_order(edit self, take order: Order, shares: [Share]) {
 
 // Refunding an order again changes nothing.
 pub fn Account.refund(edit self, id: Str) {
+  claim if succeeds {
+    any order in @orders { order.id == id and order.status is :refunded }
+  }
+
+  // It touches only that order, and the upgrades that it was credited toward.
+  claim @orders.size == (old @orders).size
+  claim every at, order in old @orders {
+    identical(@orders[at], order) or order.id == id or any lot in (old @ledger).lots {
+      lot.credited_to == at and (old @orders)[lot.order].id == id
+    }
+  }
+
   number = @orders.find_where(order => order.id == id)
     else fail error.new(404, "There's no such order.", code: "no_such_order")
 
@@ -116,14 +142,35 @@ pub fn Account.refund(edit self, id: Str) {
 
 // ## Rights
 
+pub spec fn has_bought(orders: [Order], artwork: Str) -> Bool {
+  any order in orders {
+    order.status is :standing and order.item is :pack(_) and order.artwork.has(artwork)
+  }
+}
+
+spec fn paid_through(orders: [Order], artwork: Str) -> Date? {
+  last = orders.last() else return none
+  last.extend_updates(artwork, paid_through(orders[..orders.size - 1], artwork))
+}
+
+pub spec fn entitles(orders: [Order], artwork: Str, date: Date) -> Bool {
+  has_bought(orders, artwork) and paid_through(orders, artwork) is some(through) and date <= through
+}
+
 fn Order.applies_to(self, artwork: Str) -> Bool { @status is :standing and @artwork.has(artwork) }
 
 fn Order.gives(self, artwork: Str) -> Bool { @item is :pack(_) and @applies_to(artwork) }
 
-pub fn Account.owns(self, artwork: Str) -> Bool { @orders.any(order => order.gives(artwork)) }
+pub fn Account.owns(self, artwork: Str) -> Bool {
+  claim result == has_bought(@orders, artwork)
+
+  @orders.any(order => order.gives(artwork))
+}
 
 // Whether the buyer may have the artwork as it was released on that date.
 pub fn Account.is_entitled(self, artwork: Str, date: Date) -> Bool {
+  claim result == entitles(@orders, artwork, date)
+
   @updates_through(artwork) is some(through) and date <= through
 }
 
@@ -144,9 +191,16 @@ pub fn Account.bought_colors(self, artwork: Str) -> List<Color> {
 
 // Returns the last day whose releases of the artwork are the buyer's, or none if they don't own it.
 pub fn Account.updates_through(self, artwork: Str) -> Date? {
+  claim result == if has_bought(@orders, artwork) { paid_through(@orders, artwork) } else { none }
+
   if not @owns(artwork) { return none }
   var through: Date? = none
-  for order in @orders { through = order.extend_updates(artwork, through) }
+  for at, order in @orders {
+    invariant through == paid_through(@orders[..at], artwork)
+
+    through = order.extend_updates(artwork, through)
+  }
+
   through
 }
 
@@ -167,4 +221,13 @@ fn later(a: Date?, b: Date) -> Date {
 const last_date = Date { year: 9999, month: 12, day: 31 }
 
 // No release can be dated after `last_date`, so updates through it are as good as any later ones.
-fn year_after(date: Date) -> Date { date.plus_months(12) else last_date }
+fn year_after(date: Date) -> Date {
+  claim result >= date
+  claim if date.year < 9999 {
+    result.year == date.year + 1
+      and result.month == date.month
+      and result.day == if date.month == 2 and date.day == 29 { 28 } else { date.day }
+  }
+
+  date.plus_months(12) else last_date
+}

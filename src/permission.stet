@@ -1,6 +1,6 @@
 // Answers a buyer who asks for something.
 import json { Json }
-import ./account { Account, Variant }
+import ./account { Account, Variant, entitles, has_bought }
 import ./catalog { Catalog }
 import ./pricing { Quote }
 import ./values { Color, Id }
@@ -15,6 +15,24 @@ pub data ReleaseAnswer is Json {
 }
 
 pub fn for_release(catalog: Catalog, account: Account, release_id: Str) -> ReleaseAnswer {
+  // The answer rests on the buyer's orders, the pack's artwork and the release's date, and on
+  // nothing else.
+  claim if succeeds {
+    catalog.releases.row(release_id) is some(release)
+      and catalog.packs.row(release.pack) is some(pack)
+      and result.granted
+        == pack.artwork.all(id => entitles(account.orders, id, release.counts_as_of))
+      and every id: Id {
+        result.granted_artwork.has(id)
+          == (pack.artwork.has(id) and entitles(account.orders, id, release.counts_as_of))
+      }
+  }
+
+  claim if catalog.releases.row(release_id) is some(release)
+      and catalog.packs.row(release.pack) is some(pack) {
+    if pack.artwork.all(id => entitles(account.orders, id, release.counts_as_of)) { succeeds }
+  }
+
   release = catalog.find_release(release_id)
   artwork = catalog.find_pack(release.pack).artwork
   granted_artwork = artwork.filter(id => account.is_entitled(id, release.counts_as_of))
@@ -37,6 +55,23 @@ pub fn for_variant(
   edit included: IncludedColors,
   variant: Variant,
 ) -> VariantAnswer {
+  // A variant is only granted to an owner, who has paid for it or has it as an included one.
+  claim if succeeds and result.granted {
+    has_bought(account.orders, variant.artwork)
+      and (included.colors.has(variant.color) or any order in account.orders {
+        order.status is :standing
+          and order.artwork.has(variant.artwork)
+          and order.item is :variant(it)
+          and it.color == variant.color
+      })
+  }
+
+  // An included one is never lost, and one is only added while there's room.
+  claim every color in old included.colors { included.colors.has(color) }
+  claim included.colors.size == (old included.colors).size
+    or (catalog.artwork.row(variant.artwork) is some(piece)
+      and included.colors.size <= piece.included_variants)
+
   Variant { artwork, color } = variant
   has_room = included.colors.size < catalog.find_artwork(artwork).included_variants
   has_color = included.colors.has(color) or account.bought_colors(artwork).has(color)

@@ -23,6 +23,10 @@ pub fn Quote.new(take lines: List<Line>) -> Quote {
 }
 
 fn pack_line(account: Account, id: Id, pack: Pack) -> Line {
+  // The shop never has to pay the buyer, and the buyer never pays over the pack's price.
+  claim 0 <= result.due_cents <= pack.price_cents
+  claim result.due_cents + result.credit_cents == pack.price_cents
+
   credit_cents = credit_toward(account, pack)
   Line {
     item: :pack(id),
