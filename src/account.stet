@@ -140,6 +140,19 @@ pub fn Account.refund(edit self, id: Str) {
   }
 }
 
+// Whether this account has all the orders of an earlier version, with no change but being undone.
+pub fn Account.continues(self, earlier: Account) -> Bool {
+  if @orders.size < earlier.orders.size { return false }
+  for at, was in earlier.orders {
+    order = @orders[at]
+    if order == was { continue }
+    is_undone = order.status is :refunded or (order.status is :voided and was.status is :standing)
+    if not is_undone or Order { ..copy order, status: was.status } != was { return false }
+  }
+
+  true
+}
+
 // ## Rights
 
 pub spec fn has_bought(orders: [Order], artwork: Str) -> Bool {

@@ -14,8 +14,13 @@ import ./catalog_routes
 import ./shop_routes
 import ./state { database }
 
-// An account can only be read through a Viewer, and these two have claims about who gets one.
-claim never uses private_rows.read_as except [access.viewer_for, access.writer_for]
+// Only the rules can read an account without a Viewer, and the two functions that make one have
+// claims about who gets it.
+claim never uses private_rows.read_as except [
+  access.viewer_for,
+  access.writer_for,
+  state.State.rules,
+]
 
 fn add_routes(edit router: http.Router<Text>) {
   catalog_routes.add_routes(edit router)

@@ -43,16 +43,37 @@ pub State is saved_state.Stored {
       tx.role >= shop_role and later?.owner == buyer
     })
 
-    tx.guard_rule("only the staff change an account, and nobody removes one", by_right)
+    kept_by_right =
+      tx.keeps_rule("only the staff change an account, and nobody removes one", by_right)
+    proved require kept_by_right
+
+    orders_are_kept = accounts.all_changes(before.accounts, (buyer, earlier, later) => {
+      reader = private_rows.read_as(buyer)
+      was = earlier?.read(reader) else return true
+      later?.read(reader) is some(account) and account.continues(was)
+    })
+
+    tx.guard_rule("an order is never lost or rewritten, and a refund is final", orders_are_kept)
 
     own_colors = colors.all_changes(before.colors, ((buyer, _), _, later) => {
       (tx.role >= shop_role or tx.user_id == buyer) and later?.owner == buyer
     })
 
-    tx.guard_rule("no other buyer chooses a buyer's colors, and nobody removes them", own_colors)
+    kept_own_colors =
+      tx.keeps_rule("no other buyer chooses a buyer's colors, and nobody removes them", own_colors)
+    proved require kept_own_colors
+
+    colors_fit = colors.all_changes(before.colors, ((buyer, artwork_id), _, later) => {
+      later?.read(private_rows.read_as(buyer)) is some(included)
+        and catalog.artwork.get(artwork_id) is some(artwork)
+        and included.colors.size <= artwork.included_variants
+    })
+
+    tx.guard_rule("nobody has more included variants than the artwork comes with", colors_fit)
 
     keys_by_staff = keys.all_changes(before.keys, (_, _, _) => tx.role >= shop_role)
-    tx.guard_rule("only the staff issue keys", keys_by_staff)
+    kept_keys_by_staff = tx.keeps_rule("only the staff issue keys", keys_by_staff)
+    proved require kept_keys_by_staff
   }
 }
 
@@ -68,13 +89,16 @@ fn catalog_rules(before: Catalog, after: Catalog, edit tx: Tx) {
     earlier is none or later?.included_variants == earlier?.included_variants
   })
 
-  tx.guard_rule("artwork is never removed, and keeps its number of variants", artwork_is_kept)
+  kept_artwork =
+    tx.keeps_rule("artwork is never removed, and keeps its number of variants", artwork_is_kept)
+  proved require kept_artwork
 
   packs_are_kept = packs.all_changes(before.packs, (_, earlier, later) => {
     earlier is none or later?.artwork == earlier?.artwork
   })
 
-  tx.guard_rule("a pack is never removed, and keeps its artwork", packs_are_kept)
+  kept_packs = tx.keeps_rule("a pack is never removed, and keeps its artwork", packs_are_kept)
+  proved require kept_packs
 
   stays_on_sale = packs.all_old_rows(before.packs, pack => {
     pack.artwork.all(id => packs.count_by(it => it.home, id) > 0)
@@ -82,7 +106,9 @@ fn catalog_rules(before: Catalog, after: Catalog, edit tx: Tx) {
 
   tx.guard_rule("artwork that has been in a pack stays on sale", stays_on_sale)
 
-  tx.guard_rule("a release never changes", releases.all_old_rows(before.releases, _ => false))
+  kept_releases =
+    tx.keeps_rule("a release never changes", releases.all_old_rows(before.releases, _ => false))
+  proved require kept_releases
 
   repairs_match = releases.all_changes(before.releases, (_, _, later) => {
     repair = later else return true
@@ -92,5 +118,7 @@ fn catalog_rules(before: Catalog, after: Catalog, edit tx: Tx) {
       and repaired.counts_as_of == repair.counts_as_of
   })
 
-  tx.guard_rule("a repair counts as the release that it repairs", repairs_match)
+  kept_repairs_match =
+    tx.keeps_rule("a repair counts as the release that it repairs", repairs_match)
+  proved require kept_repairs_match
 }

@@ -1,0 +1,98 @@
+// These tests break the rules in `State.rules` on purpose. The routes never do, so nothing else
+// would notice if a rule were weakened. Catalog's own methods can't break the rules on its tables,
+// so those tests put another history's catalog in its place.
+import time { Date }
+import ./catalog { Artwork, Listing, VariantCount }
+import ./checkout { Report }
+import ./values { Color, Id }
+
+const march = Date { year: 2027, month: 3, day: 1 }
+
+fn artwork_with(included_variants: VariantCount) -> Artwork {
+  Artwork {
+    title: "A",
+    kind: :theme,
+    worth_cents: 1,
+    included_variants,
+    renewal_cents: 5,
+    variant_cents: 2,
+  }
+}
+
+fn catalog_with(
+  included_variants: VariantCount = 1,
+  packed: Id = "moon",
+  released_on: Date = march,
+) -> Catalog {
+  var made = Catalog()
+  for id in [Id("moon"), "sun"] { made.add_artwork(id, artwork_with(included_variants)) }
+  made.add_pack(Listing { id: "night", title: "N", price_cents: 30 }, Set.of([packed]))
+  made.add_release("v1", "night", released_on)
+  made
+}
+
+fn anns_account(is_refunded: Bool, paid_cents: values.Cents = 30) -> Private<Account> {
+  var made = Account()
+  report = Report { id: "o1", item: :pack("night"), paid_cents }
+  _ = checkout.record(catalog_with(), edit made, report, march.start_of_day())
+  if is_refunded { made.refund("o1") }
+  Private("ann", made)
+}
+
+// Returns the name of the rule that stops this edit, or "" if none does.
+fn stopped_by(user_id: Str, role: Int, make_edit: fn(edit State)) -> Text {
+  var before = State { catalog: catalog_with() }
+  before.accounts.put("ann", anns_account(is_refunded: true))
+  var after = copy before, tx = saved_state.fake_tx(user_id, Moment.epoch(), role)
+  make_edit(edit after)
+  saved_state.run_rules(before, after, edit tx)
+  if tx.broken_rule is some(broken) { "{broken.text()}" } else { "" }
+}
+
+fn stops_artist(make_edit: fn(edit State)) -> Text {
+  stopped_by("artist:mira", artist_role, make_edit)
+}
+
+test "only the artist changes the catalog" {
+  expect stops_artist(state => state.catalog.reprice_pack("night", 1)) == ""
+  expect stopped_by("shop:till", shop_role, state => state.catalog.reprice_pack("night", 1))
+    .contains("only the artist")
+}
+
+test "the artist can't rewrite what buyers' rights rest on" {
+  expect stops_artist(state => state.catalog = catalog_with(included_variants: 0))
+    .contains("number of variants")
+  expect stops_artist(state => state.catalog = catalog_with(packed: "sun"))
+    .contains("keeps its artwork")
+  expect stops_artist(state => state.catalog = catalog_with(released_on: march.with_day(2)))
+    .contains("a release never changes")
+}
+
+test "a buyer can't change an account or a key" {
+  expect stopped_by("bo", 0, state => state.accounts.put("bo", Private("bo", Account())))
+    .contains("only the staff change")
+  expect stopped_by("bo", 0, state => state.keys.put("ann", BuyerKey { hash: "00" }))
+    .contains("only the staff issue")
+}
+
+test "nobody loses or rewrites an order, or takes back a refund" {
+  expect stops_artist(state => state.accounts.remove("ann")).contains("nobody removes")
+  for changed in [
+    Private("ann", Account()),
+    anns_account(true, paid_cents: 29),
+    anns_account(false),
+  ] {
+    expect stops_artist(state => state.accounts.put("ann", changed)).contains("never lost")
+  }
+}
+
+fn choose(edit state: State, colors: [Color]) {
+  state.colors.put(("ann", "moon"), Private("ann", IncludedColors { colors: Set.of(colors) }))
+}
+
+test "a buyer chooses only their own colors, up to the limit" {
+  expect stopped_by("ann", 0, state => choose(edit state, ["#000001"])) == ""
+  expect stopped_by("bo", 0, state => choose(edit state, ["#000001"])).contains("no other buyer")
+  expect stopped_by("ann", 0, state => choose(edit state, ["#000001", "#000002"]))
+    .contains("more included variants")
+}
