@@ -30,17 +30,45 @@ pub fn Buyer.owns(self, artwork: Text) -> Bool {
   @purchases.any(purchase => purchase.bought is :pack and purchase.counts_for(artwork))
 }
 
-// Some purchase's year has to reach the release, with a year more for each renewal since.
-pub fn Buyer.may_have(self, artwork: Text, month: Int) -> Bool {
-  if not @owns(artwork) { return false }
+// Each purchase reaches a year ahead, and a year more for each renewal since. The furthest counts.
+pub fn Buyer.last_month(self, artwork: Text) -> Int? {
+  if not @owns(artwork) { return none }
+  var reached = List<Int>()
   for at, purchase in @purchases {
     if purchase.bought is :color(_) or not purchase.counts_for(artwork) { continue }
     renewals =
       @purchases[at + 1..].count(next => next.bought is :renewal and next.counts_for(artwork))
-    if month <= purchase.month + 12 * (1 + renewals) { return true }
+    reached.push(purchase.month + 12 * (1 + renewals))
   }
 
-  false
+  reached.max()
+}
+
+pub fn Buyer.may_have(self, artwork: Text, month: Int) -> Bool {
+  @last_month(artwork) is some(last) and month <= last
+}
+
+pub data Offer { artwork: List<Text>, price: Int, is_bundle: Bool }
+
+// Each renewal costs 4.
+fn Buyer.cost(self, bought: [Offer], missing: [Text]) -> Int {
+  bought.sum(offer => offer.price - @credit(offer.artwork, offer.price))
+    + 4 * missing.count(id => not bought.any(offer => offer.artwork.has(id)))
+}
+
+pub fn Buyer.price_of(self, missing: [Text], on_sale: [Offer]) -> Int {
+  lacking = missing.filter(id => not @owns(id))
+  var price = @cost(
+    on_sale.filter(offer => not offer.is_bundle and lacking.any(id => offer.artwork.has(id))),
+    missing,
+  )
+  for offer in on_sale {
+    if offer.is_bundle and not lacking.is_empty() and lacking.all(id => offer.artwork.has(id)) {
+      price = min(price, @cost([offer], missing))
+    }
+  }
+
+  price
 }
 
 pub fn Buyer.credit(self, artwork: [Text], price: Int) -> Int {

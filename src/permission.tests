@@ -5,7 +5,7 @@ import time { Date }
 import ./account { Item }
 import ./catalog { Artwork, ArtworkIds, Listing, PackIds, Part, Parts }
 import ./checkout { Report }
-import ./model { Bought, Buyer, Purchase }
+import ./model { Bought, Buyer, Offer, Purchase }
 
 // Chooses among whatever there is by then.
 type Pick = Int where 0 <= it < 12
@@ -62,7 +62,14 @@ fn new_world() -> World {
   world.catalog.add_pack(world.listing(25), artwork_of(pieces[..2]))
   world.catalog.add_pack(world.listing(19), artwork_of(pieces[2..4]))
   world.catalog.add_pack(world.listing(10), artwork_of(pieces[4..]))
-  for step in [Step.bundle(0, 1, 35), :bundle(0, 2, 28), :release(0), :release(1), :release(2)] {
+  for step in [
+    Step.bundle(0, 1, 35),
+    :bundle(0, 2, 28),
+    :release(0),
+    :release(1),
+    :release(2),
+    :release(3),
+  ] {
     world.play(step)
   }
 
@@ -78,9 +85,11 @@ fn World.listing(edit self, price_cents: SmallPrice) -> Listing {
   Listing { id: @new_id(), title: "P", price_cents }
 }
 
-fn World.today(self) -> Date {
-  Date.of(2020 + @month / 12, 1 + @month % 12, 15) else panic("no date")
+fn date_in(month: Int) -> Date {
+  Date.of(2020 + month / 12, 1 + month % 12, 15) else panic("no date")
 }
+
+fn World.today(self) -> Date { date_in(@month) }
 
 fn World.on_sale(self, pick: Pick) -> Id {
   ids = @catalog.packs.all().keys().filter(id => @catalog.packs.get(id)?.is_on_sale == true)
@@ -187,10 +196,24 @@ fn World.play(edit self, step: Step) {
 }
 
 fn World.expect_agreement(self) {
+  for id in pieces {
+    expect @account.updates_through(id) == @buyer.last_month(id).map(month => date_in(month))
+  }
+
+  on_sale = @catalog.packs.all().values().filter(pack => pack.is_on_sale).map(pack => {
+    Offer {
+      artwork: texts(pack.artwork),
+      price: pack.price_cents,
+      is_bundle: pack.origin is :bundle,
+    }
+  })
+
   for release in @published {
     answer = for_release(@catalog, @account, release.id)
     expect texts(answer.granted_artwork)
       == release.artwork.filter(id => @buyer.may_have(id, release.month))
+    expect (answer.quote?.due_cents else 0)
+      == @buyer.price_of(texts(answer.missing_artwork), on_sale)
     expect answer.granted == release.artwork.all(id => @buyer.may_have(id, release.month))
   }
 
