@@ -116,12 +116,7 @@ pub fn Ledger.free_credit(edit self, upgrades: Set<OrderNumber>) {
     credited_toward(@lots, n) == if upgrades.has(n) { 0 } else { credited_toward(old @lots, n) }
   }
 
-  for at, edit lot in @lots {
-    invariant every n: OrderNumber {
-      credited_toward(@lots[..at], n)
-        == if upgrades.has(n) { 0 } else { credited_toward((old @lots)[..at], n) }
-    }
-
+  for edit lot in @lots {
     if lot.credited_to is some(upgrade) and upgrades.has(upgrade) { lot.credited_to = none }
   }
 }
