@@ -217,6 +217,13 @@ pub fn Catalog.add_release(edit self, id: Id, pack: Id, released_on: Date) {
 }
 
 pub fn Catalog.add_repair(edit self, id: Id, repaired_id: Id, released_on: Date) {
+  claim if succeeds {
+    (old @releases).row(repaired_id) is some(original)
+      and @releases.row(id) is some(repair)
+      and repair.pack == original.pack
+      and repair.counts_as_of == original.counts_as_of
+  }
+
   repaired = @find_release(repaired_id)
   if released_on < repaired.released_on {
     fail error.conflict("A repair can't come before what it repairs.", code: "repair_too_early")

@@ -45,6 +45,7 @@ pub fn record(catalog: Catalog, edit account: Account, report: Report, now: Mome
     credit_cents: report.credit_cents,
   }
 
+  // allow(slow-guard): Its checks make one pass over an account, and saving that costs more.
   account.add_order(order, shares_of(catalog, account, order))
   :recorded
 }

@@ -63,6 +63,11 @@ pub fn Ledger.spend(edit self, upgrade: OrderNumber, artwork: Set<Id>, amount: C
       == credited_toward(old @lots, n) + if n == upgrade { amount } else { 0 }
   }
 
+  claim every lot in @lots {
+    lot.credited_to == upgrade
+      or any earlier in old @lots { earlier.credited_to == lot.credited_to }
+  }
+
   claim free_for(@lots, artwork) == free_for(old @lots, artwork) - amount
 
   var lots = List<Lot>(), left = amount
