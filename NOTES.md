@@ -23,3 +23,51 @@ SPEC.md is a short brief. Each of these is decided as it says here, and the owne
 6. Nobody has more color variants than their artwork includes, plus those that they've paid for.
 7. Only the artist changes the catalog, only the shop or the artist reports orders, and no other
    buyer can see or change what's mine.
+
+## Other rules
+**Updates**
+- A purchase gives all earlier releases, and those up to and including its anniversary. February 29's
+  anniversary is February 28.
+- A renewal adds a year to the updates that are left. After a lapse it runs from its own date, and
+  also gives the releases that were missed.
+- A pack with artwork that the buyer already owns gives that a year from the new date, unless it has
+  longer already.
+- Orders count in the sequence that they're reported, so report old ones oldest first. An order or a
+  release may be dated in the past, but not in the future.
+- A renewal or a bought variant gives nothing while its artwork isn't owned, as after a refund. It
+  counts again if the artwork is bought again.
+
+**Credit and prices**
+- Credit is what was really paid for packs, and never expires. Renewals and variants earn none.
+- A payment is shared by `worth_cents` among the artwork that it added, or among all of the pack's if
+  it added none. A share is only credited toward a pack that has its artwork, oldest first.
+- A pack only gets credit if it has some artwork that the buyer lacks, and no more than its price.
+  The rest stays for later.
+- An upgrade that's refunded or voided gives back the credit that it took from purchases that weren't
+  refunded. Those cents can then go toward one other upgrade.
+- A quote for a release takes the artwork that the buyer lacks from the packs that it's in today, or
+  from one bundle that has all of it if that's cheaper. It renews whatever else has lapsed.
+- The shop may report any amount as paid, and less credit than was quoted. It may report a pack that's
+  off sale, or something that the buyer already has, but not a renewal or a variant of artwork that
+  they don't own.
+- An order's id only has to be unique for its buyer.
+
+**Variants**
+- A variant is one color of one piece of artwork, and doesn't need current updates.
+- An included variant can't be swapped for another color. Renewing, or buying the artwork again, brings
+  no more of them.
+
+**The catalog**
+- Each piece of artwork is in one pack that's on sale, and in any bundles. To add artwork to a pack,
+  put it in a new one and merge them.
+- A merge or a split takes the old packs off sale, and their ids aren't used again. They can still
+  have releases and repairs.
+- A bundle keeps the artwork that its packs had when it was made. It can't be merged or split, and
+  it's the only kind of pack that can be withdrawn.
+
+**Limits**
+- An id has up to 64 letters, digits, dashes, underscores or dots, and a title up to 200 bytes.
+- A price is at most 100,000,000 cents, and a piece of artwork includes at most 100 variants.
+- A pack has at most 500 pieces, and a piece is in at most 100 bundles that are on sale.
+- A buyer has at most 1,000 orders, which name at most 20,000 pieces in all, counting refunded ones.
+  Past that, a report gets 409 `too_many_orders`, even if it was quoted.
