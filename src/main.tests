@@ -76,6 +76,7 @@ test "each route keeps buyers apart" {
 }
 
 test "no sequence of requests breaks a rule" (seed: request_search.Seed) {
+  set_time_limit(120s)
   request_search.run(with_catalog, seed, set_up_buyer)
 }
 
