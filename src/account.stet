@@ -127,6 +127,14 @@ pub fn Account.refund(edit self, id: Str) {
   }
 
   @ledger.free_credit(undone)
+
+  // Only the upgrades that still stand have any cents now.
+  prove every lot in @ledger.lots {
+    if lot.credited_to is some(upgrade) {
+      upgrade < @orders.size and @orders[upgrade].status is :standing
+    }
+  }
+
   @ledger.withdraw(number)
   prove every at, order in @orders {
     credited_toward(@ledger.lots, at)
