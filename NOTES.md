@@ -41,6 +41,8 @@ SPEC.md is a short brief. Each of these is decided as it says here, and the owne
 - Credit is what was really paid for packs, and never expires. Renewals and variants earn none.
 - A payment is shared by `worth_cents` among the artwork that it added, or among all of the pack's if
   it added none. A share is only credited toward a pack that has its artwork, oldest first.
+- Shares are rounded down. The odd cents go to those that lost the most by that, and in a tie to the
+  piece that's earlier in the pack.
 - A pack only gets credit if it has some artwork that the buyer lacks, and no more than its price.
   The rest stays for later.
 - An upgrade that's refunded or voided gives back the credit that it took from purchases that weren't

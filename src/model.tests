@@ -1,6 +1,13 @@
 // A slow model of one buyer's rights and credit, written from SPEC.md and NOTES.md. It calls none
-// of the service's code. Time is in months, every piece of artwork is worth the same, and each cent
-// is an object of its own.
+// of the service's code. Time is in months, and each cent is an object of its own.
+
+// They're small, so that ties and odd cents are common.
+pub type SmallWorth = Int where 1 <= it <= 7
+pub type SmallFee = Int where 0 <= it <= 9
+pub type FewVariants = Int where 0 <= it <= 2
+
+// What the artist has set for one piece of artwork.
+pub data Terms { worth: SmallWorth, included: FewVariants, renewal: SmallFee, variant: SmallFee }
 
 pub type Bought = pack | renewal | color(Text)
 
@@ -15,12 +22,13 @@ pub data Purchase {
 data Cent { purchase: Int, artwork: Text, spent_on: Int? = none }
 
 pub type Buyer {
+  pub terms: Map<Text, Terms>,
   pub readonly purchases: List<Purchase> = [],
   cents: List<Cent> = [],
   free_colors: Set<(Text, Text)> = Set(),
 }
 
-pub fn Buyer.new() -> Buyer { Buyer {} }
+pub fn Buyer.new(take terms: Map<Text, Terms>) -> Buyer { Buyer { terms } }
 
 fn Purchase.counts_for(self, artwork: Text) -> Bool {
   not @is_refunded and not @is_voided and @artwork.has(artwork)
@@ -50,10 +58,13 @@ pub fn Buyer.may_have(self, artwork: Text, month: Int) -> Bool {
 
 pub data Offer { artwork: List<Text>, price: Int, is_bundle: Bool }
 
-// Each renewal costs 4.
+pub fn Buyer.renewal_price(self, artwork: [Text]) -> Int {
+  artwork.sum(id => Int(@terms[id].renewal))
+}
+
 fn Buyer.cost(self, bought: [Offer], missing: [Text]) -> Int {
   bought.sum(offer => offer.price - @credit(offer.artwork, offer.price))
-    + 4 * missing.count(id => not bought.any(offer => offer.artwork.has(id)))
+    + @renewal_price(missing.filter(id => not bought.any(offer => offer.artwork.has(id))))
 }
 
 pub fn Buyer.price_of(self, missing: [Text], on_sale: [Offer]) -> Int {
@@ -71,9 +82,24 @@ pub fn Buyer.price_of(self, missing: [Text], on_sale: [Offer]) -> Int {
   price
 }
 
+pub fn Buyer.unspent(self, artwork: [Text]) -> Int {
+  @cents.count(cent => cent.spent_on is none and artwork.has(cent.artwork))
+}
+
 pub fn Buyer.credit(self, artwork: [Text], price: Int) -> Int {
-  if artwork.all(id => @owns(id)) { return 0 }
-  min(price, @cents.count(cent => cent.spent_on is none and artwork.has(cent.artwork)))
+  if artwork.all(id => @owns(id)) { 0 } else { min(price, @unspent(artwork)) }
+}
+
+// Hands out one cent at a time, each to the first of the pieces that are furthest below their due.
+fn Buyer.shares(self, artwork: [Text], paid: Int) -> List<Int> {
+  whole = artwork.sum(id => Int(@terms[id].worth))
+  var shares = List.filled(artwork.size, 0)
+  for _ in 0..paid {
+    owed = List.filled_by(artwork.size, at => paid * @terms[artwork[at]].worth - shares[at] * whole)
+    shares[owed.find_where(each => each == owed.max()) else panic("there's some artwork")] += 1
+  }
+
+  shares
 }
 
 pub fn Buyer.buy(edit self, take purchase: Purchase, paid: Int, credit: Int) {
@@ -87,10 +113,8 @@ pub fn Buyer.buy(edit self, take purchase: Purchase, paid: Int, credit: Int) {
   if purchase.bought is :pack {
     added = purchase.artwork.filter(id => not @owns(id))
     paid_for = if added.is_empty() { copy purchase.artwork } else { added }
-    for at, artwork in paid_for {
-      for cent in 0..paid {
-        if cent % paid_for.size == at { @cents.push(Cent { purchase: number, artwork }) }
-      }
+    for at, share in @shares(paid_for, paid) {
+      for _ in 0..share { @cents.push(Cent { purchase: number, artwork: paid_for[at] }) }
     }
   }
 
@@ -112,13 +136,27 @@ pub fn Buyer.refund(edit self, number: Int) {
   }
 }
 
-// Each piece of artwork includes one variant.
+pub fn Buyer.included_left(self, artwork: Text) -> Int {
+  @terms[artwork].included - @free_colors.count(((id, _)) => id == artwork)
+}
+
+// It's only theirs to use while they own the artwork.
+pub fn Buyer.has_color(self, artwork: Text, color: Text) -> Bool {
+  @free_colors.has((artwork, color))
+    or @purchases.any(each => each.bought == :color(color) and each.counts_for(artwork))
+}
+
 pub fn Buyer.ask_for_color(edit self, artwork: Text, color: Text) -> Bool {
   if not @owns(artwork) { return false }
-  if @purchases.any(each => each.bought == :color(color) and each.counts_for(artwork)) {
-    return true
+  if not @has_color(artwork, color) and @included_left(artwork) > 0 {
+    @free_colors.add((artwork, color))
   }
 
-  if not @free_colors.any(((id, _)) => id == artwork) { @free_colors.add((artwork, color)) }
-  @free_colors.has((artwork, color))
+  @has_color(artwork, color)
+}
+
+pub fn Buyer.price_of_color(self, artwork: Text, color: Text, on_sale: [Offer]) -> Int {
+  is_free = @has_color(artwork, color) or @included_left(artwork) > 0
+  (if @owns(artwork) { 0 } else { @price_of([artwork], on_sale) })
+    + (if is_free { 0 } else { @terms[artwork].variant })
 }

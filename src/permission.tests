@@ -5,7 +5,7 @@ import time { Date }
 import ./account { Item }
 import ./catalog { Artwork, ArtworkIds, Listing, PackIds, Part, Parts }
 import ./checkout { Report }
-import ./model { Bought, Buyer, Offer, Purchase }
+import ./model { Bought, Buyer, Offer, Purchase, SmallFee, Terms }
 
 // Chooses among whatever there is by then.
 type Pick = Int where 0 <= it < 12
@@ -18,7 +18,11 @@ type Step =
   | merge(Pick, Pick, SmallPrice)
   | split(Pick, SmallPrice)
   | bundle(Pick, Pick, SmallPrice)
+  | withdraw(Pick)
+  | reprice_pack(Pick, SmallPrice)
+  | reprice_artwork(Pick, SmallFee, SmallFee)
   | buy(Pick, SmallPrice)
+  | buy_with_less_credit(Pick, SmallPrice, Pick)
   | renew(Pick)
   | pay_for_release(Pick)
   | pay_for_color(Pick, Pick)
@@ -31,37 +35,41 @@ data World {
   catalog: Catalog = Catalog(),
   account: Account = Account(),
   colors: Map<Text, IncludedColors> = Map(),
-  buyer: Buyer = Buyer(),
+  buyer: Buyer,
+  on_sale: Map<Id, Offer> = Map(),  // the model's own record of the catalog
   published: List<Published> = [],
   month: Int = 0,
   names: Int = 0,
 }
 
 const pieces: List<Id> = ["a", "b", "c", "d", "e"]
+const shades: List<Color> = ["#000000", "#000001", "#000002", "#000003"]
 
 fn id_of(text: Str) -> Id { Id.of(text) else panic("that's no id") }
 
-fn artwork_of(ids: [Id]) -> ArtworkIds {
-  ArtworkIds.of(Set.of(ids)) else panic("that's no artwork")
+fn artwork_of(ids: [Text]) -> ArtworkIds {
+  ArtworkIds.of(Set.of(ids.map(id => id_of(id)))) else panic("that's no artwork")
 }
 
 fn texts(ids: Set<Id>) -> List<Text> { ids.map(id => "{id}") }
 
-fn new_world() -> World {
-  var world = World {}
-  artwork = Artwork {
-    title: "A",
-    kind: :cursor,
-    worth_cents: 1,
-    included_variants: 1,
-    renewal_cents: 4,
-    variant_cents: 2,
+fn new_world(terms: [Terms; 5]) -> World {
+  var world = World { buyer: Buyer(Map()) }
+  for at, id in pieces {
+    world.buyer.terms[id] = terms[at]
+    world.catalog.add_artwork(id, Artwork {
+      title: "A",
+      kind: :cursor,
+      worth_cents: terms[at].worth,
+      included_variants: terms[at].included,
+      renewal_cents: terms[at].renewal,
+      variant_cents: terms[at].variant,
+    })
   }
 
-  for id in pieces { world.catalog.add_artwork(id, artwork) }
-  world.catalog.add_pack(world.listing(25), artwork_of(pieces[..2]))
-  world.catalog.add_pack(world.listing(19), artwork_of(pieces[2..4]))
-  world.catalog.add_pack(world.listing(10), artwork_of(pieces[4..]))
+  world.add_pack(25, ["a", "b"])
+  world.add_pack(19, ["c", "d"])
+  world.add_pack(10, ["e"])
   for step in [
     Step.bundle(0, 1, 35),
     :bundle(0, 2, 28),
@@ -81,8 +89,21 @@ fn World.new_id(edit self) -> Id {
   id_of("n{@names.zero_pad(4)}")
 }
 
-fn World.listing(edit self, price_cents: SmallPrice) -> Listing {
-  Listing { id: @new_id(), title: "P", price_cents }
+// Puts a pack on sale in the model, and returns what the service needs to do the same.
+fn World.listing(
+  edit self,
+  price: SmallPrice,
+  artwork: [Text],
+  is_bundle: Bool = false,
+) -> Listing {
+  id = @new_id()
+  @on_sale[id] = Offer { artwork, price, is_bundle }
+  Listing { id, title: "P", price_cents: price }
+}
+
+fn World.add_pack(edit self, price: SmallPrice, artwork: [Text]) {
+  listing = @listing(price, artwork)
+  @catalog.add_pack(listing, artwork_of(artwork))
 }
 
 fn date_in(month: Int) -> Date {
@@ -91,13 +112,17 @@ fn date_in(month: Int) -> Date {
 
 fn World.today(self) -> Date { date_in(@month) }
 
-fn World.on_sale(self, pick: Pick) -> Id {
-  ids = @catalog.packs.all().keys().filter(id => @catalog.packs.get(id)?.is_on_sale == true)
-  id_of(ids[pick % ids.size])
+fn World.pack(self, pick: Pick) -> Id { @on_sale.keys().sorted()[pick % @on_sale.size] }
+fn World.pieces_of(self, pack: Id) -> List<Text> { @on_sale[pack].artwork }
+fn World.is_bundle(self, pack: Id) -> Bool { @on_sale[pack].is_bundle }
+
+fn World.pieces_in(self, packs: PackIds) -> List<Text> {
+  Set.of(packs.keys().flat_map(pack => @pieces_of(pack))).keys()
 }
 
-fn World.pieces_of(self, pack: Str) -> List<Text> { texts(@catalog.find_pack(pack).artwork) }
-fn World.is_bundle(self, pack: Str) -> Bool { @catalog.find_pack(pack).origin is :bundle }
+fn World.credit_toward(self, pack: Id) -> Int {
+  @buyer.credit(@pieces_of(pack), @on_sale[pack].price)
+}
 
 fn World.order(edit self, item: Item, paid: Int, credit: Int) {
   report = Report {
@@ -130,6 +155,8 @@ fn World.ask_for_color(edit self, variant: Variant) -> VariantAnswer {
     variant,
   )
   expect answer.granted == @buyer.ask_for_color(variant.artwork, variant.color)
+  expect (answer.quote?.due_cents else 0)
+    == @buyer.price_of_color(variant.artwork, variant.color, @on_sale.values())
   answer
 }
 
@@ -137,7 +164,7 @@ fn World.play(edit self, step: Step) {
   match step {
     :wait_months(months) => @month += 1 + months
     :release(pick) => {
-      (id, pack) = (@new_id(), @on_sale(pick))
+      (id, pack) = (@new_id(), @pack(pick))
       @catalog.add_release(id, pack, @today())
       @published.push(Published { id, artwork: @pieces_of(pack), month: @month })
     }
@@ -147,33 +174,57 @@ fn World.play(edit self, step: Step) {
       @published.push(Published { ..repaired, id })
     }
     :merge(a, b, price) => {
-      packs = PackIds.of(Set.of([@on_sale(a), @on_sale(b)])) else return
-      listing = @listing(price)
-      if not packs.any(id => @is_bundle(id)) { @catalog.merge(packs, listing) }
+      packs = PackIds.of(Set.of([@pack(a), @pack(b)])) else return
+      if packs.any(id => @is_bundle(id)) { return }
+      listing = @listing(price, @pieces_in(packs))
+      @catalog.merge(packs, listing)
+      @on_sale.retain((id, _) => not packs.has(id))
     }
     :split(pick, price) => {
-      pack = @on_sale(pick)
-      artwork = @catalog.find_pack(pack).artwork.keys()
+      pack = @pack(pick)
+      artwork = @pieces_of(pack)
       if @is_bundle(pack) or artwork.size < 2 { return }
-      first = Part { listing: Flat(@listing(price)), artwork: artwork_of(artwork[..1]) }
-      rest = Part { listing: Flat(@listing(price)), artwork: artwork_of(artwork[1..]) }
+      (left, right) = (artwork[..1], artwork[1..])
+      first = Part { listing: Flat(@listing(price, left)), artwork: artwork_of(left) }
+      rest = Part { listing: Flat(@listing(price, right)), artwork: artwork_of(right) }
       @catalog.split(pack, [first, rest])
+      _ = @on_sale.swap_remove(pack)
     }
     :bundle(a, b, price) => {
-      packs = PackIds.of(Set.of([@on_sale(a), @on_sale(b)])) else return
-      listing = @listing(price)
+      packs = PackIds.of(Set.of([@pack(a), @pack(b)])) else return
+      listing = @listing(price, @pieces_in(packs), is_bundle: true)
       @catalog.add_bundle(listing, packs)
     }
+    :withdraw(pick) => {
+      pack = @pack(pick)
+      if not @is_bundle(pack) { return }
+      @catalog.withdraw_bundle(pack)
+      _ = @on_sale.swap_remove(pack)
+    }
+    :reprice_pack(pick, price) => {
+      pack = @pack(pick)
+      @catalog.reprice_pack(pack, price)
+      @on_sale[pack].price = price
+    }
+    :reprice_artwork(pick, renewal, variant) => {
+      id = pieces[pick % pieces.size]
+      @catalog.reprice_artwork(id, renewal, variant)
+      @buyer.terms[id] = Terms { ..@buyer.terms[id], renewal, variant }
+    }
     :buy(pick, paid) => {
-      pack = @on_sale(pick)
-      @order(:pack(pack), paid, pricing.credit_toward(@account, @catalog.find_pack(pack)))
+      pack = @pack(pick)
+      @order(:pack(pack), paid, @credit_toward(pack))
+    }
+    :buy_with_less_credit(pick, paid, twelfths) => {
+      pack = @pack(pick)
+      @order(:pack(pack), paid, @credit_toward(pack) * twelfths / 12)
     }
     :renew(pick) => {
-      pack = @on_sale(pick)
-      owned = @pieces_of(pack).count(id => @buyer.owns(id))
-      if owned == 0 { return }
+      pack = @pack(pick)
+      owned = @pieces_of(pack).filter(id => @buyer.owns(id))
+      if owned.is_empty() { return }
       quote = pricing.for_renewal(@catalog, @account, pack)
-      expect quote.due_cents == 4 * owned
+      expect quote.due_cents == @buyer.renewal_price(owned)
       @pay(quote)
     }
     :pay_for_release(pick) => {
@@ -182,8 +233,7 @@ fn World.play(edit self, step: Step) {
       expect for_release(@catalog, @account, id).granted
     }
     :pay_for_color(piece, shade) => {
-      color = Color.of("#00000{shade % 3}") else panic("that's no color")
-      variant = Variant { artwork: pieces[piece % 2], color }
+      variant = Variant { artwork: pieces[piece % 2], color: shades[shade % shades.size] }
       if @ask_for_color(variant).quote is some(quote) { @pay(quote) }
       expect @ask_for_color(variant).granted
     }
@@ -195,19 +245,21 @@ fn World.play(edit self, step: Step) {
   }
 }
 
+fn World.expect_same_colors(self, id: Id) {
+  listed = list_variants(@catalog, @account, @colors.get(id) else IncludedColors {}, id)
+  is_owned = @buyer.owns(id)
+  expect listed.colors == Set.of(shades.filter(color => is_owned and @buyer.has_color(id, color)))
+  expect listed.included_left == if is_owned { @buyer.included_left(id) } else { 0 }
+}
+
 fn World.expect_agreement(self) {
   for id in pieces {
     expect @account.updates_through(id) == @buyer.last_month(id).map(month => date_in(month))
+    expect @account.ledger.unspent(Set.of([id])) == @buyer.unspent([id])
+    @expect_same_colors(id)
   }
 
-  on_sale = @catalog.packs.all().values().filter(pack => pack.is_on_sale).map(pack => {
-    Offer {
-      artwork: texts(pack.artwork),
-      price: pack.price_cents,
-      is_bundle: pack.origin is :bundle,
-    }
-  })
-
+  on_sale = @on_sale.values()
   for release in @published {
     answer = for_release(@catalog, @account, release.id)
     expect texts(answer.granted_artwork)
@@ -217,7 +269,8 @@ fn World.expect_agreement(self) {
     expect answer.granted == release.artwork.all(id => @buyer.may_have(id, release.month))
   }
 
-  for pack in @catalog.packs.all().values() {
+  for (id, pack) in @catalog.packs.all().to_list() {
+    expect pack.is_on_sale == @on_sale.has(id_of(id))
     expect pricing.credit_toward(@account, pack)
       == @buyer.credit(texts(pack.artwork), pack.price_cents)
   }
@@ -230,8 +283,8 @@ fn World.all_granted(self) -> List<(Id, Id)> {
   })
 }
 
-fn play_all(steps: [Step]) {
-  var world = new_world()
+fn play_all(terms: [Terms; 5], steps: [Step]) {
+  var world = new_world(terms)
   for step in steps {
     had = world.all_granted()
     world.play(step)
@@ -246,7 +299,7 @@ fn play_all(steps: [Step]) {
   }
 }
 
-test "the service agrees with the model" (steps: [Step; 30]) {
+test "the service agrees with the model" (terms: [Terms; 5], steps: [Step; 40]) {
   set_time_limit(120s)
-  play_all(steps)
+  play_all(terms, steps)
 }
