@@ -1,5 +1,12 @@
 // A slow model of one buyer's rights and credit, written from SPEC.md and NOTES.md. It calls none
-// of the service's code. Time is in months, and each cent is an object of its own.
+// of the service's code. It has a calendar of its own, and each cent is an object of its own.
+
+// The year, the month and the day of the month.
+pub type Day = (Int, Int, Int)
+
+fn years_after(day: Day, years: Int) -> Day {
+  (day.0 + years, day.1, if day.1 == 2 { min(day.2, 28) } else { day.2 })
+}
 
 // They're small, so that ties and odd cents are common.
 pub type SmallWorth = Int where 1 <= it <= 7
@@ -14,7 +21,7 @@ pub type Bought = pack | renewal | color(Text)
 pub data Purchase {
   bought: Bought,
   artwork: List<Text>,
-  month: Int,
+  day: Day,
   is_refunded: Bool = false,
   is_voided: Bool = false,
 }
@@ -39,21 +46,21 @@ pub fn Buyer.owns(self, artwork: Text) -> Bool {
 }
 
 // Each purchase reaches a year ahead, and a year more for each renewal since. The furthest counts.
-pub fn Buyer.last_month(self, artwork: Text) -> Int? {
+pub fn Buyer.last_day(self, artwork: Text) -> Day? {
   if not @owns(artwork) { return none }
-  var reached = List<Int>()
+  var reached = List<Day>()
   for at, purchase in @purchases {
     if purchase.bought is :color(_) or not purchase.counts_for(artwork) { continue }
     renewals =
       @purchases[at + 1..].count(next => next.bought is :renewal and next.counts_for(artwork))
-    reached.push(purchase.month + 12 * (1 + renewals))
+    reached.push(years_after(purchase.day, 1 + renewals))
   }
 
   reached.max()
 }
 
-pub fn Buyer.may_have(self, artwork: Text, month: Int) -> Bool {
-  @last_month(artwork) is some(last) and month <= last
+pub fn Buyer.may_have(self, artwork: Text, day: Day) -> Bool {
+  @last_day(artwork) is some(last) and day <= last
 }
 
 pub data Offer { artwork: List<Text>, price: Int, is_bundle: Bool }

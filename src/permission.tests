@@ -5,14 +5,24 @@ import time { Date }
 import ./account { Item }
 import ./catalog { Artwork, ArtworkIds, Listing, PackIds, Part, Parts }
 import ./checkout { Report }
-import ./model { Bought, Buyer, Offer, Purchase, SmallFee, Terms }
+import ./model { Bought, Buyer, Day, Offer, Purchase, SmallFee, Terms }
 
 // Chooses among whatever there is by then.
 type Pick = Int where 0 <= it < 12
 type SmallPrice = Int where 0 <= it <= 40
 
+type FewDays = Int where 0 <= it <= 400
+type Nudge = Int where -1 <= it <= 1
+
+// Days that are chosen evenly would hardly ever be the ones on which an answer turns.
+type When =
+  | today
+  | days_ago(FewDays)
+  | days_ahead(FewDays)
+  | near_last_day_of(Pick, Nudge)
+  | near_next_leap_day(Nudge)
+
 type Step =
-  | wait_months(Pick)
   | release(Pick)
   | repair(Pick)
   | merge(Pick, Pick, SmallPrice)
@@ -28,8 +38,8 @@ type Step =
   | pay_for_color(Pick, Pick)
   | refund(Pick)
 
-// What the model knows of a release. A repair has the month of what it repairs.
-data Published { id: Id, artwork: List<Text>, month: Int }
+// What the model knows of a release. A repair has the day of what it repairs.
+data Published { id: Id, artwork: List<Text>, day: Day }
 
 data World {
   catalog: Catalog = Catalog(),
@@ -38,7 +48,8 @@ data World {
   buyer: Buyer,
   on_sale: Map<Id, Offer> = Map(),  // the model's own record of the catalog
   published: List<Published> = [],
-  month: Int = 0,
+  today: Date = Date { year: 2023, month: 12, day: 31 },
+  dated: Date = Date { year: 2023, month: 12, day: 31 },  // for this step's order or release
   names: Int = 0,
 }
 
@@ -106,11 +117,31 @@ fn World.add_pack(edit self, price: SmallPrice, artwork: [Text]) {
   @catalog.add_pack(listing, artwork_of(artwork))
 }
 
-fn date_in(month: Int) -> Date {
-  Date.of(2020 + month / 12, 1 + month % 12, 15) else panic("no date")
+fn day_of(date: Date) -> Day { (date.year, date.month, date.day) }
+fn date_of(day: Day) -> Date { Date.of(day.0, day.1, day.2) else panic("that's no date") }
+
+fn next_leap_day(from: Date) -> Date {
+  var year: Int = from.year
+  loop {
+    if Date.of(year, 2, 29) is some(date) and date >= from { return date }
+    year += 1
+  }
 }
 
-fn World.today(self) -> Date { date_in(@month) }
+// A later day moves the clock on, and an earlier one backdates the next step.
+fn World.go_to(edit self, when: When) {
+  (near, days): (Date, Int) = match when {
+    :today => (@today, 0)
+    :days_ago(count) => (@today, -count)
+    :days_ahead(count) => (@today, count)
+    :near_last_day_of(pick, nudge) =>
+      (date_of(@buyer.last_day(pieces[pick % pieces.size]) else day_of(@today)), nudge)
+    :near_next_leap_day(nudge) => (next_leap_day(@today), nudge)
+  }
+
+  @dated = near.plus_days(days) else panic("that's no date")
+  if @dated > @today { @today = @dated }
+}
 
 fn World.pack(self, pick: Pick) -> Id { @on_sale.keys().sorted()[pick % @on_sale.size] }
 fn World.pieces_of(self, pack: Id) -> List<Text> { @on_sale[pack].artwork }
@@ -130,19 +161,23 @@ fn World.order(edit self, item: Item, paid: Int, credit: Int) {
     item,
     paid_cents: values.Cents.of(paid) else panic("bad price"),
     credit_cents: values.Cents.of(credit) else panic("bad credit"),
+    purchased_on: if @dated == @today { none } else { some(@dated) },
   }
 
-  expect checkout.record(@catalog, edit @account, report, @today().start_of_day()) == :recorded
+  expect checkout.record(@catalog, edit @account, report, @today.start_of_day()) == :recorded
+  day = day_of(@dated)
   purchase = match item {
-    :pack(id) => Purchase { bought: :pack, artwork: @pieces_of(id), month: @month }
-    :renewal(artwork) => Purchase { bought: :renewal, artwork: texts(artwork), month: @month }
-    :variant(it) => Purchase { bought: :color(it.color), artwork: [it.artwork], month: @month }
+    :pack(id) => Purchase { bought: :pack, artwork: @pieces_of(id), day }
+    :renewal(artwork) => Purchase { bought: :renewal, artwork: texts(artwork), day }
+    :variant(it) => Purchase { bought: :color(it.color), artwork: [it.artwork], day }
   }
 
   @buyer.buy(purchase, paid, credit)
 }
 
+// A quote is for an order that's placed today.
 fn World.pay(edit self, quote: Quote) {
+  @dated = @today
   expect quote.due_cents == quote.lines.sum(line => line.price_cents - line.credit_cents)
   for line in quote.lines { @order(line.item, line.due_cents, line.credit_cents) }
 }
@@ -162,15 +197,14 @@ fn World.ask_for_color(edit self, variant: Variant) -> VariantAnswer {
 
 fn World.play(edit self, step: Step) {
   match step {
-    :wait_months(months) => @month += 1 + months
     :release(pick) => {
       (id, pack) = (@new_id(), @pack(pick))
-      @catalog.add_release(id, pack, @today())
-      @published.push(Published { id, artwork: @pieces_of(pack), month: @month })
+      @catalog.add_release(id, pack, @dated)
+      @published.push(Published { id, artwork: @pieces_of(pack), day: day_of(@dated) })
     }
     :repair(pick) => {
       (id, repaired) = (@new_id(), copy @published[pick % @published.size])
-      @catalog.add_repair(id, repaired.id, @today())
+      @catalog.add_repair(id, repaired.id, @today)
       @published.push(Published { ..repaired, id })
     }
     :merge(a, b, price) => {
@@ -225,7 +259,7 @@ fn World.play(edit self, step: Step) {
       if owned.is_empty() { return }
       quote = pricing.for_renewal(@catalog, @account, pack)
       expect quote.due_cents == @buyer.renewal_price(owned)
-      @pay(quote)
+      for line in quote.lines { @order(line.item, line.due_cents, line.credit_cents) }
     }
     :pay_for_release(pick) => {
       id = copy @published[@published.size - 1 - pick % @published.size].id
@@ -254,7 +288,7 @@ fn World.expect_same_colors(self, id: Id) {
 
 fn World.expect_agreement(self) {
   for id in pieces {
-    expect @account.updates_through(id) == @buyer.last_month(id).map(month => date_in(month))
+    expect @account.updates_through(id).map(date => day_of(date)) == @buyer.last_day(id)
     expect @account.ledger.unspent(Set.of([id])) == @buyer.unspent([id])
     @expect_same_colors(id)
   }
@@ -263,10 +297,10 @@ fn World.expect_agreement(self) {
   for release in @published {
     answer = for_release(@catalog, @account, release.id)
     expect texts(answer.granted_artwork)
-      == release.artwork.filter(id => @buyer.may_have(id, release.month))
+      == release.artwork.filter(id => @buyer.may_have(id, release.day))
     expect (answer.quote?.due_cents else 0)
       == @buyer.price_of(texts(answer.missing_artwork), on_sale)
-    expect answer.granted == release.artwork.all(id => @buyer.may_have(id, release.month))
+    expect answer.granted == release.artwork.all(id => @buyer.may_have(id, release.day))
   }
 
   for (id, pack) in @catalog.packs.all().to_list() {
@@ -283,10 +317,11 @@ fn World.all_granted(self) -> List<(Id, Id)> {
   })
 }
 
-fn play_all(terms: [Terms; 5], steps: [Step]) {
+fn play_all(terms: [Terms; 5], steps: [(When, Step)]) {
   var world = new_world(terms)
-  for step in steps {
+  for (when, step) in steps {
     had = world.all_granted()
+    world.go_to(when)
     world.play(step)
     world.expect_agreement()
 
@@ -299,7 +334,7 @@ fn play_all(terms: [Terms; 5], steps: [Step]) {
   }
 }
 
-test "the service agrees with the model" (terms: [Terms; 5], steps: [Step; 40]) {
+test "the service agrees with the model" (terms: [Terms; 5], steps: [(When, Step); 40]) {
   set_time_limit(120s)
   play_all(terms, steps)
 }
