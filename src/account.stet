@@ -6,6 +6,7 @@ import time { Date }
 import server/store
 import ./catalog { ArtworkIds }
 import ./ledger { Ledger, Share, credited_toward }
+import ./rights { anniversary, day_of, entitles, has_bought, paid_through }
 import ./values { Cents, Color, Id }
 
 pub data Variant is Json { artwork: Id, color: Color }
@@ -86,7 +87,17 @@ pub fn Account.add_order(edit self, take order: Order, shares: [Share]) {
   claim every artwork in (old order).artwork, date: Date {
     adds_updates = (old order).item is :pack(_)
       or ((old order).item is :renewal(_) and has_bought(old @orders, artwork))
-    if succeeds and adds_updates and date <= year_after((old order).purchased_on) {
+    if succeeds and adds_updates and day_of(date) <= anniversary(day_of((old order).purchased_on)) {
+      entitles(@orders, artwork, date)
+    }
+  }
+
+  // However early it comes, a renewal adds a whole year to every day that the buyer had.
+  claim every artwork in (old order).artwork, had: Date, date: Date {
+    is_renewed = succeeds and (old order).item is :renewal(_)
+    if is_renewed
+        and entitles(old @orders, artwork, had)
+        and day_of(date) <= anniversary(day_of(had)) {
       entitles(@orders, artwork, date)
     }
   }
@@ -163,21 +174,6 @@ pub fn Account.continues(self, earlier: Account) -> Bool {
 
 // ## Rights
 
-pub spec fn has_bought(orders: [Order], artwork: Str) -> Bool {
-  any order in orders {
-    order.status is :standing and order.item is :pack(_) and order.artwork.has(artwork)
-  }
-}
-
-spec fn paid_through(orders: [Order], artwork: Str) -> Date? {
-  last = orders.last() else return none
-  last.extend_updates(artwork, paid_through(orders[..orders.size - 1], artwork))
-}
-
-pub spec fn entitles(orders: [Order], artwork: Str, date: Date) -> Bool {
-  has_bought(orders, artwork) and paid_through(orders, artwork) is some(through) and date <= through
-}
-
 fn Order.applies_to(self, artwork: Str) -> Bool { @status is :standing and @artwork.has(artwork) }
 
 fn Order.gives(self, artwork: Str) -> Bool { @item is :pack(_) and @applies_to(artwork) }
@@ -210,14 +206,20 @@ pub fn Account.bought_colors(self, artwork: Str) -> List<Color> {
   })
 }
 
+spec fn is_last_day(date: Date, day: Int) -> Bool { day_of(date) == min(day, 9999_12_31) }
+
 // Returns the last day whose releases of the artwork are the buyer's, or none if they don't own it.
 pub fn Account.updates_through(self, artwork: Str) -> Date? {
-  claim result == if has_bought(@orders, artwork) { paid_through(@orders, artwork) } else { none }
+  claim (result is not none) == has_bought(@orders, artwork)
+  claim if result is some(date) { is_last_day(date, paid_through(@orders, artwork)) }
 
   if not @owns(artwork) { return none }
   var through: Date? = none
   for at, order in @orders {
-    invariant through == paid_through(@orders[..at], artwork)
+    invariant match through {
+      some(date) => is_last_day(date, paid_through(@orders[..at], artwork))
+      none => paid_through(@orders[..at], artwork) == 0 and not has_bought(@orders[..at], artwork)
+    }
 
     through = order.extend_updates(artwork, through)
   }
@@ -244,6 +246,7 @@ const last_date = Date { year: 9999, month: 12, day: 31 }
 // No release can be dated after `last_date`, so updates through it are as good as any later ones.
 fn year_after(date: Date) -> Date {
   claim result >= date
+  claim is_last_day(result, anniversary(day_of(date)))
   claim if date.year < 9999 {
     result.year == date.year + 1
       and result.month == date.month

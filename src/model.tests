@@ -121,7 +121,9 @@ pub fn Buyer.buy(edit self, take purchase: Purchase, paid: Int, credit: Int) {
     added = purchase.artwork.filter(id => not @owns(id))
     paid_for = if added.is_empty() { copy purchase.artwork } else { added }
     for at, share in @shares(paid_for, paid) {
-      for _ in 0..share { @cents.push(Cent { purchase: number, artwork: paid_for[at] }) }
+      for _ in 0..share {
+        @cents.push(Cent { purchase: number, artwork: paid_for[at] })
+      }
     }
   }
 

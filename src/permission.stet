@@ -1,8 +1,9 @@
 // Answers a buyer who asks for something.
 import json { Json }
-import ./account { Account, Variant, entitles, has_bought }
+import ./account { Account, Variant }
 import ./catalog { Catalog }
 import ./pricing { Quote }
+import ./rights { entitles, has_bought }
 import ./values { Color, Id }
 
 // After a merge, a release may have some artwork that's the buyer's and some that isn't. They may
