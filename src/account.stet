@@ -6,7 +6,7 @@ import time { Date }
 import server/store
 import ./catalog { ArtworkIds }
 import ./ledger { Ledger, Share, credited_toward }
-import ./rights { anniversary, day_of, entitles, has_bought, paid_through }
+import ./rights { anniversary, day_of, entitles, has_bought, has_bought_color, paid_through }
 import ./values { Cents, Color, Id }
 
 pub data Variant is Json { artwork: Id, color: Color }
@@ -192,6 +192,8 @@ pub fn Account.is_entitled(self, artwork: Str, date: Date) -> Bool {
 }
 
 pub fn Account.owned_artwork(self) -> Set<Id> {
+  claim every id: Id { result.has(id) == has_bought(@orders, id) }
+
   var owned = Set<Id>()
   for order in @orders {
     if order.item is :pack(_) and order.status is :standing { owned.add_all(order.artwork) }
@@ -201,6 +203,10 @@ pub fn Account.owned_artwork(self) -> Set<Id> {
 }
 
 pub fn Account.bought_colors(self, artwork: Str) -> List<Color> {
+  claim every color: Color {
+    result.has(color) == has_bought_color(@orders, artwork, color)
+  }
+
   @orders.filter_map(order => {
     if order.item is :variant(variant) and order.applies_to(artwork) { variant.color } else { none }
   })

@@ -3,7 +3,7 @@ import json { Json }
 import ./account { Account, Variant }
 import ./catalog { Catalog }
 import ./pricing { Quote }
-import ./rights { entitles, has_bought }
+import ./rights { entitles, has_bought, has_bought_color }
 import ./values { Color, Id }
 
 // After a merge, a release may have some artwork that's the buyer's and some that isn't. They may
@@ -59,12 +59,24 @@ pub fn for_variant(
   // A variant is only granted to an owner, who has paid for it or has it as an included one.
   claim if succeeds and result.granted {
     has_bought(account.orders, variant.artwork)
-      and (included.colors.has(variant.color) or any order in account.orders {
-        order.status is :standing
-          and order.artwork.has(variant.artwork)
-          and order.item is :variant(it)
-          and it.color == variant.color
-      })
+      and (included.colors.has(variant.color)
+        or has_bought_color(account.orders, variant.artwork, variant.color))
+  }
+
+  // An owner who has that color already, or has an included variant left, is granted it.
+  spec is_bought = has_bought_color(account.orders, variant.artwork, variant.color)
+  claim if has_bought(account.orders, variant.artwork)
+      and catalog.artwork.row(variant.artwork) is some(piece) {
+    had = old included.colors
+    if is_bought or had.has(variant.color) or had.size < piece.included_variants {
+      succeeds and result.granted
+    }
+  }
+
+  // Asking uses up an included variant only for that color, if it's granted and wasn't bought.
+  claim every color in included.colors {
+    (old included.colors).has(color)
+      or (color == variant.color and succeeds and result.granted and not is_bought)
   }
 
   // An included one is never lost, and one is only added while there's room.

@@ -19,6 +19,12 @@ pub spec fn has_bought(orders: [Order], artwork: Str) -> Bool {
   any order in orders { order.item is :pack(_) and counts_for(order, artwork) }
 }
 
+pub spec fn has_bought_color(orders: [Order], artwork: Str, color: Str) -> Bool {
+  any order in orders {
+    order.item is :variant(variant) and variant.color == color and counts_for(order, artwork)
+  }
+}
+
 // The last day of updates, or 0 if none have been paid for.
 pub spec fn paid_through(orders: [Order], artwork: Str) -> Int {
   claim result >= 0

@@ -69,7 +69,18 @@ pub State is saved_state.Stored {
         and included.colors.size <= artwork.included_variants
     })
 
-    tx.guard_rule("nobody has more included variants than the artwork comes with", colors_fit)
+    kept_colors_fit =
+      tx.keeps_rule("nobody has more included variants than the artwork comes with", colors_fit)
+    proved require kept_colors_fit
+
+    colors_are_kept = colors.all_changes(before.colors, ((buyer, _), earlier, later) => {
+      reader = private_rows.read_as(buyer)
+      was = earlier?.read(reader) else return true
+      later?.read(reader) is some(included) and included.colors.has_all(was.colors)
+    })
+
+    kept_colors = tx.keeps_rule("a color that was chosen is never lost or swapped", colors_are_kept)
+    proved require kept_colors
 
     keys_by_staff = keys.all_changes(before.keys, (_, _, _) => tx.role >= shop_role)
     kept_keys_by_staff = tx.keeps_rule("only the staff issue keys", keys_by_staff)

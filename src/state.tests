@@ -39,10 +39,15 @@ fn anns_account(is_refunded: Bool, paid_cents: values.Cents = 30) -> Private<Acc
   Private("ann", made)
 }
 
+fn choose(edit state: State, colors: [Color], artwork: Str = "moon") {
+  state.colors.put(("ann", artwork), Private("ann", IncludedColors { colors: Set.of(colors) }))
+}
+
 // Returns the name of the rule that stops this edit, or "" if none does.
 fn stopped_by(user_id: Str, role: Int, make_edit: fn(edit State)) -> Text {
   var before = State { catalog: catalog_with() }
   before.accounts.put("ann", anns_account(is_refunded: true))
+  choose(edit before, ["#ff8800"], "sun")
   var after = copy before, tx = saved_state.fake_tx(user_id, Moment.epoch(), role)
   make_edit(edit after)
   saved_state.run_rules(before, after, edit tx)
@@ -86,13 +91,15 @@ test "nobody loses or rewrites an order, or takes back a refund" {
   }
 }
 
-fn choose(edit state: State, colors: [Color]) {
-  state.colors.put(("ann", "moon"), Private("ann", IncludedColors { colors: Set.of(colors) }))
-}
-
 test "a buyer chooses only their own colors, up to the limit" {
   expect stopped_by("ann", 0, state => choose(edit state, ["#000001"])) == ""
   expect stopped_by("bo", 0, state => choose(edit state, ["#000001"])).contains("no other buyer")
   expect stopped_by("ann", 0, state => choose(edit state, ["#000001", "#000002"]))
     .contains("more included variants")
+}
+
+test "a color that was chosen stays chosen" {
+  expect stopped_by("ann", 0, state => choose(edit state, ["#000001"], "sun")).contains("swapped")
+  expect stops_artist(state => choose(edit state, [], "sun")).contains("swapped")
+  expect stops_artist(state => state.colors.remove(("ann", "sun"))).contains("nobody removes")
 }
