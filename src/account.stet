@@ -56,6 +56,11 @@ pub type Account { pub readonly orders: List<Order> = [], pub readonly ledger: L
       number < @orders.size and @orders[number].status is :standing
     }
   }
+  // Only a refund changes an order.
+  claim every method except [refund] {
+    @orders.size >= (old @orders).size
+      and every at, order in old @orders { identical(@orders[at], order) }
+  }
 
 pub Account is store.Row
 
@@ -126,6 +131,8 @@ pub fn Account.refund(edit self, id: Str) {
     }
   }
 
+  claim @continues(old self) and @voids_only_by_refund(old self)
+
   number = @orders.find_where(order => order.id == id)
     else fail error.new(404, "There's no such order.", code: "no_such_order")
 
@@ -161,15 +168,24 @@ pub fn Account.refund(edit self, id: Str) {
 
 // Whether this account has all the orders of an earlier version, with no change but being undone.
 pub fn Account.continues(self, earlier: Account) -> Bool {
-  if @orders.size < earlier.orders.size { return false }
-  for at, was in earlier.orders {
-    order = @orders[at]
-    if order == was { continue }
-    is_undone = order.status is :refunded or (order.status is :voided and was.status is :standing)
-    if not is_undone or Order { ..copy order, status: was.status } != was { return false }
-  }
+  @orders.size >= earlier.orders.size
+    and every at, was in earlier.orders { @orders[at].continues(was) }
+}
 
-  true
+fn Order.continues(self, was: Order) -> Bool {
+  is_undone = @status is :refunded or (@status is :voided and was.status is :standing)
+  self == was or (is_undone and Order { ..copy self, status: was.status } == was)
+}
+
+// Whether each order that's been voided since an earlier version had credit from one that's been
+// refunded.
+pub fn Account.voids_only_by_refund(self, earlier: Account) -> Bool {
+  every at, was in earlier.orders {
+    is_voided = was.status is :standing and @orders.get(at)?.status == :voided
+    not is_voided or earlier.ledger.lots.any(lot => {
+      lot.credited_to == at and @orders.get(lot.order)?.status == :refunded
+    })
+  }
 }
 
 // ## Rights

@@ -9,6 +9,7 @@ import server/http
 import server/private_rows
 import server/saved_state
 import ./access
+import ./account
 import ./buyer_routes
 import ./catalog_routes
 import ./shop_routes
@@ -21,6 +22,9 @@ claim never uses private_rows.read_as except [
   access.writer_for,
   state.State.rules,
 ]
+
+// Only the route that reports a refund can undo an order.
+claim never uses account.Account.refund except [shop_routes.report_refund]
 
 fn add_routes(edit router: http.Router<Text>) {
   catalog_routes.add_routes(edit router)

@@ -5,6 +5,7 @@ import server/auth
 import server/http { Request, Response, Staff }
 import server/verbs { Verbs }
 import ./access
+import ./account { Account }
 import ./checkout { Report }
 import ./state { BuyerKey, database }
 import ./values { Id }
@@ -31,6 +32,10 @@ fn report_order(shop: Staff<Text>, request: Request, buyer: Id, report: Report) 
 data RefundAnswer is Json { voided_orders: List<Id> }
 
 fn report_refund(shop: Staff<Text>, request: Request, buyer: Id, id: Id) -> Response {
+  // It refunds only the order that the shop named, in the account of the buyer that it named.
+  claim before Account.refund(_, refunded) { refunded == id }
+  claim before access.writer_for(_, owner) { owner == buyer }
+
   database.write(request, shop, (state, tx) => {
     viewer = access.writer_for(tx, buyer)
     var account = viewer.account(state)

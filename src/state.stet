@@ -39,6 +39,14 @@ pub State is saved_state.Stored {
     State { catalog, accounts, colors, keys } = after
     catalog_rules(before.catalog, catalog, edit tx)
 
+    buyers_are_untouched = accounts.all_changes(before.accounts, (_, _, _) => false)
+      and colors.all_changes(before.colors, (_, _, _) => false)
+    kept_apart = tx.keeps_rule(
+      "a change to the catalog touches no buyer's orders or colors",
+      buyers_are_untouched or is_unchanged(before.catalog, catalog),
+    )
+    proved require kept_apart
+
     by_right = accounts.all_changes(before.accounts, (buyer, _, later) => {
       tx.role >= shop_role and later?.owner == buyer
     })
@@ -53,7 +61,20 @@ pub State is saved_state.Stored {
       later?.read(reader) is some(account) and account.continues(was)
     })
 
-    tx.guard_rule("an order is never lost or rewritten, and a refund is final", orders_are_kept)
+    kept_orders =
+      tx.keeps_rule("an order is never lost or rewritten, and a refund is final", orders_are_kept)
+    proved require kept_orders
+
+    // A rule can't tell which route marked an order as refunded, so main.stet has a claim for that.
+    voided_by_refund = accounts.all_changes(before.accounts, (buyer, earlier, later) => {
+      reader = private_rows.read_as(buyer)
+      was = earlier?.read(reader) else return true
+      later?.read(reader) is some(account) and account.voids_only_by_refund(was)
+    })
+
+    kept_voided_by_refund =
+      tx.keeps_rule("only a refund of its credit voids an order", voided_by_refund)
+    proved require kept_voided_by_refund
 
     own_colors = colors.all_changes(before.colors, ((buyer, _), _, later) => {
       (tx.role >= shop_role or tx.user_id == buyer) and later?.owner == buyer
@@ -88,13 +109,18 @@ pub State is saved_state.Stored {
   }
 }
 
+fn is_unchanged(before: Catalog, after: Catalog) -> Bool {
+  Catalog { artwork, packs, releases } = after
+  artwork.all_changes(before.artwork, (_, _, _) => false)
+    and packs.all_changes(before.packs, (_, _, _) => false)
+    and releases.all_changes(before.releases, (_, _, _) => false)
+}
+
 fn catalog_rules(before: Catalog, after: Catalog, edit tx: Tx) {
   Catalog { artwork, packs, releases } = after
 
-  is_unchanged = artwork.all_changes(before.artwork, (_, _, _) => false)
-    and packs.all_changes(before.packs, (_, _, _) => false)
-    and releases.all_changes(before.releases, (_, _, _) => false)
-  tx.guard_rule("only the artist changes the catalog", tx.role >= artist_role or is_unchanged)
+  by_artist = tx.role >= artist_role or is_unchanged(before, after)
+  tx.guard_rule("only the artist changes the catalog", by_artist)
 
   artwork_is_kept = artwork.all_changes(before.artwork, (_, earlier, later) => {
     earlier is none or later?.included_variants == earlier?.included_variants

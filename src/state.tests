@@ -2,8 +2,10 @@
 // would notice if a rule were weakened. Catalog's own methods can't break the rules on its tables,
 // so those tests put another history's catalog in its place.
 import time { Date }
+import ./account { Order }
 import ./catalog { Artwork, Listing, VariantCount }
 import ./checkout { Report }
+import ./ledger { Share }
 import ./values { Color, Id }
 
 const march = Date { year: 2027, month: 3, day: 1 }
@@ -39,6 +41,26 @@ fn anns_account(is_refunded: Bool, paid_cents: values.Cents = 30) -> Private<Acc
   Private("ann", made)
 }
 
+// Cy buys twice, and then upgrades with credit from the oldest purchase that hasn't been refunded.
+fn cys_account(refunded_first: [Str], refunded_later: [Str] = []) -> Private<Account> {
+  var made = Account()
+  order = Order {
+    id: "o1",
+    item: :pack("night"),
+    artwork: Set.of([Id("moon")]),
+    purchased_on: march,
+    paid_cents: 30,
+    credit_cents: 0,
+  }
+
+  shares = [Share { artwork: "moon", cents: 30 }]
+  for id in [Id("o1"), "o2"] { made.add_order(Order { ..order, id }, shares) }
+  for id in refunded_first { made.refund(id) }
+  made.add_order(Order { ..order, id: "upgrade", credit_cents: 30 }, shares)
+  for id in refunded_later { made.refund(id) }
+  Private("cy", made)
+}
+
 fn choose(edit state: State, colors: [Color], artwork: Str = "moon") {
   state.colors.put(("ann", artwork), Private("ann", IncludedColors { colors: Set.of(colors) }))
 }
@@ -47,6 +69,7 @@ fn choose(edit state: State, colors: [Color], artwork: Str = "moon") {
 fn stopped_by(user_id: Str, role: Int, make_edit: fn(edit State)) -> Text {
   var before = State { catalog: catalog_with() }
   before.accounts.put("ann", anns_account(is_refunded: true))
+  before.accounts.put("cy", cys_account(["o1"]))
   choose(edit before, ["#ff8800"], "sun")
   var after = copy before, tx = saved_state.fake_tx(user_id, Moment.epoch(), role)
   make_edit(edit after)
@@ -89,6 +112,26 @@ test "nobody loses or rewrites an order, or takes back a refund" {
   ] {
     expect stops_artist(state => state.accounts.put("ann", changed)).contains("never lost")
   }
+}
+
+test "an order is voided by a refund of its credit, and by nothing else" {
+  expect stops_artist(state => state.accounts.put("cy", cys_account(["o1"], ["o2"]))) == ""
+
+  // In this history the upgrade is voided, and no more has been refunded than before.
+  expect stops_artist(state => state.accounts.put("cy", cys_account([], ["o1"])))
+    .contains("only a refund")
+}
+
+test "a change to the catalog can't refund an order or use up a variant" {
+  expect stops_artist(state => {
+    state.catalog.reprice_pack("night", 1)
+    state.accounts.put("cy", cys_account(["o1"], ["o2"]))
+  }).contains("touches no buyer's")
+
+  expect stops_artist(state => {
+    state.catalog.reprice_pack("night", 1)
+    choose(edit state, ["#000001"])
+  }).contains("touches no buyer's")
 }
 
 test "a buyer chooses only their own colors, up to the limit" {
