@@ -56,6 +56,13 @@ pub type Account { pub readonly orders: List<Order> = [], pub readonly ledger: L
       number < @orders.size and @orders[number].status is :standing
     }
   }
+  // Each cent is for artwork that its order had, and only goes to a later order that has it too.
+  claim every lot in @ledger.lots { @orders[lot.order].artwork.has(lot.artwork) }
+  claim every lot in @ledger.lots {
+    if lot.credited_to is some(number) {
+      lot.order < number and @orders[number].artwork.has(lot.artwork)
+    }
+  }
   // Only a refund changes an order.
   claim every method except [refund] {
     @orders.size >= (old @orders).size
@@ -77,6 +84,7 @@ pub fn Account.add_order(edit self, take order: Order, shares: [Share]) {
   require order.credit_cents <= @ledger.unspent(order.artwork)
   require shares.sum(share => share.cents)
     == if order.item is :pack(_) { order.paid_cents } else { 0 }
+  proved require every share in shares { order.artwork.has(share.artwork) }
   claim if succeeds {
     identical(@orders, old @orders + [old order])
   } else {
@@ -84,6 +92,7 @@ pub fn Account.add_order(edit self, take order: Order, shares: [Share]) {
   }
 
   // A new order never takes anything away.
+  claim @continues(old self) and @voids_only_by_refund(old self)
   claim every artwork: Text, date: Date {
     if entitles(old @orders, artwork, date) { entitles(@orders, artwork, date) }
   }

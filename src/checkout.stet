@@ -22,6 +22,8 @@ pub data Report is Json {
 pub type Outcome = recorded | repeated
 
 pub fn record(catalog: Catalog, edit account: Account, report: Report, now: Moment) -> Outcome {
+  claim account.continues(old account) and account.voids_only_by_refund(old account)
+
   if account.find_order(report.id) is some(earlier) {
     if report.is_repeat_of(earlier) { return :repeated }
     fail error.conflict("That order was reported with other details.", code: "order_differs")
@@ -73,6 +75,14 @@ fn credit_on_offer(catalog: Catalog, account: Account, item: Item) -> Cents {
 // Divides what was paid for a pack among the artwork that it added, or else among all of it. Then
 // the right credit follows each piece through any split or merge.
 fn shares_of(catalog: Catalog, account: Account, order: Order) -> List<Share> {
+  claim if succeeds {
+    result.sum(share => share.cents) == if order.item is :pack(_) { order.paid_cents } else { 0 }
+  }
+
+  claim if succeeds {
+    every share in result { order.artwork.has(share.artwork) }
+  }
+
   if order.item is not :pack(_) { return [] }
   added = order.artwork.difference(account.owned_artwork())
   artwork = if added.is_empty() { order.artwork.keys() } else { added.keys() }

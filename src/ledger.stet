@@ -27,7 +27,7 @@ pub spec fn credited_toward(lots: [Lot], upgrade: Int) -> Int {
   lots.sum(lot => if lot.credited_to is some(it) and it == upgrade { lot.cents } else { 0 })
 }
 
-spec fn free_for(lots: [Lot], artwork: Set<Id>) -> Int {
+pub spec fn free_for(lots: [Lot], artwork: Set<Id>) -> Int {
   lots.sum(lot => if lot.credited_to is none and artwork.has(lot.artwork) { lot.cents } else { 0 })
 }
 
@@ -64,8 +64,13 @@ pub fn Ledger.spend(edit self, upgrade: OrderNumber, artwork: Set<Id>, amount: C
   }
 
   claim every lot in @lots {
-    lot.credited_to == upgrade
-      or any earlier in old @lots { earlier.credited_to == lot.credited_to }
+    any earlier in old @lots {
+      is_taken =
+        earlier.credited_to is none and lot.credited_to == upgrade and artwork.has(lot.artwork)
+      lot.order == earlier.order
+        and lot.artwork == earlier.artwork
+        and (is_taken or lot.credited_to == earlier.credited_to)
+    }
   }
 
   claim free_for(@lots, artwork) == free_for(old @lots, artwork) - amount
@@ -113,6 +118,7 @@ pub fn Ledger.free_credit(edit self, upgrades: Set<OrderNumber>) {
     earlier = (old @lots)[at]
     is_freed = earlier.credited_to is some(upgrade) and upgrades.has(upgrade)
     lot.order == earlier.order
+      and lot.artwork == earlier.artwork
       and lot.credited_to == if is_freed { none } else { earlier.credited_to }
   }
 

@@ -3,11 +3,22 @@ import error
 import json { Json }
 import ./account { Account, Item, Variant }
 import ./catalog { ArtworkIds, Catalog, Pack }
+import ./ledger { free_for }
+import ./rights { has_bought }
 import ./values { Cents, Id }
+
+// A pack that's wholly owned gets no credit. Any other gets the unspent cents that were paid for
+// its own artwork, up to its price.
+pub spec fn fair_credit(account: Account, pack: Pack) -> Int {
+  if every id in pack.artwork { has_bought(account.orders, id) } { return 0 }
+  min(free_for(account.ledger.lots, pack.artwork), pack.price_cents)
+}
 
 // The most that earlier purchases can put toward a pack. Only an upgrade gets any, which is a pack
 // with some artwork that the buyer lacks. Otherwise buying a pack again would renew it for free.
 pub fn credit_toward(account: Account, pack: Pack) -> Cents {
+  claim result == fair_credit(account, pack)
+
   if account.owned_artwork().has_all(pack.artwork) { return 0 }
   min(account.ledger.unspent(pack.artwork), pack.price_cents)
 }
@@ -26,6 +37,7 @@ fn pack_line(account: Account, id: Id, pack: Pack) -> Line {
   // The shop never has to pay the buyer, and the buyer never pays over the pack's price.
   claim 0 <= result.due_cents <= pack.price_cents
   claim result.due_cents + result.credit_cents == pack.price_cents
+  claim result.credit_cents == fair_credit(account, pack)
 
   credit_cents = credit_toward(account, pack)
   Line {
