@@ -38,12 +38,20 @@ pub data Pack is Json {
   is_on_sale: Bool = true,
 }
 
+pub spec fn Pack.is_home_of(self, artwork: Str) -> Bool {
+  @is_on_sale and @origin is not :bundle and @artwork.has(artwork)
+}
+
 // These have only the packs that are on sale. A piece of artwork's home is the one pack that it's
 // sold in, apart from bundles.
 pub data PackIndexes { home: store.Index<Text>, bundles: store.Index<Text> }
 
 pub PackIndexes is store.Indexes<Text, Pack> {
   fn add_keys(edit self, _id: Text, pack: Pack) {
+    claim every id: Text {
+      @home.has(id) == ((old @home).has(id) or pack.is_home_of(id))
+    }
+
     if not pack.is_on_sale { return }
     for id in pack.artwork {
       if pack.origin is :bundle { @bundles.add(id) } else { @home.add_unique(id) }
@@ -71,6 +79,42 @@ pub Catalog is store.Tables
 
 pub fn Catalog.new() -> Catalog { Catalog {} }
 
+pub spec fn Catalog.is_in(self, pack_id: Text, artwork: Text) -> Bool {
+  @packs.row(pack_id) is some(pack) and pack.artwork.has(artwork)
+}
+
+pub spec fn Catalog.is_home(self, pack_id: Text, artwork: Text) -> Bool {
+  @packs.row(pack_id) is some(pack) and pack.is_home_of(artwork)
+}
+
+pub spec fn Catalog.sells(self, artwork: Text) -> Bool {
+  any pack_id: Text { @is_home(pack_id, artwork) }
+}
+
+// Artwork that's in any pack, even an old one or a bundle, has a home.
+pub spec fn Catalog.sells_all(self) -> Bool {
+  every pack_id: Text, artwork: Text {
+    if @is_in(pack_id, artwork) { @sells(artwork) }
+  }
+}
+
+pub spec fn Catalog.has_one_home_each(self) -> Bool {
+  every a: Text, b: Text, artwork: Text {
+    if @is_home(a, artwork) and @is_home(b, artwork) { a == b }
+  }
+}
+
+// Nothing checks this as the server runs. `State.rules` proves that every change keeps it true.
+pub spec fn Catalog.is_valid(self) -> Bool { @sells_all() and @has_one_home_each() }
+
+// How things stand partway through a merge or a split, while this artwork waits for a new home.
+spec fn Catalog.is_valid_without(self, homeless: Set<Id>) -> Bool {
+  @has_one_home_each() and every pack_id: Text, artwork: Text {
+    (not @is_in(pack_id, artwork) or homeless.has(artwork) or @sells(artwork))
+      and not (@is_home(pack_id, artwork) and homeless.has(artwork))
+  }
+}
+
 pub fn Catalog.find_artwork(self, id: Str) -> Artwork {
   @artwork.get(id) else fail error.new(404, "There's no such artwork.", code: "no_such_artwork")
 }
@@ -85,6 +129,8 @@ pub fn Catalog.find_release(self, id: Str) -> Release {
 
 // Returns none if the artwork hasn't been put in a pack yet.
 pub fn Catalog.home_of(self, artwork_id: Str) -> Text? {
+  claim if result is some(home) { @is_home(home, artwork_id) } else { not @sells(artwork_id) }
+
   (pack_id, _) = try @packs.find(it => it.home, artwork_id)
   pack_id
 }
@@ -103,6 +149,8 @@ pub fn Catalog.reprice_artwork(edit self, id: Str, renewal_cents: Price, variant
 }
 
 pub fn Catalog.add_pack(edit self, listing: Listing, artwork: ArtworkIds) {
+  claim if succeeds and (old self).is_valid() { @is_valid() }
+
   for id in artwork {
     _ = @find_artwork(id)
     if @home_of(id) is not none {
@@ -114,14 +162,29 @@ pub fn Catalog.add_pack(edit self, listing: Listing, artwork: ArtworkIds) {
 }
 
 pub fn Catalog.reprice_pack(edit self, id: Str, price_cents: Price) {
+  claim if succeeds and (old self).is_valid() { @is_valid() }
+
   @packs.put(id, Pack { ..@find_pack(id), price_cents })
 }
 
 pub type PackIds = Set<Id> where 2 <= it.size <= 500, "must name 2 to 500 packs"
 
 pub fn Catalog.merge(edit self, pack_ids: PackIds, into: Listing) {
+  claim if succeeds and (old self).is_valid() { @is_valid() }
+
   artwork = @artwork_in(pack_ids)
-  for id in pack_ids { @retire(id) }
+  for id in pack_ids {
+    invariant every pack_id: Text, piece: Text {
+      is_retired = pack_ids.has(pack_id) and not _rest.has(pack_id)
+      @is_in(pack_id, piece) == (old self).is_in(pack_id, piece)
+        and @is_home(pack_id, piece) == ((old self).is_home(pack_id, piece) and not is_retired)
+        and (not is_retired or (old self).is_home(pack_id, piece) == @is_in(pack_id, piece))
+    }
+
+    @retire(id)
+  }
+
+  prove if (old self).is_valid() { @is_valid_without(artwork) }
   @list(into, artwork, :merge, pack_ids)
 }
 
@@ -129,19 +192,54 @@ pub data Part is Json { listing: Flat<Listing>, artwork: ArtworkIds }
 pub type Parts = List<Part> where 2 <= it.size <= 500, "must have 2 to 500 packs"
 
 pub fn Catalog.split(edit self, pack_id: Id, parts: Parts) {
+  claim if succeeds and (old self).is_valid() { @is_valid() }
+
   if not is_partition(parts, @find_pack(pack_id).artwork) {
     fail error.conflict("Each piece of the pack has to be in exactly one part.", code: "bad_split")
   }
 
   @retire(pack_id)
-  for part in parts {
+  for at, part in parts {
+    invariant if (old self).is_valid() { @has_one_home_each() }
+    invariant if (old self).is_valid() {
+      every id: Text, piece: Text {
+        if @is_in(id, piece) { @sells(piece) or is_in_any(parts[at..], piece) }
+      }
+    }
+
+    invariant if (old self).is_valid() {
+      every id: Text, piece: Text {
+        if @is_home(id, piece) { not is_in_any(parts[at..], piece) }
+      }
+    }
+
     @list(part.listing.value, part.artwork, :split, Set.of([pack_id]))
   }
 }
 
+spec fn is_in_any(parts: [Part], artwork: Text) -> Bool {
+  any part in parts { part.artwork.has(artwork) }
+}
+
 fn is_partition(parts: Parts, whole: ArtworkIds) -> Bool {
+  claim if result {
+    every id: Text { whole.has(id) == is_in_any(parts, id) }
+  }
+
+  claim if result {
+    every at, part in parts, id in part.artwork { not is_in_any(parts[..at], id) }
+  }
+
   var left: Set<Id> = copy whole
-  for part in parts {
+  for at, part in parts {
+    invariant every id: Text {
+      left.has(id) == (whole.has(id) and not is_in_any(parts[..at], id))
+    }
+
+    invariant every done in 0..at, id in parts[done].artwork {
+      whole.has(id) and not is_in_any(parts[..done], id)
+    }
+
     if not left.has_all(part.artwork) { return false }
     left.remove_all(part.artwork)
   }
@@ -153,6 +251,8 @@ fn is_partition(parts: Parts, whole: ArtworkIds) -> Bool {
 pub const max_bundles_with_artwork = 100
 
 pub fn Catalog.add_bundle(edit self, listing: Listing, pack_ids: PackIds) {
+  claim if succeeds and (old self).is_valid() { @is_valid() }
+
   artwork = @artwork_in(pack_ids)
   if artwork.any(id => @packs.count_by(it => it.bundles, id) >= max_bundles_with_artwork) {
     fail error.conflict("Some of that artwork is in too many bundles.", code: "too_many_bundles")
@@ -163,6 +263,8 @@ pub fn Catalog.add_bundle(edit self, listing: Listing, pack_ids: PackIds) {
 
 // Only a bundle can be withdrawn, so that there's always a price for a release's artwork.
 pub fn Catalog.withdraw_bundle(edit self, id: Str) {
+  claim if succeeds and (old self).is_valid() { @is_valid() }
+
   bundle = @find_pack(id)
   if bundle.origin is not :bundle {
     fail error.conflict("That's no bundle.", code: "not_a_bundle")
@@ -181,14 +283,38 @@ pub fn Catalog.find_pack_on_sale(self, id: Str) -> Pack {
 }
 
 fn Catalog.artwork_in(self, pack_ids: PackIds) -> ArtworkIds {
+  claim if succeeds {
+    every id: Text {
+      result.has(id) == any pack_id in pack_ids { @is_in(pack_id, id) }
+    }
+  }
+
   var artwork = Set<Id>()
-  for id in pack_ids { artwork.add_all(@find_pack_on_sale(id).artwork) }
+  for id in pack_ids {
+    invariant every piece: Text {
+      artwork.has(piece) == any done in pack_ids { not _rest.has(done) and @is_in(done, piece) }
+    }
+
+    artwork.add_all(@find_pack_on_sale(id).artwork)
+  }
+
   ArtworkIds.of(artwork)
     else fail error.conflict("That's too much artwork for one pack.", code: "too_much_artwork")
 }
 
 // The caller has to give the pack's artwork a new home.
 fn Catalog.retire(edit self, id: Str) {
+  claim if succeeds {
+    every pack_id: Text, piece: Text {
+      @is_in(pack_id, piece) == (old self).is_in(pack_id, piece)
+        and @is_home(pack_id, piece) == ((old self).is_home(pack_id, piece) and pack_id != id)
+    }
+  }
+
+  claim if succeeds {
+    every piece: Text { (old self).is_home(id, piece) == @is_in(id, piece) }
+  }
+
   pack = @find_pack_on_sale(id)
   if pack.origin is :bundle {
     fail error.conflict("A bundle can't be merged or split.", code: "is_a_bundle")
@@ -204,6 +330,15 @@ fn Catalog.list(
   origin: Origin,
   made_from: Set<Id>,
 ) {
+  claim if succeeds {
+    every pack_id: Text, piece: Text {
+      is_new = pack_id == listing.id and artwork.has(piece)
+      @is_in(pack_id, piece) == ((old self).is_in(pack_id, piece) or is_new)
+        and @is_home(pack_id, piece)
+          == ((old self).is_home(pack_id, piece) or (is_new and origin is not :bundle))
+    }
+  }
+
   Listing { id, title, price_cents } = listing
   if @packs.has(id) { fail id_taken() }
   @packs.insert(id, Pack { title, price_cents, artwork, origin, made_from })

@@ -25,6 +25,8 @@ pub type State {
 
 pub State is store.Tables
 
+pub proof fn new_catalog_is_valid() { claim State {}.catalog.is_valid() }
+
 pub const database = saved_state.Database<State>.new()
 
 pub State is saved_state.Stored {
@@ -116,6 +118,15 @@ fn is_unchanged(before: Catalog, after: Catalog) -> Bool {
     and releases.all_changes(before.releases, (_, _, _) => false)
 }
 
+fn changed_packs_have_homes(before: Catalog, after: Catalog) -> Bool {
+  claim if after.sells_all() { result }
+
+  after.packs.all_changes(before.packs, (_, _, later) => {
+    pack = later else return true  // Another rule refuses that.
+    pack.artwork.all(id => after.packs.count_by(it => it.home, id) > 0)
+  })
+}
+
 fn catalog_rules(before: Catalog, after: Catalog, edit tx: Tx) {
   Catalog { artwork, packs, releases } = after
 
@@ -137,11 +148,11 @@ fn catalog_rules(before: Catalog, after: Catalog, edit tx: Tx) {
   kept_packs = tx.keeps_rule("a pack is never removed, and keeps its artwork", packs_are_kept)
   proved require kept_packs
 
-  stays_on_sale = packs.all_old_rows(before.packs, pack => {
-    pack.artwork.all(id => packs.count_by(it => it.home, id) > 0)
-  })
-
+  stays_on_sale = changed_packs_have_homes(before, after)
   tx.guard_rule("artwork that has been in a pack stays on sale", stays_on_sale)
+  if not tx.skips_proof {
+    proved require if before.is_valid() { after.is_valid() and stays_on_sale }
+  }
 
   kept_releases =
     tx.keeps_rule("a release never changes", releases.all_old_rows(before.releases, _ => false))

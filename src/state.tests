@@ -1,6 +1,6 @@
 // These tests break the rules in `State.rules` on purpose. The routes never do, so nothing else
 // would notice if a rule were weakened. Catalog's own methods can't break the rules on its tables,
-// so those tests put another history's catalog in its place.
+// so those tests put another history's catalog in its place, or are in catalog.tests.
 import time { Date }
 import ./account { Order }
 import ./catalog { Artwork, Listing, VariantCount }

@@ -1,0 +1,67 @@
+// Catalog's methods can't break these two of the store's rules, and no other module can edit its
+// tables. So the tests that break them on purpose are here.
+import server/saved_state
+import ./access { artist_role }
+import ./state { State }
+
+const march = Date { year: 2027, month: 3, day: 1 }
+
+fn listing(id: Id) -> Listing { Listing { id, title: "P", price_cents: 30 } }
+
+fn night_and_day() -> Catalog {
+  var made = Catalog()
+  artwork = Artwork {
+    title: "A",
+    kind: :theme,
+    worth_cents: 1,
+    included_variants: 0,
+    renewal_cents: 0,
+    variant_cents: 0,
+  }
+
+  for id in [Id("dusk"), "moon", "sun"] { made.add_artwork(id, artwork) }
+  made.add_pack(listing("night"), Set.of([Id("dusk"), "moon"]))
+  made.add_pack(listing("day"), Set.of([Id("sun")]))
+  made.add_bundle(listing("all"), Set.of([Id("night"), "day"]))
+  made.add_release("v1", "night", march)
+  made
+}
+
+// Returns the name of the rule that stops the artist from making this edit, or "" if none does.
+fn stopped_by(make_edit: fn(edit Catalog)) -> Text {
+  before = State { catalog: night_and_day() }
+  var after = copy before, tx = saved_state.fake_tx("artist:mira", Moment.epoch(), artist_role)
+  make_edit(edit after.catalog)
+  saved_state.run_rules(before, after, edit tx)
+  if tx.broken_rule is some(broken) { "{broken.text()}" } else { "" }
+}
+
+fn Catalog.replace_night_by(edit self, artwork: ArtworkIds, origin: Origin) {
+  @retire("night")
+  @list(listing("new"), artwork, origin, Set.of([Id("night")]))
+}
+
+test "a pack only goes off sale if all of its artwork has a new home, which a bundle isn't" {
+  both = Set.of([Id("dusk"), "moon"])
+  expect stopped_by(it => it.replace_night_by(both, :split)) == ""
+  expect stopped_by(it => it.withdraw_bundle("all")) == ""
+
+  expect stopped_by(it => it.retire("night")).contains("stays on sale")
+  expect stopped_by(it => it.replace_night_by(both, :bundle)).contains("stays on sale")
+  for kept in both {
+    expect stopped_by(it => it.replace_night_by(Set.of([kept]), :split)).contains("stays on sale")
+  }
+}
+
+test "a repair has the pack and the date of a release that exists" {
+  later = march.with_day(2)
+  repair = Release { pack: "night", released_on: later, counts_as_of: march, repairs: "v1" }
+  expect stopped_by(it => it.releases.insert("v1.1", repair)) == ""
+  for wrong in [
+    Release { ..repair, counts_as_of: later },
+    Release { ..repair, pack: "day" },
+    Release { ..repair, repairs: "v0" },
+  ] {
+    expect stopped_by(it => it.releases.insert("v1.1", wrong)).contains("a repair counts as")
+  }
+}
