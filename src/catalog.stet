@@ -52,6 +52,10 @@ pub PackIndexes is store.Indexes<Text, Pack> {
       @home.has(id) == ((old @home).has(id) or pack.is_home_of(id))
     }
 
+    claim every id: Text {
+      if @bundles.has(id) { (old @bundles).has(id) or pack.is_on_sale }
+    }
+
     if not pack.is_on_sale { return }
     for id in pack.artwork {
       if pack.origin is :bundle { @bundles.add(id) } else { @home.add_unique(id) }

@@ -34,6 +34,23 @@ pub fn for_release(catalog: Catalog, account: Account, release_id: Str) -> Relea
     if pack.artwork.all(id => entitles(account.orders, id, release.counts_as_of)) { succeeds }
   }
 
+  // Anyone else gets a fair quote, which buys or renews each piece that they may not have.
+  claim if succeeds {
+    match result.quote {
+      none => result.granted
+      some(quote) => not result.granted and quote.is_fair(catalog, account)
+    }
+  }
+
+  claim every id: Id {
+    if succeeds
+        and result.quote is some(quote)
+        and catalog.releases.row(release_id) is some(release)
+        and catalog.is_in(release.pack, id) {
+      result.granted_artwork.has(id) or quote.covers(catalog, id)
+    }
+  }
+
   release = catalog.find_release(release_id)
   artwork = catalog.find_pack(release.pack).artwork
   granted_artwork = artwork.filter(id => account.is_entitled(id, release.counts_as_of))
@@ -84,6 +101,25 @@ pub fn for_variant(
   claim included.colors.size == (old included.colors).size
     or (catalog.artwork.row(variant.artwork) is some(piece)
       and included.colors.size <= piece.included_variants)
+
+  // Anyone else gets a fair quote, which has the artwork if they lack it.
+  claim if succeeds {
+    match result.quote {
+      none => result.granted
+      some(quote) => not result.granted
+        and quote.is_fair(catalog, account)
+        and (has_bought(account.orders, variant.artwork) or quote.covers(catalog, variant.artwork))
+    }
+  }
+
+  // It charges for the color just when they lack it and have no included variant left.
+  claim if succeeds
+      and result.quote is some(quote)
+      and catalog.artwork.row(variant.artwork) is some(piece) {
+    had = old included.colors
+    (any line in quote.lines { line.item == :variant(variant) })
+      == not (is_bought or had.has(variant.color) or had.size < piece.included_variants)
+  }
 
   Variant { artwork, color } = variant
   has_room = included.colors.size < catalog.find_artwork(artwork).included_variants

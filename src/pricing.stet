@@ -33,6 +33,61 @@ pub fn Quote.new(take lines: List<Line>) -> Quote {
   Quote { due_cents: lines.sum(line => line.due_cents), lines }
 }
 
+// ## What's claimed of a quote
+
+// Whether the line is for a pack that has this artwork.
+spec fn Line.sells(self, catalog: Catalog, artwork: Text) -> Bool {
+  @item is :pack(id) and catalog.is_in(id, artwork)
+}
+
+spec fn renewal_price(catalog: Catalog, artwork: Set<Id>) -> Int {
+  artwork.keys()
+    .sum(id => if catalog.artwork.row(id) is some(piece) { piece.renewal_cents } else { 0 })
+}
+
+spec fn Line.is_fair(self, catalog: Catalog, account: Account) -> Bool {
+  @due_cents == @price_cents - @credit_cents and match @item {
+    :pack(id) => catalog.packs.row(id) is some(pack)
+      and pack.is_on_sale
+      and @price_cents == pack.price_cents
+      and @credit_cents == fair_credit(account, pack)
+    :renewal(artwork) => @credit_cents == 0
+      and @price_cents == renewal_price(catalog, artwork)
+      and every id in artwork { has_bought(account.orders, id) }
+    :variant(variant) => @credit_cents == 0
+      and catalog.artwork.row(variant.artwork) is some(piece)
+      and @price_cents == piece.variant_cents
+  }
+}
+
+// Each cent was paid for one piece of artwork, and a line only gets credit for its own. So lines
+// that share no artwork can't count on the same cent.
+spec fn share_nothing(lines: [Line], catalog: Catalog) -> Bool {
+  every at, line in lines, earlier in lines[..at], artwork: Text {
+    not (line.sells(catalog, artwork) and earlier.sells(catalog, artwork))
+  }
+}
+
+// Each line has the right price and credit, no cent is counted twice, and the total adds up.
+pub spec fn Quote.is_fair(self, catalog: Catalog, account: Account) -> Bool {
+  @due_cents == @lines.sum(line => line.due_cents)
+    and (every line in @lines { line.is_fair(catalog, account) })
+    and (not catalog.has_one_home_each() or share_nothing(@lines, catalog))
+}
+
+// Whether one of the lines buys or renews this artwork.
+pub spec fn Quote.covers(self, catalog: Catalog, artwork: Text) -> Bool {
+  any line in @lines {
+    line.sells(catalog, artwork) or (line.item is :renewal(renewed) and renewed.has(artwork))
+  }
+}
+
+pub spec fn Quote.has_no_variant(self) -> Bool {
+  every line in @lines { line.item is not :variant(_) }
+}
+
+// ## Quotes
+
 fn pack_line(account: Account, id: Id, pack: Pack) -> Line {
   // The shop never has to pay the buyer, and the buyer never pays over the pack's price.
   claim 0 <= result.due_cents <= pack.price_cents
@@ -54,6 +109,16 @@ fn line_without_credit(take item: Item, price_cents: Int) -> Line {
 
 // Returns none if there's nothing to renew.
 fn renewal_line(catalog: Catalog, artwork: Set<Id>) -> Line? {
+  proved require artwork.size <= 500
+  claim if succeeds { (result is none) == artwork.is_empty() }
+  claim if succeeds and result is some(line) {
+    line.item is :renewal(renewed)
+      and identical(renewed, artwork)
+      and line.credit_cents == 0
+      and line.price_cents == renewal_price(catalog, artwork)
+      and line.due_cents == line.price_cents
+  }
+
   price_cents = artwork.map(id => Int(catalog.find_artwork(id).renewal_cents)).sum()
   line_without_credit(:renewal(try ArtworkIds.of(artwork)), price_cents)
 }
@@ -63,6 +128,13 @@ pub fn variant_line(catalog: Catalog, variant: Variant) -> Line {
 }
 
 pub fn for_pack(catalog: Catalog, account: Account, id: Id) -> Quote {
+  claim if succeeds { result.is_fair(catalog, account) }
+  claim if succeeds { result.lines.size == 1 and result.lines[0].item == :pack(id) }
+  claim succeeds
+    == (catalog.packs.row(id) is some(offered)
+      and offered.is_on_sale
+      and any piece in offered.artwork { not has_bought(account.orders, piece) })
+
   pack = catalog.find_pack_on_sale(id)
   if account.owned_artwork().has_all(pack.artwork) {
     fail error.conflict("The buyer owns all of that pack.", code: "already_owned")
@@ -73,6 +145,13 @@ pub fn for_pack(catalog: Catalog, account: Account, id: Id) -> Quote {
 
 // Renews just the part of a pack that the buyer owns. The pack may be off sale.
 pub fn for_renewal(catalog: Catalog, account: Account, pack_id: Id) -> Quote {
+  claim if succeeds { result.is_fair(catalog, account) }
+  claim every id: Text {
+    if succeeds {
+      result.covers(catalog, id) == (catalog.is_in(pack_id, id) and has_bought(account.orders, id))
+    }
+  }
+
   owned = catalog.find_pack(pack_id).artwork.intersection(account.owned_artwork())
   line = renewal_line(catalog, owned)
     else fail error.conflict("The buyer owns none of that pack.", code: "not_owned")
@@ -82,9 +161,25 @@ pub fn for_renewal(catalog: Catalog, account: Account, pack_id: Id) -> Quote {
 // The price of having this artwork with updates through today. What the buyer lacks comes from the
 // packs that it's in now, or from one bundle if that's cheaper, and the rest is renewed.
 pub fn for_missing(catalog: Catalog, account: Account, missing: Set<Id>) -> Quote {
+  proved require missing.size <= 500
+  claim if succeeds { result.is_fair(catalog, account) }
+  claim if succeeds {
+    every id in missing { result.covers(catalog, id) }
+  }
+
+  claim if succeeds { result.has_no_variant() }
+
   unowned = missing.difference(account.owned_artwork()).keys()
   var homes = Set<Text>()
-  for id in unowned {
+  for at, id in unowned {
+    invariant every home in homes {
+      any piece in unowned { catalog.is_home(home, piece) }
+    }
+
+    invariant every piece in unowned[..at] {
+      any home in homes { catalog.is_home(home, piece) }
+    }
+
     homes.add(
       catalog.home_of(id)
         else fail error.conflict("That artwork is in no pack yet.", code: "not_on_sale")
@@ -94,6 +189,9 @@ pub fn for_missing(catalog: Catalog, account: Account, missing: Set<Id>) -> Quot
   var cheapest = buying(catalog, account, homes.keys(), missing)
   first = unowned.first() else return cheapest
   for bundle_id in catalog.bundles_with(first) {
+    invariant cheapest.is_fair(catalog, account) and cheapest.has_no_variant()
+    invariant every id in missing { cheapest.covers(catalog, id) }
+
     bundle = catalog.find_pack(bundle_id)
     if not unowned.all(id => bundle.artwork.has(id)) { continue }
     quote = buying(catalog, account, [bundle_id], missing)
@@ -103,10 +201,41 @@ pub fn for_missing(catalog: Catalog, account: Account, missing: Set<Id>) -> Quot
   cheapest
 }
 
-// The packs mustn't share any artwork, or two lines could count on the same credit.
 fn buying(catalog: Catalog, account: Account, pack_ids: [Text], missing: Set<Id>) -> Quote {
+  proved require missing.size <= 500
+  proved require every id in pack_ids { catalog.packs.row(id)?.is_on_sale == true }
+
+  // The packs share no artwork, or two lines could count on the same credit.
+  proved require if catalog.has_one_home_each() {
+    every at, id in pack_ids, earlier in pack_ids[..at], piece: Text {
+      not (catalog.is_in(id, piece) and catalog.is_in(earlier, piece))
+    }
+  }
+
+  // What they leave out is owned, so it can be renewed.
+  proved require every piece in missing {
+    has_bought(account.orders, piece) or any id in pack_ids { catalog.is_in(id, piece) }
+  }
+
+  claim if succeeds { result.is_fair(catalog, account) }
+  claim if succeeds {
+    every piece in missing { result.covers(catalog, piece) }
+  }
+
+  claim if succeeds { result.has_no_variant() }
+
   var lines = List<Line>(), left = copy missing
-  for id in pack_ids {
+  for at, id in pack_ids {
+    invariant lines.size == at and left.size <= 500
+    invariant every done, line in lines {
+      line.item is :pack(it) and it == pack_ids[done] and line.is_fair(catalog, account)
+    }
+
+    invariant every piece: Text {
+      left.has(piece)
+        == (missing.has(piece) and not any done in 0..at { catalog.is_in(pack_ids[done], piece) })
+    }
+
     pack = catalog.find_pack(id)
     lines.push(pack_line(account, Id.of(id) else panic("a pack is stored under its Id"), pack))
     left.remove_all(pack.artwork)
