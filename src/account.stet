@@ -77,6 +77,10 @@ pub fn Account.find_order(self, id: Str) -> read Order? {
   @orders.first_where(order => order.id == id)
 }
 
+pub spec fn Account.has_room_for(self, pieces: Int) -> Bool {
+  @orders.size < 1_000 and @orders.sum(order => order.artwork.size) + pieces <= 20_000
+}
+
 // `shares` are what later upgrades may take as credit.
 pub fn Account.add_order(edit self, take order: Order, shares: [Share]) {
   require @find_order(order.id) is none
@@ -85,6 +89,7 @@ pub fn Account.add_order(edit self, take order: Order, shares: [Share]) {
   require shares.sum(share => share.cents)
     == if order.item is :pack(_) { order.paid_cents } else { 0 }
   proved require every share in shares { order.artwork.has(share.artwork) }
+  claim succeeds == (old self).has_room_for((old order).artwork.size)
   claim if succeeds {
     identical(@orders, old @orders + [old order])
   } else {
@@ -128,6 +133,7 @@ pub fn Account.add_order(edit self, take order: Order, shares: [Share]) {
 
 // Refunding an order again changes nothing.
 pub fn Account.refund(edit self, id: Str) {
+  claim succeeds == any order in old @orders { order.id == id }
   claim if succeeds {
     any order in @orders { order.id == id and order.status is :refunded }
   }
@@ -138,6 +144,11 @@ pub fn Account.refund(edit self, id: Str) {
     identical(@orders[at], order) or order.id == id or any lot in (old @ledger).lots {
       lot.credited_to == at and (old @orders)[lot.order].id == id
     }
+  }
+
+  // Those upgrades aren't refunded too, so what was paid for them stays the buyer's.
+  claim every at, order in old @orders {
+    if @orders[at].status is :refunded { order.status is :refunded or order.id == id }
   }
 
   claim @continues(old self) and @voids_only_by_refund(old self)

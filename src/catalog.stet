@@ -120,6 +120,9 @@ spec fn Catalog.is_valid_without(self, homeless: Set<Id>) -> Bool {
 }
 
 pub fn Catalog.find_artwork(self, id: Str) -> Artwork {
+  claim succeeds == (@artwork.row(id) is not none)
+  claim if succeeds { @artwork.row(id) == some(result) }
+
   @artwork.get(id) else fail error.new(404, "There's no such artwork.", code: "no_such_artwork")
 }
 

@@ -6,7 +6,8 @@ import time { Date }
 import ./account { Account, Item, Order }
 import ./catalog { ArtworkIds, Catalog }
 import ./ledger { Share }
-import ./pricing
+import ./pricing { fair_credit }
+import ./rights { has_bought }
 import ./values { Cents, Id, date_or_today }
 
 // The shop has the last word on what was paid, since it may give discounts. It doesn't on
@@ -21,8 +22,77 @@ pub data Report is Json {
 
 pub type Outcome = recorded | repeated
 
+spec fn Report.has_artwork(self, catalog: Catalog, id: Text) -> Bool {
+  match @item {
+    :pack(pack_id) => catalog.is_in(pack_id, id)
+    :renewal(artwork) => artwork.has(id)
+    :variant(variant) => variant.artwork == id
+  }
+}
+
+spec fn Report.describes(self, order: Order) -> Bool {
+  order.id == @id
+    and order.item == @item
+    and order.paid_cents == @paid_cents
+    and order.credit_cents == @credit_cents
+    and (@purchased_on else order.purchased_on) == order.purchased_on
+}
+
+// A pack may take the credit that's due. Anything else takes none, and is for artwork that's owned.
+spec fn Report.is_allowed(self, catalog: Catalog, account: Account) -> Bool {
+  match @item {
+    :pack(id) => catalog.packs.row(id) is some(pack) and @credit_cents <= fair_credit(account, pack)
+    :renewal(artwork) => @credit_cents == 0
+      and every id in artwork { has_bought(account.orders, id) }
+    :variant(variant) => @credit_cents == 0 and has_bought(account.orders, variant.artwork)
+  }
+}
+
+// Whether the account has room for it, and the catalog knows the worth of a pack's artwork.
+spec fn Report.fits(self, catalog: Catalog, account: Account) -> Bool {
+  match @item {
+    :pack(id) => catalog.packs.row(id) is some(pack)
+      and account.has_room_for(pack.artwork.size)
+      and every piece in pack.artwork { catalog.artwork.row(piece) is not none }
+    :renewal(artwork) => account.has_room_for(artwork.size)
+    :variant(_) => account.has_room_for(1)
+  }
+}
+
 pub fn record(catalog: Catalog, edit account: Account, report: Report, now: Moment) -> Outcome {
   claim account.continues(old account) and account.voids_only_by_refund(old account)
+
+  // An order that's reported again counts once, and a refusal changes nothing.
+  spec is_new = every order in (old account).orders { order.id != report.id }
+  claim if succeeds { (result is :recorded) == is_new }
+  claim if fails or not is_new { identical(account, old account) }
+  claim if succeeds {
+    any order in account.orders { report.describes(order) }
+  }
+
+  claim if not is_new
+      and every order in (old account).orders { order.id != report.id or report.describes(order) } {
+    succeeds
+  }
+
+  // A new one adds just what was reported, and isn't dated in the future.
+  claim if succeeds and is_new {
+    account.orders.last() is some(added)
+      and identical(account.orders, (old account).orders + [added])
+      and report.describes(added)
+      and added.status is :standing
+      and added.purchased_on == (report.purchased_on else time.date(now))
+      and added.purchased_on <= time.date(now)
+      and every id: Text { added.artwork.has(id) == report.has_artwork(catalog, id) }
+  }
+
+  // It's accepted just when it's allowed, unless it's over a limit.
+  claim if succeeds and is_new { report.is_allowed(catalog, old account) }
+  claim if is_new
+      and report.is_allowed(catalog, old account)
+      and report.fits(catalog, old account) {
+    succeeds == ((report.purchased_on else time.date(now)) <= time.date(now))
+  }
 
   if account.find_order(report.id) is some(earlier) {
     if report.is_repeat_of(earlier) { return :repeated }
@@ -72,6 +142,10 @@ fn credit_on_offer(catalog: Catalog, account: Account, item: Item) -> Cents {
   if item is :pack(id) { pricing.credit_toward(account, catalog.find_pack(id)) } else { 0 }
 }
 
+spec fn worth_of(catalog: Catalog, id: Text) -> Int {
+  if catalog.artwork.row(id) is some(piece) { piece.worth_cents } else { 0 }
+}
+
 // Divides what was paid for a pack among the artwork that it added, or else among all of it. Then
 // the right credit follows each piece through any split or merge.
 fn shares_of(catalog: Catalog, account: Account, order: Order) -> List<Share> {
@@ -83,10 +157,33 @@ fn shares_of(catalog: Catalog, account: Account, order: Order) -> List<Share> {
     every share in result { order.artwork.has(share.artwork) }
   }
 
+  // Each piece that it adds has a share. If there are any, no other piece has one.
+  claim if succeeds and order.item is :pack(_) {
+    every id in order.artwork {
+      has_bought(account.orders, id) or any share in result { share.artwork == id }
+    }
+  }
+
+  claim if succeeds and any id in order.artwork { not has_bought(account.orders, id) } {
+    every share in result { not has_bought(account.orders, share.artwork) }
+  }
+
+  // Each share is less than a cent away from its exact part of the payment.
+  claim if succeeds {
+    whole = result.sum(share => worth_of(catalog, share.artwork))
+    every share in result {
+      exact = order.paid_cents * worth_of(catalog, share.artwork)
+      (share.cents - 1) * whole < exact < (share.cents + 1) * whole
+    }
+  }
+
   if order.item is not :pack(_) { return [] }
   added = order.artwork.difference(account.owned_artwork())
   artwork = if added.is_empty() { order.artwork.keys() } else { added.keys() }
   worths: List<Int> = artwork.map(id => catalog.find_artwork(id).worth_cents)
   amounts = decimal.split_by_weights(order.paid_cents, worths) else panic("all artwork has worth")
-  List.filled_by(artwork.size, at => Share { artwork: artwork[at], cents: amounts[at] })
+  shares = List.filled_by(artwork.size, at => Share { artwork: artwork[at], cents: amounts[at] })
+  prove every at, share in shares { worth_of(catalog, share.artwork) == worths[at] }
+  prove shares.sum(share => worth_of(catalog, share.artwork)) == worths.sum()
+  shares
 }

@@ -71,6 +71,19 @@ test "a renewal adds a year to the updates that are left, or starts a new one" {
   })
 }
 
+test "when a renewal races with its own repeats, it adds one year" {
+  with_server(() => {
+    sell_pack("night", 3000, ["moon"])
+    expect order("o1", `{"pack":"night"}`, 3000).status() == 201
+    statuses = simulate(only: [], () => {
+      tasks.map_index(3, _ => order("o2", `{"renewal":["moon"]}`, 500).status())
+    })
+
+    expect statuses.sorted() == [200, 200, 201]
+    expect updates_through() == "2029-03-01"
+  })
+}
+
 test "buying a pack again doesn't cut short the years that were renewed" {
   with_server(() => {
     sell_pack("night", 3000, ["moon"])
