@@ -5,8 +5,10 @@ import json { Json }
 import time { Date }
 import server/store
 import ./catalog { ArtworkIds }
-import ./ledger { Ledger, Share, credited_toward }
-import ./rights { anniversary, day_of, entitles, has_bought, has_bought_color, paid_through }
+import ./ledger { Ledger, Share, are_apart, credited_toward, free_for }
+import ./rights {
+  anniversary, day_of, entitles, has_bought, has_bought_color, keeps_rights, paid_through,
+}
 import ./values { Cents, Color, Id }
 
 pub data Variant is Json { artwork: Id, color: Color }
@@ -98,9 +100,7 @@ pub fn Account.add_order(edit self, take order: Order, shares: [Share]) {
 
   // A new order never takes anything away.
   claim @continues(old self) and @voids_only_by_refund(old self)
-  claim every artwork: Text, date: Date {
-    if entitles(old @orders, artwork, date) { entitles(@orders, artwork, date) }
-  }
+  claim keeps_rights(old @orders, @orders)
 
   // A pack, or a renewal of what's owned, gives every release up to a year after it was bought.
   claim every artwork in (old order).artwork, date: Date {
@@ -118,6 +118,14 @@ pub fn Account.add_order(edit self, take order: Order, shares: [Share]) {
         and entitles(old @orders, artwork, had)
         and day_of(date) <= anniversary(day_of(had)) {
       entitles(@orders, artwork, date)
+    }
+  }
+
+  // It leaves the credit for all other artwork as it was.
+  claim every other: Set<Id> {
+    moves_no_cents = (old order).item is not :pack(_) and (old order).credit_cents == 0
+    if moves_no_cents or are_apart((old order).artwork, other) {
+      free_for(@ledger.lots, other) == free_for((old @ledger).lots, other)
     }
   }
 

@@ -4,10 +4,10 @@ import error
 import json { Json }
 import time { Date }
 import ./account { Account, Item, Order }
-import ./catalog { ArtworkIds, Catalog }
+import ./catalog { ArtworkIds, Catalog, Pack }
 import ./ledger { Share }
 import ./pricing { fair_credit }
-import ./rights { has_bought }
+import ./rights { entitles, has_bought, has_bought_color, keeps_rights }
 import ./values { Cents, Id, date_or_today }
 
 // The shop has the last word on what was paid, since it may give discounts. It doesn't on
@@ -49,8 +49,8 @@ spec fn Report.is_allowed(self, catalog: Catalog, account: Account) -> Bool {
 }
 
 // Whether the account has room for it, and the catalog knows the worth of a pack's artwork.
-spec fn Report.fits(self, catalog: Catalog, account: Account) -> Bool {
-  match @item {
+pub spec fn fits(item: Item, catalog: Catalog, account: Account) -> Bool {
+  match item {
     :pack(id) => catalog.packs.row(id) is some(pack)
       and account.has_room_for(pack.artwork.size)
       and every piece in pack.artwork { catalog.artwork.row(piece) is not none }
@@ -90,8 +90,30 @@ pub fn record(catalog: Catalog, edit account: Account, report: Report, now: Mome
   claim if succeeds and is_new { report.is_allowed(catalog, old account) }
   claim if is_new
       and report.is_allowed(catalog, old account)
-      and report.fits(catalog, old account) {
+      and fits(report.item, catalog, old account) {
     succeeds == ((report.purchased_on else time.date(now)) <= time.date(now))
+  }
+
+  // It takes nothing away, and a pack or a renewal from today gives every release so far.
+  claim keeps_rights((old account).orders, account.orders)
+  claim if succeeds and is_new and report.item is not :variant(_) and report.purchased_on is none {
+    every id: Text, date: Date {
+      if report.has_artwork(catalog, id) and date <= time.date(now) {
+        entitles(account.orders, id, date)
+      }
+    }
+  }
+
+  claim if succeeds and is_new and report.item is :variant(variant) {
+    has_bought_color(account.orders, variant.artwork, variant.color)
+  }
+
+  // Only buying some of a pack's artwork changes the credit that the pack is due.
+  claim every pack: Pack {
+    if report.item is not :pack(_)
+        or every id in pack.artwork { not report.has_artwork(catalog, id) } {
+      fair_credit(account, pack) == fair_credit(old account, pack)
+    }
   }
 
   if account.find_order(report.id) is some(earlier) {

@@ -31,6 +31,10 @@ pub spec fn free_for(lots: [Lot], artwork: Set<Id>) -> Int {
   lots.sum(lot => if lot.credited_to is none and artwork.has(lot.artwork) { lot.cents } else { 0 })
 }
 
+pub spec fn are_apart(a: Set<Id>, b: Set<Id>) -> Bool {
+  every id in a { not b.has(id) }
+}
+
 // What was paid for this artwork, and hasn't been credited toward anything.
 pub fn Ledger.unspent(self, artwork: Set<Id>) -> Int {
   claim result == free_for(@lots, artwork) and result >= 0
@@ -48,6 +52,11 @@ pub fn Ledger.deposit(edit self, order: OrderNumber, shares: [Share]) {
   }
 
   claim every n: Int { credited_toward(@lots, n) == credited_toward(old @lots, n) }
+  claim every wanted: Set<Id> {
+    free_for(@lots, wanted)
+      == free_for(old @lots, wanted)
+        + shares.sum(share => if wanted.has(share.artwork) { share.cents } else { 0 })
+  }
 
   for share in shares {
     @lots.push(Lot { order, artwork: share.artwork, cents: share.cents })
@@ -74,6 +83,11 @@ pub fn Ledger.spend(edit self, upgrade: OrderNumber, artwork: Set<Id>, amount: C
   }
 
   claim free_for(@lots, artwork) == free_for(old @lots, artwork) - amount
+  claim every other: Set<Id> {
+    if amount == 0 or are_apart(artwork, other) {
+      free_for(@lots, other) == free_for(old @lots, other)
+    }
+  }
 
   var lots = List<Lot>(), left = amount
   for at, lot in @lots {
@@ -83,6 +97,12 @@ pub fn Ledger.spend(edit self, upgrade: OrderNumber, artwork: Set<Id>, amount: C
     invariant every n: Int {
       credited_toward(lots, n)
         == credited_toward(@lots[..at], n) + if n == upgrade { amount - left } else { 0 }
+    }
+
+    invariant every other: Set<Id> {
+      if amount == 0 or are_apart(artwork, other) {
+        free_for(lots, other) == free_for(@lots[..at], other)
+      }
     }
 
     taken = if lot.is_free_for(artwork) { min(left, lot.cents) } else { 0 }

@@ -12,6 +12,7 @@ import ./access
 import ./account
 import ./buyer_routes
 import ./catalog_routes
+import ./paying
 import ./shop_routes
 import ./state { database }
 

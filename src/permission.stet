@@ -38,7 +38,8 @@ pub fn for_release(catalog: Catalog, account: Account, release_id: Str) -> Relea
   claim if succeeds {
     match result.quote {
       none => result.granted
-      some(quote) => not result.granted and quote.is_fair(catalog, account)
+      some(quote) =>
+        not result.granted and quote.is_fair(catalog, account) and quote.has_no_variant()
     }
   }
 
@@ -108,6 +109,7 @@ pub fn for_variant(
       none => result.granted
       some(quote) => not result.granted
         and quote.is_fair(catalog, account)
+        and quote.is_in_sequence(catalog, account)
         and (has_bought(account.orders, variant.artwork) or quote.covers(catalog, variant.artwork))
     }
   }

@@ -36,7 +36,7 @@ pub fn Quote.new(take lines: List<Line>) -> Quote {
 // ## What's claimed of a quote
 
 // Whether the line is for a pack that has this artwork.
-spec fn Line.sells(self, catalog: Catalog, artwork: Text) -> Bool {
+pub spec fn Line.sells(self, catalog: Catalog, artwork: Text) -> Bool {
   @item is :pack(id) and catalog.is_in(id, artwork)
 }
 
@@ -45,7 +45,7 @@ spec fn renewal_price(catalog: Catalog, artwork: Set<Id>) -> Int {
     .sum(id => if catalog.artwork.row(id) is some(piece) { piece.renewal_cents } else { 0 })
 }
 
-spec fn Line.is_fair(self, catalog: Catalog, account: Account) -> Bool {
+pub spec fn Line.is_fair(self, catalog: Catalog, account: Account) -> Bool {
   @due_cents == @price_cents - @credit_cents and match @item {
     :pack(id) => catalog.packs.row(id) is some(pack)
       and pack.is_on_sale
@@ -75,10 +75,22 @@ pub spec fn Quote.is_fair(self, catalog: Catalog, account: Account) -> Bool {
     and (not catalog.has_one_home_each() or share_nothing(@lines, catalog))
 }
 
-// Whether one of the lines buys or renews this artwork.
+// Whether the line buys or renews this artwork.
+pub spec fn Line.covers(self, catalog: Catalog, artwork: Text) -> Bool {
+  @sells(catalog, artwork) or (@item is :renewal(renewed) and renewed.has(artwork))
+}
+
 pub spec fn Quote.covers(self, catalog: Catalog, artwork: Text) -> Bool {
-  any line in @lines {
-    line.sells(catalog, artwork) or (line.item is :renewal(renewed) and renewed.has(artwork))
+  any line in @lines { line.covers(catalog, artwork) }
+}
+
+// The shop can only report a variant once its artwork is owned.
+pub spec fn Quote.is_in_sequence(self, catalog: Catalog, account: Account) -> Bool {
+  every at, line in @lines {
+    if line.item is :variant(variant) {
+      has_bought(account.orders, variant.artwork)
+        or any earlier in 0..at { @lines[earlier].covers(catalog, variant.artwork) }
+    }
   }
 }
 

@@ -43,6 +43,19 @@ pub spec fn entitles(orders: [Order], artwork: Str, date: Date) -> Bool {
   has_bought(orders, artwork) and day_of(date) <= paid_through(orders, artwork)
 }
 
+// Whether the later orders give all the artwork, colors and releases that the earlier ones did.
+pub spec fn keeps_rights(earlier: [Order], later: [Order]) -> Bool {
+  (every id: Text {
+    if has_bought(earlier, id) { has_bought(later, id) }
+  })
+    and (every id: Text, color: Text {
+      if has_bought_color(earlier, id, color) { has_bought_color(later, id, color) }
+    })
+    and (every id: Text, date: Date {
+      if entitles(earlier, id, date) { entitles(later, id, date) }
+    })
+}
+
 spec fn renewals_in(orders: [Order], artwork: Str) -> Int {
   orders.count(order => order.item is :renewal(_) and counts_for(order, artwork))
 }

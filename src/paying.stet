@@ -1,0 +1,116 @@
+// Proves that a buyer who pays a quote gets what they asked for. It plays the shop's part on the
+// service's own functions. Nothing calls this code.
+import time { Date }
+import ./account { Account, Variant }
+import ./catalog { Catalog }
+import ./checkout { Report }
+import ./permission { IncludedColors, for_release, for_variant }
+import ./pricing { Line, Quote }
+import ./rights { entitles, has_bought, has_bought_color, keeps_rights }
+import ./values { Cents, Id }
+
+// Whether the buyer has the line's color, or its artwork with every release so far.
+spec fn is_delivered(line: Line, catalog: Catalog, account: Account, today: Date) -> Bool {
+  if line.item is :variant(variant) {
+    return has_bought_color(account.orders, variant.artwork, variant.color)
+  }
+
+  every id: Text {
+    if line.covers(catalog, id) { entitles(account.orders, id, today) }
+  }
+}
+
+// Reports each line in turn, just as it was quoted. It returns false if the shop has no new id for
+// an order, or if one doesn't `fit`, and for no other reason.
+fn pay(
+  catalog: Catalog,
+  edit account: Account,
+  quote: Quote,
+  order_ids: [Id],
+  now: Moment,
+) -> Bool {
+  proved require catalog.has_one_home_each()
+  proved require quote.is_fair(catalog, account) and quote.is_in_sequence(catalog, account)
+  claim keeps_rights((old account).orders, account.orders)
+  claim if result {
+    every line in quote.lines { is_delivered(line, catalog, account, time.date(now)) }
+  }
+
+  for at, line in quote.lines {
+    invariant keeps_rights((old account).orders, account.orders)
+    invariant every done in 0..at {
+      is_delivered(quote.lines[done], catalog, account, time.date(now))
+    }
+
+    // No line has taken the credit of a later one.
+    invariant every later in at..quote.lines.size { quote.lines[later].is_fair(catalog, account) }
+
+    order_id = order_ids.get(at) else return false
+    if account.find_order(order_id) is not none { return false }
+    if not pay_line(catalog, edit account, line, order_id, now) { return false }
+  }
+
+  true
+}
+
+fn pay_line(
+  catalog: Catalog,
+  edit account: Account,
+  line: Line,
+  order_id: Id,
+  now: Moment,
+) -> Bool {
+  proved require line.is_fair(catalog, account)
+  proved require every order in account.orders { order.id != order_id }
+  proved require if line.item is :variant(variant) { has_bought(account.orders, variant.artwork) }
+  claim keeps_rights((old account).orders, account.orders)
+  claim if result { is_delivered(line, catalog, account, time.date(now)) }
+  claim result or not checkout.fits(line.item, catalog, old account)
+  claim every other: Line {
+    is_apart = every id: Text { not (line.sells(catalog, id) and other.sells(catalog, id)) }
+    if is_apart and other.is_fair(catalog, old account) { other.is_fair(catalog, account) }
+  }
+
+  paid_cents = Cents.of(line.due_cents) else return false
+  credit_cents = Cents.of(line.credit_cents) else return false
+  report = Report { id: order_id, item: line.item, paid_cents, credit_cents }
+  _ = checkout.record(catalog, edit account, report, now) catch _ { return false }
+  true
+}
+
+pub fn paying_grants_the_release(
+  catalog: Catalog,
+  edit account: Account,
+  release_id: Str,
+  order_ids: [Id],
+  now: Moment,
+) -> Bool fails nothing {
+  proved require catalog.has_one_home_each()
+  claim result
+
+  release = catalog.releases.get(release_id) else return true
+  if release.counts_as_of > time.date(now) { return true }
+  asked = for_release(catalog, account, release_id) catch _ { return true }
+  quote = asked.quote else return asked.granted
+  if not pay(catalog, edit account, quote, order_ids, now) { return true }
+  again = for_release(catalog, account, release_id) catch _ { return false }
+  again.granted
+}
+
+pub fn paying_grants_the_variant(
+  catalog: Catalog,
+  edit account: Account,
+  edit included: IncludedColors,
+  variant: Variant,
+  order_ids: [Id],
+  now: Moment,
+) -> Bool fails nothing {
+  proved require catalog.has_one_home_each()
+  claim result
+
+  asked = for_variant(catalog, account, edit included, variant) catch _ { return true }
+  quote = asked.quote else return asked.granted
+  if not pay(catalog, edit account, quote, order_ids, now) { return true }
+  again = for_variant(catalog, account, edit included, variant) catch _ { return false }
+  again.granted
+}

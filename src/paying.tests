@@ -1,0 +1,21 @@
+// The proofs say nothing of a quote that `pay` gives up on, so this shows that it pays one.
+import ./catalog { Artwork, Listing }
+
+test "the proofs' shop pays each line of a quote" {
+  var sky = Catalog(), ann = Account(), included = IncludedColors {}
+  sky.add_artwork("moon", Artwork {
+    title: "A",
+    kind: :theme,
+    worth_cents: 1,
+    included_variants: 0,
+    renewal_cents: 5,
+    variant_cents: 2,
+  })
+
+  sky.add_pack(Listing { id: "night", title: "P", price_cents: 30 }, Set.of([Id("moon")]))
+  red = Variant { artwork: "moon", color: "#ff0000" }
+  quote = for_variant(sky, ann, edit included, red).quote else panic("Ann owns nothing")
+  expect pay(sky, edit ann, quote, [Id("o1"), "o2"], Moment.epoch())
+  expect ann.orders.map(order => Int(order.paid_cents)) == [30, 2]
+  expect for_variant(sky, ann, edit included, red).granted
+}
