@@ -108,8 +108,16 @@ pub spec fn Catalog.has_one_home_each(self) -> Bool {
   }
 }
 
+pub spec fn Catalog.knows_all(self) -> Bool {
+  every pack_id: Text, artwork: Text {
+    if @is_in(pack_id, artwork) { @artwork.row(artwork) is not none }
+  }
+}
+
 // Nothing checks this as the server runs. `State.rules` proves that every change keeps it true.
-pub spec fn Catalog.is_valid(self) -> Bool { @sells_all() and @has_one_home_each() }
+pub spec fn Catalog.is_valid(self) -> Bool {
+  @sells_all() and @has_one_home_each() and @knows_all()
+}
 
 // How things stand partway through a merge or a split, while this artwork waits for a new home.
 spec fn Catalog.is_valid_without(self, homeless: Set<Id>) -> Bool {
@@ -147,11 +155,15 @@ pub fn Catalog.bundles_with(self, artwork_id: Str) -> List<Text> {
 }
 
 pub fn Catalog.add_artwork(edit self, id: Id, take artwork: Artwork) {
+  claim if succeeds and (old self).is_valid() { @is_valid() }
+
   if @artwork.has(id) { fail id_taken() }
   @artwork.insert(id, artwork)
 }
 
 pub fn Catalog.reprice_artwork(edit self, id: Str, renewal_cents: Price, variant_cents: Price) {
+  claim if succeeds and (old self).is_valid() { @is_valid() }
+
   @artwork.put(id, Artwork { ..@find_artwork(id), renewal_cents, variant_cents })
 }
 
@@ -207,7 +219,7 @@ pub fn Catalog.split(edit self, pack_id: Id, parts: Parts) {
 
   @retire(pack_id)
   for at, part in parts {
-    invariant if (old self).is_valid() { @has_one_home_each() }
+    invariant if (old self).is_valid() { @has_one_home_each() and @knows_all() }
     invariant if (old self).is_valid() {
       every id: Text, piece: Text {
         if @is_in(id, piece) { @sells(piece) or is_in_any(parts[at..], piece) }

@@ -1,4 +1,4 @@
-// Catalog's methods can't break these two of the store's rules, and no other module can edit its
+// Catalog's methods can't break some of the store's rules, and no other module can edit its
 // tables. So the tests that break them on purpose are here.
 import server/saved_state
 import ./access { artist_role }
@@ -30,7 +30,8 @@ fn night_and_day() -> Catalog {
 // Returns the name of the rule that stops the artist from making this edit, or "" if none does.
 fn stopped_by(make_edit: fn(edit Catalog)) -> Text {
   before = State { catalog: night_and_day() }
-  var after = copy before, tx = saved_state.fake_tx("artist:mira", Moment.epoch(), artist_role)
+  var after = copy before
+  var tx = saved_state.fake_tx("artist:mira", march.start_of_day(), artist_role)
   make_edit(edit after.catalog)
   saved_state.run_rules(before, after, edit tx)
   if tx.broken_rule is some(broken) { "{broken.text()}" } else { "" }
@@ -50,6 +51,19 @@ test "a pack only goes off sale if all of its artwork has a new home, which a bu
   expect stopped_by(it => it.replace_night_by(both, :bundle)).contains("stays on sale")
   for kept in both {
     expect stopped_by(it => it.replace_night_by(Set.of([kept]), :split)).contains("stays on sale")
+  }
+}
+
+test "a release has a pack, and counts as of its own date, which isn't in the future" {
+  release = Release { pack: "night", released_on: march, counts_as_of: march, repairs: none }
+  tomorrow = march.with_day(2)
+  expect stopped_by(it => it.releases.insert("v2", release)) == ""
+  for wrong in [
+    Release { ..release, pack: "fog" },
+    Release { ..release, counts_as_of: tomorrow },
+    Release { ..release, released_on: tomorrow, counts_as_of: tomorrow },
+  ] {
+    expect stopped_by(it => it.releases.insert("v2", wrong)).contains("a release has a pack")
   }
 }
 

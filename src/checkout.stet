@@ -48,12 +48,10 @@ spec fn Report.is_allowed(self, catalog: Catalog, account: Account) -> Bool {
   }
 }
 
-// Whether the account has room for it, and the catalog knows the worth of a pack's artwork.
+// Whether the account has room for an order of this item.
 pub spec fn fits(item: Item, catalog: Catalog, account: Account) -> Bool {
   match item {
-    :pack(id) => catalog.packs.row(id) is some(pack)
-      and account.has_room_for(pack.artwork.size)
-      and every piece in pack.artwork { catalog.artwork.row(piece) is not none }
+    :pack(id) => catalog.packs.row(id) is some(pack) and account.has_room_for(pack.artwork.size)
     :renewal(artwork) => account.has_room_for(artwork.size)
     :variant(_) => account.has_room_for(1)
   }
@@ -89,6 +87,7 @@ pub fn record(catalog: Catalog, edit account: Account, report: Report, now: Mome
   // It's accepted just when it's allowed, unless it's over a limit.
   claim if succeeds and is_new { report.is_allowed(catalog, old account) }
   claim if is_new
+      and catalog.is_valid()
       and report.is_allowed(catalog, old account)
       and fits(report.item, catalog, old account) {
     succeeds == ((report.purchased_on else time.date(now)) <= time.date(now))

@@ -29,7 +29,7 @@ fn pay(
   order_ids: [Id],
   now: Moment,
 ) -> Bool {
-  proved require catalog.has_one_home_each()
+  proved require catalog.is_valid()
   proved require quote.is_fair(catalog, account) and quote.is_in_sequence(catalog, account)
   claim keeps_rights((old account).orders, account.orders)
   claim if result {
@@ -60,7 +60,7 @@ fn pay_line(
   order_id: Id,
   now: Moment,
 ) -> Bool {
-  proved require line.is_fair(catalog, account)
+  proved require catalog.is_valid() and line.is_fair(catalog, account)
   proved require every order in account.orders { order.id != order_id }
   proved require if line.item is :variant(variant) { has_bought(account.orders, variant.artwork) }
   claim keeps_rights((old account).orders, account.orders)
@@ -85,7 +85,7 @@ pub fn paying_grants_the_release(
   order_ids: [Id],
   now: Moment,
 ) -> Bool fails nothing {
-  proved require catalog.has_one_home_each()
+  proved require catalog.is_valid()
   claim result
 
   release = catalog.releases.get(release_id) else return true
@@ -105,7 +105,7 @@ pub fn paying_grants_the_variant(
   order_ids: [Id],
   now: Moment,
 ) -> Bool fails nothing {
-  proved require catalog.has_one_home_each()
+  proved require catalog.is_valid()
   claim result
 
   asked = for_variant(catalog, account, edit included, variant) catch _ { return true }

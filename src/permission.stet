@@ -35,6 +35,10 @@ pub fn for_release(catalog: Catalog, account: Account, release_id: Str) -> Relea
   }
 
   // Anyone else gets a fair quote, which buys or renews each piece that they may not have.
+  claim if catalog.is_valid() and catalog.releases.row(release_id) is some(release) {
+    succeeds == (catalog.packs.row(release.pack) is not none)
+  }
+
   claim if succeeds {
     match result.quote {
       none => result.granted
@@ -104,6 +108,7 @@ pub fn for_variant(
       and included.colors.size <= piece.included_variants)
 
   // Anyone else gets a fair quote, which has the artwork if they lack it.
+  claim if catalog.is_valid() and catalog.sells(variant.artwork) { succeeds }
   claim if succeeds {
     match result.quote {
       none => result.granted

@@ -40,6 +40,10 @@ pub spec fn Line.sells(self, catalog: Catalog, artwork: Text) -> Bool {
   @item is :pack(id) and catalog.is_in(id, artwork)
 }
 
+spec fn are_known(catalog: Catalog, artwork: Set<Id>) -> Bool {
+  every id in artwork { catalog.artwork.row(id) is not none }
+}
+
 spec fn renewal_price(catalog: Catalog, artwork: Set<Id>) -> Int {
   artwork.keys()
     .sum(id => if catalog.artwork.row(id) is some(piece) { piece.renewal_cents } else { 0 })
@@ -122,6 +126,7 @@ fn line_without_credit(take item: Item, price_cents: Int) -> Line {
 // Returns none if there's nothing to renew.
 fn renewal_line(catalog: Catalog, artwork: Set<Id>) -> Line? {
   proved require artwork.size <= 500
+  claim if are_known(catalog, artwork) { succeeds }
   claim if succeeds { (result is none) == artwork.is_empty() }
   claim if succeeds and result is some(line) {
     line.item is :renewal(renewed)
@@ -164,6 +169,12 @@ pub fn for_renewal(catalog: Catalog, account: Account, pack_id: Id) -> Quote {
     }
   }
 
+  claim every id: Text {
+    if catalog.is_valid() and catalog.is_in(pack_id, id) and has_bought(account.orders, id) {
+      succeeds
+    }
+  }
+
   owned = catalog.find_pack(pack_id).artwork.intersection(account.owned_artwork())
   line = renewal_line(catalog, owned)
     else fail error.conflict("The buyer owns none of that pack.", code: "not_owned")
@@ -174,6 +185,7 @@ pub fn for_renewal(catalog: Catalog, account: Account, pack_id: Id) -> Quote {
 // packs that it's in now, or from one bundle if that's cheaper, and the rest is renewed.
 pub fn for_missing(catalog: Catalog, account: Account, missing: Set<Id>) -> Quote {
   proved require missing.size <= 500
+  claim if are_known(catalog, missing) and every id in missing { catalog.sells(id) } { succeeds }
   claim if succeeds { result.is_fair(catalog, account) }
   claim if succeeds {
     every id in missing { result.covers(catalog, id) }
@@ -229,6 +241,7 @@ fn buying(catalog: Catalog, account: Account, pack_ids: [Text], missing: Set<Id>
     has_bought(account.orders, piece) or any id in pack_ids { catalog.is_in(id, piece) }
   }
 
+  claim if are_known(catalog, missing) { succeeds }
   claim if succeeds { result.is_fair(catalog, account) }
   claim if succeeds {
     every piece in missing { result.covers(catalog, piece) }
@@ -253,6 +266,7 @@ fn buying(catalog: Catalog, account: Account, pack_ids: [Text], missing: Set<Id>
     left.remove_all(pack.artwork)
   }
 
+  prove if are_known(catalog, missing) { are_known(catalog, left) }
   if renewal_line(catalog, left) is some(line) { lines.push(line) }
   Quote(lines)
 }

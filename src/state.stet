@@ -1,5 +1,6 @@
 // The stored data, and the rules that every change has to follow, whichever route makes it.
 import error
+import time
 import server/private_rows { Private }
 import server/saved_state { Tx }
 import server/store
@@ -157,6 +158,19 @@ fn catalog_rules(before: Catalog, after: Catalog, edit tx: Tx) {
   kept_releases =
     tx.keeps_rule("a release never changes", releases.all_old_rows(before.releases, _ => false))
   proved require kept_releases
+
+  // Paying a quote gives every release through today, and might not reach a later one.
+  can_be_bought = releases.all_changes(before.releases, (_, _, later) => {
+    release = later else return true
+    if release.repairs is not none { return true }  // The next rule covers those.
+    packs.has(release.pack)
+      and release.counts_as_of == release.released_on
+      and release.released_on <= time.date(tx.now)
+  })
+
+  kept_can_be_bought =
+    tx.keeps_rule("a release has a pack, and counts as of a day that has come", can_be_bought)
+  proved require kept_can_be_bought
 
   repairs_match = releases.all_changes(before.releases, (_, _, later) => {
     repair = later else return true

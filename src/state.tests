@@ -71,7 +71,7 @@ fn stopped_by(user_id: Str, role: Int, make_edit: fn(edit State)) -> Text {
   before.accounts.put("ann", anns_account(is_refunded: true))
   before.accounts.put("cy", cys_account(["o1"]))
   choose(edit before, ["#ff8800"], "sun")
-  var after = copy before, tx = saved_state.fake_tx(user_id, Moment.epoch(), role)
+  var after = copy before, tx = saved_state.fake_tx(user_id, march.start_of_day(), role)
   make_edit(edit after)
   saved_state.run_rules(before, after, edit tx)
   if tx.broken_rule is some(broken) { "{broken.text()}" } else { "" }
