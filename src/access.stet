@@ -51,7 +51,8 @@ fn check_may_see(caller_id: Str, role: Int, buyer: Str) {
 }
 
 pub fn viewer_for(caller: http.SignedIn<Text>, buyer: Str) -> Viewer {
-  claim if succeeds { caller.role >= shop_role or result.reader.owner == caller.id }
+  claim succeeds == (caller.role >= shop_role or caller.id == buyer)
+  claim if succeeds { result.reader.owner == buyer }
 
   check_may_see(caller.id, caller.role, buyer)
   Viewer { reader: private_rows.read_as(buyer) }
@@ -59,7 +60,8 @@ pub fn viewer_for(caller: http.SignedIn<Text>, buyer: Str) -> Viewer {
 
 // The same for whoever a change is made for.
 pub fn writer_for(tx: Tx, buyer: Str) -> Viewer {
-  claim if succeeds { tx.role >= shop_role or result.reader.owner == tx.user_id }
+  claim succeeds == (tx.role >= shop_role or tx.user_id == buyer)
+  claim if succeeds { result.reader.owner == buyer }
 
   check_may_see(tx.user_id, tx.role, buyer)
   Viewer { reader: private_rows.read_as(buyer) }

@@ -13,6 +13,7 @@ import ./account
 import ./buyer_routes
 import ./catalog_routes
 import ./paying
+import ./privacy
 import ./shop_routes
 import ./state { database }
 

@@ -3,7 +3,8 @@ import json
 import tasks
 import server/access_test { Customer }
 import server/request_search
-import server/scenarios
+import server/scenarios { anonymous }
+import server/two_worlds
 import ./scene {
   artist, buyer, bundle_packs, order_json, pack_json, publish, is_refused, order, refund, upgrade,
   sell_pack, shop, split_pack, with_server,
@@ -89,6 +90,31 @@ test "a buyer can't read another's quotes, or send a report" {
 
     expect bo.post("/buyers/bo/orders", order_json("o1", `{"pack":"all"}`, 0).finish()).status()
       == 403
+  })
+}
+
+type Secret = purchase | refund | color
+
+test "no other buyer or stranger can tell what Ann has bought, returned or chosen" {
+  set_time_limit(120s)
+  secret = each(Secret.all)
+  two_worlds.run(with_catalog, worlds => {
+    (ann, bo) = (buyer("ann"), buyer("bo"))
+    red = `{"artwork":"moon","color":"#ff0000"}`
+    if secret is not :purchase { expect order("o1", `{"pack":"night"}`, 3000).status() == 201 }
+    _ = worlds.secretly(owner: ann, outsiders: [bo, anonymous()], () => match secret {
+      :purchase => order("o1", `{"pack":"night"}`, 3000)
+      :refund => refund("o1")
+      :color => ann.post("/buyers/ann/variants", red)
+    })
+
+    for name in ["ann", "bo"] {
+      _ = bo.post("/buyers/{name}/variants", red)
+      paths = [
+        "", "/packs/all/price", "/packs/all/renewal", "/releases/night-1", "/artwork/moon/variants",
+      ]
+      worlds.also_get(paths.map(path => "/buyers/{name}{path}"))
+    }
   })
 }
 

@@ -1,0 +1,52 @@
+// What each of a buyer's routes answers. They're apart from the handlers so that privacy.stet can
+// call them.
+import json { Json }
+import time { Date }
+import server/http { SignedIn }
+import server/saved_state { Tx }
+import ./access
+import ./account { Order, Variant }
+import ./permission { ReleaseAnswer, VariantAnswer, VariantList }
+import ./pricing { Quote }
+import ./state { State }
+import ./values { Id }
+
+pub data OwnedArtwork is Json { id: Id, updates_through: Date }
+pub data AccountView is Json { artwork: List<OwnedArtwork>, orders: List<Order> }
+
+pub fn show_account(state: State, caller: SignedIn<Text>, buyer: Id) -> AccountView {
+  account = access.viewer_for(caller, buyer).account(state)
+  artwork = account.owned_artwork().map(id => OwnedArtwork {
+    id,
+    updates_through: account.updates_through(id) else panic("owned artwork has updates"),
+  })
+
+  AccountView { artwork, orders: account.orders }
+}
+
+pub fn ask_for_release(state: State, caller: SignedIn<Text>, buyer: Id, id: Id) -> ReleaseAnswer {
+  permission.for_release(state.catalog, access.viewer_for(caller, buyer).account(state), id)
+}
+
+pub fn quote_pack(state: State, caller: SignedIn<Text>, buyer: Id, id: Id) -> Quote {
+  pricing.for_pack(state.catalog, access.viewer_for(caller, buyer).account(state), id)
+}
+
+pub fn quote_renewal(state: State, caller: SignedIn<Text>, buyer: Id, id: Id) -> Quote {
+  pricing.for_renewal(state.catalog, access.viewer_for(caller, buyer).account(state), id)
+}
+
+pub fn ask_for_variant(edit state: State, tx: Tx, buyer: Id, variant: Variant) -> VariantAnswer {
+  viewer = access.writer_for(tx, buyer)
+  before = viewer.included_colors(state, variant.artwork)
+  var included = copy before
+  answer = permission.for_variant(state.catalog, viewer.account(state), edit included, variant)
+  if included != before { viewer.save_colors(edit state, variant.artwork, included) }
+  answer
+}
+
+pub fn list_variants(state: State, caller: SignedIn<Text>, buyer: Id, id: Id) -> VariantList {
+  viewer = access.viewer_for(caller, buyer)
+  included = viewer.included_colors(state, id)
+  permission.list_variants(state.catalog, viewer.account(state), included, id)
+}
