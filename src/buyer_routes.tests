@@ -1,6 +1,6 @@
 import json
 import tasks
-import server/scenarios { TestClient, day, move_clock }
+import server/scenarios { TestClient, day, move_clock, power_loss, start }
 import ./scene {
   buyer, is_refused, merge_packs, order, order_on, pack_json, publish, repair, sell_pack, sell_sky,
   refund, upgrade, artist, bundle_packs, shop, split_pack, with_server,
@@ -219,5 +219,31 @@ test "when three colors race for two variants, two are granted" {
     expect order("o1", `{"pack":"night"}`, 3000).status() == 201
     answers = simulate(only: [], () => tasks.map_index(3, i => gets(ann, "moon", "#00000{i}")))
     expect answers.count(granted => granted) == 2
+  })
+}
+
+test "a key that's being replaced uses up a variant only if its request is granted" {
+  with_server(() => {
+    sell_sky()
+    ann = buyer("ann")
+    expect order("o1", `{"pack":"night"}`, 3000).status() == 201
+    (_, asked) =
+      simulate(only: [], () => tasks.all(() => buyer("ann"), () => ask(ann, "moon", "#ff0000")))
+
+    left = shop().get("/buyers/ann/artwork/moon/variants").int_at("included_left")
+    expect (asked.status(), left) is (200, 1) | (401, 2)
+  })
+}
+
+test "a color that was granted outlasts a power loss" {
+  with_server(() => {
+    sell_sky()
+    ann = buyer("ann")
+    expect order("o1", `{"pack":"night"}`, 3000).status() == 201
+    for color in ["#ff0000", "#00ff00"] { expect gets(ann, "moon", color) }
+
+    power_loss()
+    start([])
+    expect not gets(ann, "moon", "#0000ff") and gets(ann, "moon", "#00ff00")
   })
 }

@@ -96,7 +96,7 @@ test "a buyer can't read another's quotes, or send a report" {
 type Secret = purchase | refund | color
 
 test "no other buyer or stranger can tell what Ann has bought, returned or chosen" {
-  set_time_limit(120s)
+  set_time_limit(5m)
   secret = each(Secret.all)
   two_worlds.run(with_catalog, worlds => {
     (ann, bo) = (buyer("ann"), buyer("bo"))

@@ -33,6 +33,8 @@ pub const database = saved_state.Database<State>.new()
 pub State is saved_state.Stored {
   // A key may be replaced while a request that used it is still running.
   fn check_caller(self, user: saved_state.AppUser, _now: Moment) {
+    claim succeeds == (user.key_hash is none or @keys.row(user.id)?.hash == user.key_hash)
+
     hash = user.key_hash else return
     if @keys.get(user.id)?.hash != hash { fail error.new(401, code: "key_replaced") }
   }
