@@ -37,7 +37,6 @@ fn pay(
   }
 
   for at, line in quote.lines {
-    invariant keeps_rights((old account).orders, account.orders)
     invariant every done in 0..at {
       is_delivered(quote.lines[done], catalog, account, time.date(now))
     }

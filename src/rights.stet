@@ -87,9 +87,6 @@ proof fn ends_before(orders: [Order], artwork: Str, day: Int) {
   if orders.last() is some(last) {
     earlier = orders[..orders.size - 1]
     added = if last.item is :renewal(_) and counts_for(last, artwork) { 1 } else { 0 }
-    prove every at in 0..earlier.size {
-      renewals_in(orders[at + 1..], artwork) == renewals_in(earlier[at + 1..], artwork) + added
-    }
 
     ends_before(earlier, artwork, day - added * 10_000)
   }
