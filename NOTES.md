@@ -17,12 +17,15 @@ SPEC.md is a short brief. Each of these is decided as it says here, and the owne
 1. A release that I was entitled to stays mine after my updates lapse, unless I get a refund.
 2. Every repair of a release that's mine is mine too, however late it comes.
 3. Splitting, merging or bundling packs never takes away my artwork, its updates or its variants.
+   Only a refund undoes an order of mine.
 4. No cent that I paid is credited toward two upgrades, or both refunded and credited.
 5. If I pay the price that I'm quoted, I get what I asked for, and an order that's reported twice
    counts once.
 6. Nobody has more color variants than their artwork includes, plus those that they've paid for.
 7. Only the artist changes the catalog, only the shop or the artist reports orders, and no other
    buyer can see or change what's mine.
+8. Artwork that has been in a pack stays on sale, so if I'm not granted a release or a variant of it,
+   I'm given a price.
 
 ## Other rules
 **Updates**

@@ -84,26 +84,64 @@ has been spent since, it gets 409 `not_enough_credit`, and needs a new quote.
 
 ## What's proved, and what isn't
 
-Proved, taking the store's library on trust:
-- **No cent is credited twice.** In each buyer's ledger, every cent that was paid for a pack and not
-  refunded is there once, and is credited toward one order at most. Every standing order's credit is
-  made up of such cents. A refunded or voided order holds none.
-- **Rights last.** Whether a release is granted depends only on the buyer's orders, its pack's artwork
-  and the date that it counts as of. No route changes those last two, so no merge, split or passing of
-  time can alter the answer. A new order never takes a release away, and a refund changes only its
-  own order and the upgrades that it was credited toward.
-- **A repair** has the pack and the date of what it repairs, so the same buyers are granted it.
-- **A pack, or a renewal of owned artwork,** gives every release up to a calendar year after its date.
-- **A variant** is only granted to an owner who has bought it or chosen it as an included one, and
-  choosing never goes over the artwork's number.
-- **A pack's quoted price** is its list price less the credit, and is between nothing and that price.
-- **A buyer who's signed in** can't open another's account or colors, or change any account or key.
-  Signing in is only tested.
+The proofs take the libraries on trust, including that stored rows read back unchanged. They get
+what an order entitles a buyer to from src/rights.stet, which calls none of the service's code.
 
-Checked at every change, which is refused otherwise: only the artist changes the catalog, artwork
-that has been in a pack stays on sale, no order is lost or rewritten, and a refund is final.
+### Proved of the stored data, whichever route changes it
+- **No cent is credited twice.** Every cent that a buyer paid for a pack, and wasn't refunded, is in
+  their ledger once. It's credited toward one order at most, which is a later one that has the artwork
+  that it was paid for. Every standing order's credit is made up of such cents, and a refunded or
+  voided order holds no credit.
+- **Only a refund undoes an order.** No order is lost or rewritten, and a refund is final. Only the
+  refund route can mark an order as refunded, and only the one that it names. An order is only voided
+  if a purchase that was credited toward it has been refunded.
+- **A merge, a split or a bundle takes nothing away.** No change to the catalog touches a buyer's
+  orders or colors, an existing pack's artwork, or a release that's been made.
+- **A repair** has the pack and the date of what it repairs, so the same buyers are granted it. Any
+  other release counts as of its own date, which isn't in the future.
+- **Artwork stays on sale,** in exactly one pack apart from bundles, once it has been in any.
+- **A chosen color** is never lost or swapped, and nobody chooses more than the artwork includes.
+- **A buyer can't change** any account or key, or another buyer's colors.
 
-Only tested, mostly against a slow model with generated histories: turning a report into an order, the
-exact last day of updates, how a payment is shared among artwork, how much credit is offered, which
-packs a quote chooses, and that paying a quote gets what was asked for. Repeated reports, races and
-crashes are tested on a simulated server, and test/largest.stet runs the real one at its limits.
+### Proved of the functions that decide
+- **A release** is granted just when the buyer owns all of its artwork, with updates through the date
+  that it counts as of. Today's date plays no part, and a new order never takes a right away.
+- **Updates.** A pack, or a renewal of owned artwork, gives every release up to a calendar year after
+  its date. An early renewal adds a whole year to what's left. Updates end: no order reaches further
+  than a year, plus a year for each renewal since.
+- **A variant** is granted just when the buyer owns the artwork, and has that color already or an
+  included variant left. Asking uses one up only if it's granted, and is new.
+- **Anyone else gets a quote,** unless the artwork has never been in a pack. It buys or renews all
+  that's missing, at today's prices, and only from packs that are on sale.
+- **Credit** toward a pack is the unspent cents that were paid for its own artwork, up to its price,
+  or nothing if it's wholly owned. No two lines of a quote count on the same cent.
+- **Paying a quote gets what was asked for** (src/paying.stet). Each line is accepted in turn, and then
+  the release or the variant is granted. That supposes that the orders have new ids and today's date,
+  that the buyer stays within their limit on orders, and that nothing else changes in between.
+- **A report** counts once, and is recorded as it was given. A new one is accepted if it takes no more
+  credit than is due, is for a known pack or for artwork that's owned, isn't in the future and is
+  within the limits. A refund of a known order is always accepted.
+- **A payment's shares** add up to it, and go to the artwork that it added, if it added any. Each is
+  less than a cent from its exact part by worth.
+- **Nothing that a buyer is told about an account depends on another buyer's** orders or colors, not
+  even a refusal (src/privacy.stet). That covers the six routes that a buyer may call under /buyers.
+  It says nothing of timing, and nor does any test.
+
+### Where the proofs stop
+- That each piece of artwork is on sale in one pack is proved of a new catalog, and to be kept by every
+  change. The proofs about quotes and accepted reports rest on that. Nothing checks it of the whole of
+  a catalog that's loaded from disk.
+- That a handler passes the right caller and rows to those functions, and then saves and sends what
+  they return, is only tested. So is signing in.
+
+### Checked at run time
+A change to the catalog by anyone but the artist is refused. That isn't proved.
+
+### Only tested
+- Against a slow model, with generated histories that have uneven prices and dates around
+  anniversaries and leap days: that a quote chooses the cheaper of the packs and a bundle and has
+  nothing extra, exactly how many cents each piece is left with, that the oldest credit is spent first,
+  and the list of a buyer's variants.
+- On a simulated server: races, crashes, and that no other route tells a buyer or a stranger what
+  someone else has bought, returned or chosen.
+- On the real server, by test/largest.stet: the largest requests and accounts.
