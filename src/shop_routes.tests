@@ -224,6 +224,21 @@ test "refunding what was credited voids the upgrade, which the same amount buys 
   })
 }
 
+test "a renewal counts again once its artwork is bought again, after a refund or a voided upgrade" {
+  with_server(() => {
+    sell_sky()
+    expect order_on("2026-06-01", "o1", `{"pack":"night"}`, 3000).status() == 201
+    expect upgrade("o2", "night-day", 2000, 3000).status() == 201
+    expect order("o3", `{"renewal":["moon","sun"]}`, 1000).status() == 201
+    renewed = shop().get("/buyers/ann").json_at("artwork")
+    expect renewed.contains(`{"id":"sun","updates_through":"2029-03-01"}`)
+
+    expect refund("o1").body == `{"voided_orders":["o2"]}`
+    expect upgrade("o4", "night-day", 3000, 2000).status() == 201
+    expect shop().get("/buyers/ann").json_at("artwork") == renewed
+  })
+}
+
 test "when a refund races with an upgrade, the buyer doesn't keep both the money and the credit" {
   with_server(() => {
     sell_sky()
