@@ -338,3 +338,40 @@ test "the service agrees with the model" (terms: [Terms; 5], steps: [(When, Step
   set_time_limit(120s)
   play_all(terms, steps)
 }
+
+fn last_days(account: Account) -> List<Day> {
+  pieces.map(id => account.updates_through(id).map(date => day_of(date)) else (0, 0, 0))
+}
+
+fn reaches_as_far(account: Account, other: Account) -> Bool {
+  (days, other_days) = (last_days(account), last_days(other))
+  every at, day in days { day >= other_days[at] }
+}
+
+// This is about harm, and doesn't rely on the model.
+test "a refund adds no updates, and buying again the packs that it undid loses none" (
+  terms: [Terms; 5],
+  steps: [(When, Step); 20],
+) {
+  set_time_limit(120s)
+  var world = new_world(terms)
+  for (when, step) in steps {
+    world.go_to(when)
+    world.play(step)
+  }
+
+  for refunded in world.account.orders {
+    var account = copy world.account
+    account.refund(refunded.id)
+    expect reaches_as_far(world.account, account)
+    if refunded.item is not :pack(_) { continue }
+
+    for at, was in world.account.orders {
+      if was.status is not :standing or account.orders[at].status is :standing { continue }
+      again = Report { id: id_of("again-{at}"), item: was.item, paid_cents: was.paid_cents }
+      _ = checkout.record(world.catalog, edit account, again, world.today.start_of_day())
+    }
+
+    expect reaches_as_far(account, world.account)
+  }
+}
