@@ -38,7 +38,8 @@ SPEC.md is a short brief. Each of these is decided as it says here, and the owne
 - Orders count in the sequence that they're reported, so report old ones oldest first. An order or a
   release may be dated in the past, but not in the future.
 - A renewal or a bought variant gives nothing while its artwork isn't owned, as after a refund. It
-  counts again if the artwork is bought again.
+  counts again if the artwork is bought again. Updates then last as long as they did before the
+  refund, or a year from the new purchase if that's longer.
 
 **Credit and prices**
 - Credit is what was really paid for packs, and never expires. Renewals and variants earn none.

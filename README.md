@@ -108,7 +108,8 @@ what an order entitles a buyer to from src/rights.stet, which calls none of the 
   that it counts as of. Today's date plays no part, and a new order never takes a right away.
 - **Updates.** A pack, or a renewal of owned artwork, gives every release up to a calendar year after
   its date. An early renewal adds a whole year to what's left. Updates end: no order reaches further
-  than a year, plus a year for each renewal since.
+  than a year, plus a year for each renewal since, and a refunded or voided pack counts as no later
+  than the last one that stands.
 - **A variant** is granted just when the buyer owns the artwork, and has that color already or an
   included variant left. Asking uses one up only if it's granted, and is new.
 - **Anyone else gets a quote,** unless the artwork has never been in a pack. It buys or renews all
@@ -142,6 +143,8 @@ A change to the catalog by anyone but the artist is refused. That isn't proved.
   anniversaries and leap days: that a quote chooses the cheaper of the packs and a bundle and has
   nothing extra, exactly how many cents each piece is left with, that the oldest credit is spent first,
   and the list of a buyer's variants.
+- On such histories, without the model: that a refund adds no updates, and that buying again the packs
+  that it undid brings back all that the buyer had.
 - On a simulated server: races, crashes, and that no other route tells a buyer or a stranger what
   someone else has bought, returned or chosen.
 - On the real server, by test/largest.stet: the largest requests and accounts.

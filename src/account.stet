@@ -7,7 +7,8 @@ import server/store
 import ./catalog { ArtworkIds }
 import ./ledger { Ledger, Share, are_apart, credited_toward, free_for }
 import ./rights {
-  anniversary, day_of, entitles, has_bought, has_bought_color, keeps_rights, paid_through,
+  anniversary, day_of, entitles, has_bought, has_bought_color, keeps_rights, last_bought,
+  paid_through, reach,
 }
 import ./values { Cents, Color, Id }
 
@@ -137,6 +138,16 @@ pub fn Account.add_order(edit self, take order: Order, shares: [Share]) {
   @ledger.spend(@orders.size, order.artwork, order.credit_cents)
   @ledger.deposit(@orders.size, shares)
   @orders.push(order)
+  prove every id: Text {
+    paid_through(old @orders, id) <= reach(old @orders, id, last_bought(@orders, id))
+  } by {
+    rights.buying_later_reaches_as_far(
+      old @orders,
+      id,
+      last_bought(old @orders, id),
+      last_bought(@orders, id),
+    )
+  }
 }
 
 // Refunding an order again changes nothing.
@@ -263,28 +274,47 @@ pub fn Account.updates_through(self, artwork: Str) -> Date? {
   claim (result is not none) == has_bought(@orders, artwork)
   claim if result is some(date) { is_last_day(date, paid_through(@orders, artwork)) }
 
-  if not @owns(artwork) { return none }
+  bought_on = try @last_bought_on(artwork)
   var through: Date? = none
   for at, order in @orders {
     invariant match through {
-      some(date) => is_last_day(date, paid_through(@orders[..at], artwork))
-      none => paid_through(@orders[..at], artwork) == 0 and not has_bought(@orders[..at], artwork)
+      some(date) => is_last_day(date, reach(@orders[..at], artwork, day_of(bought_on)))
+      none => reach(@orders[..at], artwork, day_of(bought_on)) == 0
+        and not has_bought(@orders[..at], artwork)
     }
 
-    through = order.extend_updates(artwork, through)
+    if order.artwork.has(artwork) { through = order.extend_updates(through, bought_on) }
   }
 
   through
 }
 
-fn Order.extend_updates(self, artwork: Str, through: Date?) -> Date? {
-  if not @applies_to(artwork) { return through }
-  match @item {
-    :pack(_) => later(through, year_after(@purchased_on))
-    // Renewing early loses no days, and renewing late doesn't pay for the gap.
-    :renewal(_) => year_after(later(through, @purchased_on))
-    :variant(_) => through
+fn Account.last_bought_on(self, artwork: Str) -> Date? {
+  claim last_bought(@orders, artwork) == if result is some(date) { day_of(date) } else { 0 }
+
+  var latest: Date? = none
+  for at, order in @orders {
+    invariant last_bought(@orders[..at], artwork)
+      == if latest is some(date) { day_of(date) } else { 0 }
+
+    if order.gives(artwork) { latest = later(latest, order.purchased_on) }
   }
+
+  latest
+}
+
+fn Order.extend_updates(self, through: Date?, last_bought_on: Date) -> Date? {
+  match @item {
+    // If it was undone, the last pack that stands takes its place, so its renewals aren't lost.
+    :pack(_) => later(through, year_after(earlier_of(@purchased_on, last_bought_on)))
+    // Renewing early loses no days, and renewing late doesn't pay for the gap.
+    :renewal(_) if @status is :standing => year_after(later(through, @purchased_on))
+    else => through
+  }
+}
+
+fn earlier_of(a: Date, b: Date) -> Date {
+  if a < b { a } else { b }
 }
 
 fn later(a: Date?, b: Date) -> Date {
