@@ -250,3 +250,17 @@ test "when a refund races with an upgrade, the buyer doesn't keep both the money
     expect owned_count() == 0
   })
 }
+
+test "a refund that names an amount is refused, and isn't taken for a whole one" {
+  with_server(() => {
+    sell_sky()
+    expect order("o1", `{"pack":"night"}`, 3000).status() == 201
+    path = "/buyers/ann/orders/o1/refund"
+    for body in [`{"amount_cents":100}`, "100"] { expect shop().post(path, body).status() == 400 }
+    expect shop().post(path, "amount_cents=100", :form).status() == 400
+    expect owned_count() == 2
+
+    expect shop().post(path, "\{}").status() == 200
+    expect owned_count() == 0
+  })
+}
