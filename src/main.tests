@@ -7,7 +7,7 @@ import server/scenarios { anonymous }
 import server/two_worlds
 import ./scene {
   artist, buyer, bundle_packs, order_json, pack_json, publish, is_refused, order, refund, upgrade,
-  sell_pack, shop, split_pack, with_server,
+  artwork_json, listing, sell_pack, shop, split_pack, with_server,
 }
 
 with scenarios
@@ -133,6 +133,38 @@ test "neither the shop nor a buyer can change the catalog" {
       expect client.delete("/bundles/all").status() == 403
     }
   })
+}
+
+test "no POST or PUT acts on a body that has a field that it doesn't know" {
+  with_catalog(() => {
+    parts = [pack_json("evening", 1, ["dusk"]), pack_json("midnight", 1, ["moon"])]
+    calls: List<(Text, Text)> = [
+      ("/artwork", artwork_json("rain")),
+      ("/artwork/rain/prices", `{"renewal_cents":1,"variant_cents":1}`),
+      ("/packs", pack_json("storm", 1, ["rain"])),
+      ("/packs/storm/price", `{"price_cents":2}`),
+      ("/packs/storm/releases", `{"id":"storm-1"}`),
+      ("/releases/storm-1/repairs", `{"id":"storm-1.1"}`),
+      ("/bundles", listing("both", 1).put("packs", ["day", "storm"]).finish()),
+      ("/merges", listing("weather", 1).put("packs", ["day", "storm"]).finish()),
+      ("/splits", json.object().put("pack", "night").raw_list("into", parts).finish()),
+      ("/buyers/ann/orders", order_json("o1", `{"pack":"all"}`, 1).finish()),
+      ("/buyers/ann/variants", `{"artwork":"moon","color":"#ff0000"}`),
+      ("/buyers/ann/key", `{}`),
+      ("/buyers/ann/orders/o1/refund", `{}`),
+    ]
+
+    for (path, body) in calls {
+      with_extra = if body == `{}` { `{"extra":1}` } else { `{"extra":1,` + body[1..] }
+      expect (path, send(path, with_extra)) == (path, 400)
+      expect 200 <= send(path, body) < 300
+    }
+  })
+}
+
+fn send(path: Str, body: Str) -> Int {
+  reply = if path.contains("/price") { artist().put(path, body) } else { artist().post(path, body) }
+  reply.status()
 }
 
 // This runs many times, with a crash, a power loss or a disk's fault at each write and sync in
