@@ -68,6 +68,8 @@ and a date is then today. A refusal is `{"error":CODE,"message":…}`.
 | `POST /buyers/:buyer/orders/:id/refund` | Reports a refund. It answers with all of the buyer's `voided_orders` |
 | `POST /buyers/:buyer/key` | Issues the buyer's bearer token, in place of any earlier one |
 
+Those last two take an empty body or `{}`, and refuse any other, such as an amount to refund.
+
 An `item` is `{"pack":ID}` (which may be a bundle), `{"renewal":[ARTWORK,…]}` or
 `{"variant":{"artwork":ID,"color":"#1a2b3c"}}`. Each line of a quote is one order, to report in
 sequence. A quote reserves nothing, so **report an order before capturing its payment**: if its credit

@@ -1,5 +1,6 @@
 // The routes by which the shop reports what buyers have done.
 import codec
+import error
 import json { Json }
 import server/auth
 import server/http { Request, Response, Staff }
@@ -31,11 +32,18 @@ fn report_order(shop: Staff<Text>, request: Request, buyer: Id, report: Report) 
 // can offer to refund them too.
 data RefundAnswer is Json { voided_orders: List<Id> }
 
-fn report_refund(shop: Staff<Text>, request: Request, buyer: Id, id: Id) -> Response {
+fn report_refund(
+  shop: Staff<Text>,
+  request: Request,
+  buyer: Id,
+  id: Id,
+  body: http.Body,
+) -> Response {
   // It refunds only the order that the shop named, in the account of the buyer that it named.
   claim before Account.refund(_, refunded) { refunded == id }
   claim before access.writer_for(_, owner) { owner == buyer }
 
+  check_has_no_fields(body)
   database.write(request, shop, (state, tx) => {
     viewer = access.writer_for(tx, buyer)
     var account = viewer.account(state)
@@ -47,10 +55,21 @@ fn report_refund(shop: Staff<Text>, request: Request, buyer: Id, id: Id) -> Resp
 }
 
 // The shop passes the key on to the buyer. It replaces any that they had.
-fn issue_key(shop: Staff<Text>, request: Request, buyer: Id) -> Response {
+fn issue_key(shop: Staff<Text>, request: Request, buyer: Id, body: http.Body) -> Response {
+  check_has_no_fields(body)
   key = auth.new_token()
   database.write(request, shop, (state, _) => {
     state.keys.put(buyer, BuyerKey { hash: codec.hex(key.hash) })
     http.json(201, json.object().put("buyer", buyer).finish()).with_token("key", key)
   })
+}
+
+data NoFields is Json {}
+
+// A handler that takes no body ignores any that's sent, such as the amount of a partial refund.
+fn check_has_no_fields(body: http.Body) {
+  if body.bytes.is_empty() { return }
+  _ = json.decode_strict<NoFields>(body.bytes) catch _ {
+    fail error.bad_request("The body has to be empty, or an object with no fields.")
+  }
 }
