@@ -5,7 +5,7 @@ import time { Date }
 import server/http { SignedIn }
 import server/saved_state { Tx }
 import ./access
-import ./account { Order, Variant }
+import ./account { Account, Order, Variant }
 import ./permission { ReleaseAnswer, VariantAnswer, VariantList }
 import ./pricing { Quote }
 import ./state { State }
@@ -15,7 +15,10 @@ pub data OwnedArtwork is Json { id: Id, updates_through: Date }
 pub data AccountView is Json { artwork: List<OwnedArtwork>, orders: List<Order> }
 
 pub fn show_account(state: State, caller: SignedIn<Text>, buyer: Id) -> AccountView {
-  account = access.viewer_for(caller, buyer).account(state)
+  view_of(access.viewer_for(caller, buyer).account(state))
+}
+
+fn view_of(account: Account) -> AccountView {
   artwork = account.owned_artwork().map(id => OwnedArtwork {
     id,
     updates_through: account.updates_through(id) else panic("owned artwork has updates"),
