@@ -1,31 +1,77 @@
+// No reply's work may grow with the size of the account times the size of what's asked about.
+import format { Flat }
 import tasks
-import ./catalog { ArtworkIds }
+import ./catalog { Artwork, ArtworkIds, Catalog, Listing, PackIds, Part, Parts }
+import ./ledger { Share }
+
+const march = Date { year: 2027, month: 3, day: 1 }
 
 fn long_id(name: Str) -> Id { Id.of(name.pad_start(64, 'x')) else panic("that's no id") }
 
 // No two of its packs share any artwork.
-fn account_with(packs: Size, pieces_each: Size) -> account.Account {
-  var made = account.Account()
+fn account_with(packs: Size, pieces_each: Size) -> Account {
+  var made = Account()
   for pack in 0..packs {
     ids = List.filled_by(pieces_each, piece => long_id("{pack}-{piece}"))
-    made.add_order(
-      Order {
-        id: long_id("{pack}"),
-        item: :pack(long_id("{pack}")),
-        artwork: ArtworkIds.of(Set.of(ids)) else panic("that many fit"),
-        purchased_on: Date { year: 2027, month: 3, day: 1 },
-        paid_cents: 0,
-        credit_cents: 0,
-      },
-      [],
-    )
+    order = Order {
+      id: long_id("{pack}"),
+      item: :pack(long_id("{pack}")),
+      artwork: ArtworkIds.of(Set.of(ids)) else panic("that many fit"),
+      purchased_on: march,
+      paid_cents: values.Cents(ids.size),
+      credit_cents: 0,
+    }
+
+    made.add_order(order, ids.map(id => Share { artwork: id, cents: 1 }))
   }
 
   made
 }
 
-test "the widest account is listed within a request's usual CPU time" {
-  account = account_with(1000, 20)
-  view = tasks.isolated(limits: tasks.Limits { cpu: :total(250ms) }, () => view_of(account))
+fn listing(id: Id) -> Listing { Listing { id, title: "P", price_cents: 100 } }
+
+// The release "v1" has 500 pieces, each in a pack of its own and in 100 bundles.
+fn scattered_catalog() -> Catalog {
+  var made = Catalog()
+  artwork = Artwork {
+    title: "A",
+    kind: :theme,
+    worth_cents: 1,
+    included_variants: 1,
+    renewal_cents: 0,
+    variant_cents: 0,
+  }
+
+  ids = List.filled_by(500, at => long_id("new-{at}"))
+  for id in ids { made.add_artwork(id, artwork) }
+  made.add_pack(listing("whole"), ArtworkIds.of(Set.of(ids)) else panic("that many fit"))
+  made.add_release("v1", "whole", march)
+  parts = ids.map(id => Part { listing: Flat(listing(id)), artwork: Set.of([id]) })
+  made.split("whole", Parts.of(parts) else panic("that many fit"))
+  packs = PackIds.of(Set.of(ids)) else panic("that many fit")
+  for at in 0..100 { made.add_bundle(listing(long_id("bundle-{at}")), packs) }
+  made
+}
+
+// A test counts this in steps, so a slow machine doesn't fail it.
+const usual_limits = tasks.Limits { cpu: :total(250ms) }
+
+test "a full account of any shape is listed and quoted within a request's usual CPU time" {
+  set_time_limit(120s)
+  (packs, pieces_each) = each((1000, 20), (200, 100), (40, 500))
+  (offers, full) = (scattered_catalog(), account_with(packs, pieces_each))
+
+  release = tasks.isolated(limits: usual_limits, () => permission.for_release(offers, full, "v1"))
+  expect release.quote?.due_cents == 100
+
+  variant = tasks.isolated(limits: usual_limits, () => {
+    var included = permission.IncludedColors {}
+    red = Variant { artwork: long_id("new-0"), color: "#ff0000" }
+    permission.for_variant(offers, full, edit included, red)
+  })
+
+  expect variant.quote?.due_cents == 100
+
+  view = tasks.isolated(limits: usual_limits, () => view_of(full))
   expect view.artwork.size == 20_000
 }
