@@ -239,11 +239,14 @@ pub fn Account.owns(self, artwork: Str) -> Bool {
   @orders.any(order => order.gives(artwork))
 }
 
-// Whether the buyer may have the artwork as it was released on that date.
-pub fn Account.is_entitled(self, artwork: Str, date: Date) -> Bool {
-  claim result == entitles(@orders, artwork, date)
+// Returns the pieces that the buyer may have as they were released on that date.
+pub fn Account.entitled_among(self, artwork: Set<Id>, date: Date) -> Set<Id> {
+  claim every id: Id {
+    result.has(id) == (artwork.has(id) and entitles(@orders, id, date))
+  }
 
-  @updates_through(artwork) is some(through) and date <= through
+  last_days = @last_days()
+  artwork.filter(id => last_days.get(id) is some(through) and date <= through)
 }
 
 pub fn Account.owned_artwork(self) -> Set<Id> {
@@ -269,38 +272,75 @@ pub fn Account.bought_colors(self, artwork: Str) -> List<Color> {
 
 spec fn is_last_day(date: Date, day: Int) -> Bool { day_of(date) == min(day, 9999_12_31) }
 
-// Returns the last day whose releases of the artwork are the buyer's, or none if they don't own it.
-pub fn Account.updates_through(self, artwork: Str) -> Date? {
-  claim (result is not none) == has_bought(@orders, artwork)
-  claim if result is some(date) { is_last_day(date, paid_through(@orders, artwork)) }
+spec fn day_or_zero(date: Date?) -> Int {
+  if date is some(it) { day_of(it) } else { 0 }
+}
 
-  bought_on = try @last_bought_on(artwork)
-  var through: Date? = none
+// Returns each piece that's owned, with the last day whose releases of it are the buyer's.
+pub fn Account.last_days(self) -> Map<Id, Date> {
+  claim every id: Id { result.has(id) == has_bought(@orders, id) }
+  claim every id: Id {
+    if result.get(id) is some(date) { is_last_day(date, paid_through(@orders, id)) }
+  }
+
+  bought_on = @last_purchases()
+  var through = Map<Id, Date>()
   for at, order in @orders {
-    invariant match through {
-      some(date) => is_last_day(date, reach(@orders[..at], artwork, day_of(bought_on)))
-      none => reach(@orders[..at], artwork, day_of(bought_on)) == 0
-        and not has_bought(@orders[..at], artwork)
+    invariant every id: Id {
+      reached = reach(@orders[..at], id, last_bought(@orders, id))
+      match through.get(id) {
+        some(date) => bought_on.has(id) and is_last_day(date, reached)
+        none => not bought_on.has(id) or (reached == 0 and not has_bought(@orders[..at], id))
+      }
     }
 
-    if order.artwork.has(artwork) { through = order.extend_updates(through, bought_on) }
+    order.extend_all(edit through, bought_on)
   }
 
   through
 }
 
-fn Account.last_bought_on(self, artwork: Str) -> Date? {
-  claim last_bought(@orders, artwork) == if result is some(date) { day_of(date) } else { 0 }
+// Returns each piece that's owned, with the date of the latest standing pack that has it.
+fn Account.last_purchases(self) -> Map<Id, Date> {
+  claim every id: Id { day_or_zero(result.get(id)) == last_bought(@orders, id) }
 
-  var latest: Date? = none
+  var latest = Map<Id, Date>()
   for at, order in @orders {
-    invariant last_bought(@orders[..at], artwork)
-      == if latest is some(date) { day_of(date) } else { 0 }
+    invariant every id: Id {
+      day_or_zero(latest.get(id)) == last_bought(@orders[..at], id)
+    }
 
-    if order.gives(artwork) { latest = later(latest, order.purchased_on) }
+    if order.item is not :pack(_) or order.status is not :standing { continue }
+    for piece in order.artwork {
+      invariant every id: Id {
+        day_or_zero(latest.get(id))
+          == last_bought(if _rest.has(id) { @orders[..at] } else { @orders[..at + 1] }, id)
+      }
+
+      latest[piece] = later(latest.get(piece), order.purchased_on)
+    }
   }
 
   latest
+}
+
+fn Order.extend_all(self, edit through: Map<Id, Date>, bought_on: Map<Id, Date>) {
+  claim every id: Id {
+    had = (old through).get(id)
+    through.get(id)
+      == if @artwork.has(id) and bought_on.get(id) is some(date) {
+        @extend_updates(had, date)
+      } else {
+        had
+      }
+  }
+
+  for id in @artwork {
+    if bought_on.get(id) is some(date)
+        and @extend_updates(through.get(id), date) is some(last_day) {
+      through[id] = last_day
+    }
+  }
 }
 
 fn Order.extend_updates(self, through: Date?, last_bought_on: Date) -> Date? {

@@ -42,6 +42,50 @@ pub fn Ledger.unspent(self, artwork: Set<Id>) -> Int {
   @lots.sum(lot => if lot.is_free_for(artwork) { lot.cents } else { 0 })
 }
 
+// Whether the amounts for any pieces add up to what's unspent for them.
+pub spec fn are_unspent(amounts: Map<Id, Int>, lots: [Lot]) -> Bool {
+  every wanted: Set<Id> { total_for(amounts, wanted.keys()) == free_for(lots, wanted) }
+}
+
+pub spec fn total_for(amounts: Map<Id, Int>, ids: [Id]) -> Int {
+  ids.sum(id => amounts.get(id) else 0)
+}
+
+// What's unspent for each piece, so that many packs can be priced with one pass over the lots.
+pub fn Ledger.unspent_by_artwork(self) -> Map<Id, Int> {
+  claim are_unspent(result, @lots)
+
+  var amounts = Map<Id, Int>()
+  for at, lot in @lots {
+    invariant are_unspent(amounts, @lots[..at])
+
+    if lot.credited_to is not none { continue }
+    spec before = amounts
+    amounts[lot.artwork] = (amounts.get(lot.artwork) else 0) + lot.cents
+    prove every wanted: Set<Id> {
+      total_for(amounts, wanted.keys())
+        == total_for(before, wanted.keys()) + if wanted.has(lot.artwork) { lot.cents } else { 0 }
+    } by {
+      adds_once(before, amounts, wanted.keys(), lot)
+    }
+  }
+
+  amounts
+}
+
+proof fn adds_once(before: Map<Id, Int>, after: Map<Id, Int>, ids: [Id], lot: Lot) {
+  require every at, id in ids, earlier in 0..at { ids[earlier] != id }
+  require every id: Id {
+    (after.get(id) else 0)
+      == (before.get(id) else 0) + if id == lot.artwork { lot.cents } else { 0 }
+  }
+
+  claim total_for(after, ids)
+    == total_for(before, ids) + if ids.has(lot.artwork) { lot.cents } else { 0 }
+
+  if not ids.is_empty() { adds_once(before, after, ids[..ids.size - 1], lot) }
+}
+
 // The part of an order's payment that's for one piece of artwork.
 pub data Share { artwork: Id, cents: Cents }
 

@@ -58,7 +58,7 @@ pub fn for_release(catalog: Catalog, account: Account, release_id: Str) -> Relea
 
   release = catalog.find_release(release_id)
   artwork = catalog.find_pack(release.pack).artwork
-  granted_artwork = artwork.filter(id => account.is_entitled(id, release.counts_as_of))
+  granted_artwork = account.entitled_among(artwork, release.counts_as_of)
   missing_artwork = artwork.difference(granted_artwork)
   granted = missing_artwork.is_empty()
   quote = if granted { none } else { some(pricing.for_missing(catalog, account, missing_artwork)) }

@@ -288,7 +288,7 @@ fn World.expect_same_colors(self, id: Id) {
 
 fn World.expect_agreement(self) {
   for id in pieces {
-    expect @account.updates_through(id).map(date => day_of(date)) == @buyer.last_day(id)
+    expect @account.last_days().get(id).map(date => day_of(date)) == @buyer.last_day(id)
     expect @account.ledger.unspent(Set.of([id])) == @buyer.unspent([id])
     @expect_same_colors(id)
   }
@@ -339,13 +339,9 @@ test "the service agrees with the model" (terms: [Terms; 5], steps: [(When, Step
   play_all(terms, steps)
 }
 
-fn last_days(account: Account) -> List<Day> {
-  pieces.map(id => account.updates_through(id).map(date => day_of(date)) else (0, 0, 0))
-}
-
 fn reaches_as_far(account: Account, other: Account) -> Bool {
-  (days, other_days) = (last_days(account), last_days(other))
-  every at, day in days { day >= other_days[at] }
+  last_days = account.last_days()
+  other.last_days().all((id, day) => last_days.get(id) is some(reached) and reached >= day)
 }
 
 // This is about harm, and doesn't rely on the model.

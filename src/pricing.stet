@@ -3,7 +3,7 @@ import error
 import json { Json }
 import ./account { Account, Item, Variant }
 import ./catalog { ArtworkIds, Catalog, Pack }
-import ./ledger { free_for }
+import ./ledger { are_unspent, free_for }
 import ./rights { has_bought }
 import ./values { Cents, Id }
 
@@ -14,13 +14,35 @@ pub spec fn fair_credit(account: Account, pack: Pack) -> Int {
   min(free_for(account.ledger.lots, pack.artwork), pack.price_cents)
 }
 
+// What a price needs to know of an account. A quote may price 600 packs, and works this out once.
+data Holdings { owned: Set<Id>, unspent: Map<Id, Int> }
+
+spec fn Holdings.are_of(self, account: Account) -> Bool {
+  are_unspent(@unspent, account.ledger.lots)
+    and every id: Id { @owned.has(id) == has_bought(account.orders, id) }
+}
+
+fn holdings_of(account: Account) -> Holdings {
+  claim result.are_of(account)
+
+  Holdings { owned: account.owned_artwork(), unspent: account.ledger.unspent_by_artwork() }
+}
+
 // The most that earlier purchases can put toward a pack. Only an upgrade gets any, which is a pack
 // with some artwork that the buyer lacks. Otherwise buying a pack again would renew it for free.
+fn Holdings.credit_toward(self, pack: Pack) -> Cents {
+  claim every account: Account {
+    if @are_of(account) { result == fair_credit(account, pack) }
+  }
+
+  if @owned.has_all(pack.artwork) { return 0 }
+  min(pack.artwork.keys().sum(id => @unspent.get(id) else 0), pack.price_cents)
+}
+
 pub fn credit_toward(account: Account, pack: Pack) -> Cents {
   claim result == fair_credit(account, pack)
 
-  if account.owned_artwork().has_all(pack.artwork) { return 0 }
-  min(account.ledger.unspent(pack.artwork), pack.price_cents)
+  holdings_of(account).credit_toward(pack)
 }
 
 // One order for the shop to take, and then report with this `item` and `credit_cents`.
@@ -104,13 +126,15 @@ pub spec fn Quote.has_no_variant(self) -> Bool {
 
 // ## Quotes
 
-fn pack_line(account: Account, id: Id, pack: Pack) -> Line {
+fn pack_line(holdings: Holdings, id: Id, pack: Pack) -> Line {
   // The shop never has to pay the buyer, and the buyer never pays over the pack's price.
   claim 0 <= result.due_cents <= pack.price_cents
   claim result.due_cents + result.credit_cents == pack.price_cents
-  claim result.credit_cents == fair_credit(account, pack)
+  claim every account: Account {
+    if holdings.are_of(account) { result.credit_cents == fair_credit(account, pack) }
+  }
 
-  credit_cents = credit_toward(account, pack)
+  credit_cents = holdings.credit_toward(pack)
   Line {
     item: :pack(id),
     price_cents: pack.price_cents,
@@ -153,11 +177,12 @@ pub fn for_pack(catalog: Catalog, account: Account, id: Id) -> Quote {
       and any piece in offered.artwork { not has_bought(account.orders, piece) })
 
   pack = catalog.find_pack_on_sale(id)
-  if account.owned_artwork().has_all(pack.artwork) {
+  holdings = holdings_of(account)
+  if holdings.owned.has_all(pack.artwork) {
     fail error.conflict("The buyer owns all of that pack.", code: "already_owned")
   }
 
-  Quote([pack_line(account, id, pack)])
+  Quote([pack_line(holdings, id, pack)])
 }
 
 // Renews just the part of a pack that the buyer owns. The pack may be off sale.
@@ -193,7 +218,8 @@ pub fn for_missing(catalog: Catalog, account: Account, missing: Set<Id>) -> Quot
 
   claim if succeeds { result.has_no_variant() }
 
-  unowned = missing.difference(account.owned_artwork()).keys()
+  holdings = holdings_of(account)
+  unowned = missing.difference(holdings.owned).keys()
   var homes = Set<Text>()
   for at, id in unowned {
     invariant every home in homes {
@@ -210,7 +236,7 @@ pub fn for_missing(catalog: Catalog, account: Account, missing: Set<Id>) -> Quot
     )
   }
 
-  var cheapest = buying(catalog, account, homes.keys(), missing)
+  var cheapest = buying(catalog, account, holdings, homes.keys(), missing)
   first = unowned.first() else return cheapest
   for bundle_id in catalog.bundles_with(first) {
     invariant cheapest.is_fair(catalog, account) and cheapest.has_no_variant()
@@ -218,14 +244,21 @@ pub fn for_missing(catalog: Catalog, account: Account, missing: Set<Id>) -> Quot
 
     bundle = catalog.find_pack(bundle_id)
     if not unowned.all(id => bundle.artwork.has(id)) { continue }
-    quote = buying(catalog, account, [bundle_id], missing)
+    quote = buying(catalog, account, holdings, [bundle_id], missing)
     if quote.due_cents < cheapest.due_cents { cheapest = quote }
   }
 
   cheapest
 }
 
-fn buying(catalog: Catalog, account: Account, pack_ids: [Text], missing: Set<Id>) -> Quote {
+fn buying(
+  catalog: Catalog,
+  account: Account,
+  holdings: Holdings,
+  pack_ids: [Text],
+  missing: Set<Id>,
+) -> Quote {
+  proved require holdings.are_of(account)
   proved require missing.size <= 500
   proved require every id in pack_ids { catalog.packs.row(id)?.is_on_sale == true }
 
@@ -262,7 +295,7 @@ fn buying(catalog: Catalog, account: Account, pack_ids: [Text], missing: Set<Id>
     }
 
     pack = catalog.find_pack(id)
-    lines.push(pack_line(account, Id.of(id) else panic("a pack is stored under its Id"), pack))
+    lines.push(pack_line(holdings, Id.of(id) else panic("a pack is stored under its Id"), pack))
     left.remove_all(pack.artwork)
   }
 

@@ -19,9 +19,10 @@ pub fn show_account(state: State, caller: SignedIn<Text>, buyer: Id) -> AccountV
 }
 
 fn view_of(account: Account) -> AccountView {
+  last_days = account.last_days()
   artwork = account.owned_artwork().map(id => OwnedArtwork {
     id,
-    updates_through: account.updates_through(id) else panic("owned artwork has updates"),
+    updates_through: last_days.get(id) else panic("owned artwork has updates"),
   })
 
   AccountView { artwork, orders: account.orders }
