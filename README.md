@@ -115,7 +115,10 @@ what an order entitles a buyer to from src/rights.stet, which calls none of the 
 - **A variant** is granted just when the buyer owns the artwork, and has that color already or an
   included variant left. Asking uses one up only if it's granted, and is new.
 - **Anyone else gets a quote,** unless the artwork has never been in a pack. It buys or renews all
-  that's missing, at today's prices, and only from packs that are on sale.
+  that's missing, at today's prices, and only from packs that are on sale. An owner who asks for a
+  variant is charged for that alone.
+- **What a buyer is shown** as their artwork, its last day of updates, their colors, and the missing
+  part of a release agrees with what they're granted.
 - **Credit** toward a pack is the unspent cents that were paid for its own artwork, up to its price,
   or nothing if it's wholly owned. No two lines of a quote count on the same cent.
 - **Paying a quote gets what was asked for** (src/paying.stet). Each line is accepted in turn, and then
@@ -144,9 +147,10 @@ A change to the catalog by anyone but the artist is refused. That isn't proved.
 - Against a slow model, with generated histories that have uneven prices and dates around
   anniversaries and leap days: that a quote chooses the cheaper of the packs and a bundle and has
   nothing extra, exactly how many cents each piece is left with, that the oldest credit is spent first,
-  and the list of a buyer's variants.
+  and the count of included variants that are left.
 - On such histories, without the model: that a refund adds no updates, and that buying again the packs
   that it undid brings back all that the buyer had.
 - On a simulated server: races, crashes, and that no other route tells a buyer or a stranger what
   someone else has bought, returned or chosen.
+- In counted steps: that listing and quoting a full account stays within a request's CPU limit.
 - On the real server, by test/largest.stet: the largest requests and accounts.

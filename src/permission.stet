@@ -25,7 +25,9 @@ pub fn for_release(catalog: Catalog, account: Account, release_id: Str) -> Relea
         == pack.artwork.all(id => entitles(account.orders, id, release.counts_as_of))
       and every id: Id {
         result.granted_artwork.has(id)
-          == (pack.artwork.has(id) and entitles(account.orders, id, release.counts_as_of))
+            == (pack.artwork.has(id) and entitles(account.orders, id, release.counts_as_of))
+          and result.missing_artwork.has(id)
+            == (pack.artwork.has(id) and not result.granted_artwork.has(id))
       }
   }
 
@@ -128,6 +130,13 @@ pub fn for_variant(
       == not (is_bought or had.has(variant.color) or had.size < piece.included_variants)
   }
 
+  // An owner is charged for nothing else.
+  claim if succeeds
+      and result.quote is some(quote)
+      and has_bought(account.orders, variant.artwork) {
+    quote.lines.size == 1
+  }
+
   Variant { artwork, color } = variant
   has_room = included.colors.size < catalog.find_artwork(artwork).included_variants
   has_color = included.colors.has(color) or account.bought_colors(artwork).has(color)
@@ -154,6 +163,14 @@ pub fn list_variants(
   included: IncludedColors,
   artwork: Id,
 ) -> VariantList {
+  claim succeeds == (catalog.artwork.row(artwork) is not none)
+  claim every color: Color {
+    has_color = included.colors.has(color) or has_bought_color(account.orders, artwork, color)
+    if succeeds {
+      result.colors.has(color) == (has_bought(account.orders, artwork) and has_color)
+    }
+  }
+
   included_left = catalog.find_artwork(artwork).included_variants - included.colors.size
   if not account.owns(artwork) { return VariantList { colors: Set(), included_left: 0 } }
   VariantList {

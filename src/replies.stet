@@ -8,6 +8,7 @@ import ./access
 import ./account { Account, Order, Variant }
 import ./permission { ReleaseAnswer, VariantAnswer, VariantList }
 import ./pricing { Quote }
+import ./rights { entitles, has_bought }
 import ./state { State }
 import ./values { Id }
 
@@ -19,6 +20,15 @@ pub fn show_account(state: State, caller: SignedIn<Text>, buyer: Id) -> AccountV
 }
 
 fn view_of(account: Account) -> AccountView {
+  claim every id: Id {
+    has_bought(account.orders, id) == any owned in result.artwork { owned.id == id }
+  }
+
+  // The day that a buyer is shown is the one that decides their releases.
+  claim every owned in result.artwork, date: Date {
+    entitles(account.orders, owned.id, date) == (date <= owned.updates_through)
+  }
+
   last_days = account.last_days()
   artwork = account.owned_artwork().map(id => OwnedArtwork {
     id,
