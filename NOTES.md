@@ -9,9 +9,27 @@ SPEC.md is a short brief. Each of these is decided as it says here, and the owne
 2. **What if a purchase is refunded after it was credited toward an upgrade?** The shop has already
    paid the money back, so the refund is recorded, and the upgrade is voided because it's no longer
    paid for. What the buyer paid for the upgrade stays theirs as credit toward buying it again.
-3. **Does a refund take releases away?** Yes, those that only the refunded order gave. Nothing else
-   does.
-4. **Are there partial refunds?** No. A refund is of a whole order.
+3. **Does a refund take releases away?** Yes, those that only the refunded order gave, or an upgrade
+   that it voids. Nothing else does.
+4. **Are there partial refunds?** No. A refund is of a whole order, and one that names an amount is
+   refused.
+5. **Should orders count by their dates?** They count in the sequence that they're reported, so a late
+   report can gain or lose a year. A lapsed owner who buys a bundle on November 1 and renews on the 2nd
+   has two years, or one if the bundle is reported second. A backdated upgrade can also take credit
+   from a purchase with a later date. Counting by date would take away some releases that have been
+   granted, and refusing late reports would turn away orders that were paid for.
+6. **What if a refund is reported before its order?** It gets 404 and isn't remembered, so the order
+   stands until the shop reports the refund again. It could be kept and applied when the order comes.
+7. **Should a quote be the cheapest way of all?** It isn't always. Lapsed artwork is quoted its
+   renewals, even if those come to $15 and its pack costs $9, or credit makes a bundle with it free.
+   Nor does a quote mix a bundle with other packs. Each of those could be offered when it's cheaper.
+8. **Is a quote a promise?** No. Its report is refused if the credit has been spent, if the pack's price
+   has been cut below that credit, or if the buyer is at their limit on orders. Today's price also caps
+   the credit of an old upgrade that's being recorded. The shop's word could be taken for that cap,
+   and a buyer at the limit could be refused a quote.
+9. **Should a refund move credit between pieces?** It doesn't. Someone who owns X, pays in full for a
+   bundle of X and Y, and then has X refunded has all of that payment as credit for Y and none for X.
+   It could be shared out again.
 
 ## Rules that must always hold
 1. A release that I was entitled to stays mine after my updates lapse, unless I get a refund.
@@ -19,13 +37,14 @@ SPEC.md is a short brief. Each of these is decided as it says here, and the owne
 3. Splitting, merging or bundling packs never takes away my artwork, its updates or its variants.
    Only a refund undoes an order of mine.
 4. No cent that I paid is credited toward two upgrades, or both refunded and credited.
-5. If I pay the price that I'm quoted, I get what I asked for, and an order that's reported twice
-   counts once.
+5. If I pay the price that I'm quoted, I get what I asked for, apart from the cases in question 8. An
+   order that's reported twice counts once.
 6. Nobody has more color variants than their artwork includes, plus those that they've paid for.
 7. Only the artist changes the catalog, only the shop or the artist reports orders, and no other
    buyer can see or change what's mine.
 8. Artwork that has been in a pack stays on sale, so if I'm not granted a release or a variant of it,
    I'm given a price.
+9. A refund never adds to my updates, and if I buy again what it undid, I have all that I had before.
 
 ## Other rules
 **Updates**
@@ -72,7 +91,8 @@ SPEC.md is a short brief. Each of these is decided as it says here, and the owne
   it's the only kind of pack that can be withdrawn.
 
 **Limits**
-- An id has up to 64 letters, digits, dashes, underscores or dots, and a title up to 200 bytes.
+- An id has up to 64 letters, digits, dashes, underscores or dots, and doesn't start with a dot. A
+  title has up to 200 bytes.
 - A price is at most 100,000,000 cents, and a piece of artwork includes at most 100 variants.
 - A pack has at most 500 pieces, and a piece is in at most 100 bundles that are on sale.
 - A buyer has at most 1,000 orders, which name at most 20,000 pieces in all, counting refunded ones.

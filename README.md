@@ -40,6 +40,10 @@ The shop reports the upgrade, and then the release and a color variant are grant
     send $ANN /buyers/ann/releases/sun-1.0
     send $ANN /buyers/ann/variants '{"artwork":"sun","color":"#ff8800"}'
 
+Each order rewrites its buyer's whole account, so very large accounts are costly to import. Reporting
+1,000 orders without a pause for a buyer with 19,000 pieces left 2 GB in `DATA`, and the next start
+took 17 s.
+
 ## Routes
 
 Bodies are JSON, amounts are whole cents, and dates are in UTC. A field marked `?` may be left out,
@@ -73,7 +77,11 @@ Those last two take an empty body or `{}`, and refuse any other, such as an amou
 An `item` is `{"pack":ID}` (which may be a bundle), `{"renewal":[ARTWORK,…]}` or
 `{"variant":{"artwork":ID,"color":"#1a2b3c"}}`. Each line of a quote is one order, to report in
 sequence. A quote reserves nothing, so **report an order before capturing its payment**: if its credit
-has been spent since, it gets 409 `not_enough_credit`, and needs a new quote.
+has been spent since, or is now more than the pack's price, it gets 409 `not_enough_credit`, and needs
+a new quote.
+
+What was paid for a voided order may since have been credited toward another upgrade. It's still
+listed in `voided_orders`, and refunding it then voids that upgrade too.
 
 | That buyer, the shop or the artist | |
 |-|-|
@@ -91,9 +99,9 @@ what an order entitles a buyer to from src/rights.stet, which calls none of the 
 
 ### Proved of the stored data, whichever route changes it
 - **No cent is credited twice.** Every cent that a buyer paid for a pack, and wasn't refunded, is in
-  their ledger once. It's credited toward one order at most, which is a later one that has the artwork
-  that it was paid for. Every standing order's credit is made up of such cents, and a refunded or
-  voided order holds no credit.
+  their ledger once. It's credited toward one order at most, which was reported later and has the
+  artwork that it was paid for. Every standing order's credit is made up of such cents, and a refunded
+  or voided order holds no credit, so the cents that it took can be credited again.
 - **Only a refund undoes an order.** No order is lost or rewritten, and a refund is final. Only the
   refund route can mark an order as refunded, and only the one that it names. An order is only voided
   if a purchase that was credited toward it has been refunded.
@@ -137,6 +145,9 @@ what an order entitles a buyer to from src/rights.stet, which calls none of the 
 - That each piece of artwork is on sale in one pack is proved of a new catalog, and to be kept by every
   change. The proofs about quotes and accepted reports rest on that. Nothing checks it of the whole of
   a catalog that's loaded from disk.
+- The claims about the catalog would still hold if every merge, split or bundle were refused. That a
+  valid one is accepted, with the price that it was given, is only tested.
+- That an order's shares go into the ledger as they were worked out is only tested.
 - That a handler passes the right caller and rows to those functions, and then saves and sends what
   they return, is only tested. So is signing in.
 

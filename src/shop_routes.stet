@@ -29,7 +29,7 @@ fn report_order(shop: Staff<Text>, request: Request, buyer: Id, report: Report) 
 }
 
 // `voided_orders` are all of the buyer's that were paid for and no longer stand, so that the shop
-// can offer to refund them too.
+// can offer to refund them too. That voids any upgrade that they've been credited toward since.
 data RefundAnswer is Json { voided_orders: List<Id> }
 
 fn report_refund(
