@@ -42,7 +42,10 @@ fn set_up_buyer(name: Str) -> Customer {
   expect client.post("/buyers/{name}/variants", variant).status() == 200
   expect client.get("/buyers/{name}/packs/{name}-2/price").status() == 200
 
-  // The tests only try a route that they can make work, so this shows them a split.
+  // The tests only try a route that they can make work, so this shows them a refund and a split.
+  returned = order_json("{name}-returned", `{"pack":"day"}`, 2000).finish()
+  expect shop().post("/buyers/{name}/orders", returned).status() == 201
+  expect shop().post("/buyers/{name}/orders/{name}-returned/refund", `{}`).status() == 200
   sell_pack("{name}-pair", 1000, ["{name}-up", "{name}-down"])
   parts = [pack_json("{name}-3", 600, ["{name}-up"]), pack_json("{name}-4", 600, ["{name}-down"])]
   expect split_pack("{name}-pair", parts).status() == 201
