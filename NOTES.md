@@ -3,23 +3,11 @@
 ## Open questions
 SPEC.md is a short brief. Each of these is decided as it says here, and the owner may want otherwise.
 
-1. **Does credit carry on through a second upgrade?** No. Someone who pays $30 for a pack, and then
-   $20 plus that credit for a bundle, has $20 of credit toward a larger bundle and not $50. Passing
-   the $30 on would credit it toward two upgrades.
-2. **What if a purchase is refunded after it was credited toward an upgrade?** The shop has already
-   paid the money back, so the refund is recorded, and the upgrade is voided because it's no longer
-   paid for. What the buyer paid for the upgrade stays theirs as credit toward buying it again.
-3. **Does a refund take releases away?** Yes, those that only the refunded order gave, or an upgrade
-   that it voids. Nothing else does.
-4. **Are there partial refunds?** No. A refund is of a whole order, and one that names an amount is
-   refused.
 5. **Should orders count by their dates?** They count in the sequence that they're reported, so a late
    report can gain or lose a year. A lapsed owner who buys a bundle on November 1 and renews on the 2nd
    has two years, or one if the bundle is reported second. A backdated upgrade can also take credit
    from a purchase with a later date. Counting by date would take away some releases that have been
    granted, and refusing late reports would turn away orders that were paid for.
-6. **What if a refund is reported before its order?** It gets 404 and isn't remembered, so the order
-   stands until the shop reports the refund again. It could be kept and applied when the order comes.
 7. **Should a quote be the cheapest way of all?** It isn't always. Lapsed artwork is quoted its
    renewals, even if those come to $15 and its pack costs $9, or credit makes a bundle with it free.
    Nor does a quote mix a bundle with other packs. Each of those could be offered when it's cheaper.
@@ -27,9 +15,6 @@ SPEC.md is a short brief. Each of these is decided as it says here, and the owne
    has been cut below that credit, or if the buyer is at their limit on orders. Today's price also caps
    the credit of an old upgrade that's being recorded. The shop's word could be taken for that cap,
    and a buyer at the limit could be refused a quote.
-9. **Should a refund move credit between pieces?** It doesn't. Someone who owns X, pays in full for a
-   bundle of X and Y, and then has X refunded has all of that payment as credit for Y and none for X.
-   It could be shared out again.
 
 ## Rules that must always hold
 1. A release that I was entitled to stays mine after my updates lapse, unless I get a refund.
@@ -63,19 +48,31 @@ SPEC.md is a short brief. Each of these is decided as it says here, and the owne
 **Credit and prices**
 - Credit is what was really paid for packs, and never expires. Renewals and variants earn none.
 - A payment is shared by `worth_cents` among the artwork that it added, or among all of the pack's if
-  it added none. A share is only credited toward a pack that has its artwork, oldest first.
+  it added none. A share is only credited toward a pack that has its artwork.
+- Credit is taken first from the payment that was reported first. Within one payment, it's taken in the
+  order of the artwork in the pack that was paid for.
+- Credit doesn't pass through a second upgrade. Someone who pays $30 for a pack, and then $20 plus that
+  credit for a bundle, has $20 of credit toward a larger bundle and not $50.
 - Shares are rounded down. The odd cents go to those that lost the most by that, and in a tie to the
   piece that's earlier in the pack.
 - A pack only gets credit if it has some artwork that the buyer lacks, and no more than its price.
   The rest stays for later.
-- An upgrade that's refunded or voided gives back the credit that it took from purchases that weren't
-  refunded. Those cents can then go toward one other upgrade.
 - A quote for a release takes the artwork that the buyer lacks from the packs that it's in today, or
   from one bundle that has all of it if that's cheaper. It renews whatever else has lapsed.
 - The shop may report any amount as paid, and less credit than was quoted. It may report a pack that's
   off sale, or something that the buyer already has, but not a renewal or a variant of artwork that
   they don't own.
 - An order's id only has to be unique for its buyer.
+
+**Refunds**
+- A refund is of a whole order, and one that names an amount is refused.
+- A refund voids any upgrade that its order was credited toward. What the buyer paid for that upgrade
+  stays theirs as credit.
+- It takes away what only the refunded order, or an upgrade that it voids, gave.
+- An upgrade that's refunded or voided gives back the credit that it took from purchases that weren't
+  refunded. Those cents can then go toward one other upgrade.
+- A refund moves no credit between pieces. Someone who owns X, pays in full for a bundle of X and Y,
+  and then has X refunded has all of that payment as credit for Y and none for X.
 
 **Variants**
 - A variant is one color of one piece of artwork, and doesn't need current updates.

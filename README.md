@@ -80,6 +80,9 @@ sequence. A quote reserves nothing, so **report an order before capturing its pa
 has been spent since, or is now more than the pack's price, it gets 409 `not_enough_credit`, and needs
 a new quote.
 
+A refund that comes before its order gets 404 `no_such_order`, and isn't remembered. **Send it again**
+once the order has been reported, or the order will stand.
+
 What was paid for a voided order may since have been credited toward another upgrade. It's still
 listed in `voided_orders`, and refunding it then voids that upgrade too.
 

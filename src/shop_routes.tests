@@ -158,6 +158,23 @@ test "after a split, credit follows each piece of artwork by its worth" {
   })
 }
 
+test "within one payment, credit is taken in the order of its pack's artwork" {
+  with_server(() => {
+    sell_pack("night", 3000, ["moon", "dusk"])
+    sell_pack("day", 3000, ["sun"])
+    sell_pack("storm", 3000, ["rain"])
+    expect order("o1", `{"pack":"night"}`, 3000).status() == 201
+    parts = [pack_json("evening", 1500, ["dusk"]), pack_json("midnight", 1500, ["moon"])]
+    expect split_pack("night", parts).status() == 201
+    expect bundle_packs("sky", 5000, ["evening", "midnight", "day"]).status() == 201
+    expect bundle_packs("wet-evening", 4000, ["evening", "storm"]).status() == 201
+
+    // This takes all 1500 of moon's cents, and then 500 of dusk's.
+    expect upgrade("o2", "sky", 3000, 2000).status() == 201
+    expect shop().get("/buyers/ann/packs/wet-evening/price").int_at("lines.0.credit_cents") == 1000
+  })
+}
+
 test "when two upgrades race for the same credit, only one gets it" {
   with_server(() => {
     sell_sky()
