@@ -3,14 +3,10 @@ import tasks
 import server/scenarios { TestClient, day, move_clock, power_loss, start }
 import ./scene {
   buyer, is_refused, merge_packs, order, order_on, pack_json, publish, repair, sell_pack, sell_sky,
-  refund, upgrade, artist, bundle_packs, shop, split_pack, with_server,
+  refund, upgrade, artist, bundle_packs, shop, split_pack, with_server, is_granted,
 }
 
 with scenarios
-
-fn is_granted(ann: TestClient, release: Str) -> Bool {
-  ann.get("/buyers/ann/releases/{release}").json_at("granted") == "true"
-}
 
 test "a key opens one buyer's account, until the shop issues another" {
   with_server(() => {

@@ -102,9 +102,18 @@ pub fn order_on(date: Str, id: Str, item: Str, paid_cents: Int) -> Reply {
     .post("/buyers/ann/orders", order_json(id, item, paid_cents).put("purchased_on", date).finish())
 }
 
+fn upgrade_json(id: Str, pack: Str, paid_cents: Int, credit_cents: Int) -> json.Writer {
+  order_json(id, json.object().put("pack", pack).finish(), paid_cents)
+    .put("credit_cents", credit_cents)
+}
+
 pub fn upgrade(id: Str, pack: Str, paid_cents: Int, credit_cents: Int) -> Reply {
-  report = order_json(id, json.object().put("pack", pack).finish(), paid_cents)
-  shop().post("/buyers/ann/orders", report.put("credit_cents", credit_cents).finish())
+  shop().post("/buyers/ann/orders", upgrade_json(id, pack, paid_cents, credit_cents).finish())
+}
+
+pub fn upgrade_on(date: Str, id: Str, pack: Str, paid_cents: Int, credit_cents: Int) -> Reply {
+  report = upgrade_json(id, pack, paid_cents, credit_cents).put("purchased_on", date)
+  shop().post("/buyers/ann/orders", report.finish())
 }
 
 // Three packs of $30 each, and bundles of them.
@@ -115,6 +124,23 @@ pub fn sell_sky() {
   expect bundle_packs("night-day", 5000, ["night", "day"]).status() == 201
   expect bundle_packs("night-storm", 5000, ["night", "storm"]).status() == 201
   expect bundle_packs("all", 7000, ["night", "day", "storm"]).status() == 201
+}
+
+// Ann bought moon-pack, and its updates lapsed years before the release moon-2. It costs $30, as
+// sun-pack does, and their bundle is sky.
+pub fn with_lapsed_moon(scene: fn()) {
+  with_server(() => {
+    sell_pack("moon-pack", 3000, ["moon"])
+    sell_pack("sun-pack", 3000, ["sun"])
+    expect bundle_packs("sky", 5000, ["moon-pack", "sun-pack"]).status() == 201
+    expect publish("moon-pack", "moon-2", "2026-12-01").status() == 201
+    expect order_on("2020-01-10", "o1", `{"pack":"moon-pack"}`, 3000).status() == 201
+    scene()
+  })
+}
+
+pub fn is_granted(ann: TestClient, release: Str) -> Bool {
+  ann.get("/buyers/ann/releases/{release}").json_at("granted") == "true"
 }
 
 pub fn refund(id: Str) -> Reply { shop().post("/buyers/ann/orders/{id}/refund", "") }

@@ -2,7 +2,8 @@ import tasks
 import server/scenarios { anonymous, day, move_clock }
 import ./scene {
   artwork_json, order_on, is_refused, merge_packs, order, pack_json, sell_pack, sell_sky, refund,
-  shop, split_pack, upgrade, artist, bundle_packs, with_server,
+  shop, split_pack, upgrade, artist, bundle_packs, with_server, is_granted, upgrade_on,
+  with_lapsed_moon,
 }
 
 with scenarios
@@ -68,6 +69,38 @@ test "a renewal adds a year to the updates that are left, or starts a new one" {
     expect order("late", `{"renewal":["dusk"]}`, 500).status() == 201
     expect updates_through() == "2028-03-01"
     expect shop().get("/buyers/ann").text_at("artwork.1.updates_through") == "2021-05-05"
+  })
+}
+
+test "a pack that's reported after a later renewal doesn't lose its year" {
+  with_lapsed_moon(() => {
+    expect order_on("2025-11-02", "o2", `{"renewal":["moon"]}`, 500).status() == 201
+    expect upgrade_on("2025-11-01", "o3", "sky", 2000, 3000).status() == 201
+
+    ann = shop().get("/buyers/ann")
+    expect ann.json_at("artwork.0") == `{"id":"moon","updates_through":"2027-11-01"}`
+    expect ann.json_at("artwork.1") == `{"id":"sun","updates_through":"2026-11-01"}`
+    expect is_granted(shop(), "moon-2")
+    expect [0, 1, 2].map(at => ann.text_at("orders.{at}.id")).join(" ") == "o1 o2 o3"
+  })
+}
+
+test "a renewal that's reported late adds no year to later orders" {
+  with_lapsed_moon(() => {
+    expect order_on("2025-06-01", "o2", `{"renewal":["moon"]}`, 500).status() == 201
+    expect order_on("2021-01-05", "o3", `{"renewal":["moon"]}`, 500).status() == 201
+    expect updates_through() == "2026-06-01"
+    expect not is_granted(shop(), "moon-2")
+  })
+}
+
+test "on the same date, a pack counts before a renewal" {
+  with_lapsed_moon(() => {
+    expect order_on("2025-11-01", "o2", `{"renewal":["moon"]}`, 500).status() == 201
+    expect upgrade_on("2025-11-01", "o3", "sky", 2000, 3000).status() == 201
+    expect updates_through() == "2027-11-01"
+    expect refund("o3").status() == 200
+    expect updates_through() == "2026-11-01"
   })
 }
 
