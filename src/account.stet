@@ -8,7 +8,7 @@ import ./catalog { ArtworkIds }
 import ./ledger { Ledger, Share, are_apart, credited_toward, free_for }
 import ./rights {
   anniversary, day_of, entitles, has_bought, has_bought_color, keeps_rights, last_bought,
-  paid_through, reach,
+  paid_through, furthest_reach, is_latest,
 }
 import ./values { Cents, Color, Id }
 
@@ -112,10 +112,12 @@ pub fn Account.add_order(edit self, take order: Order, shares: [Share]) {
     }
   }
 
-  // However early it comes, a renewal adds a whole year to every day that the buyer had.
+  // However early it comes, a renewal adds a whole year to every day that the buyer had, unless
+  // it's dated before another pack or renewal of that artwork.
   claim every artwork in (old order).artwork, had: Date, date: Date {
     is_renewed = succeeds and (old order).item is :renewal(_)
     if is_renewed
+        and is_latest(old order, old @orders, artwork)
         and entitles(old @orders, artwork, had)
         and day_of(date) <= anniversary(day_of(had)) {
       entitles(@orders, artwork, date)
@@ -138,15 +140,8 @@ pub fn Account.add_order(edit self, take order: Order, shares: [Share]) {
   @ledger.spend(@orders.size, order.artwork, order.credit_cents)
   @ledger.deposit(@orders.size, shares)
   @orders.push(order)
-  prove every id: Text {
-    paid_through(old @orders, id) <= reach(old @orders, id, last_bought(@orders, id))
-  } by {
-    rights.buying_later_reaches_as_far(
-      old @orders,
-      id,
-      last_bought(old @orders, id),
-      last_bought(@orders, id),
-    )
+  prove every id: Text { paid_through(old @orders, id) <= paid_through(@orders, id) } by {
+    rights.one_more_order(old @orders, old order, id)
   }
 }
 
@@ -287,7 +282,7 @@ pub fn Account.last_days(self) -> Map<Id, Date> {
   var through = Map<Id, Date>()
   for at, order in @orders {
     invariant every id: Id {
-      reached = reach(@orders[..at], id, last_bought(@orders, id))
+      reached = furthest_reach(@orders[..at], id, last_bought(@orders, id))
       match through.get(id) {
         some(date) => bought_on.has(id) and is_last_day(date, reached)
         none => not bought_on.has(id) or (reached == 0 and not has_bought(@orders[..at], id))

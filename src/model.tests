@@ -46,16 +46,17 @@ pub fn Buyer.owns(self, artwork: Text) -> Bool {
 }
 
 // Each purchase reaches a year ahead, and a year more for each renewal since. The furthest counts.
-// An undone pack counts as if it were bought no later than the last one that stands.
+// They go by date, with packs before renewals of the same date. An undone pack counts as if it were
+// bought no later than the last one that stands.
 pub fn Buyer.last_day(self, artwork: Text) -> Day? {
   packs = @purchases.filter(each => each.bought is :pack and each.counts_for(artwork))
   last_bought = try packs.map(each => each.day).max()
+  by_date = @purchases.sorted_by(each => (each.day, each.bought is :renewal))
   var reached = List<Day>()
-  for at, purchase in @purchases {
+  for at, purchase in by_date {
     is_pack = purchase.bought is :pack and purchase.artwork.has(artwork)
     if not (is_pack or (purchase.bought is :renewal and purchase.counts_for(artwork))) { continue }
-    renewals =
-      @purchases[at + 1..].count(next => next.bought is :renewal and next.counts_for(artwork))
+    renewals = by_date[at + 1..].count(next => next.bought is :renewal and next.counts_for(artwork))
     start = if is_pack and purchase.day > last_bought { last_bought } else { purchase.day }
     reached.push(years_after(start, 1 + renewals))
   }

@@ -1,8 +1,9 @@
 // Plays generated histories on the service's logic and on the model, and compares them at each
 // step.
 import format { Flat }
+import random
 import time { Date }
-import ./account { Item }
+import ./account { Item, Order }
 import ./catalog { Artwork, ArtworkIds, Listing, PackIds, Part, Parts }
 import ./checkout { Report }
 import ./model { Bought, Buyer, Day, Offer, Purchase, SmallFee, Terms }
@@ -339,6 +340,16 @@ test "the service agrees with the model" (terms: [Terms; 5], steps: [(When, Step
   play_all(terms, steps)
 }
 
+fn world_after(terms: [Terms; 5], steps: [(When, Step)]) -> World {
+  var world = new_world(terms)
+  for (when, step) in steps {
+    world.go_to(when)
+    world.play(step)
+  }
+
+  world
+}
+
 fn reaches_as_far(account: Account, other: Account) -> Bool {
   last_days = account.last_days()
   other.last_days().all((id, day) => last_days.get(id) is some(reached) and reached >= day)
@@ -350,12 +361,7 @@ test "a refund adds no updates, and buying again the packs that it undid loses n
   steps: [(When, Step); 20],
 ) {
   set_time_limit(120s)
-  var world = new_world(terms)
-  for (when, step) in steps {
-    world.go_to(when)
-    world.play(step)
-  }
-
+  world = world_after(terms, steps)
   for refunded in world.account.orders {
     var account = copy world.account
     account.refund(refunded.id)
@@ -370,4 +376,26 @@ test "a refund adds no updates, and buying again the packs that it undid loses n
 
     expect reaches_as_far(account, world.account)
   }
+}
+
+// This is about harm, and doesn't rely on the model.
+test "in any sequence, the same orders give the same last days, and none makes one earlier" (
+  terms: [Terms; 5],
+  steps: [(When, Step); 20],
+  seed: u64,
+) {
+  set_time_limit(120s)
+  reported = world_after(terms, steps).account
+  var orders = copy reported.orders, rng = random.new(seed), account = Account()
+  rng.shuffle(edit orders)
+  for order in orders {
+    before = copy account
+
+    // Money is left out, since credit does depend on the sequence.
+    account.add_order(Order { ..order, paid_cents: 0, credit_cents: 0, status: :standing }, [])
+    expect reaches_as_far(account, before)
+    if order.status is not :standing { account.refund(order.id) }
+  }
+
+  expect account.last_days() == reported.last_days()
 }

@@ -15,8 +15,16 @@ spec fn counts_for(order: Order, artwork: Str) -> Bool {
   order.status is :standing and order.artwork.has(artwork)
 }
 
+spec fn buys(order: Order, artwork: Str) -> Bool {
+  order.item is :pack(_) and counts_for(order, artwork)
+}
+
+spec fn renews(order: Order, artwork: Str) -> Bool {
+  order.item is :renewal(_) and counts_for(order, artwork)
+}
+
 pub spec fn has_bought(orders: [Order], artwork: Str) -> Bool {
-  any order in orders { order.item is :pack(_) and counts_for(order, artwork) }
+  any order in orders { buys(order, artwork) }
 }
 
 pub spec fn has_bought_color(orders: [Order], artwork: Str, color: Str) -> Bool {
@@ -28,40 +36,61 @@ pub spec fn has_bought_color(orders: [Order], artwork: Str, color: Str) -> Bool 
 // The day of the latest standing pack that has the artwork, or 0 if there's none.
 pub spec fn last_bought(orders: [Order], artwork: Str) -> Int {
   claim result >= 0 and (result > 0) == has_bought(orders, artwork)
+  claim every order in orders {
+    if buys(order, artwork) { day_of(order.purchased_on) <= result }
+  }
+
+  claim result == 0 or any order in orders {
+    buys(order, artwork) and day_of(order.purchased_on) == result
+  }
 
   last = orders.last() else return 0
   before = last_bought(orders[..orders.size - 1], artwork)
-  if last.item is not :pack(_) or not counts_for(last, artwork) { return before }
-  max(before, day_of(last.purchased_on))
+  if buys(last, artwork) { max(before, day_of(last.purchased_on)) } else { before }
 }
 
-// How far the orders reach, if no pack counts as later than the day `bought`. An undone pack then
-// gives no day of its own, but the renewals that followed it still add their years.
-pub spec fn reach(orders: [Order], artwork: Str, bought: Int) -> Int {
-  claim result >= 0
+// This includes the day itself, since a pack counts before a renewal of the same date.
+spec fn renewals_since(orders: [Order], artwork: Str, day: Int) -> Int {
+  orders.count(order => renews(order, artwork) and day_of(order.purchased_on) >= day)
+}
 
-  last = orders.last() else return 0
-  before = reach(orders[..orders.size - 1], artwork, bought)
-  day = day_of(last.purchased_on)
-  match last.item {
-    :pack(_) if last.artwork.has(artwork) => max(before, anniversary(min(day, bought)))
-    :renewal(_) if counts_for(last, artwork) => anniversary(max(before, day))
-    else => before
+// A pack or a renewal reaches a year ahead, and a year more for each other renewal since its date.
+// No pack counts if it's after the day `bought`. So an undone pack gives no day of its own, but
+// once its artwork is bought again, the renewals that followed it still add their years.
+spec fn reach(order: Order, orders: [Order], artwork: Str, bought: Int) -> Int {
+  day = day_of(order.purchased_on)
+  renewals = renewals_since(orders, artwork, day)
+  if order.item is :pack(_) and order.artwork.has(artwork) and day <= bought {
+    return anniversary(day) + renewals * 10_000
   }
+
+  if renews(order, artwork) { anniversary(day) + (renewals - 1) * 10_000 } else { 0 }
+}
+
+// The furthest that any of `candidates` reaches.
+spec fn furthest(candidates: [Order], orders: [Order], artwork: Str, bought: Int) -> Int {
+  claim result >= 0
+  claim every order in candidates { reach(order, orders, artwork, bought) <= result }
+  claim result == 0 or any order in candidates { reach(order, orders, artwork, bought) == result }
+
+  last = candidates.last() else return 0
+  before = furthest(candidates[..candidates.size - 1], orders, artwork, bought)
+  max(before, reach(last, orders, artwork, bought))
+}
+
+pub spec fn furthest_reach(orders: [Order], artwork: Str, bought: Int) -> Int {
+  opaque
+
+  claim result >= 0 and (result == 0 or not orders.is_empty())
+
+  furthest(orders, orders, artwork, bought)
 }
 
 // The last day of updates, for artwork that's owned.
 pub spec fn paid_through(orders: [Order], artwork: Str) -> Int {
-  reach(orders, artwork, last_bought(orders, artwork))
-}
+  claim if has_bought(orders, artwork) { result > 0 }
 
-pub proof fn buying_later_reaches_as_far(orders: [Order], artwork: Str, earlier: Int, later: Int) {
-  require earlier <= later
-  claim reach(orders, artwork, earlier) <= reach(orders, artwork, later)
-
-  if not orders.is_empty() {
-    buying_later_reaches_as_far(orders[..orders.size - 1], artwork, earlier, later)
-  }
+  furthest_reach(orders, artwork, last_bought(orders, artwork))
 }
 
 pub spec fn entitles(orders: [Order], artwork: Str, date: Date) -> Bool {
@@ -81,39 +110,93 @@ pub spec fn keeps_rights(earlier: [Order], later: [Order]) -> Bool {
     })
 }
 
-spec fn renewals_in(orders: [Order], artwork: Str) -> Int {
-  orders.count(order => order.item is :renewal(_) and counts_for(order, artwork))
-}
+// ## What follows from that
 
-// Whether the day is further ahead of each pack or renewal than a year, plus a year for each
-// renewal since.
-spec fn is_out_of_reach(orders: [Order], artwork: Str, bought: Int, day: Int) -> Bool {
-  every at, order in orders {
-    start = day - (1 + renewals_in(orders[at + 1..], artwork)) * 10_000
+// Updates end. No day is given that's further ahead of each pack or renewal than a year, plus a
+// year for each other renewal since its date. An undone pack counts as no later than the last that
+// stands.
+pub proof fn updates_end(orders: [Order], artwork: Str, date: Date) {
+  require every order in orders {
+    day = day_of(order.purchased_on)
+    added = renewals_since(orders, artwork, day) * 10_000
     match order.item {
-      :pack(_) => not order.artwork.has(artwork) or min(day_of(order.purchased_on), bought) < start
-      :renewal(_) => not counts_for(order, artwork) or day_of(order.purchased_on) < start
+      :pack(_) => not order.artwork.has(artwork)
+        or min(day, last_bought(orders, artwork)) + 10_000 + added < day_of(date)
+      :renewal(_) => not counts_for(order, artwork) or day + added < day_of(date)
       :variant(_) => true
     }
   }
-}
 
-// Updates end. An undone pack counts as no later than the last one that stands.
-pub proof fn updates_end(orders: [Order], artwork: Str, date: Date) {
-  require is_out_of_reach(orders, artwork, last_bought(orders, artwork), day_of(date))
   claim not entitles(orders, artwork, date)
-
-  ends_before(orders, artwork, last_bought(orders, artwork), day_of(date))
 }
 
-proof fn ends_before(orders: [Order], artwork: Str, bought: Int, day: Int) {
-  require is_out_of_reach(orders, artwork, bought, day)
-  claim reach(orders, artwork, bought) == 0 or reach(orders, artwork, bought) < day
+// The sequence of reports makes no difference to the last day.
+pub proof fn sequence_is_ignored(reported: [Order], reordered: [Order], artwork: Str) {
+  require is_permutation(reordered, reported)
+  claim last_bought(reordered, artwork) == last_bought(reported, artwork)
+  claim paid_through(reordered, artwork) == paid_through(reported, artwork)
 
-  if orders.last() is some(last) {
-    earlier = orders[..orders.size - 1]
-    added = if last.item is :renewal(_) and counts_for(last, artwork) { 1 } else { 0 }
+  spec bought = last_bought(reported, artwork)
+  permutation_has_same_items(reordered, reported)
+  prove last_bought(reordered, artwork) == bought
+  prove every day: Int {
+    renewals_since(reordered, artwork, day) == renewals_since(reported, artwork, day)
+  }
 
-    ends_before(earlier, artwork, bought, day - added * 10_000)
+  prove every order: Order {
+    reach(order, reordered, artwork, bought) == reach(order, reported, artwork, bought)
+  }
+
+  prove every order in reordered {
+    reach(order, reordered, artwork, bought) <= paid_through(reported, artwork)
+  }
+
+  prove every order in reported {
+    reach(order, reported, artwork, bought) <= paid_through(reordered, artwork)
+  }
+}
+
+// Whether no other pack or renewal of the artwork has a later date.
+pub spec fn is_latest(order: Order, orders: [Order], artwork: Str) -> Bool {
+  every other in orders {
+    other.item is :variant(_)
+      or not other.artwork.has(artwork)
+      or other.purchased_on <= order.purchased_on
+  }
+}
+
+// Whatever its date, one more order takes no day away.
+pub proof fn one_more_order(orders: [Order], added: Order, artwork: Str) {
+  about paid_through(orders + [added], artwork)
+  spec all = orders + [added]
+  claim paid_through(orders, artwork) <= paid_through(all, artwork)
+  claim if buys(added, artwork) or renews(added, artwork) {
+    anniversary(day_of(added.purchased_on)) <= paid_through(all, artwork)
+  }
+
+  claim if renews(added, artwork)
+      and has_bought(orders, artwork)
+      and is_latest(added, orders, artwork) {
+    paid_through(orders, artwork) + 10_000 <= paid_through(all, artwork)
+  }
+
+  spec was_bought = last_bought(orders, artwork)
+  spec bought = last_bought(all, artwork)
+  prove was_bought <= bought
+  prove every order in orders {
+    reach(order, orders, artwork, was_bought) <= reach(order, all, artwork, bought)
+  }
+
+  prove every order in orders {
+    reach(order, all, artwork, bought) <= paid_through(all, artwork)
+  }
+
+  prove reach(added, all, artwork, bought) <= paid_through(all, artwork)
+  if renews(added, artwork) and has_bought(orders, artwork) and is_latest(added, orders, artwork) {
+    prove paid_through(orders, artwork) > 0
+    prove every order in orders {
+      had = reach(order, orders, artwork, was_bought)
+      had == 0 or had + 10_000 <= reach(order, all, artwork, bought)
+    }
   }
 }
