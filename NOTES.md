@@ -3,11 +3,6 @@
 ## Open questions
 SPEC.md is a short brief. Each of these is decided as it says here, and the owner may want otherwise.
 
-5. **Should orders count by their dates?** They count in the sequence that they're reported, so a late
-   report can gain or lose a year. A lapsed owner who buys a bundle on November 1 and renews on the 2nd
-   has two years, or one if the bundle is reported second. A backdated upgrade can also take credit
-   from a purchase with a later date. Counting by date would take away some releases that have been
-   granted, and refusing late reports would turn away orders that were paid for.
 7. **Should a quote be the cheapest way of all?** It isn't always. Lapsed artwork is quoted its
    renewals, even if those come to $15 and its pack costs $9, or credit makes a bundle with it free.
    Nor does a quote mix a bundle with other packs. Each of those could be offered when it's cheaper.
@@ -30,6 +25,8 @@ SPEC.md is a short brief. Each of these is decided as it says here, and the owne
 8. Artwork that has been in a pack stays on sale, so if I'm not granted a release or a variant of it,
    I'm given a price.
 9. A refund never adds to my updates, and if I buy again what it undid, I have all that I had before.
+10. My last day of updates follows from my orders' dates and which of them stand, whatever their
+    sequence. A new order never makes it earlier.
 
 ## Other rules
 **Updates**
@@ -39,8 +36,11 @@ SPEC.md is a short brief. Each of these is decided as it says here, and the owne
   also gives the releases that were missed.
 - A pack with artwork that the buyer already owns gives that a year from the new date, unless it has
   longer already.
-- Orders count in the sequence that they're reported, so report old ones oldest first. An order or a
-  release may be dated in the past, but not in the future.
+- Updates are counted by `purchased_on`, and on the same date packs count before renewals. So a
+  backdated renewal may add less than a year, or nothing. That goes for every saved order.
+- The sequence of reports decides credit, shares, whether a renewal's artwork is owned, and how orders
+  are listed. So a backdated upgrade can take credit from a purchase with a later date.
+- An order or a release may be dated in the past, but not in the future.
 - A renewal or a bought variant gives nothing while its artwork isn't owned, as after a refund. It
   counts again if the artwork is bought again. Updates then last as long as they did before the
   refund, or a year from the new purchase if that's longer.

@@ -119,10 +119,12 @@ what an order entitles a buyer to from src/rights.stet, which calls none of the 
 ### Proved of the functions that decide
 - **A release** is granted just when the buyer owns all of its artwork, with updates through the date
   that it counts as of. Today's date plays no part, and a new order never takes a right away.
-- **Updates.** A pack, or a renewal of owned artwork, gives every release up to a calendar year after
-  its date. An early renewal adds a whole year to what's left. Updates end: no order reaches further
-  than a year, plus a year for each renewal since, and a refunded or voided pack counts as no later
-  than the last one that stands.
+- **Updates.** The last day follows from the orders' dates and which of them stand, and is the same
+  for any sequence of them. A pack, or a renewal of owned artwork, gives every release up to a calendar
+  year after its date. An early renewal adds a whole year to what's left, unless it's dated before
+  another pack or renewal of that artwork. Updates end: no order reaches further than a year, plus a
+  year for each other renewal since its date, and a refunded or voided pack counts as no later than
+  the last one that stands.
 - **A variant** is granted just when the buyer owns the artwork, and has that color already or an
   included variant left. Asking uses one up only if it's granted, and is new.
 - **Anyone else gets a quote,** unless the artwork has never been in a pack. It buys or renews all

@@ -8,7 +8,7 @@ import ./catalog { ArtworkIds }
 import ./ledger { Ledger, Share, are_apart, credited_toward, free_for }
 import ./rights {
   anniversary, day_of, entitles, has_bought, has_bought_color, keeps_rights, last_bought,
-  paid_through, furthest_reach, is_latest,
+  paid_through, furthest_reach, is_latest, are_by_date, extended,
 }
 import ./values { Cents, Color, Id }
 
@@ -279,17 +279,36 @@ pub fn Account.last_days(self) -> Map<Id, Date> {
   }
 
   bought_on = @last_purchases()
+
+  // On the same date, packs count before renewals.
+  by_date = @orders.sorted_by(order => (order.purchased_on, order.item is :renewal(_)))
+  prove are_by_date(by_date)
+
   var through = Map<Id, Date>()
-  for at, order in @orders {
+  for at, order in by_date {
     invariant every id: Id {
-      reached = furthest_reach(@orders[..at], id, last_bought(@orders, id))
+      reached = furthest_reach(by_date[..at], id, last_bought(@orders, id))
       match through.get(id) {
         some(date) => bought_on.has(id) and is_last_day(date, reached)
-        none => not bought_on.has(id) or (reached == 0 and not has_bought(@orders[..at], id))
+        none => not bought_on.has(id) or reached == 0
       }
     }
 
+    prove every id: Id {
+      bought = last_bought(@orders, id)
+      furthest_reach(by_date[..at + 1], id, bought)
+        == extended(furthest_reach(by_date[..at], id, bought), order, id, bought)
+    } by {
+      rights.counting_by_date(by_date[..at], order, id, last_bought(@orders, id))
+    }
+
     order.extend_all(edit through, bought_on)
+  }
+
+  prove every id: Id {
+    furthest_reach(by_date, id, last_bought(@orders, id)) == paid_through(@orders, id)
+  } by {
+    rights.sequence_is_ignored(@orders, by_date, id)
   }
 
   through
@@ -340,16 +359,12 @@ fn Order.extend_all(self, edit through: Map<Id, Date>, bought_on: Map<Id, Date>)
 
 fn Order.extend_updates(self, through: Date?, last_bought_on: Date) -> Date? {
   match @item {
-    // If it was undone, the last pack that stands takes its place, so its renewals aren't lost.
-    :pack(_) => later(through, year_after(earlier_of(@purchased_on, last_bought_on)))
+    // Even an undone pack counts once its artwork is bought again, so its renewals aren't lost.
+    :pack(_) if @purchased_on <= last_bought_on => later(through, year_after(@purchased_on))
     // Renewing early loses no days, and renewing late doesn't pay for the gap.
     :renewal(_) if @status is :standing => year_after(later(through, @purchased_on))
     else => through
   }
-}
-
-fn earlier_of(a: Date, b: Date) -> Date {
-  if a < b { a } else { b }
 }
 
 fn later(a: Date?, b: Date) -> Date {

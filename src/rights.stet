@@ -200,3 +200,59 @@ pub proof fn one_more_order(orders: [Order], added: Order, artwork: Str) {
     }
   }
 }
+
+// ## Counting one order at a time
+
+// Whether the first order counts no later than the second.
+spec fn counts_by(first: Order, second: Order) -> Bool {
+  first.purchased_on < second.purchased_on
+    or (first.purchased_on == second.purchased_on
+      and (first.item is not :renewal(_) or second.item is :renewal(_)))
+}
+
+pub spec fn are_by_date(orders: [Order]) -> Bool {
+  every at, order in orders, earlier in orders[..at] { counts_by(earlier, order) }
+}
+
+pub spec fn extended(reached: Int, next: Order, artwork: Str, bought: Int) -> Int {
+  day = day_of(next.purchased_on)
+  match next.item {
+    :pack(_) if next.artwork.has(artwork) and day <= bought => max(reached, anniversary(day))
+    :renewal(_) if counts_for(next, artwork) => anniversary(max(reached, day))
+    else => reached
+  }
+}
+
+// Orders that are taken by date can be counted one at a time.
+pub proof fn counting_by_date(orders: [Order], next: Order, artwork: Str, bought: Int) {
+  require every order in orders { counts_by(order, next) }
+
+  spec all = orders + [next]
+  spec before = furthest_reach(orders, artwork, bought)
+  claim furthest_reach(all, artwork, bought) == extended(before, next, artwork, bought)
+
+  spec day = day_of(next.purchased_on)
+  spec after = furthest_reach(all, artwork, bought)
+  prove every order in orders {
+    had = reach(order, orders, artwork, bought)
+    reach(order, all, artwork, bought)
+      == if had > 0 and renews(next, artwork) { had + 10_000 } else { had }
+  }
+
+  prove every order in orders { reach(order, all, artwork, bought) <= after }
+  prove reach(next, all, artwork, bought) <= after
+  prove after == 0
+    or after == reach(next, all, artwork, bought)
+    or any order in orders { reach(order, all, artwork, bought) == after }
+  prove before % 10_000 != 229
+  if renews(next, artwork) {
+    if orders.first_where(order => renews(order, artwork) and day_of(order.purchased_on) >= day)
+        is some(twin) {
+      prove reach(next, all, artwork, bought) == reach(twin, all, artwork, bought)
+    } else {
+      prove reach(next, all, artwork, bought) == anniversary(day)
+    }
+  } else if next.item is :pack(_) {
+    prove renewals_since(all, artwork, day) == 0
+  }
+}
