@@ -62,6 +62,11 @@ pub fn sell_pack(id: Str, price_cents: Int, artwork: List<Text>) {
   expect artist().post("/packs", pack_json(id, price_cents, artwork)).status() == 201
 }
 
+pub fn reprice(pack: Str, price_cents: Int) {
+  body = json.object().put("price_cents", price_cents).finish()
+  expect artist().put("/packs/{pack}/price", body).status() == 204
+}
+
 pub fn merge_packs(id: Str, price_cents: Int, packs: List<Text>) -> Reply {
   artist().post("/merges", listing(id, price_cents).put("packs", packs).finish())
 }

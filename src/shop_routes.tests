@@ -3,7 +3,7 @@ import server/scenarios { anonymous, day, move_clock }
 import ./scene {
   artwork_json, order_on, is_refused, merge_packs, order, pack_json, sell_pack, sell_sky, refund,
   shop, split_pack, upgrade, artist, bundle_packs, with_server, is_granted, upgrade_on,
-  with_lapsed_moon,
+  with_lapsed_moon, reprice,
 }
 
 with scenarios
@@ -151,6 +151,21 @@ test "credit is what was really paid, and can be spent once" {
     // What was paid for the upgrade itself hasn't been credited yet.
     expect lacks_credit(upgrade("o3", "all", 4399, 2601))
     expect upgrade("o3", "all", 4400, 2600).status() == 201
+  })
+}
+
+test "a report may take more credit than today's price, though a quote doesn't" {
+  with_lapsed_moon(() => {
+    reprice("sky", 2500)
+    expect shop().get("/buyers/ann/packs/sky/price").json_at("lines")
+      == `[{"item":{"pack":"sky"},"price_cents":2500,"credit_cents":2500,"due_cents":0}]`
+    expect lacks_credit(upgrade("o2", "sky", 2000, 3001))
+    expect upgrade("o2", "sky", 2000, 3000).status() == 201
+
+    // All of moon's cents were spent, and not just as many as the price.
+    sell_pack("storm", 3000, ["rain"])
+    expect bundle_packs("wet-moon", 5000, ["moon-pack", "storm"]).status() == 201
+    expect lacks_credit(upgrade("o3", "wet-moon", 4999, 1))
   })
 }
 
