@@ -6,7 +6,7 @@ import time { Date }
 import ./account { Account, Item, Order }
 import ./catalog { ArtworkIds, Catalog, Pack }
 import ./ledger { Share }
-import ./pricing { fair_credit }
+import ./pricing { usable_credit }
 import ./rights { entitles, has_bought, has_bought_color, keeps_rights }
 import ./values { Cents, Id, date_or_today }
 
@@ -38,10 +38,10 @@ spec fn Report.describes(self, order: Order) -> Bool {
     and (@purchased_on else order.purchased_on) == order.purchased_on
 }
 
-// A pack may take the credit that's due. Anything else takes none, and is for artwork that's owned.
+// A pack may take any usable credit, whatever its price. Anything else takes none, and is for artwork that's owned.
 spec fn Report.is_allowed(self, catalog: Catalog, account: Account) -> Bool {
   match @item {
-    :pack(id) => catalog.packs.row(id) is some(pack) and @credit_cents <= fair_credit(account, pack)
+    :pack(id) => catalog.packs.row(id) is some(pack) and @credit_cents <= usable_credit(account, pack.artwork)
     :renewal(artwork) => @credit_cents == 0
       and every id in artwork { has_bought(account.orders, id) }
     :variant(variant) => @credit_cents == 0 and has_bought(account.orders, variant.artwork)
@@ -107,11 +107,11 @@ pub fn record(catalog: Catalog, edit account: Account, report: Report, now: Mome
     has_bought_color(account.orders, variant.artwork, variant.color)
   }
 
-  // Only buying some of a pack's artwork changes the credit that the pack is due.
+  // Only buying some of a pack's artwork changes the credit that the pack can take.
   claim every pack: Pack {
     if report.item is not :pack(_)
         or every id in pack.artwork { not report.has_artwork(catalog, id) } {
-      fair_credit(account, pack) == fair_credit(old account, pack)
+      usable_credit(account, pack.artwork) == usable_credit(old account, pack.artwork)
     }
   }
 

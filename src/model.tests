@@ -75,7 +75,7 @@ pub fn Buyer.renewal_price(self, artwork: [Text]) -> Int {
 }
 
 fn Buyer.cost(self, bought: [Offer], missing: [Text]) -> Int {
-  bought.sum(offer => offer.price - @credit(offer.artwork, offer.price))
+  bought.sum(offer => @due(offer))
     + @renewal_price(missing.filter(id => not bought.any(offer => offer.artwork.has(id))))
 }
 
@@ -98,9 +98,12 @@ pub fn Buyer.unspent(self, artwork: [Text]) -> Int {
   @cents.count(cent => cent.spent_on is none and artwork.has(cent.artwork))
 }
 
-pub fn Buyer.credit(self, artwork: [Text], price: Int) -> Int {
-  if artwork.all(id => @owns(id)) { 0 } else { min(price, @unspent(artwork)) }
+// The most that a report may take.
+pub fn Buyer.credit(self, artwork: [Text]) -> Int {
+  if artwork.all(id => @owns(id)) { 0 } else { @unspent(artwork) }
 }
+
+pub fn Buyer.due(self, offer: Offer) -> Int { max(offer.price - @credit(offer.artwork), 0) }
 
 // Hands out one cent at a time, each to the first of the pieces that are furthest below their due.
 fn Buyer.shares(self, artwork: [Text], paid: Int) -> List<Int> {

@@ -15,7 +15,9 @@ test "the proofs' shop pays each line of a quote" {
   sky.add_pack(Listing { id: "night", title: "P", price_cents: 30 }, Set.of([Id("moon")]))
   red = Variant { artwork: "moon", color: "#ff0000" }
   quote = for_variant(sky, ann, edit included, red).quote else panic("Ann owns nothing")
-  expect pay(sky, edit ann, quote, [Id("o1"), "o2"], Moment.epoch())
+  var later = copy sky
+  later.reprice_pack("night", 1)
+  expect pay(sky, later, edit ann, quote, [Id("o1"), "o2"], Moment.epoch())
   expect ann.orders.map(order => Int(order.paid_cents)) == [30, 2]
-  expect for_variant(sky, ann, edit included, red).granted
+  expect for_variant(later, ann, edit included, red).granted
 }

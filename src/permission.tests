@@ -152,9 +152,7 @@ fn World.pieces_in(self, packs: PackIds) -> List<Text> {
   Set.of(packs.keys().flat_map(pack => @pieces_of(pack))).keys()
 }
 
-fn World.credit_toward(self, pack: Id) -> Int {
-  @buyer.credit(@pieces_of(pack), @on_sale[pack].price)
-}
+fn World.credit_toward(self, pack: Id) -> Int { @buyer.credit(@pieces_of(pack)) }
 
 fn World.order(edit self, item: Item, paid: Int, credit: Int) {
   report = Report {
@@ -306,8 +304,10 @@ fn World.expect_agreement(self) {
 
   for (id, pack) in @catalog.packs.all().to_list() {
     expect pack.is_on_sale == @on_sale.has(id_of(id))
-    expect pricing.credit_toward(@account, pack)
-      == @buyer.credit(texts(pack.artwork), pack.price_cents)
+    expect pricing.credit_toward(@account, pack) == @buyer.credit(texts(pack.artwork))
+    if pack.is_on_sale and not pack.artwork.all(piece => @buyer.owns(piece)) {
+      expect pricing.for_pack(@catalog, @account, id_of(id)).due_cents == @buyer.due(@on_sale[id_of(id)])
+    }
   }
 }
 
@@ -398,4 +398,25 @@ test "in any sequence, the same orders give the same last days, and none makes o
   }
 
   expect account.last_days() == reported.last_days()
+}
+
+// This is about harm, and doesn't rely on the model.
+test "no change of prices gets a quoted order refused" (
+  terms: [Terms; 5],
+  steps: [(When, Step); 10],
+  price: SmallPrice,
+  fee: SmallFee,
+) {
+  set_time_limit(120s)
+  quoted = world_after(terms, steps)
+  var repriced = copy quoted.catalog
+  for id, _ in quoted.on_sale { repriced.reprice_pack(id, price) }
+  for id in pieces { repriced.reprice_artwork(id, fee, fee) }
+
+  for release in quoted.published {
+    quote = for_release(quoted.catalog, quoted.account, release.id).quote else continue
+    var world = World { ..quoted, catalog: copy repriced }
+    world.pay(quote)
+    expect for_release(world.catalog, world.account, release.id).granted
+  }
 }

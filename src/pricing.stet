@@ -7,11 +7,16 @@ import ./ledger { are_unspent, free_for }
 import ./rights { has_bought }
 import ./values { Cents, Id }
 
-// A pack that's wholly owned gets no credit. Any other gets the unspent cents that were paid for
-// its own artwork, up to its price.
-pub spec fn fair_credit(account: Account, pack: Pack) -> Int {
-  if every id in pack.artwork { has_bought(account.orders, id) } { return 0 }
-  min(free_for(account.ledger.lots, pack.artwork), pack.price_cents)
+// A pack that's wholly owned can take no credit. Any other can take the unspent cents that were paid
+// for its own artwork.
+pub spec fn usable_credit(account: Account, artwork: Set<Id>) -> Int {
+  if every id in artwork { has_bought(account.orders, id) } { return 0 }
+  free_for(account.ledger.lots, artwork)
+}
+
+// A quote's credit stops at the price.
+spec fn fair_credit(account: Account, pack: Pack) -> Int {
+  min(usable_credit(account, pack.artwork), pack.price_cents)
 }
 
 // What a price needs to know of an account. A quote may price 600 packs, and works this out once.
