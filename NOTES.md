@@ -6,10 +6,6 @@ SPEC.md is a short brief. Each of these is decided as it says here, and the owne
 7. **Should a quote be the cheapest way of all?** It isn't always. Lapsed artwork is quoted its
    renewals, even if those come to $15 and its pack costs $9, or credit makes a bundle with it free.
    Nor does a quote mix a bundle with other packs. Each of those could be offered when it's cheaper.
-8. **Is a quote a promise?** No. Its report is refused if the credit has been spent, if the pack's price
-   has been cut below that credit, or if the buyer is at their limit on orders. Today's price also caps
-   the credit of an old upgrade that's being recorded. The shop's word could be taken for that cap,
-   and a buyer at the limit could be refused a quote.
 
 ## Rules that must always hold
 1. A release that I was entitled to stays mine after my updates lapse, unless I get a refund.
@@ -17,8 +13,9 @@ SPEC.md is a short brief. Each of these is decided as it says here, and the owne
 3. Splitting, merging or bundling packs never takes away my artwork, its updates or its variants.
    Only a refund undoes an order of mine.
 4. No cent that I paid is credited toward two upgrades, or both refunded and credited.
-5. If I pay the price that I'm quoted, I get what I asked for, apart from the cases in question 8. An
-   order that's reported twice counts once.
+5. If I pay the price that I'm quoted, I get what I asked for, and no change of price gets my order
+   refused. The only exceptions are my account's limits, and that another order or a refund has since
+   taken the credit or artwork that the quote counted on. An order that's reported twice counts once.
 6. Nobody has more color variants than their artwork includes, plus those that they've paid for.
 7. Only the artist changes the catalog, only the shop or the artist reports orders, and no other
    buyer can see or change what's mine.
@@ -55,8 +52,10 @@ SPEC.md is a short brief. Each of these is decided as it says here, and the owne
   credit for a bundle, has $20 of credit toward a larger bundle and not $50.
 - Shares are rounded down. The odd cents go to those that lost the most by that, and in a tie to the
   piece that's earlier in the pack.
-- A pack only gets credit if it has some artwork that the buyer lacks, and no more than its price.
-  The rest stays for later.
+- A pack only gets credit if it has some artwork that the buyer lacks. So a quoted upgrade's credit is
+  refused if another order has since given them the rest of that pack.
+- A quote's credit stops at the pack's price. A report may take any unspent credit for the pack's
+  artwork, whatever today's price is. What it doesn't take stays for later.
 - A quote for a release takes the artwork that the buyer lacks from the packs that it's in today, or
   from one bundle that has all of it if that's cheaper. It renews whatever else has lapsed.
 - The shop may report any amount as paid, and less credit than was quoted. It may report a pack that's

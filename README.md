@@ -76,9 +76,9 @@ Those last two take an empty body or `{}`, and refuse any other, such as an amou
 
 An `item` is `{"pack":ID}` (which may be a bundle), `{"renewal":[ARTWORK,…]}` or
 `{"variant":{"artwork":ID,"color":"#1a2b3c"}}`. Each line of a quote is one order, to report in
-sequence. A quote reserves nothing, so **report an order before capturing its payment**: if its credit
-has been spent since, or is now more than the pack's price, it gets 409 `not_enough_credit`, and needs
-a new quote.
+sequence. A quote reserves nothing, so **report an order before capturing its payment**: if another
+order or a refund has since taken the credit or artwork that it counted on, it gets 409
+`not_enough_credit` or `not_owned`, and needs a new quote. A change of price never gets it refused.
 
 A refund that comes before its order gets 404 `no_such_order`, and isn't remembered. **Send it again**
 once the order has been reported, or the order will stand.
@@ -132,14 +132,15 @@ what an order entitles a buyer to from src/rights.stet, which calls none of the 
   variant is charged for that alone.
 - **What a buyer is shown** as their artwork, its last day of updates, their colors, and the missing
   part of a release agrees with what they're granted.
-- **Credit** toward a pack is the unspent cents that were paid for its own artwork, up to its price,
-  or nothing if it's wholly owned. No two lines of a quote count on the same cent.
-- **Paying a quote gets what was asked for** (src/paying.stet). Each line is accepted in turn, and then
-  the release or the variant is granted. That supposes that the orders have new ids and today's date,
-  that the buyer stays within their limit on orders, and that nothing else changes in between.
+- **Credit** toward a pack is the unspent cents that were paid for its own artwork, or nothing if it's
+  wholly owned. A quote's credit stops at the price, and no two of its lines count on the same cent.
+- **Paying a quote gets what was asked for** (src/paying.stet), even if prices or the rest of the
+  catalog have changed since. Each line is accepted in turn, and then the release or the variant is
+  granted. That supposes that the orders have new ids and today's date, that the buyer stays within
+  their limit on orders, and that their account doesn't otherwise change in between.
 - **A report** counts once, and is recorded as it was given. A new one is accepted if it takes no more
-  credit than is due, is for a known pack or for artwork that's owned, isn't in the future and is
-  within the limits. A refund of a known order is always accepted.
+  than that credit, whatever the price, is for a known pack or for artwork that's owned, isn't in the
+  future and is within the limits. A refund of a known order is always accepted.
 - **A payment's shares** add up to it, and go to the artwork that it added, if it added any. Each is
   less than a cent from its exact part by worth.
 - **Nothing that a buyer is told about an account depends on another buyer's** orders or colors, not

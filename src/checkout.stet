@@ -5,7 +5,7 @@ import json { Json }
 import time { Date }
 import ./account { Account, Item, Order }
 import ./catalog { ArtworkIds, Catalog, Pack }
-import ./ledger { Share }
+import ./ledger { Share, are_apart, free_for }
 import ./pricing { usable_credit }
 import ./rights { entitles, has_bought, has_bought_color, keeps_rights }
 import ./values { Cents, Id, date_or_today }
@@ -38,10 +38,12 @@ spec fn Report.describes(self, order: Order) -> Bool {
     and (@purchased_on else order.purchased_on) == order.purchased_on
 }
 
-// A pack may take any usable credit, whatever its price. Anything else takes none, and is for artwork that's owned.
+// A pack may take any usable credit, whatever its price. Anything else takes none, and is for
+// artwork that's owned.
 spec fn Report.is_allowed(self, catalog: Catalog, account: Account) -> Bool {
   match @item {
-    :pack(id) => catalog.packs.row(id) is some(pack) and @credit_cents <= usable_credit(account, pack.artwork)
+    :pack(id) =>
+      catalog.packs.row(id) is some(pack) and @credit_cents <= usable_credit(account, pack.artwork)
     :renewal(artwork) => @credit_cents == 0
       and every id in artwork { has_bought(account.orders, id) }
     :variant(variant) => @credit_cents == 0 and has_bought(account.orders, variant.artwork)
@@ -125,7 +127,9 @@ pub fn record(catalog: Catalog, edit account: Account, report: Report, now: Mome
     fail error.conflict("The buyer doesn't own that artwork.", code: "not_owned")
   }
 
-  if report.credit_cents > credit_on_offer(catalog, account, report.item) {
+  // Today's price doesn't limit this, since it may have been cut since the buyer was quoted.
+  most_credit = if report.item is :pack(_) { pricing.credit_toward(account, artwork) } else { 0 }
+  if report.credit_cents > most_credit {
     fail error.conflict("The buyer doesn't have that much credit.", code: "not_enough_credit")
   }
 
@@ -140,6 +144,21 @@ pub fn record(catalog: Catalog, edit account: Account, report: Report, now: Mome
 
   // allow(slow-guard): Its checks make one pass over an account, and saving that costs more.
   account.add_order(order, shares_of(catalog, account, order))
+  prove every pack: Pack {
+    if report.item is not :pack(_)
+        or every id in pack.artwork { not report.has_artwork(catalog, id) } {
+      usable_credit(account, pack.artwork) == usable_credit(old account, pack.artwork)
+    }
+  } by {
+    prove report.item is not :pack(_)
+      or are_apart(account.orders[account.orders.size - 1].artwork, pack.artwork)
+    prove free_for(account.ledger.lots, pack.artwork)
+      == free_for((old account).ledger.lots, pack.artwork)
+    prove every id in pack.artwork {
+      has_bought(account.orders, id) == has_bought((old account).orders, id)
+    }
+  }
+
   :recorded
 }
 
@@ -157,10 +176,6 @@ fn artwork_of(catalog: Catalog, item: Item) -> ArtworkIds {
     :renewal(artwork) => artwork
     :variant(variant) => Set.of([variant.artwork])
   }
-}
-
-fn credit_on_offer(catalog: Catalog, account: Account, item: Item) -> Cents {
-  if item is :pack(id) { pricing.credit_toward(account, catalog.find_pack(id)) } else { 0 }
 }
 
 spec fn worth_of(catalog: Catalog, id: Text) -> Int {

@@ -304,9 +304,10 @@ fn World.expect_agreement(self) {
 
   for (id, pack) in @catalog.packs.all().to_list() {
     expect pack.is_on_sale == @on_sale.has(id_of(id))
-    expect pricing.credit_toward(@account, pack) == @buyer.credit(texts(pack.artwork))
+    expect pricing.credit_toward(@account, pack.artwork) == @buyer.credit(texts(pack.artwork))
     if pack.is_on_sale and not pack.artwork.all(piece => @buyer.owns(piece)) {
-      expect pricing.for_pack(@catalog, @account, id_of(id)).due_cents == @buyer.due(@on_sale[id_of(id)])
+      expect pricing.for_pack(@catalog, @account, id_of(id)).due_cents
+        == @buyer.due(@on_sale[id_of(id)])
     }
   }
 }

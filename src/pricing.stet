@@ -7,8 +7,8 @@ import ./ledger { are_unspent, free_for }
 import ./rights { has_bought }
 import ./values { Cents, Id }
 
-// A pack that's wholly owned can take no credit. Any other can take the unspent cents that were paid
-// for its own artwork.
+// A pack that's wholly owned can take no credit. Any other can take the unspent cents that were
+// paid for its own artwork.
 pub spec fn usable_credit(account: Account, artwork: Set<Id>) -> Int {
   if every id in artwork { has_bought(account.orders, id) } { return 0 }
   free_for(account.ledger.lots, artwork)
@@ -33,21 +33,22 @@ fn holdings_of(account: Account) -> Holdings {
   Holdings { owned: account.owned_artwork(), unspent: account.ledger.unspent_by_artwork() }
 }
 
-// The most that earlier purchases can put toward a pack. Only an upgrade gets any, which is a pack
-// with some artwork that the buyer lacks. Otherwise buying a pack again would renew it for free.
-fn Holdings.credit_toward(self, pack: Pack) -> Cents {
+// The most that earlier purchases can put toward a pack of this artwork, whatever its price. Only
+// an upgrade gets any, which is a pack with some artwork that the buyer lacks. Otherwise buying a
+// pack again would renew it for free.
+fn Holdings.credit_toward(self, artwork: Set<Id>) -> Int {
   claim every account: Account {
-    if @are_of(account) { result == fair_credit(account, pack) }
+    if @are_of(account) { result == usable_credit(account, artwork) }
   }
 
-  if @owned.has_all(pack.artwork) { return 0 }
-  min(pack.artwork.keys().sum(id => @unspent.get(id) else 0), pack.price_cents)
+  if @owned.has_all(artwork) { return 0 }
+  artwork.keys().sum(id => @unspent.get(id) else 0)
 }
 
-pub fn credit_toward(account: Account, pack: Pack) -> Cents {
-  claim result == fair_credit(account, pack)
+pub fn credit_toward(account: Account, artwork: Set<Id>) -> Int {
+  claim result == usable_credit(account, artwork)
 
-  holdings_of(account).credit_toward(pack)
+  holdings_of(account).credit_toward(artwork)
 }
 
 // One order for the shop to take, and then report with this `item` and `credit_cents`.
@@ -139,7 +140,7 @@ fn pack_line(holdings: Holdings, id: Id, pack: Pack) -> Line {
     if holdings.are_of(account) { result.credit_cents == fair_credit(account, pack) }
   }
 
-  credit_cents = holdings.credit_toward(pack)
+  credit_cents: Cents = min(holdings.credit_toward(pack.artwork), pack.price_cents)
   Line {
     item: :pack(id),
     price_cents: pack.price_cents,
