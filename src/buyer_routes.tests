@@ -3,7 +3,8 @@ import tasks
 import server/scenarios { TestClient, day, move_clock, power_loss, start }
 import ./scene {
   buyer, is_refused, merge_packs, order, order_on, pack_json, publish, repair, sell_pack, sell_sky,
-  refund, upgrade, artist, bundle_packs, shop, split_pack, with_server, is_granted,
+  refund, upgrade, artist, bundle_packs, shop, split_pack, with_server, is_granted, reprice,
+  with_lapsed_moon,
 }
 
 with scenarios
@@ -138,6 +139,64 @@ test "a release of a pack that has been split is quoted in today's packs" {
     items = [0, 1, 2].map(at => answer.json_at("quote.lines.{at}.item"))
     expect items.join(" ") == `{"pack":"b"} {"pack":"c"} {"renewal":["dusk"]}`
     expect answer.int_at("quote.due_cents") == 3000
+  })
+}
+
+fn lines_for(release: Str) -> Text { quote_for(release).json_at("quote.lines") }
+
+// Ann bought trio for $9, and its updates lapsed years before the release trio-2.
+fn with_lapsed_trio(scene: fn()) {
+  with_server(() => {
+    sell_pack("trio", 900, ["a", "b", "c"])
+    expect publish("trio", "trio-2", "2026-12-01").status() == 201
+    expect order_on("2020-01-10", "o1", `{"pack":"trio"}`, 900).status() == 201
+    scene()
+  })
+}
+
+test "a lapsed buyer is quoted the pack if that's cheaper than renewing it" {
+  with_lapsed_trio(() => {
+    expect lines_for("trio-2")
+      == `[{"item":{"pack":"trio"},"price_cents":900,"credit_cents":0,"due_cents":900}]`
+    expect shop().get("/buyers/ann/packs/trio/renewal").int_at("due_cents") == 1500
+    expect is_refused(shop().get("/buyers/ann/packs/trio/price"), 409, "already_owned")
+    expect order("o2", `{"pack":"trio"}`, 900).status() == 201
+    expect is_granted(shop(), "trio-2")
+  })
+}
+
+test "if a pack costs the same as renewing, the quote is for renewing" {
+  with_lapsed_trio(() => {
+    reprice("trio", 1500)
+    expect lines_for("trio-2")
+      == `[{"item":{"renewal":["a","b","c"]},"price_cents":1500,"credit_cents":0,"due_cents":1500}]`
+  })
+}
+
+test "a lapsed buyer is quoted a bundle only if credit makes it strictly cheaper" {
+  with_lapsed_moon(() => {
+    reprice("sky", 3300)
+    expect lines_for("moon-2")
+      == `[{"item":{"pack":"sky"},"price_cents":3300,"credit_cents":3000,"due_cents":300}]`
+    reprice("sky", 3500)
+    expect lines_for("moon-2")
+      == `[{"item":{"renewal":["moon"]},"price_cents":500,"credit_cents":0,"due_cents":500}]`
+  })
+}
+
+test "each of today's packs is weighed against renewing its own part of a release" {
+  with_lapsed_trio(() => {
+    parts = [pack_json("x", 500, ["a"]), pack_json("y", 499, ["b"]), pack_json("z", 9000, ["c"])]
+    expect split_pack("trio", parts).status() == 201
+
+    // Ann lacks d, so this pack gets the 300 that she paid for c.
+    sell_pack("extra", 100, ["d"])
+    expect merge_packs("z-plus", 700, ["z", "extra"]).status() == 201
+
+    answer = quote_for("trio-2")
+    items = [0, 1, 2].map(at => answer.json_at("quote.lines.{at}.item"))
+    expect items.join(" ") == `{"pack":"y"} {"pack":"z-plus"} {"renewal":["a"]}`
+    expect answer.int_at("quote.due_cents") == 499 + 400 + 500
   })
 }
 
