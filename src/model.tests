@@ -68,30 +68,37 @@ pub fn Buyer.may_have(self, artwork: Text, day: Day) -> Bool {
   @last_day(artwork) is some(last) and day <= last
 }
 
-pub data Offer { artwork: List<Text>, price: Int, is_bundle: Bool }
+pub data Offer { id: Text, artwork: List<Text>, price: Int, is_bundle: Bool }
 
 pub fn Buyer.renewal_price(self, artwork: [Text]) -> Int {
   artwork.sum(id => Int(@terms[id].renewal))
 }
 
-fn Buyer.cost(self, bought: [Offer], missing: [Text]) -> Int {
-  bought.sum(offer => @due(offer))
-    + @renewal_price(missing.filter(id => not bought.any(offer => offer.artwork.has(id))))
+// One way to get some missing artwork.
+pub data Plan { packs: Set<Text>, renewed: List<Text>, cost: Int }
+
+fn Buyer.buying(self, bought: [Offer], missing: [Text]) -> Plan {
+  renewed = missing.filter(id => not bought.any(offer => offer.artwork.has(id)))
+  cost = bought.sum(offer => @due(offer)) + @renewal_price(renewed)
+  Plan { packs: Set.of(bought.map(offer => offer.id)), renewed, cost }
 }
 
-pub fn Buyer.price_of(self, missing: [Text], on_sale: [Offer]) -> Int {
+pub fn Buyer.plan_for(self, missing: [Text], on_sale: [Offer]) -> Plan {
+  packs = on_sale.filter(offer => {
+    part = missing.filter(id => offer.artwork.has(id))
+    not offer.is_bundle and (part.any(id => not @owns(id)) or @due(offer) < @renewal_price(part))
+  })
+
   lacking = missing.filter(id => not @owns(id))
-  var price = @cost(
-    on_sale.filter(offer => not offer.is_bundle and lacking.any(id => offer.artwork.has(id))),
-    missing,
-  )
-  for offer in on_sale {
-    if offer.is_bundle and not lacking.is_empty() and lacking.all(id => offer.artwork.has(id)) {
-      price = min(price, @cost([offer], missing))
-    }
+  var plan = @buying(packs, missing)
+  for offer in on_sale.sorted_by(offer => offer.id) {
+    if not offer.is_bundle or lacking.any(id => not offer.artwork.has(id)) { continue }
+    other = @buying([offer], missing)
+    if lacking.is_empty() and not other.renewed.is_empty() { continue }
+    if other.cost < plan.cost { plan = other }
   }
 
-  price
+  plan
 }
 
 pub fn Buyer.unspent(self, artwork: [Text]) -> Int {
@@ -174,6 +181,6 @@ pub fn Buyer.ask_for_color(edit self, artwork: Text, color: Text) -> Bool {
 
 pub fn Buyer.price_of_color(self, artwork: Text, color: Text, on_sale: [Offer]) -> Int {
   is_free = @has_color(artwork, color) or @included_left(artwork) > 0
-  (if @owns(artwork) { 0 } else { @price_of([artwork], on_sale) })
+  (if @owns(artwork) { 0 } else { @plan_for([artwork], on_sale).cost })
     + (if is_free { 0 } else { @terms[artwork].variant })
 }

@@ -6,7 +6,7 @@ import time { Date }
 import ./account { Item, Order }
 import ./catalog { Artwork, ArtworkIds, Listing, PackIds, Part, Parts }
 import ./checkout { Report }
-import ./model { Bought, Buyer, Day, Offer, Purchase, SmallFee, Terms }
+import ./model { Bought, Buyer, Day, Offer, Plan, Purchase, SmallFee, Terms }
 
 // Chooses among whatever there is by then.
 type Pick = Int where 0 <= it < 12
@@ -109,7 +109,7 @@ fn World.listing(
   is_bundle: Bool = false,
 ) -> Listing {
   id = @new_id()
-  @on_sale[id] = Offer { artwork, price, is_bundle }
+  @on_sale[id] = Offer { id, artwork, price, is_bundle }
   Listing { id, title: "P", price_cents: price }
 }
 
@@ -285,6 +285,20 @@ fn World.expect_same_colors(self, id: Id) {
   expect listed.included_left == if is_owned { @buyer.included_left(id) } else { 0 }
 }
 
+fn plan_of(quote: Quote) -> Plan {
+  var plan = Plan { packs: Set(), renewed: [], cost: quote.due_cents }
+  for line in quote.lines {
+    expect plan.renewed.is_empty()  // Nothing follows a renewal.
+    match line.item {
+      :pack(id) => expect plan.packs.add(id)
+      :renewal(artwork) => plan.renewed = texts(artwork)
+      :variant(_) => panic("a release needs no variant")
+    }
+  }
+
+  plan
+}
+
 fn World.expect_agreement(self) {
   for id in pieces {
     expect @account.last_days().get(id).map(date => day_of(date)) == @buyer.last_day(id)
@@ -297,8 +311,8 @@ fn World.expect_agreement(self) {
     answer = for_release(@catalog, @account, release.id)
     expect texts(answer.granted_artwork)
       == release.artwork.filter(id => @buyer.may_have(id, release.day))
-    expect (answer.quote?.due_cents else 0)
-      == @buyer.price_of(texts(answer.missing_artwork), on_sale)
+    expect plan_of(answer.quote else Quote([]))
+      == @buyer.plan_for(texts(answer.missing_artwork), on_sale)
     expect answer.granted == release.artwork.all(id => @buyer.may_have(id, release.day))
   }
 

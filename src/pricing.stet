@@ -130,6 +130,20 @@ pub spec fn Quote.has_no_variant(self) -> Bool {
   every line in @lines { line.item is not :variant(_) }
 }
 
+spec fn due_for(catalog: Catalog, account: Account, pack_id: Text) -> Int {
+  pack = catalog.packs.row(pack_id) else return 0
+  pack.price_cents - fair_credit(account, pack)
+}
+
+// Whether it costs no more than buying, after credit, the packs that this artwork is in today.
+pub spec fn Quote.is_no_dearer_than_packs(self, catalog: Catalog, account: Account, artwork: Set<Id>) -> Bool {
+  every packs: Set<Text> {
+    if every piece in artwork { any id in packs { catalog.is_home(id, piece) } } {
+      @due_cents <= packs.keys().sum(id => due_for(catalog, account, id))
+    }
+  }
+}
+
 // ## Quotes
 
 fn pack_line(holdings: Holdings, id: Id, pack: Pack) -> Line {
@@ -223,6 +237,9 @@ pub fn for_missing(catalog: Catalog, account: Account, missing: Set<Id>) -> Quot
   }
 
   claim if succeeds { result.has_no_variant() }
+  claim if succeeds and catalog.has_one_home_each() {
+    result.is_no_dearer_than_packs(catalog, account, missing)
+  }
 
   holdings = holdings_of(account)
   unowned = missing.difference(holdings.owned).keys()
