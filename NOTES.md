@@ -1,11 +1,7 @@
 # Notes
 
 ## Open questions
-SPEC.md is a short brief. Each of these is decided as it says here, and the owner may want otherwise.
-
-7. **Should a quote be the cheapest way of all?** It isn't always. Lapsed artwork is quoted its
-   renewals, even if those come to $15 and its pack costs $9, or credit makes a bundle with it free.
-   Nor does a quote mix a bundle with other packs. Each of those could be offered when it's cheaper.
+There are none.
 
 ## Rules that must always hold
 1. A release that I was entitled to stays mine after my updates lapse, unless I get a refund.
@@ -24,6 +20,8 @@ SPEC.md is a short brief. Each of these is decided as it says here, and the owne
 9. A refund never adds to my updates, and if I buy again what it undid, I have all that I had before.
 10. My last day of updates follows from my orders' dates and which of them stand, whatever their
     sequence. A new order never makes it earlier.
+11. A release's quote never costs more than buying, after credit, the packs that its missing artwork
+    is in today.
 
 ## Other rules
 **Updates**
@@ -56,8 +54,13 @@ SPEC.md is a short brief. Each of these is decided as it says here, and the owne
   refused if another order has since given them the rest of that pack.
 - A quote's credit stops at the pack's price. A report may take any unspent credit for the pack's
   artwork, whatever today's price is. What it doesn't take stays for later.
-- A quote for a release takes the artwork that the buyer lacks from the packs that it's in today, or
-  from one bundle that has all of it if that's cheaper. It renews whatever else has lapsed.
+- A quote for a release weighs each pack on sale, bundles aside, that has missing artwork. It's quoted
+  if the buyer lacks any of those pieces, or if what's due after credit is less than renewing them. A
+  tie goes to renewing. The packs that have to be bought come first, then any others, and then one
+  renewal of the rest.
+- One bundle replaces all that if it's strictly cheaper, counting the renewal of what it leaves out. It
+  has to have all the missing artwork that the buyer lacks, or all that's missing if they lack none. Of
+  bundles that tie, the first by id is quoted.
 - The shop may report any amount as paid, and less credit than was quoted. It may report a pack that's
   off sale, or something that the buyer already has, but not a renewal or a variant of artwork that
   they don't own.

@@ -95,6 +95,9 @@ listed in `voided_orders`, and refunding it then voids that upgrade too.
 | `GET /buyers/:buyer/packs/:id/price` | A quote for a pack or a bundle, after credit |
 | `GET /buyers/:buyer/packs/:id/renewal` | A quote for renewing what they own of it |
 
+A release's quote offers a pack or a bundle in place of renewals if that's cheaper. **It never mixes a
+bundle with other packs,** or with another bundle, so such a mix may cost less than the quote.
+
 ## What's proved, and what isn't
 
 The proofs take the libraries on trust, including that stored rows read back unchanged. They get
@@ -130,6 +133,8 @@ what an order entitles a buyer to from src/rights.stet, which calls none of the 
 - **Anyone else gets a quote,** unless the artwork has never been in a pack. It buys or renews all
   that's missing, at today's prices, and only from packs that are on sale. An owner who asks for a
   variant is charged for that alone.
+- **A release's quote never costs more** than buying, after credit, the packs that its missing artwork
+  is in today.
 - **What a buyer is shown** as their artwork, its last day of updates, their colors, and the missing
   part of a release agrees with what they're granted.
 - **Credit** toward a pack is the unspent cents that were paid for its own artwork, or nothing if it's
@@ -162,9 +167,9 @@ A change to the catalog by anyone but the artist is refused. That isn't proved.
 
 ### Only tested
 - Against a slow model, with generated histories that have uneven prices and dates around
-  anniversaries and leap days: that a quote chooses the cheaper of the packs and a bundle and has
-  nothing extra, exactly how many cents each piece is left with, that the oldest credit is spent first,
-  and the count of included variants that are left.
+  anniversaries and leap days: which packs, bundle and renewals a quote chooses, even in a tie, exactly
+  how many cents each piece is left with, that the credit that was reported first is spent first, and
+  the count of included variants that are left.
 - On such histories, without the model: that a refund adds no updates, and that buying again the packs
   that it undid brings back all that the buyer had.
 - On a simulated server: races, crashes, and that no other route tells a buyer or a stranger what

@@ -146,8 +146,8 @@ pub fn Catalog.find_release(self, id: Str) -> Release {
 pub fn Catalog.home_of(self, artwork_id: Str) -> Text? {
   claim if result is some(home) { @is_home(home, artwork_id) } else { not @sells(artwork_id) }
 
-  (pack_id, _) = try @packs.find(it => it.home, artwork_id)
-  pack_id
+  // `find` would copy the whole pack, and a quote asks about each of its pieces.
+  @packs.all_with_key(it => it.home, artwork_id).keys().first()
 }
 
 pub fn Catalog.bundles_with(self, artwork_id: Str) -> List<Text> {

@@ -72,9 +72,12 @@ spec fn are_known(catalog: Catalog, artwork: Set<Id>) -> Bool {
   every id in artwork { catalog.artwork.row(id) is not none }
 }
 
+spec fn renewal_fee(catalog: Catalog, id: Text) -> Int {
+  if catalog.artwork.row(id) is some(piece) { piece.renewal_cents } else { 0 }
+}
+
 spec fn renewal_price(catalog: Catalog, artwork: Set<Id>) -> Int {
-  artwork.keys()
-    .sum(id => if catalog.artwork.row(id) is some(piece) { piece.renewal_cents } else { 0 })
+  artwork.keys().sum(id => renewal_fee(catalog, id))
 }
 
 pub spec fn Line.is_fair(self, catalog: Catalog, account: Account) -> Bool {
@@ -136,9 +139,16 @@ spec fn due_for(catalog: Catalog, account: Account, pack_id: Text) -> Int {
 }
 
 // Whether it costs no more than buying, after credit, the packs that this artwork is in today.
-pub spec fn Quote.is_no_dearer_than_packs(self, catalog: Catalog, account: Account, artwork: Set<Id>) -> Bool {
+pub spec fn Quote.is_no_dearer_than_packs(
+  self,
+  catalog: Catalog,
+  account: Account,
+  artwork: Set<Id>,
+) -> Bool {
   every packs: Set<Text> {
-    if every piece in artwork { any id in packs { catalog.is_home(id, piece) } } {
+    if every piece in artwork {
+      any id in packs { catalog.is_home(id, piece) }
+    } {
       @due_cents <= packs.keys().sum(id => due_for(catalog, account, id))
     }
   }
@@ -167,6 +177,13 @@ fn line_without_credit(take item: Item, price_cents: Int) -> Line {
   Line { item, price_cents, credit_cents: 0, due_cents: price_cents }
 }
 
+fn renewal_cents(catalog: Catalog, artwork: Set<Id>) -> Int {
+  claim if are_known(catalog, artwork) { succeeds }
+  claim if succeeds { result == renewal_price(catalog, artwork) }
+
+  artwork.map(id => Int(catalog.find_artwork(id).renewal_cents)).sum()
+}
+
 // Returns none if there's nothing to renew.
 fn renewal_line(catalog: Catalog, artwork: Set<Id>) -> Line? {
   proved require artwork.size <= 500
@@ -180,7 +197,7 @@ fn renewal_line(catalog: Catalog, artwork: Set<Id>) -> Line? {
       and line.due_cents == line.price_cents
   }
 
-  price_cents = artwork.map(id => Int(catalog.find_artwork(id).renewal_cents)).sum()
+  price_cents = renewal_cents(catalog, artwork)
   line_without_credit(:renewal(try ArtworkIds.of(artwork)), price_cents)
 }
 
@@ -226,8 +243,8 @@ pub fn for_renewal(catalog: Catalog, account: Account, pack_id: Id) -> Quote {
   Quote([line])
 }
 
-// The price of having this artwork with updates through today. What the buyer lacks comes from the
-// packs that it's in now, or from one bundle if that's cheaper, and the rest is renewed.
+// The price of having this artwork with updates through today. It comes from the packs that it's in
+// now and from renewals, or from one bundle and renewals if that's cheaper.
 pub fn for_missing(catalog: Catalog, account: Account, missing: Set<Id>) -> Quote {
   proved require missing.size <= 500
   claim if are_known(catalog, missing) and every id in missing { catalog.sells(id) } { succeeds }
@@ -243,13 +260,53 @@ pub fn for_missing(catalog: Catalog, account: Account, missing: Set<Id>) -> Quot
 
   holdings = holdings_of(account)
   unowned = missing.difference(holdings.owned).keys()
+  homes = homes_of(catalog, unowned + missing.keys())  // Those that have to be bought come first.
+  var cheapest = buying(catalog, account, holdings, homes.keys(), missing)
+  prove if catalog.has_one_home_each() {
+    cheapest.is_no_dearer_than_packs(catalog, account, missing)
+  } by {
+    homes_cost_least(catalog, account, missing, homes, cheapest)
+  }
+
+  // A bundle has to have all that the buyer lacks, or all that's missing if they lack none.
+  needed = if unowned.is_empty() { missing.keys() } else { unowned }
+  first = needed.first() else return cheapest
+  spec by_packs = cheapest.due_cents
+  for bundle_id in catalog.bundles_with(first) {
+    invariant cheapest.is_fair(catalog, account) and cheapest.has_no_variant()
+    invariant every id in missing { cheapest.covers(catalog, id) }
+    invariant cheapest.due_cents <= by_packs
+
+    bundle = catalog.find_pack(bundle_id)
+    if not needed.all(id => bundle.artwork.has(id)) { continue }
+    quote = buying(catalog, account, holdings, [bundle_id], missing)
+    if quote.due_cents < cheapest.due_cents { cheapest = quote }
+  }
+
+  cheapest
+}
+
+fn homes_of(catalog: Catalog, artwork: [Id]) -> Set<Text> {
+  claim if every id in artwork { catalog.sells(id) } { succeeds }
+  claim if succeeds {
+    every home in result {
+      any piece in artwork { catalog.is_home(home, piece) }
+    }
+  }
+
+  claim if succeeds {
+    every piece in artwork {
+      any home in result { catalog.is_home(home, piece) }
+    }
+  }
+
   var homes = Set<Text>()
-  for at, id in unowned {
+  for at, id in artwork {
     invariant every home in homes {
-      any piece in unowned { catalog.is_home(home, piece) }
+      any piece in artwork { catalog.is_home(home, piece) }
     }
 
-    invariant every piece in unowned[..at] {
+    invariant every piece in artwork[..at] {
       any home in homes { catalog.is_home(home, piece) }
     }
 
@@ -259,21 +316,11 @@ pub fn for_missing(catalog: Catalog, account: Account, missing: Set<Id>) -> Quot
     )
   }
 
-  var cheapest = buying(catalog, account, holdings, homes.keys(), missing)
-  first = unowned.first() else return cheapest
-  for bundle_id in catalog.bundles_with(first) {
-    invariant cheapest.is_fair(catalog, account) and cheapest.has_no_variant()
-    invariant every id in missing { cheapest.covers(catalog, id) }
-
-    bundle = catalog.find_pack(bundle_id)
-    if not unowned.all(id => bundle.artwork.has(id)) { continue }
-    quote = buying(catalog, account, holdings, [bundle_id], missing)
-    if quote.due_cents < cheapest.due_cents { cheapest = quote }
-  }
-
-  cheapest
+  homes
 }
 
+// Buys each of these packs, unless the buyer can renew what's missing of it for no more. The last
+// line renews the rest.
 fn buying(
   catalog: Catalog,
   account: Account,
@@ -304,25 +351,105 @@ fn buying(
   }
 
   claim if succeeds { result.has_no_variant() }
+  claim if succeeds and every piece in missing {
+    any id in pack_ids { catalog.is_in(id, piece) }
+  } {
+    result.due_cents <= pack_ids.sum(id => due_for(catalog, account, id))
+  }
 
   var lines = List<Line>(), left = copy missing
+  spec var renewed: [Id] = []
   for at, id in pack_ids {
-    invariant lines.size == at and left.size <= 500
-    invariant every done, line in lines {
-      line.item is :pack(it) and it == pack_ids[done] and line.is_fair(catalog, account)
+    invariant left.size <= 500
+    invariant every line in lines {
+      line.item is :pack(it)
+        and (any done in 0..at { it == pack_ids[done] })
+        and line.is_fair(catalog, account)
     }
 
+    invariant if catalog.has_one_home_each() { share_nothing(lines, catalog) }
     invariant every piece: Text {
       left.has(piece)
-        == (missing.has(piece) and not any done in 0..at { catalog.is_in(pack_ids[done], piece) })
+        == (missing.has(piece) and not any line in lines { line.sells(catalog, piece) })
     }
 
+    invariant every piece in left, done in 0..at {
+      if catalog.is_in(pack_ids[done], piece) {
+        renewed.has(piece) and has_bought(account.orders, piece)
+      }
+    }
+
+    invariant lines.sum(line => line.due_cents) + renewed.sum(piece => renewal_fee(catalog, piece))
+      <= pack_ids[..at].sum(done => due_for(catalog, account, done))
+
     pack = catalog.find_pack(id)
-    lines.push(pack_line(holdings, Id.of(id) else panic("a pack is stored under its Id"), pack))
+    line = pack_line(holdings, Id.of(id) else panic("a pack is stored under its Id"), pack)
+    part = missing.intersection(pack.artwork)
+    if holdings.owned.has_all(part) and renewal_cents(catalog, part) <= line.due_cents {
+      spec renewed = renewed + part.keys()
+      continue
+    }
+
+    lines.push(line)
     left.remove_all(pack.artwork)
   }
 
   prove if are_known(catalog, missing) { are_known(catalog, left) }
+  prove if every piece in missing {
+    any id in pack_ids { catalog.is_in(id, piece) }
+  } {
+    renewal_price(catalog, left) <= renewed.sum(piece => renewal_fee(catalog, piece))
+  } by {
+    part_sums_to_less(left.keys(), renewed, piece => renewal_fee(catalog, piece))
+  }
+
   if renewal_line(catalog, left) is some(line) { lines.push(line) }
   Quote(lines)
+}
+
+// ## Lemmas
+
+// Each piece has one home, so any packs that are home to all of the artwork include `homes`.
+proof fn homes_cost_least(
+  catalog: Catalog,
+  account: Account,
+  artwork: Set<Id>,
+  homes: Set<Text>,
+  quote: Quote,
+) {
+  require catalog.has_one_home_each()
+  require every home in homes {
+    any piece in artwork { catalog.is_home(home, piece) }
+  }
+
+  require quote.due_cents <= homes.keys().sum(id => due_for(catalog, account, id))
+  claim quote.is_no_dearer_than_packs(catalog, account, artwork)
+
+  prove every packs: Set<Text> {
+    if every piece in artwork {
+      any id in packs { catalog.is_home(id, piece) }
+    } {
+      quote.due_cents <= packs.keys().sum(id => due_for(catalog, account, id))
+    }
+  } by {
+    prove every id in homes { packs.has(id) }
+    prove every id in homes.keys() { packs.keys().has(id) }
+    prove every id in packs.keys() { due_for(catalog, account, id) >= 0 }
+    part_sums_to_less(homes.keys(), packs.keys(), id => due_for(catalog, account, id))
+  }
+}
+
+proof fn part_sums_to_less<T: Exact>(part: [T], whole: [T], cents: fn(T) -> Int) {
+  require every at, item in part, earlier in 0..at { not identical(part[earlier], item) }
+  require every item in part {
+    any other in whole { identical(other, item) }
+  }
+
+  require every item in whole { cents(item) >= 0 }
+  claim part.sum(cents) <= whole.sum(cents)
+
+  if part.last() is some(last) and whole.find_where(item => identical(item, last)) is some(at) {
+    sum_without(whole, at, cents)
+    part_sums_to_less(part[..part.size - 1], whole.without(at), cents)
+  }
 }

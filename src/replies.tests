@@ -3,6 +3,7 @@ import format { Flat }
 import tasks
 import ./catalog { Artwork, ArtworkIds, Catalog, Listing, PackIds, Part, Parts }
 import ./ledger { Share }
+import ./checkout
 
 const march = Date { year: 2027, month: 3, day: 1 }
 
@@ -38,7 +39,7 @@ fn scattered_catalog() -> Catalog {
     kind: :theme,
     worth_cents: 1,
     included_variants: 1,
-    renewal_cents: 0,
+    renewal_cents: 1,
     variant_cents: 0,
   }
 
@@ -74,4 +75,24 @@ test "a full account of any shape is listed and quoted within a request's usual 
 
   view = tasks.isolated(limits: usual_limits, () => view_of(full))
   expect view.artwork.size == 20_000
+}
+
+test "a buyer whose 500 pieces have lapsed is quoted within a request's usual CPU time" {
+  set_time_limit(120s)
+  var offers = scattered_catalog(), lapsed = account_with(39, 500)
+  report = checkout.Report {
+    id: "old",
+    item: :pack("whole"),
+    paid_cents: 500,
+    purchased_on: Date { ..march, year: 2020 },
+  }
+
+  _ = checkout.record(offers, edit lapsed, report, march.start_of_day())
+  if each(false, true) {
+    pieces = PackIds.of(offers.find_pack("whole").artwork) else panic("that many fit")
+    offers.merge(pieces, Listing { ..listing("merged"), price_cents: 101 })
+  }
+
+  release = tasks.isolated(limits: usual_limits, () => permission.for_release(offers, lapsed, "v1"))
+  expect release.quote?.due_cents == 100
 }

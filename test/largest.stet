@@ -119,6 +119,12 @@ fn main() {
     api.get_json<json.Tree>("/buyers/ann/releases/split-1").at("quote").at("due_cents").int() == 0
   })
 
+  check("a lapsed buyer's price", () => {
+    _ = post(api, "/buyers/bo/orders", pack_order("old", "split").put("purchased_on", "2020-01-10"))
+    api.get_json<json.Tree>("/buyers/bo/releases/split-1").at("quote").at("due_cents").int()
+      == 100_000_000
+  })
+
   check("a variant's price", () => {
     variant = json.object().put("artwork", long_id("s1")).put("color", "#1a2b3c")
     post(api, "/buyers/ann/variants", variant).at("quote").at("due_cents").int() == 0
