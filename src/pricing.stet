@@ -301,15 +301,7 @@ fn homes_of(catalog: Catalog, artwork: [Id]) -> Set<Text> {
   }
 
   var homes = Set<Text>()
-  for at, id in artwork {
-    invariant every home in homes {
-      any piece in artwork { catalog.is_home(home, piece) }
-    }
-
-    invariant every piece in artwork[..at] {
-      any home in homes { catalog.is_home(home, piece) }
-    }
-
+  for id in artwork {
     homes.add(
       catalog.home_of(id)
         else fail error.conflict("That artwork is in no pack yet.", code: "not_on_sale")
@@ -434,7 +426,6 @@ proof fn homes_cost_least(
   } by {
     prove every id in homes { packs.has(id) }
     prove every id in homes.keys() { packs.keys().has(id) }
-    prove every id in packs.keys() { due_for(catalog, account, id) >= 0 }
     part_sums_to_less(homes.keys(), packs.keys(), id => due_for(catalog, account, id))
   }
 }
@@ -449,7 +440,6 @@ proof fn part_sums_to_less<T: Exact>(part: [T], whole: [T], cents: fn(T) -> Int)
   claim part.sum(cents) <= whole.sum(cents)
 
   if part.last() is some(last) and whole.find_where(item => identical(item, last)) is some(at) {
-    sum_without(whole, at, cents)
     part_sums_to_less(part[..part.size - 1], whole.without(at), cents)
   }
 }

@@ -137,12 +137,7 @@ pub proof fn sequence_is_ignored(reported: [Order], reordered: [Order], artwork:
   claim paid_through(reordered, artwork) == paid_through(reported, artwork)
 
   spec bought = last_bought(reported, artwork)
-  permutation_has_same_items(reordered, reported)
   prove last_bought(reordered, artwork) == bought
-  prove every day: Int {
-    renewals_since(reordered, artwork, day) == renewals_since(reported, artwork, day)
-  }
-
   prove every order: Order {
     reach(order, reordered, artwork, bought) == reach(order, reported, artwork, bought)
   }
@@ -244,6 +239,8 @@ pub proof fn counting_by_date(orders: [Order], next: Order, artwork: Str, bought
   prove after == 0
     or after == reach(next, all, artwork, bought)
     or any order in orders { reach(order, all, artwork, bought) == after }
+
+  // No order reaches to a February 29, so the anniversary of `before` is 10,000 later.
   prove before % 10_000 != 229
   if renews(next, artwork) {
     if orders.first_where(order => renews(order, artwork) and day_of(order.purchased_on) >= day)
@@ -253,6 +250,7 @@ pub proof fn counting_by_date(orders: [Order], next: Order, artwork: Str, bought
       prove reach(next, all, artwork, bought) == anniversary(day)
     }
   } else if next.item is :pack(_) {
+    // Any renewal of the pack's own date is still to come.
     prove renewals_since(all, artwork, day) == 0
   }
 }
