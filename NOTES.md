@@ -37,8 +37,8 @@ There are none.
   are listed. So a backdated upgrade can take credit from a purchase with a later date.
 - An order or a release may be dated in the past, but not in the future.
 - A renewal or a bought variant gives nothing while its artwork isn't owned, as after a refund. It
-  counts again if the artwork is bought again. Updates then last as long as they did before the
-  refund, or a year from the new purchase if that's longer.
+  counts again if the artwork is bought again. So does the year of a refunded or voided pack that's
+  dated no later than the new purchase.
 
 **Credit and prices**
 - Credit is what was really paid for packs, and never expires. Renewals and variants earn none.
