@@ -200,6 +200,19 @@ test "each of today's packs is weighed against renewing its own part of a releas
   })
 }
 
+test "a pack that has to be bought is quoted before one that's only cheaper" {
+  with_lapsed_trio(() => {
+    sell_pack("extra", 100, ["d"])
+    expect bundle_packs("all", 9000, ["trio", "extra"]).status() == 201
+    expect publish("all", "all-1", "2026-12-01").status() == 201
+
+    answer = quote_for("all-1")
+    items = [0, 1].map(at => answer.json_at("quote.lines.{at}.item"))
+    expect items.join(" ") == `{"pack":"extra"} {"pack":"trio"}`
+    expect answer.int_at("quote.due_cents") == 1000
+  })
+}
+
 // ## Variants
 
 fn ask(client: TestClient, artwork: Str, color: Str) -> scenarios.Reply {
