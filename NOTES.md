@@ -22,8 +22,24 @@ There are none.
     sequence. A new order never makes it earlier.
 11. A release's quote never costs more than buying, after credit, the packs that its missing artwork
     is in today.
+12. A release never costs me more than the price by worth of what I lack in today's packs of its
+    artwork, plus renewing its missing pieces that I own.
+13. Buying a part changes nothing for the pieces that it doesn't name: not whether I own them, their
+    updates or their unspent credit.
 
 ## Other rules
+**Parts**
+- A part counts as a pack of just the pieces that it names, under every rule here for owning, updates,
+  variants, shares, credit, refunds and limits. It may be part of a bundle.
+- Its pieces count in the pack's order, and its order's `artwork` lists them that way. The order's
+  `item` stays as it was first reported, and a repeat may list the pieces in any order.
+- Its price is the pack's price, times the `worth_cents` of its pieces, over that of the whole pack,
+  rounded up to a cent. Each part is rounded by itself, also in rule 12.
+- A quoted part names all that the buyer lacks of the pack, even pieces that they didn't ask for. It's
+  only quoted for a pack that's on sale, of which they own some and lack some.
+- The shop may report any pieces of a known pack as a part, even all of them, whatever the buyer owns.
+  An unknown pack is refused first, then a piece that isn't in it, and then too much credit.
+
 **Updates**
 - A purchase gives all earlier releases, and those up to and including its anniversary. February 29's
   anniversary is February 28.
@@ -52,14 +68,18 @@ There are none.
   piece that's earlier in the pack.
 - A pack only gets credit if it has some artwork that the buyer lacks. So a quoted upgrade's credit is
   refused if another order has since given them the rest of that pack.
-- A quote's credit stops at the pack's price. A report may take any unspent credit for the pack's
-  artwork, whatever today's price is. What it doesn't take stays for later.
+- A quote's credit stops at the price of the pack or the part. A report may take any unspent credit for
+  its artwork, whatever today's price is. What it doesn't take stays for later.
 - A quote for a release weighs each pack on sale, bundles aside, that has missing artwork. It's quoted
   if the buyer lacks any of those pieces, or if what's due after credit is less than renewing them. A
   tie goes to renewing. The packs that have to be bought come first, then any others, and then one
   renewal of the rest.
+- Where the buyer lacks some of a pack's missing pieces, its part takes its place if that's strictly
+  cheaper after credit, counting the renewal of the pack's missing pieces that they own. Those join the
+  one renewal. That goes for a variant's quote too.
 - One bundle replaces all that if it's strictly cheaper, counting the renewal of what it leaves out. It
-  has to have all the missing artwork that the buyer lacks, or all that's missing if they lack none. Of
+  has to have all the missing artwork that the buyer lacks, or all that's missing if they lack none. If
+  they lack some, it's weighed whole or as its part, whichever is cheaper, and whole in a tie. Of
   bundles that tie, the first by id is quoted.
 - The shop may report any amount as paid, and less credit than was quoted. It may report a pack that's
   off sale, or something that the buyer already has, but not a renewal or a variant of artwork that
