@@ -8,15 +8,20 @@ import ./catalog { ArtworkIds }
 import ./ledger { Ledger, Share, are_apart, credited_toward, free_for }
 import ./rights {
   anniversary, day_of, entitles, has_bought, has_bought_color, keeps_rights, last_bought,
-  paid_through, furthest_reach, is_latest, are_by_date, extended,
+  paid_through, furthest_reach, is_latest, are_by_date, extended, counts_as_pack,
 }
 import ./values { Cents, Color, Id }
 
 pub data Variant is Json { artwork: Id, color: Color }
 
+// Some of a pack's pieces. It counts as a pack of just those.
+pub data PackPart is Json { pack: Id, artwork: ArtworkIds }
+
 // What an order is for.
-pub type Item = pack(Id) | renewal(ArtworkIds) | variant(Variant)
+pub type Item = pack(Id) | renewal(ArtworkIds) | variant(Variant) | part(PackPart)
 pub Item is Json
+
+pub fn Item.gives_artwork(self) -> Bool { self is :pack(_) | :part(_) }
 
 // Only a standing order gives any rights. An upgrade is voided when a purchase that was credited
 // toward it is refunded, but what was paid for it still counts as credit.
@@ -39,10 +44,15 @@ pub const max_ordered_artwork = 20_000
 // The orders are in the sequence that they were reported.
 pub type Account { pub readonly orders: List<Order> = [], pub readonly ledger: Ledger = Ledger() }
   // allow(slow-guard): `max_orders` and `max_ordered_artwork` keep it small.
-  // The ledger has every cent that was paid for a pack and not refunded, once, and no others.
+  // The ledger has every cent that was paid for a pack or a part and not refunded, once, and no
+  // others.
   claim every number, order in @orders {
     @ledger.lots.sum(lot => if lot.order == number { lot.cents } else { 0 })
-      == if order.item is :pack(_) and order.status is not :refunded { order.paid_cents } else { 0 }
+      == if order.item is :pack(_) | :part(_) and order.status is not :refunded {
+        order.paid_cents
+      } else {
+        0
+      }
   }
   // allow(slow-guard): The same limits apply.
   // An order that stands has all of its credit from those cents, and no other order has any.
@@ -90,7 +100,7 @@ pub fn Account.add_order(edit self, take order: Order, shares: [Share]) {
   require order.status is :standing
   require order.credit_cents <= @ledger.unspent(order.artwork)
   require shares.sum(share => share.cents)
-    == if order.item is :pack(_) { order.paid_cents } else { 0 }
+    == if order.item.gives_artwork() { order.paid_cents } else { 0 }
   proved require every share in shares { order.artwork.has(share.artwork) }
   claim succeeds == (old self).has_room_for((old order).artwork.size)
   claim if succeeds {
@@ -105,7 +115,7 @@ pub fn Account.add_order(edit self, take order: Order, shares: [Share]) {
 
   // A pack, or a renewal of what's owned, gives every release up to a year after it was bought.
   claim every artwork in (old order).artwork, date: Date {
-    adds_updates = (old order).item is :pack(_)
+    adds_updates = counts_as_pack((old order).item)
       or ((old order).item is :renewal(_) and has_bought(old @orders, artwork))
     if succeeds and adds_updates and day_of(date) <= anniversary(day_of((old order).purchased_on)) {
       entitles(@orders, artwork, date)
@@ -126,7 +136,7 @@ pub fn Account.add_order(edit self, take order: Order, shares: [Share]) {
 
   // It leaves the credit for all other artwork as it was.
   claim every other: Set<Id> {
-    moves_no_cents = (old order).item is not :pack(_) and (old order).credit_cents == 0
+    moves_no_cents = not counts_as_pack((old order).item) and (old order).credit_cents == 0
     if moves_no_cents or are_apart((old order).artwork, other) {
       free_for(@ledger.lots, other) == free_for((old @ledger).lots, other)
     }
@@ -226,7 +236,7 @@ pub fn Account.voids_only_by_refund(self, earlier: Account) -> Bool {
 
 fn Order.applies_to(self, artwork: Str) -> Bool { @status is :standing and @artwork.has(artwork) }
 
-fn Order.gives(self, artwork: Str) -> Bool { @item is :pack(_) and @applies_to(artwork) }
+fn Order.gives(self, artwork: Str) -> Bool { @item.gives_artwork() and @applies_to(artwork) }
 
 pub fn Account.owns(self, artwork: Str) -> Bool {
   claim result == has_bought(@orders, artwork)
@@ -249,7 +259,7 @@ pub fn Account.owned_artwork(self) -> Set<Id> {
 
   var owned = Set<Id>()
   for order in @orders {
-    if order.item is :pack(_) and order.status is :standing { owned.add_all(order.artwork) }
+    if order.item.gives_artwork() and order.status is :standing { owned.add_all(order.artwork) }
   }
 
   owned
@@ -324,7 +334,7 @@ fn Account.last_purchases(self) -> Map<Id, Date> {
       day_or_zero(latest.get(id)) == last_bought(@orders[..at], id)
     }
 
-    if order.item is not :pack(_) or order.status is not :standing { continue }
+    if not order.item.gives_artwork() or order.status is not :standing { continue }
     for piece in order.artwork {
       invariant every id: Id {
         day_or_zero(latest.get(id))
@@ -360,7 +370,8 @@ fn Order.extend_all(self, edit through: Map<Id, Date>, bought_on: Map<Id, Date>)
 fn Order.extend_updates(self, through: Date?, last_bought_on: Date) -> Date? {
   match @item {
     // Even an undone pack counts once its artwork is bought again, so its renewals aren't lost.
-    :pack(_) if @purchased_on <= last_bought_on => later(through, year_after(@purchased_on))
+    :pack(_) | :part(_) if @purchased_on <= last_bought_on =>
+      later(through, year_after(@purchased_on))
     // Renewing early loses no days, and renewing late doesn't pay for the gap.
     :renewal(_) if @status is :standing => year_after(later(through, @purchased_on))
     else => through

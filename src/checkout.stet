@@ -7,7 +7,7 @@ import ./account { Account, Item, Order }
 import ./catalog { ArtworkIds, Catalog, Pack }
 import ./ledger { Share, are_apart, free_for }
 import ./pricing { usable_credit }
-import ./rights { entitles, has_bought, has_bought_color, keeps_rights }
+import ./rights { counts_as_pack, entitles, has_bought, has_bought_color, keeps_rights }
 import ./values { Cents, Id, date_or_today }
 
 // The shop has the last word on what was paid, since it may give discounts. It doesn't on
@@ -25,6 +25,7 @@ pub type Outcome = recorded | repeated
 spec fn Report.has_artwork(self, catalog: Catalog, id: Text) -> Bool {
   match @item {
     :pack(pack_id) => catalog.is_in(pack_id, id)
+    :part(part) => part.artwork.has(id)
     :renewal(artwork) => artwork.has(id)
     :variant(variant) => variant.artwork == id
   }
@@ -38,12 +39,15 @@ spec fn Report.describes(self, order: Order) -> Bool {
     and (@purchased_on else order.purchased_on) == order.purchased_on
 }
 
-// A pack may take any usable credit, whatever its price. Anything else takes none, and is for
-// artwork that's owned.
+// A pack or a part may take any usable credit, whatever its price. Anything else takes none, and is
+// for artwork that's owned.
 spec fn Report.is_allowed(self, catalog: Catalog, account: Account) -> Bool {
   match @item {
     :pack(id) =>
       catalog.packs.row(id) is some(pack) and @credit_cents <= usable_credit(account, pack.artwork)
+    :part(part) => catalog.packs.row(part.pack) is some(pack)
+      and (every id in part.artwork { pack.artwork.has(id) })
+      and @credit_cents <= usable_credit(account, part.artwork)
     :renewal(artwork) => @credit_cents == 0
       and every id in artwork { has_bought(account.orders, id) }
     :variant(variant) => @credit_cents == 0 and has_bought(account.orders, variant.artwork)
@@ -54,6 +58,7 @@ spec fn Report.is_allowed(self, catalog: Catalog, account: Account) -> Bool {
 pub spec fn fits(item: Item, catalog: Catalog, account: Account) -> Bool {
   match item {
     :pack(id) => catalog.packs.row(id) is some(pack) and account.has_room_for(pack.artwork.size)
+    :part(part) => account.has_room_for(part.artwork.size)
     :renewal(artwork) => account.has_room_for(artwork.size)
     :variant(_) => account.has_room_for(1)
   }
@@ -111,7 +116,7 @@ pub fn record(catalog: Catalog, edit account: Account, report: Report, now: Mome
 
   // Only buying some of a pack's artwork changes the credit that the pack can take.
   claim every pack: Pack {
-    if report.item is not :pack(_)
+    if not counts_as_pack(report.item)
         or every id in pack.artwork { not report.has_artwork(catalog, id) } {
       usable_credit(account, pack.artwork) == usable_credit(old account, pack.artwork)
     }
@@ -123,12 +128,17 @@ pub fn record(catalog: Catalog, edit account: Account, report: Report, now: Mome
   }
 
   artwork = artwork_of(catalog, report.item)
-  if report.item is not :pack(_) and not account.owned_artwork().has_all(artwork) {
+  if not report.item.gives_artwork() and not account.owned_artwork().has_all(artwork) {
     fail error.conflict("The buyer doesn't own that artwork.", code: "not_owned")
   }
 
   // Today's price doesn't limit this, since it may have been cut since the buyer was quoted.
-  most_credit = if report.item is :pack(_) { pricing.credit_toward(account, artwork) } else { 0 }
+  most_credit = if report.item.gives_artwork() {
+    pricing.credit_toward(account, artwork)
+  } else {
+    0
+  }
+
   if report.credit_cents > most_credit {
     fail error.conflict("The buyer doesn't have that much credit.", code: "not_enough_credit")
   }
@@ -145,12 +155,12 @@ pub fn record(catalog: Catalog, edit account: Account, report: Report, now: Mome
   // allow(slow-guard): Its checks make one pass over an account, and saving that costs more.
   account.add_order(order, shares_of(catalog, account, order))
   prove every pack: Pack {
-    if report.item is not :pack(_)
+    if not counts_as_pack(report.item)
         or every id in pack.artwork { not report.has_artwork(catalog, id) } {
       usable_credit(account, pack.artwork) == usable_credit(old account, pack.artwork)
     }
   } by {
-    prove report.item is not :pack(_)
+    prove not counts_as_pack(report.item)
       or are_apart(account.orders[account.orders.size - 1].artwork, pack.artwork)
     prove free_for(account.ledger.lots, pack.artwork)
       == free_for((old account).ledger.lots, pack.artwork)
@@ -173,6 +183,15 @@ fn artwork_of(catalog: Catalog, item: Item) -> ArtworkIds {
   match item {
     // It may have gone off sale since the buyer paid.
     :pack(id) => catalog.find_pack(id).artwork
+    :part(part) => {
+      whole = catalog.find_pack(part.pack).artwork
+      if not whole.has_all(part.artwork) {
+        fail error.conflict("Some of that artwork isn't in the pack.", code: "not_in_pack")
+      }
+
+      // This has the pack's order, which settles who gets an odd cent and whose are credited first.
+      whole.intersection(part.artwork)
+    }
     :renewal(artwork) => artwork
     :variant(variant) => Set.of([variant.artwork])
   }
@@ -182,11 +201,12 @@ spec fn worth_of(catalog: Catalog, id: Text) -> Int {
   if catalog.artwork.row(id) is some(piece) { piece.worth_cents } else { 0 }
 }
 
-// Divides what was paid for a pack among the artwork that it added, or else among all of it. Then
-// the right credit follows each piece through any split or merge.
+// Divides what was paid for a pack or a part among the artwork that it added, or else among all of
+// it. Then the right credit follows each piece through any split or merge.
 fn shares_of(catalog: Catalog, account: Account, order: Order) -> List<Share> {
   claim if succeeds {
-    result.sum(share => share.cents) == if order.item is :pack(_) { order.paid_cents } else { 0 }
+    result.sum(share => share.cents)
+      == if counts_as_pack(order.item) { order.paid_cents } else { 0 }
   }
 
   claim if succeeds {
@@ -194,7 +214,7 @@ fn shares_of(catalog: Catalog, account: Account, order: Order) -> List<Share> {
   }
 
   // Each piece that it adds has a share. If there are any, no other piece has one.
-  claim if succeeds and order.item is :pack(_) {
+  claim if succeeds and counts_as_pack(order.item) {
     every id in order.artwork {
       has_bought(account.orders, id) or any share in result { share.artwork == id }
     }
@@ -213,7 +233,7 @@ fn shares_of(catalog: Catalog, account: Account, order: Order) -> List<Share> {
     }
   }
 
-  if order.item is not :pack(_) { return [] }
+  if not order.item.gives_artwork() { return [] }
   added = order.artwork.difference(account.owned_artwork())
   artwork = if added.is_empty() { order.artwork.keys() } else { added.keys() }
   worths: List<Int> = artwork.map(id => catalog.find_artwork(id).worth_cents)

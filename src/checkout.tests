@@ -1,4 +1,5 @@
 // Each quota, at its edge.
+import ./account { PackPart }
 import ./catalog { Artwork, ArtworkIds, Listing }
 
 fn id_of(text: Str) -> Id { Id.of(text) else panic("that's no id") }
@@ -44,6 +45,26 @@ test "a buyer's orders name at most 20,000 pieces" {
   var account = Account()
   for _ in 0..40 { buy(packs, edit account, "500") }
   expect buy(packs, edit account, "1") fails error.Error { status: 409, .. }
+}
+
+test "a part counts toward that limit with just its own pieces" {
+  packs = sized_packs()
+  var account = Account()
+  for _ in 0..39 { buy(packs, edit account, "500") }
+  buy(packs, edit account, "499")
+  part = PackPart { pack: "500", artwork: Set.of([Id("500-7")]) }
+  _ = record(
+    packs,
+    edit account,
+    Report { id: "last", item: :part(part), paid_cents: 0 },
+    Moment.epoch(),
+  )
+  expect record(
+    packs,
+    edit account,
+    Report { id: "over", item: :part(part), paid_cents: 0 },
+    Moment.epoch(),
+  ) fails error.Error { status: 409, .. }
 }
 
 test "a bundle has at most 500 pieces, and a piece is in at most 100 bundles on sale" {

@@ -1,5 +1,5 @@
-// Follows each cent that a buyer has paid for a pack, and which upgrade it has been credited
-// toward.
+// Follows each cent that a buyer has paid for a pack or a part, and which upgrade it has been
+// credited toward.
 import server/store
 import ./values { Cents, Id }
 

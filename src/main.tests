@@ -7,7 +7,7 @@ import server/scenarios { anonymous }
 import server/two_worlds
 import ./scene {
   artist, buyer, bundle_packs, order_json, pack_json, publish, is_refused, order, refund, upgrade,
-  artwork_json, listing, sell_pack, shop, split_pack, with_server,
+  artwork_json, listing, sell_pack, shop, split_pack, with_server, part_json,
 }
 
 with scenarios
@@ -49,6 +49,10 @@ fn set_up_buyer(name: Str) -> Customer {
   sell_pack("{name}-pair", 1000, ["{name}-up", "{name}-down"])
   parts = [pack_json("{name}-3", 600, ["{name}-up"]), pack_json("{name}-4", 600, ["{name}-down"])]
   expect split_pack("{name}-pair", parts).status() == 201
+
+  sell_pack("{name}-duo", 1000, ["{name}-first", "{name}-second"])
+  part = order_json("{name}-part", part_json("{name}-duo", ["{name}-first"]), 500).finish()
+  expect shop().post("/buyers/{name}/orders", part).status() == 201
   Customer {
     people: [client],
     staff: [artist(), shop()],

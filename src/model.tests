@@ -16,6 +16,7 @@ pub type FewVariants = Int where 0 <= it <= 2
 // What the artist has set for one piece of artwork.
 pub data Terms { worth: SmallWorth, included: FewVariants, renewal: SmallFee, variant: SmallFee }
 
+// A part is a pack of just the pieces that it names.
 pub type Bought = pack | renewal | color(Text)
 
 pub data Purchase {

@@ -3,7 +3,7 @@
 import format { Flat }
 import random
 import time { Date }
-import ./account { Item, Order }
+import ./account { Item, Order, PackPart }
 import ./catalog { Artwork, ArtworkIds, Listing, PackIds, Part, Parts }
 import ./checkout { Report }
 import ./model { Bought, Buyer, Day, Offer, Plan, Purchase, SmallFee, Terms }
@@ -34,6 +34,7 @@ type Step =
   | reprice_artwork(Pick, SmallFee, SmallFee)
   | buy(Pick, SmallPrice)
   | buy_with_less_credit(Pick, SmallPrice, Pick)
+  | buy_part(Pick, [Pick; 3], SmallPrice, Pick)
   | renew(Pick)
   | pay_for_release(Pick)
   | pay_for_color(Pick, Pick)
@@ -167,6 +168,11 @@ fn World.order(edit self, item: Item, paid: Int, credit: Int) {
   day = day_of(@dated)
   purchase = match item {
     :pack(id) => Purchase { bought: :pack, artwork: @pieces_of(id), day }
+    :part(part) => Purchase {
+      bought: :pack,
+      artwork: @pieces_of(part.pack).filter(id => part.artwork.has(id)),
+      day,
+    }
     :renewal(artwork) => Purchase { bought: :renewal, artwork: texts(artwork), day }
     :variant(it) => Purchase { bought: :color(it.color), artwork: [it.artwork], day }
   }
@@ -252,6 +258,13 @@ fn World.play(edit self, step: Step) {
       pack = @pack(pick)
       @order(:pack(pack), paid, @credit_toward(pack) * twelfths / 12)
     }
+    :buy_part(pick, picks, paid, elevenths) => {
+      pack = @pack(pick)
+      whole = @pieces_of(pack)
+      named = picks.map(each => whole[each % whole.size])
+      part = PackPart { pack, artwork: artwork_of(named) }
+      @order(:part(part), paid, @buyer.credit(named) * elevenths / 11)
+    }
     :renew(pick) => {
       pack = @pack(pick)
       owned = @pieces_of(pack).filter(id => @buyer.owns(id))
@@ -291,6 +304,7 @@ fn plan_of(quote: Quote) -> Plan {
     expect plan.renewed.is_empty()  // Nothing follows a renewal.
     match line.item {
       :pack(id) => expect plan.packs.add(id)
+      :part(_) => panic("no part is quoted yet")
       :renewal(artwork) => plan.renewed = texts(artwork)
       :variant(_) => panic("a release needs no variant")
     }
@@ -381,7 +395,7 @@ test "a refund adds no updates, and buying again the packs that it undid loses n
     var account = copy world.account
     account.refund(refunded.id)
     expect reaches_as_far(world.account, account)
-    if refunded.item is not :pack(_) { continue }
+    if refunded.item is :renewal(_) | :variant(_) { continue }
 
     for at, was in world.account.orders {
       if was.status is not :standing or account.orders[at].status is :standing { continue }

@@ -86,6 +86,7 @@ pub spec fn Line.is_fair(self, catalog: Catalog, account: Account) -> Bool {
       and pack.is_on_sale
       and @price_cents == pack.price_cents
       and @credit_cents == fair_credit(account, pack)
+    :part(_) => false  // None is quoted yet.
     :renewal(artwork) => @credit_cents == 0
       and @price_cents == renewal_price(catalog, artwork)
       and every id in artwork { has_bought(account.orders, id) }

@@ -1,7 +1,7 @@
 // What a buyer's orders entitle them to, for claims to use. It's written from NOTES.md and calls
 // none of the service's code, so a slip there can't change what's claimed too.
 import time { Date }
-import ./account { Order }
+import ./account { Item, Order }
 
 // A date as a number like 20270301, so that a year is 10,000 and the years never run out.
 pub spec fn day_of(date: Date) -> Int { date.year * 10_000 + date.month * 100 + date.day }
@@ -11,12 +11,16 @@ pub spec fn anniversary(day: Int) -> Int {
   if day % 10_000 == 229 { day + 10_000 - 1 } else { day + 10_000 }
 }
 
+// A part is a pack of just the pieces that it names, so "pack" means either in the rest of this
+// file.
+pub spec fn counts_as_pack(item: Item) -> Bool { item is :pack(_) | :part(_) }
+
 spec fn counts_for(order: Order, artwork: Str) -> Bool {
   order.status is :standing and order.artwork.has(artwork)
 }
 
 spec fn buys(order: Order, artwork: Str) -> Bool {
-  order.item is :pack(_) and counts_for(order, artwork)
+  counts_as_pack(order.item) and counts_for(order, artwork)
 }
 
 spec fn renews(order: Order, artwork: Str) -> Bool {
@@ -60,7 +64,7 @@ spec fn renewals_since(orders: [Order], artwork: Str, day: Int) -> Int {
 spec fn reach(order: Order, orders: [Order], artwork: Str, bought: Int) -> Int {
   day = day_of(order.purchased_on)
   renewals = renewals_since(orders, artwork, day)
-  if order.item is :pack(_) and order.artwork.has(artwork) and day <= bought {
+  if counts_as_pack(order.item) and order.artwork.has(artwork) and day <= bought {
     return anniversary(day) + renewals * 10_000
   }
 
@@ -120,7 +124,7 @@ pub proof fn updates_end(orders: [Order], artwork: Str, date: Date) {
     day = day_of(order.purchased_on)
     added = renewals_since(orders, artwork, day) * 10_000
     match order.item {
-      :pack(_) => not order.artwork.has(artwork)
+      :pack(_) | :part(_) => not order.artwork.has(artwork)
         or min(day, last_bought(orders, artwork)) + 10_000 + added < day_of(date)
       :renewal(_) => not counts_for(order, artwork) or day + added < day_of(date)
       :variant(_) => true
@@ -212,7 +216,8 @@ pub spec fn are_by_date(orders: [Order]) -> Bool {
 pub spec fn extended(reached: Int, next: Order, artwork: Str, bought: Int) -> Int {
   day = day_of(next.purchased_on)
   match next.item {
-    :pack(_) if next.artwork.has(artwork) and day <= bought => max(reached, anniversary(day))
+    :pack(_) | :part(_) if next.artwork.has(artwork) and day <= bought =>
+      max(reached, anniversary(day))
     :renewal(_) if counts_for(next, artwork) => anniversary(max(reached, day))
     else => reached
   }
@@ -249,7 +254,7 @@ pub proof fn counting_by_date(orders: [Order], next: Order, artwork: Str, bought
     } else {
       prove reach(next, all, artwork, bought) == anniversary(day)
     }
-  } else if next.item is :pack(_) {
+  } else if counts_as_pack(next.item) {
     // Any renewal of the pack's own date is still to come.
     prove renewals_since(all, artwork, day) == 0
   }

@@ -32,15 +32,20 @@ pub fn is_refused(reply: Reply, status: Int, code: Str) -> Bool {
   reply.status() == status and reply.text_at("error") == code
 }
 
-// It includes two variants. A renewal costs $5, and another variant $2.
-pub fn artwork_json(id: Str, worth_cents: Int = 1000) -> Text {
+// Another variant costs $2.
+pub fn artwork_json(
+  id: Str,
+  worth_cents: Int = 1000,
+  renewal_cents: Int = 500,
+  included: Int = 2,
+) -> Text {
   json.object()
     .put("id", id)
     .put("title", "Artwork")
     .put("kind", "theme")
     .put("worth_cents", worth_cents)
-    .put("included_variants", 2)
-    .put("renewal_cents", 500)
+    .put("included_variants", included)
+    .put("renewal_cents", renewal_cents)
     .put("variant_cents", 200)
     .finish()
 }
@@ -142,6 +147,61 @@ pub fn with_lapsed_moon(scene: fn()) {
     expect order_on("2020-01-10", "o1", `{"pack":"moon-pack"}`, 3000).status() == 201
     scene()
   })
+}
+
+// p3 had a, b and c, and grew by merges into p4 with d, and p5 with e. Those are each worth $10.
+// f-pack has f, which is worth $25, and `all` is the bundle of both. A renewal costs $3.
+pub fn with_grown_pack(scene: fn()) {
+  with_server(() => {
+    for id in ["a", "b", "c", "d", "e", "f"] {
+      body = artwork_json(id, if id == "f" { 2500 } else { 1000 }, renewal_cents: 300, included: 1)
+      expect artist().post("/artwork", body).status() == 201
+    }
+
+    for body in [
+      pack_json("p3", 3000, ["a", "b", "c"]),
+      pack_json("d-pack", 1000, ["d"]),
+      pack_json("e-pack", 1000, ["e"]),
+      pack_json("f-pack", 3000, ["f"]),
+    ] {
+      expect artist().post("/packs", body).status() == 201
+    }
+
+    expect merge_packs("p4", 4000, ["p3", "d-pack"]).status() == 201
+    expect merge_packs("p5", 5000, ["p4", "e-pack"]).status() == 201
+    expect bundle_packs("all", 7000, ["p5", "f-pack"]).status() == 201
+    expect publish("p5", "r5", "2026-12-01").status() == 201
+    expect publish("f-pack", "rf", "2026-12-01").status() == 201
+    scene()
+  })
+}
+
+pub fn part_json(pack: Str, artwork: List<Text>) -> Text {
+  json.object().object("part", json.object().put("pack", pack).put("artwork", artwork)).finish()
+}
+
+// These two report an order that's dated before the releases of `with_grown_pack`.
+pub fn buy_pack(id: Str, pack: Str, paid_cents: Int, credit_cents: Int = 0) -> Reply {
+  upgrade_on("2026-11-01", id, pack, paid_cents, credit_cents)
+}
+
+pub fn buy_part(
+  id: Str,
+  pack: Str,
+  artwork: List<Text>,
+  paid_cents: Int,
+  credit_cents: Int = 0,
+) -> Reply {
+  report = order_json(id, part_json(pack, artwork), paid_cents)
+    .put("credit_cents", credit_cents)
+    .put("purchased_on", "2026-11-01")
+  shop().post("/buyers/ann/orders", report.finish())
+}
+
+// Ann's artwork, as in "a b c".
+pub fn owned() -> Text {
+  ann = shop().get("/buyers/ann")
+  List.filled_by(ann.int_at("artwork.size"), at => ann.text_at("artwork.{at}.id")).join(" ")
 }
 
 pub fn is_granted(ann: TestClient, release: Str) -> Bool {

@@ -3,7 +3,7 @@ import server/scenarios { anonymous, day, move_clock }
 import ./scene {
   artwork_json, order_on, is_refused, merge_packs, order, pack_json, sell_pack, sell_sky, refund,
   shop, split_pack, upgrade, artist, bundle_packs, with_server, is_granted, upgrade_on,
-  with_lapsed_moon, reprice,
+  with_lapsed_moon, reprice, with_grown_pack, buy_pack, buy_part, owned,
 }
 
 with scenarios
@@ -327,5 +327,86 @@ test "a refund that names an amount is refused, and isn't taken for a whole one"
 
     expect shop().post(path, "\{}").status() == 200
     expect owned_count() == 0
+  })
+}
+
+// ## Parts
+
+test "a part names some of a known pack's pieces, once each" {
+  with_grown_pack(() => {
+    too_many = List.filled_by(501, at => "piece-{at}")
+    expect buy_part("o1", "p5", [], 0).status() == 400
+    expect buy_part("o1", "p5", ["a", "d", "a"], 0).status() == 400
+    expect buy_part("o1", "fog", too_many, 0).status() == 400
+
+    // Each of these also takes too much credit, which is checked last.
+    expect is_refused(buy_part("o1", "fog", ["f"], 0, 1), 404, "no_such_pack")
+    expect is_refused(buy_part("o1", "p5", ["d", "f"], 0, 1), 409, "not_in_pack")
+    expect is_refused(buy_part("o1", "p5", ["fog"], 0, 1), 409, "not_in_pack")
+    expect lacks_credit(buy_part("o1", "p5", ["d"], 0, 1))
+
+    expect is_refused(buy_part("o1", "p5", ["d", "f"], 2000), 409, "not_in_pack")
+    expect owned() == ""
+  })
+}
+
+test "a part gives just its pieces, which count in the pack's order" {
+  with_grown_pack(() => {
+    first = buy_part("o1", "p4", ["d", "a"], 1001)
+    again = buy_part("o1", "p4", ["a", "d"], 1001)
+    expect first.status() == 201 and again.status() == 200 and again.body == first.body
+    expect is_refused(buy_part("o1", "p4", ["a"], 1001), 409, "order_differs")
+    expect is_refused(buy_part("o1", "p5", ["a", "d"], 1001), 409, "order_differs")
+    expect owned() == "a d"
+    expect updates_through() == "2027-11-01"
+    expect shop().get("/buyers/ann").json_at("orders.0.artwork") == `["a","d"]`
+
+    // The odd cent went to a.
+    expect lacks_credit(buy_pack("o2", "p3", 2498, 502))
+    expect buy_pack("o2", "p3", 2499, 501).status() == 201
+  })
+}
+
+test "a part takes no credit from the rest of its pack, and earns its own" {
+  with_grown_pack(() => {
+    expect buy_pack("o1", "p3", 3000).status() == 201
+    expect lacks_credit(buy_part("o2", "p5", ["d", "e"], 1999, 1))
+    expect buy_part("o2", "p5", ["d", "e"], 2000).status() == 201
+    expect shop().get("/buyers/ann/packs/all/price").json_at("lines")
+      == `[{"item":{"pack":"all"},"price_cents":7000,"credit_cents":5000,"due_cents":2000}]`
+
+    expect buy_pack("o3", "all", 2000, 5000).status() == 201
+    expect refund("o2").body == `{"voided_orders":["o3"]}`
+    expect owned() == "a b c"
+  })
+}
+
+test "a part outlasts a refund of the rest of its pack, unless it took credit from that" {
+  with_grown_pack(() => {
+    expect buy_pack("o1", "p3", 3000).status() == 201
+    expect buy_part("o2", "p5", ["d", "e"], 2000).status() == 201
+
+    // Only the part that has a piece that Ann lacks can take what she paid for a.
+    expect lacks_credit(buy_part("o3", "all", ["a", "b"], 0, 1))
+    expect lacks_credit(buy_part("o3", "all", ["a", "f"], 0, 1001))
+    expect buy_part("o3", "all", ["a", "f"], 0, 1000).status() == 201
+
+    expect refund("o1").body == `{"voided_orders":["o3"]}`
+    expect owned() == "d e"
+  })
+}
+
+test "when a part and an upgrade race for the same credit, only one gets it" {
+  with_grown_pack(() => {
+    expect buy_pack("o1", "p3", 3000).status() == 201
+    (part, pack) = simulate(
+      only: [],
+      () => tasks.all(
+        () => buy_part("o2", "all", ["a", "f"], 2000, 1000),
+        () => buy_pack("o3", "p5", 2000, 3000),
+      ),
+    )
+
+    expect [part.status(), pack.status()].sorted() == [201, 409]
   })
 }
