@@ -13,6 +13,7 @@ pub fn add_routes(edit router: http.Router<Text>) {
   router.read("GET /buyers/:buyer", show_account)
   router.read("GET /buyers/:buyer/releases/:id", ask_for_release)
   router.read("GET /buyers/:buyer/packs/:id/price", quote_pack)
+  router.read("GET /buyers/:buyer/packs/:id/part", quote_part)
   router.read("GET /buyers/:buyer/packs/:id/renewal", quote_renewal)
   router.write("POST /buyers/:buyer/variants", ask_for_variant)
   router.read("GET /buyers/:buyer/artwork/:id/variants", list_variants)
@@ -28,6 +29,10 @@ fn ask_for_release(caller: SignedIn<Text>, request: Request, buyer: Id, id: Id) 
 
 fn quote_pack(caller: SignedIn<Text>, request: Request, buyer: Id, id: Id) -> Quote {
   database.read(request, state => replies.quote_pack(state, caller, buyer, id))
+}
+
+fn quote_part(caller: SignedIn<Text>, request: Request, buyer: Id, id: Id) -> Quote {
+  database.read(request, state => replies.quote_part(state, caller, buyer, id))
 }
 
 fn quote_renewal(caller: SignedIn<Text>, request: Request, buyer: Id, id: Id) -> Quote {

@@ -4,7 +4,7 @@ import server/scenarios { TestClient, day, move_clock, power_loss, start }
 import ./scene {
   buyer, is_refused, merge_packs, order, order_on, pack_json, publish, repair, sell_pack, sell_sky,
   refund, upgrade, artist, bundle_packs, shop, split_pack, with_server, is_granted, reprice,
-  with_lapsed_moon,
+  with_lapsed_moon, with_grown_pack, buy_pack, buy_part, owned, part_json,
 }
 
 with scenarios
@@ -89,6 +89,60 @@ test "a pack's renewal charges only for the artwork that's owned" {
     expect renewal.json_at("lines.0.item") == `{"renewal":["dusk","moon"]}`
     expect renewal.int_at("due_cents") == 1000
     expect is_refused(ann.get("/buyers/ann/packs/day/renewal"), 409, "not_owned")
+  })
+}
+
+// ## The price of a part
+
+fn part_quote(pack: Str) -> scenarios.Reply { shop().get("/buyers/ann/packs/{pack}/part") }
+
+fn line_json(item: Str, price_cents: Int, credit_cents: Int, due_cents: Int) -> Text {
+  json.object()
+    .raw("item", item)
+    .put("price_cents", price_cents)
+    .put("credit_cents", credit_cents)
+    .put("due_cents", due_cents)
+    .finish()
+}
+
+test "a part is quoted for a pack on sale, of which the buyer owns some and lacks some" {
+  with_grown_pack(() => {
+    expect buy_pack("o1", "p4", 4000).status() == 201
+    expect buyer("ann").get("/buyers/ann/packs/p5/part").body
+      == `{"lines":[{"item":{"part":{"pack":"p5","artwork":["e"]}},"price_cents":1000,"credit_cents":0,"due_cents":1000}],"due_cents":1000}`
+    expect is_refused(buyer("bo").get("/buyers/ann/packs/p5/part"), 403, "not_your_account")
+    expect is_refused(part_quote("fog"), 404, "no_such_pack")
+    expect is_refused(part_quote("p4"), 409, "not_on_sale")
+    expect is_refused(part_quote("f-pack"), 409, "not_owned")
+
+    expect buy_pack("o2", "p5", 1000, 4000).status() == 201
+    expect is_refused(part_quote("p5"), 409, "already_owned")
+  })
+}
+
+test "after a refund of the rest of its pack, a part stands and the rest is quoted" {
+  with_grown_pack(() => {
+    expect buy_pack("o1", "p3", 3000).status() == 201
+    expect buy_part("o2", "p5", ["d", "e"], 2000).status() == 201
+    expect refund("o1").body == `{"voided_orders":[]}`
+    expect owned() == "d e"
+    expect part_quote("p5").json_at("lines.0")
+      == line_json(part_json("p5", ["a", "b", "c"]), 3000, 0, 3000)
+  })
+}
+
+test "a part's quote has the credit of its own pieces, up to its price" {
+  with_grown_pack(() => {
+    expect buy_pack("o1", "p4", 4000).status() == 201
+    expect buy_pack("o2", "p5", 600, 4000).status() == 201
+    expect refund("o1").body == `{"voided_orders":["o2"]}`
+    expect buy_pack("o3", "p3", 3000).status() == 201
+
+    rest = part_json("p5", ["d", "e"])
+    expect part_quote("p5").json_at("lines.0") == line_json(rest, 2000, 600, 1400)
+    reprice("p5", 1000)
+    expect part_quote("p5").json_at("lines.0") == line_json(rest, 400, 400, 0)
+    expect buy_part("o4", "p5", ["d", "e"], 1400, 600).status() == 201
   })
 }
 

@@ -6,7 +6,7 @@ import time { Date }
 import ./account { Account, Item, Order }
 import ./catalog { ArtworkIds, Catalog, Pack }
 import ./ledger { Share, are_apart, free_for }
-import ./pricing { usable_credit }
+import ./pricing { usable_credit, worth_of }
 import ./rights { counts_as_pack, entitles, has_bought, has_bought_color, keeps_rights }
 import ./values { Cents, Id, date_or_today }
 
@@ -195,10 +195,6 @@ fn artwork_of(catalog: Catalog, item: Item) -> ArtworkIds {
     :renewal(artwork) => artwork
     :variant(variant) => Set.of([variant.artwork])
   }
-}
-
-spec fn worth_of(catalog: Catalog, id: Text) -> Int {
-  if catalog.artwork.row(id) is some(piece) { piece.worth_cents } else { 0 }
 }
 
 // Divides what was paid for a pack or a part among the artwork that it added, or else among all of

@@ -53,6 +53,7 @@ fn set_up_buyer(name: Str) -> Customer {
   sell_pack("{name}-duo", 1000, ["{name}-first", "{name}-second"])
   part = order_json("{name}-part", part_json("{name}-duo", ["{name}-first"]), 500).finish()
   expect shop().post("/buyers/{name}/orders", part).status() == 201
+  expect client.get("/buyers/{name}/packs/{name}-duo/part").status() == 200
   Customer {
     people: [client],
     staff: [artist(), shop()],
@@ -91,7 +92,10 @@ test "no sequence of requests breaks a rule" (seed: request_search.Seed) {
 test "a buyer can't read another's quotes, or send a report" {
   with_catalog(() => {
     bo = buyer("bo")
-    for path in ["packs/all/price", "packs/all/renewal", "releases/day-1", "artwork/sun/variants"] {
+    for path in [
+      "packs/all/price", "packs/all/part", "packs/all/renewal", "releases/day-1",
+      "artwork/sun/variants",
+    ] {
       expect is_refused(bo.get("/buyers/ann/{path}"), 403, "not_your_account")
     }
 
@@ -118,7 +122,8 @@ test "no other buyer or stranger can tell what Ann has bought, returned or chose
     for name in ["ann", "bo"] {
       _ = bo.post("/buyers/{name}/variants", red)
       paths = [
-        "", "/packs/all/price", "/packs/all/renewal", "/releases/night-1", "/artwork/moon/variants",
+        "", "/packs/all/price", "/packs/all/part", "/packs/all/renewal", "/releases/night-1",
+        "/artwork/moon/variants",
       ]
       worlds.also_get(paths.map(path => "/buyers/{name}{path}"))
     }

@@ -113,9 +113,21 @@ pub fn Buyer.credit(self, artwork: [Text]) -> Int {
 
 pub fn Buyer.due(self, offer: Offer) -> Int { max(offer.price - @credit(offer.artwork), 0) }
 
+// What the buyer lacks of a pack, at the fewest cents that are no less than its share by worth.
+// There's none unless they own some of the pack and lack some.
+pub fn Buyer.part_of(self, offer: Offer) -> Offer? {
+  artwork = offer.artwork.filter(id => not @owns(id))
+  if artwork.is_empty() or artwork == offer.artwork { return none }
+  var price = 0
+  while price * @worth(offer.artwork) < offer.price * @worth(artwork) { price += 1 }
+  Offer { ..offer, artwork, price }
+}
+
+fn Buyer.worth(self, artwork: [Text]) -> Int { artwork.sum(id => Int(@terms[id].worth)) }
+
 // Hands out one cent at a time, each to the first of the pieces that are furthest below their due.
 fn Buyer.shares(self, artwork: [Text], paid: Int) -> List<Int> {
-  whole = artwork.sum(id => Int(@terms[id].worth))
+  whole = @worth(artwork)
   var shares = List.filled(artwork.size, 0)
   for _ in 0..paid {
     owed = List.filled_by(artwork.size, at => paid * @terms[artwork[at]].worth - shares[at] * whole)

@@ -1,5 +1,6 @@
 // Plays generated histories on the service's logic and on the model, and compares them at each
 // step.
+import error
 import format { Flat }
 import random
 import time { Date }
@@ -35,6 +36,7 @@ type Step =
   | buy(Pick, SmallPrice)
   | buy_with_less_credit(Pick, SmallPrice, Pick)
   | buy_part(Pick, [Pick; 3], SmallPrice, Pick)
+  | pay_for_part(Pick)
   | renew(Pick)
   | pay_for_release(Pick)
   | pay_for_color(Pick, Pick)
@@ -265,6 +267,12 @@ fn World.play(edit self, step: Step) {
       part = PackPart { pack, artwork: artwork_of(named) }
       @order(:part(part), paid, @buyer.credit(named) * elevenths / 11)
     }
+    :pay_for_part(pick) => {
+      pack = @pack(pick)
+      if @buyer.part_of(@on_sale[pack]) is none { return }
+      @pay(pricing.for_part(@catalog, @account, pack))
+      expect @pieces_of(pack).all(id => @account.owns(id))
+    }
     :renew(pick) => {
       pack = @pack(pick)
       owned = @pieces_of(pack).filter(id => @buyer.owns(id))
@@ -313,6 +321,19 @@ fn plan_of(quote: Quote) -> Plan {
   plan
 }
 
+fn World.expect_same_part(self, pack: Id) {
+  part = @buyer.part_of(@on_sale[pack]) else {
+    expect pricing.for_part(@catalog, @account, pack) fails error.Error { status: 409, .. }
+    return
+  }
+
+  [line] = pricing.for_part(@catalog, @account, pack).lines else panic("a part is one line")
+  expect line.item is :part(quoted)
+    and quoted.pack == pack
+    and texts(quoted.artwork) == part.artwork
+  expect line.price_cents == part.price and line.due_cents == @buyer.due(part)
+}
+
 fn World.expect_agreement(self) {
   for id in pieces {
     expect @account.last_days().get(id).map(date => day_of(date)) == @buyer.last_day(id)
@@ -330,6 +351,7 @@ fn World.expect_agreement(self) {
     expect answer.granted == release.artwork.all(id => @buyer.may_have(id, release.day))
   }
 
+  for id, _ in @on_sale { @expect_same_part(id) }
   for (id, pack) in @catalog.packs.all().to_list() {
     expect pack.is_on_sale == @on_sale.has(id_of(id))
     expect pricing.credit_toward(@account, pack.artwork) == @buyer.credit(texts(pack.artwork))

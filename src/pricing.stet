@@ -1,7 +1,7 @@
 // What things cost a particular buyer.
 import error
 import json { Json }
-import ./account { Account, Item, Variant }
+import ./account { Account, Item, PackPart, Variant }
 import ./catalog { ArtworkIds, Catalog, Pack }
 import ./ledger { are_unspent, free_for }
 import ./rights { has_bought }
@@ -63,9 +63,10 @@ pub fn Quote.new(take lines: List<Line>) -> Quote {
 
 // ## What's claimed of a quote
 
-// Whether the line is for a pack that has this artwork.
+// Whether the line is for a pack or a part that has this artwork.
 pub spec fn Line.sells(self, catalog: Catalog, artwork: Text) -> Bool {
-  @item is :pack(id) and catalog.is_in(id, artwork)
+  (@item is :pack(id) and catalog.is_in(id, artwork))
+    or (@item is :part(part) and part.artwork.has(artwork))
 }
 
 spec fn are_known(catalog: Catalog, artwork: Set<Id>) -> Bool {
@@ -80,13 +81,29 @@ spec fn renewal_price(catalog: Catalog, artwork: Set<Id>) -> Int {
   artwork.keys().sum(id => renewal_fee(catalog, id))
 }
 
+pub spec fn worth_of(catalog: Catalog, id: Text) -> Int {
+  if catalog.artwork.row(id) is some(piece) { piece.worth_cents } else { 0 }
+}
+
+// The pack's price, times the worth of the pieces that are `counted` over that of all of them,
+// rounded up.
+spec fn price_by_worth(catalog: Catalog, pack: Pack, counted: fn(Id) -> Bool) -> Int {
+  part = pack.artwork.keys().sum(id => if counted(id) { worth_of(catalog, id) } else { 0 })
+  whole = pack.artwork.keys().sum(id => worth_of(catalog, id))
+  if whole > 0 { (pack.price_cents * part + whole - 1) / whole } else { 0 }
+}
+
 pub spec fn Line.is_fair(self, catalog: Catalog, account: Account) -> Bool {
   @due_cents == @price_cents - @credit_cents and match @item {
     :pack(id) => catalog.packs.row(id) is some(pack)
       and pack.is_on_sale
       and @price_cents == pack.price_cents
       and @credit_cents == fair_credit(account, pack)
-    :part(_) => false  // None is quoted yet.
+    :part(part) => catalog.packs.row(part.pack) is some(pack)
+      and pack.is_on_sale
+      and (every id in part.artwork { pack.artwork.has(id) })
+      and @price_cents == price_by_worth(catalog, pack, id => part.artwork.has(id))
+      and @credit_cents == min(usable_credit(account, part.artwork), @price_cents)
     :renewal(artwork) => @credit_cents == 0
       and @price_cents == renewal_price(catalog, artwork)
       and every id in artwork { has_bought(account.orders, id) }
@@ -94,6 +111,14 @@ pub spec fn Line.is_fair(self, catalog: Catalog, account: Account) -> Bool {
       and catalog.artwork.row(variant.artwork) is some(piece)
       and @price_cents == piece.variant_cents
   }
+}
+
+// A part is only quoted to a buyer who owns some of its pack, and names all that they lack of it.
+spec fn Line.names_what_is_lacking(self, catalog: Catalog, account: Account) -> Bool {
+  :part(part) = @item else return true
+  catalog.packs.row(part.pack) is some(pack)
+    and (any id in pack.artwork { has_bought(account.orders, id) })
+    and every id in pack.artwork { part.artwork.has(id) != has_bought(account.orders, id) }
 }
 
 // Each cent was paid for one piece of artwork, and a line only gets credit for its own. So lines
@@ -108,6 +133,7 @@ spec fn share_nothing(lines: [Line], catalog: Catalog) -> Bool {
 pub spec fn Quote.is_fair(self, catalog: Catalog, account: Account) -> Bool {
   @due_cents == @lines.sum(line => line.due_cents)
     and (every line in @lines { line.is_fair(catalog, account) })
+    and (every line in @lines { line.names_what_is_lacking(catalog, account) })
     and (not catalog.has_one_home_each() or share_nothing(@lines, catalog))
 }
 
@@ -165,13 +191,38 @@ fn pack_line(holdings: Holdings, id: Id, pack: Pack) -> Line {
     if holdings.are_of(account) { result.credit_cents == fair_credit(account, pack) }
   }
 
-  credit_cents: Cents = min(holdings.credit_toward(pack.artwork), pack.price_cents)
-  Line {
-    item: :pack(id),
-    price_cents: pack.price_cents,
-    credit_cents,
-    due_cents: pack.price_cents - credit_cents,
+  line_with_credit(:pack(id), pack.price_cents, holdings.credit_toward(pack.artwork))
+}
+
+// Sells all that the buyer lacks of a pack. Returns none unless they own some of it and lack some.
+fn part_line(catalog: Catalog, holdings: Holdings, id: Id, pack: Pack) -> Line? {
+  if not holdings.owned.has_any(pack.artwork) { return none }
+  artwork = try ArtworkIds.of(pack.artwork.difference(holdings.owned))
+  price_cents = part_cents(catalog, pack, artwork)
+  credit_cents = holdings.credit_toward(artwork)
+  line_with_credit(:part(PackPart { pack: id, artwork }), price_cents, credit_cents)
+}
+
+fn part_cents(catalog: Catalog, pack: Pack, part: Set<Id>) -> Int {
+  claim if are_known(catalog, pack.artwork) { succeeds }
+  claim if succeeds { result == price_by_worth(catalog, pack, id => part.has(id)) }
+
+  // Nobody pays more for a part than for its pack.
+  claim if succeeds { 0 <= result <= pack.price_cents }
+
+  var part_worth = 0, whole_worth = 0
+  for id in pack.artwork {
+    worth = catalog.find_artwork(id).worth_cents
+    whole_worth += worth
+    if part.has(id) { part_worth += worth }
   }
+
+  (part_worth * pack.price_cents).ceil_div(whole_worth)
+}
+
+fn line_with_credit(take item: Item, price_cents: Int, most_credit: Int) -> Line {
+  credit_cents: Cents = min(most_credit, price_cents)
+  Line { item, price_cents, credit_cents, due_cents: price_cents - credit_cents }
 }
 
 fn line_without_credit(take item: Item, price_cents: Int) -> Line {
@@ -216,14 +267,40 @@ pub fn for_pack(catalog: Catalog, account: Account, id: Id) -> Quote {
 
   pack = catalog.find_pack_on_sale(id)
   holdings = holdings_of(account)
-  if holdings.owned.has_all(pack.artwork) {
-    fail error.conflict("The buyer owns all of that pack.", code: "already_owned")
-  }
-
+  if holdings.owned.has_all(pack.artwork) { fail already_owned() }
   Quote([pack_line(holdings, id, pack)])
 }
 
-// Renews just the part of a pack that the buyer owns. The pack may be off sale.
+pub fn for_part(catalog: Catalog, account: Account, id: Id) -> Quote {
+  claim if succeeds { result.is_fair(catalog, account) }
+  claim if succeeds {
+    result.lines.size == 1 and result.lines[0].item is :part(part) and part.pack == id
+  }
+
+  claim if catalog.is_valid() {
+    succeeds
+      == (catalog.packs.row(id) is some(offered)
+        and offered.is_on_sale
+        and (any piece in offered.artwork { has_bought(account.orders, piece) })
+        and any piece in offered.artwork { not has_bought(account.orders, piece) })
+  }
+
+  pack = catalog.find_pack_on_sale(id)
+  holdings = holdings_of(account)
+  if holdings.owned.has_all(pack.artwork) { fail already_owned() }
+  line = part_line(catalog, holdings, id, pack) else fail not_owned()
+  Quote([line])
+}
+
+fn already_owned() -> error.Error {
+  error.conflict("The buyer owns all of that pack.", code: "already_owned")
+}
+
+fn not_owned() -> error.Error {
+  error.conflict("The buyer owns none of that pack.", code: "not_owned")
+}
+
+// Renews just the pieces of a pack that the buyer owns. The pack may be off sale.
 pub fn for_renewal(catalog: Catalog, account: Account, pack_id: Id) -> Quote {
   claim if succeeds { result.is_fair(catalog, account) }
   claim every id: Text {
@@ -239,8 +316,7 @@ pub fn for_renewal(catalog: Catalog, account: Account, pack_id: Id) -> Quote {
   }
 
   owned = catalog.find_pack(pack_id).artwork.intersection(account.owned_artwork())
-  line = renewal_line(catalog, owned)
-    else fail error.conflict("The buyer owns none of that pack.", code: "not_owned")
+  line = renewal_line(catalog, owned) else fail not_owned()
   Quote([line])
 }
 

@@ -22,7 +22,13 @@ fn set_secret(edit state: State, owner: Str, take secret: Secret) {
 }
 
 // Each GET under /buyers. Add a case for a new one.
-pub type Get = account | release(Id) | pack_price(Id) | renewal_price(Id) | variants(Id)
+pub type Get =
+  | account
+  | release(Id)
+  | pack_price(Id)
+  | part_price(Id)
+  | renewal_price(Id)
+  | variants(Id)
 
 type Outcome =
   | account(AccountView)
@@ -37,6 +43,7 @@ fn outcome_of_get(state: State, caller: SignedIn<Text>, buyer: Id, get: Get) -> 
     :account => Outcome.account(replies.show_account(state, caller, buyer))
     :release(id) => :release(replies.ask_for_release(state, caller, buyer, id))
     :pack_price(id) => :quote(replies.quote_pack(state, caller, buyer, id))
+    :part_price(id) => :quote(replies.quote_part(state, caller, buyer, id))
     :renewal_price(id) => :quote(replies.quote_renewal(state, caller, buyer, id))
     :variants(id) => :variants(replies.list_variants(state, caller, buyer, id))
   } catch refusal {

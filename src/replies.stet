@@ -46,6 +46,10 @@ pub fn quote_pack(state: State, caller: SignedIn<Text>, buyer: Id, id: Id) -> Qu
   pricing.for_pack(state.catalog, access.viewer_for(caller, buyer).account(state), id)
 }
 
+pub fn quote_part(state: State, caller: SignedIn<Text>, buyer: Id, id: Id) -> Quote {
+  pricing.for_part(state.catalog, access.viewer_for(caller, buyer).account(state), id)
+}
+
 pub fn quote_renewal(state: State, caller: SignedIn<Text>, buyer: Id, id: Id) -> Quote {
   pricing.for_renewal(state.catalog, access.viewer_for(caller, buyer).account(state), id)
 }
