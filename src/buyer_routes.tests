@@ -4,7 +4,7 @@ import server/scenarios { TestClient, day, move_clock, power_loss, start }
 import ./scene {
   buyer, is_refused, merge_packs, order, order_on, pack_json, publish, repair, sell_pack, sell_sky,
   refund, upgrade, artist, bundle_packs, shop, split_pack, with_server, is_granted, reprice,
-  with_lapsed_moon, with_grown_pack, buy_pack, buy_part, owned, part_json,
+  with_lapsed_moon, with_grown_pack, buy_pack, buy_part, owned, part_json, upgrade_on,
 }
 
 with scenarios
@@ -169,7 +169,12 @@ test "the quote is for a bundle if credit makes that cheaper than the pack" {
     expect publish("storm", "v1", "2027-03-01").status() == 201
     expect quote_for("v1").json_at("quote.lines.0.item") == `{"pack":"storm"}`
     expect order("o1", `{"pack":"night"}`, 3000).status() == 201
+    reprice("night-storm", 4000)
     expect quote_for("v1").json_at("quote.lines.0.item") == `{"pack":"night-storm"}`
+
+    // At this price 2000 is due for the bundle, and 1667 for its part.
+    reprice("night-storm", 5000)
+    expect quote_for("v1").json_at("quote.lines.0.item") == part_json("night-storm", ["rain"])
     expect order("o2", `{"pack":"day"}`, 3000).status() == 201
     expect quote_for("v1").int_at("quote.due_cents") == 1000
     expect upgrade("o3", "all", 1000, 6000).status() == 201
@@ -264,6 +269,73 @@ test "a pack that has to be bought is quoted before one that's only cheaper" {
     items = [0, 1].map(at => answer.json_at("quote.lines.{at}.item"))
     expect items.join(" ") == `{"pack":"extra"} {"pack":"trio"}`
     expect answer.int_at("quote.due_cents") == 1000
+  })
+}
+
+test "a loyal buyer is quoted just the piece that a pack has gained, which renews no other" {
+  with_grown_pack(() => {
+    expect buy_pack("o1", "p3", 3000).status() == 201
+    expect buy_pack("o2", "p4", 1000, 3000).status() == 201
+    expect lines_for("r5")
+      == `[{"item":{"part":{"pack":"p5","artwork":["e"]}},"price_cents":1000,"credit_cents":0,"due_cents":1000}]`
+
+    expect order_on("2026-12-15", "o3", part_json("p5", ["e"]), 1000).status() == 201
+    expect is_granted(shop(), "r5")
+    ann = shop().get("/buyers/ann")
+    expect ann.json_at("artwork.0") == `{"id":"a","updates_through":"2027-11-01"}`
+    expect ann.json_at("artwork.4") == `{"id":"e","updates_through":"2027-12-15"}`
+  })
+}
+
+test "a lapsed buyer is quoted a part and a renewal, unless the whole pack is cheaper" {
+  with_grown_pack(() => {
+    expect upgrade_on("2020-01-10", "o1", "p3", 3000, 0).status() == 201
+    expect upgrade_on("2020-01-10", "o2", "p4", 1000, 3000).status() == 201
+    part = line_json(part_json("p5", ["e"]), 1000, 0, 1000)
+    renewal = line_json(`{"renewal":["a","b","c","d"]}`, 1200, 0, 1200)
+    expect lines_for("r5") == "[{part},{renewal}]"
+    expect quote_for("r5").int_at("quote.due_cents") == 2200
+
+    reprice("p5", 2500)
+    expect lines_for("r5")
+      == `[{"item":{"pack":"p5"},"price_cents":2500,"credit_cents":1000,"due_cents":1500}]`
+  })
+}
+
+test "if a part costs the same as its pack after credit, the quote is for the pack" {
+  with_grown_pack(() => {
+    expect buy_pack("o1", "p4", 4000).status() == 201
+    expect lines_for("r5")
+      == `[{"item":{"pack":"p5"},"price_cents":5000,"credit_cents":4000,"due_cents":1000}]`
+  })
+}
+
+test "a release or a variant is quoted as the part of a bundle, if that's cheapest" {
+  with_grown_pack(() => {
+    expect buy_pack("o1", "p4", 4000).status() == 201
+    expect buy_pack("o2", "p5", 1000, 4000).status() == 201
+    part = line_json(part_json("all", ["f"]), 2334, 0, 2334)
+    expect lines_for("rf") == "[{part}]"
+    expect ask(shop(), "f", "#112233").json_at("quote") == quote_for("rf").json_at("quote")
+    expect shop().get("/buyers/ann/packs/all/price").int_at("due_cents") == 6000
+
+    expect order("o3", part_json("all", ["f"]), 2334).status() == 201
+    expect is_granted(shop(), "rf") and gets(shop(), "f", "#112233")
+  })
+}
+
+test "a part takes its pack's place in a quote, and has all that the buyer lacks of it" {
+  with_grown_pack(() => {
+    expect artist().delete("/bundles/all").status() == 204
+    expect publish("all", "all-1", "2026-12-01").status() == 201
+    expect publish("p4", "r4", "2026-12-01").status() == 201
+    expect upgrade_on("2020-01-10", "o1", "p3", 0, 0).status() == 201
+
+    part = line_json(part_json("p5", ["d", "e"]), 2000, 0, 2000)
+    pack = line_json(`{"pack":"f-pack"}`, 3000, 0, 3000)
+    renewal = line_json(`{"renewal":["a","b","c"]}`, 900, 0, 900)
+    expect lines_for("all-1") == "[{part},{pack},{renewal}]"
+    expect lines_for("r4") == "[{part},{renewal}]"
   })
 }
 

@@ -69,32 +69,44 @@ pub fn Buyer.may_have(self, artwork: Text, day: Day) -> Bool {
   @last_day(artwork) is some(last) and day <= last
 }
 
-pub data Offer { id: Text, artwork: List<Text>, price: Int, is_bundle: Bool }
+pub data Offer { id: Text, artwork: List<Text>, price: Int, is_bundle: Bool, is_part: Bool = false }
 
 pub fn Buyer.renewal_price(self, artwork: [Text]) -> Int {
   artwork.sum(id => Int(@terms[id].renewal))
 }
 
-// One way to get some missing artwork.
-pub data Plan { packs: Set<Text>, renewed: List<Text>, cost: Int }
+// One way to get some missing artwork. Each part is under its pack's id.
+pub data Plan { packs: Set<Text>, parts: Map<Text, List<Text>>, renewed: List<Text>, cost: Int }
 
 fn Buyer.buying(self, bought: [Offer], missing: [Text]) -> Plan {
   renewed = missing.filter(id => not bought.any(offer => offer.artwork.has(id)))
   cost = bought.sum(offer => @due(offer)) + @renewal_price(renewed)
-  Plan { packs: Set.of(bought.map(offer => offer.id)), renewed, cost }
+  packs = Set.of(bought.filter(offer => not offer.is_part).map(offer => offer.id))
+  parts = Map.of(bought.filter(offer => offer.is_part), offer => (offer.id, offer.artwork))
+  Plan { packs, parts, renewed, cost }
+}
+
+// Returns the pack or its part, whichever is the cheaper way to the pack's missing pieces. It's the
+// pack in a tie, or if the buyer lacks none of those.
+fn Buyer.cheaper_way(self, offer: Offer, missing: [Text]) -> Offer {
+  wanted = missing.filter(id => offer.artwork.has(id))
+  part = @part_of(offer) else return offer
+  if wanted.all(id => @owns(id)) { return offer }
+  if @buying([part], wanted).cost < @buying([offer], wanted).cost { part } else { offer }
 }
 
 pub fn Buyer.plan_for(self, missing: [Text], on_sale: [Offer]) -> Plan {
   packs = on_sale.filter(offer => {
-    part = missing.filter(id => offer.artwork.has(id))
-    not offer.is_bundle and (part.any(id => not @owns(id)) or @due(offer) < @renewal_price(part))
+    wanted = missing.filter(id => offer.artwork.has(id))
+    not offer.is_bundle
+      and (wanted.any(id => not @owns(id)) or @due(offer) < @renewal_price(wanted))
   })
 
   lacking = missing.filter(id => not @owns(id))
-  var plan = @buying(packs, missing)
+  var plan = @buying(packs.map(offer => @cheaper_way(offer, missing)), missing)
   for offer in on_sale.sorted_by(offer => offer.id) {
     if not offer.is_bundle or lacking.any(id => not offer.artwork.has(id)) { continue }
-    other = @buying([offer], missing)
+    other = @buying([@cheaper_way(offer, missing)], missing)
     if lacking.is_empty() and not other.renewed.is_empty() { continue }
     if other.cost < plan.cost { plan = other }
   }
@@ -120,7 +132,7 @@ pub fn Buyer.part_of(self, offer: Offer) -> Offer? {
   if artwork.is_empty() or artwork == offer.artwork { return none }
   var price = 0
   while price * @worth(offer.artwork) < offer.price * @worth(artwork) { price += 1 }
-  Offer { ..offer, artwork, price }
+  Offer { ..offer, artwork, price, is_part: true }
 }
 
 fn Buyer.worth(self, artwork: [Text]) -> Int { artwork.sum(id => Int(@terms[id].worth)) }

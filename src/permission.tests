@@ -307,12 +307,15 @@ fn World.expect_same_colors(self, id: Id) {
 }
 
 fn plan_of(quote: Quote) -> Plan {
-  var plan = Plan { packs: Set(), renewed: [], cost: quote.due_cents }
+  var plan = Plan { packs: Set(), parts: Map(), renewed: [], cost: quote.due_cents }
   for line in quote.lines {
     expect plan.renewed.is_empty()  // Nothing follows a renewal.
     match line.item {
       :pack(id) => expect plan.packs.add(id)
-      :part(_) => panic("no part is quoted yet")
+      :part(part) => {
+        expect not plan.parts.has(part.pack)
+        plan.parts[part.pack] = texts(part.artwork)
+      }
       :renewal(artwork) => plan.renewed = texts(artwork)
       :variant(_) => panic("a release needs no variant")
     }

@@ -321,7 +321,8 @@ pub fn for_renewal(catalog: Catalog, account: Account, pack_id: Id) -> Quote {
 }
 
 // The price of having this artwork with updates through today. It comes from the packs that it's in
-// now and from renewals, or from one bundle and renewals if that's cheaper.
+// now and from renewals, or from one bundle and renewals if that's cheaper. A pack or a bundle may
+// be sold whole or in part.
 pub fn for_missing(catalog: Catalog, account: Account, missing: Set<Id>) -> Quote {
   proved require missing.size <= 500
   claim if are_known(catalog, missing) and every id in missing { catalog.sells(id) } { succeeds }
@@ -388,8 +389,8 @@ fn homes_of(catalog: Catalog, artwork: [Id]) -> Set<Text> {
   homes
 }
 
-// Buys each of these packs, unless the buyer can renew what's missing of it for no more. The last
-// line renews the rest.
+// Buys each of these packs, unless the buyer can renew what's missing of it for no more, or can buy
+// its part and renew the other missing pieces for less. The last line has all the renewals.
 fn buying(
   catalog: Catalog,
   account: Account,
@@ -452,14 +453,25 @@ fn buying(
       <= pack_ids[..at].sum(done => due_for(catalog, account, done))
 
     pack = catalog.find_pack(id)
-    line = pack_line(holdings, Id.of(id) else panic("a pack is stored under its Id"), pack)
-    part = missing.intersection(pack.artwork)
-    if holdings.owned.has_all(part) and renewal_cents(catalog, part) <= line.due_cents {
-      spec renewed = renewed + part.keys()
-      continue
+    pack_id = Id.of(id) else panic("a pack is stored under its Id")
+    whole = pack_line(holdings, pack_id, pack)
+    wanted = missing.intersection(pack.artwork)
+    if holdings.owned.has_all(wanted) {
+      if renewal_cents(catalog, wanted) <= whole.due_cents {
+        spec renewed = renewed + wanted.keys()
+        continue
+      }
+    } else if part_line(catalog, holdings, pack_id, pack) is some(part) {
+      lapsed = wanted.intersection(holdings.owned)
+      if part.due_cents + renewal_cents(catalog, lapsed) < whole.due_cents {
+        spec renewed = renewed + lapsed.keys()
+        lines.push(part)
+        left.remove_all(wanted.difference(lapsed))
+        continue
+      }
     }
 
-    lines.push(line)
+    lines.push(whole)
     left.remove_all(pack.artwork)
   }
 

@@ -1,6 +1,7 @@
 // No reply's work may grow with the size of the account times the size of what's asked about.
 import format { Flat }
 import tasks
+import ./account { PackPart }
 import ./catalog { Artwork, ArtworkIds, Catalog, Listing, PackIds, Part, Parts }
 import ./ledger { Share }
 import ./checkout
@@ -95,4 +96,27 @@ test "a buyer whose 500 pieces have lapsed is quoted within a request's usual CP
 
   release = tasks.isolated(limits: usual_limits, () => permission.for_release(offers, lapsed, "v1"))
   expect release.quote?.due_cents == 100
+}
+
+test "a buyer who is offered the part of each of 100 bundles is quoted within that time too" {
+  set_time_limit(120s)
+  var offers = scattered_catalog(), lapsed = account_with(39, 500)
+  owned = each(1, 250, 499)
+  artwork = Set.of(offers.find_pack("whole").artwork.keys()[..owned])
+  report = checkout.Report {
+    id: "old",
+    item: :part(PackPart {
+      pack: "whole",
+      artwork: ArtworkIds.of(artwork) else panic("that many fit"),
+    }),
+    paid_cents: 0,
+    purchased_on: Date { ..march, year: 2020 },
+  }
+
+  _ = checkout.record(offers, edit lapsed, report, march.start_of_day())
+  for at in 0..100 { offers.reprice_pack(long_id("bundle-{at}"), 1000) }
+
+  // A piece costs 2 in a bundle's part, and 1 to renew.
+  release = tasks.isolated(limits: usual_limits, () => permission.for_release(offers, lapsed, "v1"))
+  expect release.quote?.due_cents == 2 * (500 - owned) + owned
 }
