@@ -4,7 +4,7 @@ import error
 import json { Json }
 import time { Date }
 import ./account { Account, Item, Order }
-import ./catalog { ArtworkIds, Catalog, Pack }
+import ./catalog { ArtworkIds, Catalog }
 import ./ledger { Share, are_apart, free_for }
 import ./pricing { usable_credit, worth_of }
 import ./rights { counts_as_pack, entitles, has_bought, has_bought_color, keeps_rights }
@@ -22,7 +22,7 @@ pub data Report is Json {
 
 pub type Outcome = recorded | repeated
 
-spec fn Report.has_artwork(self, catalog: Catalog, id: Text) -> Bool {
+pub spec fn Report.has_artwork(self, catalog: Catalog, id: Text) -> Bool {
   match @item {
     :pack(pack_id) => catalog.is_in(pack_id, id)
     :part(part) => part.artwork.has(id)
@@ -41,7 +41,7 @@ spec fn Report.describes(self, order: Order) -> Bool {
 
 // A pack or a part may take any usable credit, whatever its price. Anything else takes none, and is
 // for artwork that's owned.
-spec fn Report.is_allowed(self, catalog: Catalog, account: Account) -> Bool {
+pub spec fn Report.is_allowed(self, catalog: Catalog, account: Account) -> Bool {
   match @item {
     :pack(id) =>
       catalog.packs.row(id) is some(pack) and @credit_cents <= usable_credit(account, pack.artwork)
@@ -114,11 +114,11 @@ pub fn record(catalog: Catalog, edit account: Account, report: Report, now: Mome
     has_bought_color(account.orders, variant.artwork, variant.color)
   }
 
-  // Only buying some of a pack's artwork changes the credit that the pack can take.
-  claim every pack: Pack {
+  // Only buying some of a pack's or a part's artwork changes the credit that it can take.
+  claim every other: Set<Id> {
     if not counts_as_pack(report.item)
-        or every id in pack.artwork { not report.has_artwork(catalog, id) } {
-      usable_credit(account, pack.artwork) == usable_credit(old account, pack.artwork)
+        or every id in other { not report.has_artwork(catalog, id) } {
+      usable_credit(account, other) == usable_credit(old account, other)
     }
   }
 
@@ -128,6 +128,16 @@ pub fn record(catalog: Catalog, edit account: Account, report: Report, now: Mome
   }
 
   artwork = artwork_of(catalog, report.item)
+  prove every id: Text { artwork.has(id) == report.has_artwork(catalog, id) }
+  prove if catalog.is_valid() and counts_as_pack(report.item) {
+    every id in artwork { catalog.artwork.row(id) is not none }
+  }
+
+  prove if report.item is :part(part) {
+    free_for(account.ledger.lots, artwork) == free_for(account.ledger.lots, part.artwork)
+      and usable_credit(account, artwork) == usable_credit(account, part.artwork)
+  }
+
   if not report.item.gives_artwork() and not account.owned_artwork().has_all(artwork) {
     fail error.conflict("The buyer doesn't own that artwork.", code: "not_owned")
   }
@@ -154,17 +164,16 @@ pub fn record(catalog: Catalog, edit account: Account, report: Report, now: Mome
 
   // allow(slow-guard): Its checks make one pass over an account, and saving that costs more.
   account.add_order(order, shares_of(catalog, account, order))
-  prove every pack: Pack {
+  prove every other: Set<Id> {
     if not counts_as_pack(report.item)
-        or every id in pack.artwork { not report.has_artwork(catalog, id) } {
-      usable_credit(account, pack.artwork) == usable_credit(old account, pack.artwork)
+        or every id in other { not report.has_artwork(catalog, id) } {
+      usable_credit(account, other) == usable_credit(old account, other)
     }
   } by {
     prove not counts_as_pack(report.item)
-      or are_apart(account.orders[account.orders.size - 1].artwork, pack.artwork)
-    prove free_for(account.ledger.lots, pack.artwork)
-      == free_for((old account).ledger.lots, pack.artwork)
-    prove every id in pack.artwork {
+      or are_apart(account.orders[account.orders.size - 1].artwork, other)
+    prove free_for(account.ledger.lots, other) == free_for((old account).ledger.lots, other)
+    prove every id in other {
       has_bought(account.orders, id) == has_bought((old account).orders, id)
     }
   }
@@ -180,6 +189,12 @@ fn Report.is_repeat_of(self, order: Order) -> Bool {
 }
 
 fn artwork_of(catalog: Catalog, item: Item) -> ArtworkIds {
+  claim if succeeds and item is :part(part) {
+    result.size == part.artwork.size
+      and (every id: Text { result.has(id) == part.artwork.has(id) })
+      and every id in result { catalog.is_in(part.pack, id) }
+  }
+
   match item {
     // It may have gone off sale since the buyer paid.
     :pack(id) => catalog.find_pack(id).artwork
@@ -200,6 +215,11 @@ fn artwork_of(catalog: Catalog, item: Item) -> ArtworkIds {
 // Divides what was paid for a pack or a part among the artwork that it added, or else among all of
 // it. Then the right credit follows each piece through any split or merge.
 fn shares_of(catalog: Catalog, account: Account, order: Order) -> List<Share> {
+  claim if not counts_as_pack(order.item)
+      or every id in order.artwork { catalog.artwork.row(id) is not none } {
+    succeeds
+  }
+
   claim if succeeds {
     result.sum(share => share.cents)
       == if counts_as_pack(order.item) { order.paid_cents } else { 0 }

@@ -6,7 +6,7 @@ import ./account { Account, Variant }
 import ./catalog { Catalog }
 import ./checkout { Report }
 import ./permission { IncludedColors, for_release, for_variant }
-import ./pricing { Line, Quote }
+import ./pricing { Line, Quote, usable_credit }
 import ./rights { entitles, has_bought, has_bought_color, keeps_rights }
 import ./values { Cents, Id }
 
@@ -87,7 +87,18 @@ fn pay_line(
   paid_cents = Cents.of(line.due_cents) else return false
   credit_cents = Cents.of(line.credit_cents) else return false
   report = Report { id: order_id, item: line.item, paid_cents, credit_cents }
+  prove report.is_allowed(catalog, account) by { cases line.item }
+  prove every id: Text {
+    report.has_artwork(catalog, id) == line.covers(quoted, id) or line.item is :variant(_)
+  }
+
   _ = checkout.record(catalog, edit account, report, now) catch _ { return false }
+  prove every other: Set<Id> {
+    if every id in other { not line.sells(quoted, id) } {
+      usable_credit(account, other) == usable_credit(old account, other)
+    }
+  }
+
   true
 }
 

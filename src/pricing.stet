@@ -69,6 +69,11 @@ pub spec fn Line.sells(self, catalog: Catalog, artwork: Text) -> Bool {
     or (@item is :part(part) and part.artwork.has(artwork))
 }
 
+// Whether the line is for this pack, or a part of it.
+spec fn Line.is_from(self, pack_id: Text) -> Bool {
+  (@item is :pack(id) and id == pack_id) or (@item is :part(part) and part.pack == pack_id)
+}
+
 spec fn are_known(catalog: Catalog, artwork: Set<Id>) -> Bool {
   every id in artwork { catalog.artwork.row(id) is not none }
 }
@@ -102,6 +107,7 @@ pub spec fn Line.is_fair(self, catalog: Catalog, account: Account) -> Bool {
     :part(part) => catalog.packs.row(part.pack) is some(pack)
       and pack.is_on_sale
       and (every id in part.artwork { pack.artwork.has(id) })
+      and 0 <= @price_cents <= pack.price_cents
       and @price_cents == price_by_worth(catalog, pack, id => part.artwork.has(id))
       and @credit_cents == min(usable_credit(account, part.artwork), @price_cents)
     :renewal(artwork) => @credit_cents == 0
@@ -196,6 +202,28 @@ fn pack_line(holdings: Holdings, id: Id, pack: Pack) -> Line {
 
 // Sells all that the buyer lacks of a pack. Returns none unless they own some of it and lack some.
 fn part_line(catalog: Catalog, holdings: Holdings, id: Id, pack: Pack) -> Line? {
+  claim if are_known(catalog, pack.artwork) { succeeds }
+  claim if succeeds {
+    (result is none)
+      == (not holdings.owned.has_any(pack.artwork) or holdings.owned.has_all(pack.artwork))
+  }
+
+  claim if succeeds and result is some(line) {
+    line.item is :part(part)
+      and part.pack == id
+      and (every piece: Id {
+        part.artwork.has(piece) == (pack.artwork.has(piece) and not holdings.owned.has(piece))
+      })
+      and line.price_cents == price_by_worth(catalog, pack, piece => part.artwork.has(piece))
+      and line.due_cents == line.price_cents - line.credit_cents
+      and 0 <= line.due_cents <= line.price_cents <= pack.price_cents
+      and every account: Account {
+        if holdings.are_of(account) {
+          line.credit_cents == min(usable_credit(account, part.artwork), line.price_cents)
+        }
+      }
+  }
+
   if not holdings.owned.has_any(pack.artwork) { return none }
   artwork = try ArtworkIds.of(pack.artwork.difference(holdings.owned))
   price_cents = part_cents(catalog, pack, artwork)
@@ -211,7 +239,13 @@ fn part_cents(catalog: Catalog, pack: Pack, part: Set<Id>) -> Int {
   claim if succeeds { 0 <= result <= pack.price_cents }
 
   var part_worth = 0, whole_worth = 0
-  for id in pack.artwork {
+  pieces = pack.artwork.keys()
+  for at, id in pieces {
+    invariant whole_worth == pieces[..at].sum(done => worth_of(catalog, done))
+    invariant part_worth
+      == pieces[..at].sum(done => if part.has(done) { worth_of(catalog, done) } else { 0 })
+    invariant 0 <= part_worth <= whole_worth and at <= whole_worth
+
     worth = catalog.find_artwork(id).worth_cents
     whole_worth += worth
     if part.has(id) { part_worth += worth }
@@ -325,7 +359,7 @@ pub fn for_renewal(catalog: Catalog, account: Account, pack_id: Id) -> Quote {
 // be sold whole or in part.
 pub fn for_missing(catalog: Catalog, account: Account, missing: Set<Id>) -> Quote {
   proved require missing.size <= 500
-  claim if are_known(catalog, missing) and every id in missing { catalog.sells(id) } { succeeds }
+  claim if catalog.knows_all() and every id in missing { catalog.sells(id) } { succeeds }
   claim if succeeds { result.is_fair(catalog, account) }
   claim if succeeds {
     every id in missing { result.covers(catalog, id) }
@@ -389,8 +423,65 @@ fn homes_of(catalog: Catalog, artwork: [Id]) -> Set<Text> {
   homes
 }
 
-// Buys each of these packs, unless the buyer can renew what's missing of it for no more, or can buy
-// its part and renew the other missing pieces for less. The last line has all the renewals.
+// The missing pieces of a pack that the buyer owns.
+spec fn lapsed_in(catalog: Catalog, account: Account, pack_id: Text, missing: Set<Id>) -> [Id] {
+  claim every id: Id {
+    result.has(id)
+      == (missing.has(id) and catalog.is_in(pack_id, id) and has_bought(account.orders, id))
+  }
+
+  missing.keys().filter(id => catalog.is_in(pack_id, id) and has_bought(account.orders, id))
+}
+
+// Returns the pack or its part, whichever is the cheaper way to its missing pieces once the others
+// are renewed. Returns none if the buyer can renew them all for no more.
+fn cheapest_line(
+  catalog: Catalog,
+  account: Account,
+  holdings: Holdings,
+  id: Id,
+  pack: Pack,
+  missing: Set<Id>,
+) -> Line? {
+  proved require holdings.are_of(account)
+  proved require identical(catalog.packs.row(id), some(pack)) and pack.is_on_sale
+  claim if catalog.knows_all() { succeeds }
+  claim if succeeds {
+    match result {
+      none => every piece in missing {
+        if pack.artwork.has(piece) { has_bought(account.orders, piece) }
+      }
+      some(line) => line.is_from(id)
+        and line.is_fair(catalog, account)
+        and line.names_what_is_lacking(catalog, account)
+    }
+  }
+
+  spec renewing = lapsed_in(catalog, account, id, missing).sum(piece => renewal_fee(catalog, piece))
+  claim if succeeds {
+    cost = (result?.due_cents else 0) + if result?.item is some(:pack(_)) { 0 } else { renewing }
+    cost <= due_for(catalog, account, id)
+  }
+
+  whole = pack_line(holdings, id, pack)
+  wanted = missing.intersection(pack.artwork)
+  if holdings.owned.has_all(wanted) {
+    proof same_renewal(catalog, wanted, lapsed_in(catalog, account, id, missing))
+    return if renewal_cents(catalog, wanted) <= whole.due_cents { none } else { some(whole) }
+  }
+
+  part = part_line(catalog, holdings, id, pack) else return whole
+  lapsed = wanted.intersection(holdings.owned)
+  prove every piece: Id {
+    lapsed.has(piece)
+      == (missing.has(piece) and catalog.is_in(id, piece) and has_bought(account.orders, piece))
+  }
+
+  proof same_renewal(catalog, lapsed, lapsed_in(catalog, account, id, missing))
+  if part.due_cents + renewal_cents(catalog, lapsed) < whole.due_cents { part } else { whole }
+}
+
+// Takes the cheapest line for each of these packs. The last line renews the rest.
 fn buying(
   catalog: Catalog,
   account: Account,
@@ -414,7 +505,7 @@ fn buying(
     has_bought(account.orders, piece) or any id in pack_ids { catalog.is_in(id, piece) }
   }
 
-  claim if are_known(catalog, missing) { succeeds }
+  claim if catalog.knows_all() and are_known(catalog, missing) { succeeds }
   claim if succeeds { result.is_fair(catalog, account) }
   claim if succeeds {
     every piece in missing { result.covers(catalog, piece) }
@@ -432,9 +523,9 @@ fn buying(
   for at, id in pack_ids {
     invariant left.size <= 500
     invariant every line in lines {
-      line.item is :pack(it)
-        and (any done in 0..at { it == pack_ids[done] })
+      (any done in 0..at { line.is_from(pack_ids[done]) })
         and line.is_fair(catalog, account)
+        and line.names_what_is_lacking(catalog, account)
     }
 
     invariant if catalog.has_one_home_each() { share_nothing(lines, catalog) }
@@ -454,25 +545,14 @@ fn buying(
 
     pack = catalog.find_pack(id)
     pack_id = Id.of(id) else panic("a pack is stored under its Id")
-    whole = pack_line(holdings, pack_id, pack)
-    wanted = missing.intersection(pack.artwork)
-    if holdings.owned.has_all(wanted) {
-      if renewal_cents(catalog, wanted) <= whole.due_cents {
-        spec renewed = renewed + wanted.keys()
-        continue
-      }
-    } else if part_line(catalog, holdings, pack_id, pack) is some(part) {
-      lapsed = wanted.intersection(holdings.owned)
-      if part.due_cents + renewal_cents(catalog, lapsed) < whole.due_cents {
-        spec renewed = renewed + lapsed.keys()
-        lines.push(part)
-        left.remove_all(wanted.difference(lapsed))
-        continue
-      }
+    cheapest = cheapest_line(catalog, account, holdings, pack_id, pack, missing)
+    if cheapest?.item is not some(:pack(_)) {
+      spec renewed = renewed + lapsed_in(catalog, account, id, missing)
     }
 
-    lines.push(whole)
-    left.remove_all(pack.artwork)
+    line = cheapest else continue
+    left.remove_all(if line.item is :part(part) { part.artwork } else { pack.artwork })
+    lines.push(line)
   }
 
   prove if are_known(catalog, missing) { are_known(catalog, left) }
@@ -517,6 +597,16 @@ proof fn homes_cost_least(
     prove every id in homes.keys() { packs.keys().has(id) }
     part_sums_to_less(homes.keys(), packs.keys(), id => due_for(catalog, account, id))
   }
+}
+
+// The order of the pieces makes no difference to the price of renewing them.
+proof fn same_renewal(catalog: Catalog, artwork: Set<Id>, listed: [Id]) {
+  require every at, id in listed, earlier in 0..at { listed[earlier] != id }
+  require every id: Id { artwork.has(id) == listed.has(id) }
+  claim renewal_price(catalog, artwork) == listed.sum(id => renewal_fee(catalog, id))
+
+  part_sums_to_less(artwork.keys(), listed, id => renewal_fee(catalog, id))
+  part_sums_to_less(listed, artwork.keys(), id => renewal_fee(catalog, id))
 }
 
 proof fn part_sums_to_less<T: Exact>(part: [T], whole: [T], cents: fn(T) -> Int) {
