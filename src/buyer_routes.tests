@@ -4,7 +4,7 @@ import server/scenarios { TestClient, day, move_clock, power_loss, start }
 import ./scene {
   buyer, is_refused, merge_packs, order, order_on, pack_json, publish, repair, sell_pack, sell_sky,
   refund, upgrade, artist, bundle_packs, shop, split_pack, with_server, is_granted, reprice,
-  with_lapsed_moon, with_grown_pack, buy_pack, buy_part, owned, part_json, upgrade_on,
+  with_lapsed_moon, with_grown_pack, buy_pack, buy_part, owned, part_json, upgrade_on, order_json,
 }
 
 with scenarios
@@ -336,6 +336,30 @@ test "a part takes its pack's place in a quote, and has all that the buyer lacks
     renewal = line_json(`{"renewal":["a","b","c"]}`, 900, 0, 900)
     expect lines_for("all-1") == "[{part},{pack},{renewal}]"
     expect lines_for("r4") == "[{part},{renewal}]"
+  })
+}
+
+// This is about harm. Whole packs alone would cost her $180.
+test "a buyer who pays each quote as a pack grows spends what a newcomer does" {
+  with_server(() => {
+    sell_pack("grown-0", 3000, ["a", "b", "c"])
+    expect order("o0", `{"pack":"grown-0"}`, 3000).status() == 201
+    var spent = 3000
+    for n in 1..=5 {
+      sell_pack("new-{n}", 1000, ["piece-{n}"])
+      expect merge_packs("grown-{n}", 3000 + n * 1000, ["grown-{n - 1}", "new-{n}"]).status() == 201
+      expect publish("grown-{n}", "v{n}", "2027-03-01").status() == 201
+
+      answer = quote_for("v{n}")
+      due = answer.int_at("quote.due_cents")
+      report = order_json("o{n}", answer.json_at("quote.lines.0.item"), due)
+        .put("credit_cents", answer.int_at("quote.lines.0.credit_cents"))
+      expect shop().post("/buyers/ann/orders", report.finish()).status() == 201
+      expect is_granted(shop(), "v{n}")
+      spent += due
+    }
+
+    expect spent == 8000
   })
 }
 

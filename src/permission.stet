@@ -62,6 +62,10 @@ pub fn for_release(catalog: Catalog, account: Account, release_id: Str) -> Relea
     quote.is_no_dearer_than_packs(catalog, account, result.missing_artwork)
   }
 
+  claim if succeeds and catalog.is_valid() and result.quote is some(quote) {
+    quote.is_no_dearer_than_parts(catalog, account, result.missing_artwork)
+  }
+
   release = catalog.find_release(release_id)
   artwork = catalog.find_pack(release.pack).artwork
   granted_artwork = account.entitled_among(artwork, release.counts_as_of)

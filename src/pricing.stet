@@ -187,6 +187,37 @@ pub spec fn Quote.is_no_dearer_than_packs(
   }
 }
 
+spec fn price_of_lacking(catalog: Catalog, account: Account, pack_id: Text) -> Int {
+  claim result >= 0
+
+  pack = catalog.packs.row(pack_id) else return 0
+  price_by_worth(catalog, pack, id => not has_bought(account.orders, id))
+}
+
+spec fn price_of_renewing_owned(catalog: Catalog, account: Account, artwork: Set<Id>) -> Int {
+  artwork.keys()
+    .sum(id => if has_bought(account.orders, id) { renewal_fee(catalog, id) } else { 0 })
+}
+
+// Whether it costs no more than the price by worth of what the buyer lacks in the packs that this
+// artwork is in today, plus renewing what they own of this artwork.
+pub spec fn Quote.is_no_dearer_than_parts(
+  self,
+  catalog: Catalog,
+  account: Account,
+  artwork: Set<Id>,
+) -> Bool {
+  every packs: Set<Text> {
+    if every piece in artwork {
+      any id in packs { catalog.is_home(id, piece) }
+    } {
+      @due_cents
+        <= packs.keys().sum(id => price_of_lacking(catalog, account, id))
+          + price_of_renewing_owned(catalog, account, artwork)
+    }
+  }
+}
+
 // ## Quotes
 
 fn pack_line(holdings: Holdings, id: Id, pack: Pack) -> Line {
@@ -370,6 +401,10 @@ pub fn for_missing(catalog: Catalog, account: Account, missing: Set<Id>) -> Quot
     result.is_no_dearer_than_packs(catalog, account, missing)
   }
 
+  claim if succeeds and catalog.is_valid() {
+    result.is_no_dearer_than_parts(catalog, account, missing)
+  }
+
   holdings = holdings_of(account)
   unowned = missing.difference(holdings.owned).keys()
   homes = homes_of(catalog, unowned + missing.keys())  // Those that have to be bought come first.
@@ -377,7 +412,11 @@ pub fn for_missing(catalog: Catalog, account: Account, missing: Set<Id>) -> Quot
   prove if catalog.has_one_home_each() {
     cheapest.is_no_dearer_than_packs(catalog, account, missing)
   } by {
-    homes_cost_least(catalog, account, missing, homes, cheapest)
+    homes_cost_least(catalog, missing, homes, id => due_for(catalog, account, id))
+  }
+
+  prove if catalog.is_valid() { cheapest.is_no_dearer_than_parts(catalog, account, missing) } by {
+    homes_cost_least(catalog, missing, homes, id => price_of_lacking(catalog, account, id))
   }
 
   // A bundle has to have all that the buyer lacks, or all that's missing if they lack none.
@@ -425,12 +464,22 @@ fn homes_of(catalog: Catalog, artwork: [Id]) -> Set<Text> {
 
 // The missing pieces of a pack that the buyer owns.
 spec fn lapsed_in(catalog: Catalog, account: Account, pack_id: Text, missing: Set<Id>) -> [Id] {
+  claim every at, id in result, earlier in 0..at { result[earlier] != id }
   claim every id: Id {
     result.has(id)
       == (missing.has(id) and catalog.is_in(pack_id, id) and has_bought(account.orders, id))
   }
 
   missing.keys().filter(id => catalog.is_in(pack_id, id) and has_bought(account.orders, id))
+}
+
+spec fn price_of_lapsed(
+  catalog: Catalog,
+  account: Account,
+  pack_id: Text,
+  missing: Set<Id>,
+) -> Int {
+  lapsed_in(catalog, account, pack_id, missing).sum(id => renewal_fee(catalog, id))
 }
 
 // Returns the pack or its part, whichever is the cheaper way to its missing pieces once the others
@@ -457,10 +506,11 @@ fn cheapest_line(
     }
   }
 
-  spec renewing = lapsed_in(catalog, account, id, missing).sum(piece => renewal_fee(catalog, piece))
+  spec renewing = price_of_lapsed(catalog, account, id, missing)
   claim if succeeds {
     cost = (result?.due_cents else 0) + if result?.item is some(:pack(_)) { 0 } else { renewing }
     cost <= due_for(catalog, account, id)
+      and (not catalog.knows_all() or cost <= price_of_lacking(catalog, account, id) + renewing)
   }
 
   whole = pack_line(holdings, id, pack)
@@ -470,7 +520,16 @@ fn cheapest_line(
     return if renewal_cents(catalog, wanted) <= whole.due_cents { none } else { some(whole) }
   }
 
-  part = part_line(catalog, holdings, id, pack) else return whole
+  part = part_line(catalog, holdings, id, pack) else {
+    prove every piece in pack.artwork { not has_bought(account.orders, piece) }
+    prove if catalog.knows_all() { price_of_lacking(catalog, account, id) == pack.price_cents } by {
+      all_of_a_pack(catalog, pack, piece => not has_bought(account.orders, piece))
+    }
+
+    return whole
+  }
+
+  prove part.price_cents == price_of_lacking(catalog, account, id)
   lapsed = wanted.intersection(holdings.owned)
   prove every piece: Id {
     lapsed.has(piece)
@@ -518,6 +577,14 @@ fn buying(
     result.due_cents <= pack_ids.sum(id => due_for(catalog, account, id))
   }
 
+  claim if succeeds and catalog.is_valid() and every piece in missing {
+    any id in pack_ids { catalog.is_in(id, piece) }
+  } {
+    result.due_cents
+      <= pack_ids.sum(id => price_of_lacking(catalog, account, id))
+        + price_of_renewing_owned(catalog, account, missing)
+  }
+
   var lines = List<Line>(), left = copy missing
   spec var renewed: [Id] = []
   for at, id in pack_ids {
@@ -542,6 +609,11 @@ fn buying(
 
     invariant lines.sum(line => line.due_cents) + renewed.sum(piece => renewal_fee(catalog, piece))
       <= pack_ids[..at].sum(done => due_for(catalog, account, done))
+    invariant if catalog.knows_all() {
+      lines.sum(line => line.due_cents) + renewed.sum(piece => renewal_fee(catalog, piece))
+        <= pack_ids[..at].sum(done => price_of_lacking(catalog, account, done))
+          + pack_ids[..at].sum(done => price_of_lapsed(catalog, account, done, missing))
+    }
 
     pack = catalog.find_pack(id)
     pack_id = Id.of(id) else panic("a pack is stored under its Id")
@@ -564,6 +636,13 @@ fn buying(
     part_sums_to_less(left.keys(), renewed, piece => renewal_fee(catalog, piece))
   }
 
+  prove if catalog.has_one_home_each() {
+    pack_ids.sum(id => price_of_lapsed(catalog, account, id, missing))
+      <= price_of_renewing_owned(catalog, account, missing)
+  } by {
+    lapsed_count_once(catalog, account, pack_ids, missing)
+  }
+
   if renewal_line(catalog, left) is some(line) { lines.push(line) }
   Quote(lines)
 }
@@ -573,30 +652,60 @@ fn buying(
 // Each piece has one home, so any packs that are home to all of the artwork include `homes`.
 proof fn homes_cost_least(
   catalog: Catalog,
-  account: Account,
   artwork: Set<Id>,
   homes: Set<Text>,
-  quote: Quote,
+  cents: fn(Text) -> Int,
 ) {
   require catalog.has_one_home_each()
   require every home in homes {
     any piece in artwork { catalog.is_home(home, piece) }
   }
 
-  require quote.due_cents <= homes.keys().sum(id => due_for(catalog, account, id))
-  claim quote.is_no_dearer_than_packs(catalog, account, artwork)
-
-  prove every packs: Set<Text> {
+  require every id: Text { cents(id) >= 0 }
+  claim every packs: Set<Text> {
     if every piece in artwork {
       any id in packs { catalog.is_home(id, piece) }
     } {
-      quote.due_cents <= packs.keys().sum(id => due_for(catalog, account, id))
+      homes.keys().sum(cents) <= packs.keys().sum(cents)
     }
   } by {
     prove every id in homes { packs.has(id) }
     prove every id in homes.keys() { packs.keys().has(id) }
-    part_sums_to_less(homes.keys(), packs.keys(), id => due_for(catalog, account, id))
+    part_sums_to_less(homes.keys(), packs.keys(), cents)
   }
+}
+
+// Packs that share no artwork can't each count the renewal of the same piece.
+proof fn lapsed_count_once(catalog: Catalog, account: Account, pack_ids: [Text], missing: Set<Id>) {
+  require every at, id in pack_ids, earlier in pack_ids[..at], piece: Text {
+    not (catalog.is_in(id, piece) and catalog.is_in(earlier, piece))
+  }
+
+  claim pack_ids.sum(id => price_of_lapsed(catalog, account, id, missing))
+    == missing.keys().sum(piece => {
+      is_counted = has_bought(account.orders, piece)
+        and any id in pack_ids { catalog.is_in(id, piece) }
+      if is_counted { renewal_fee(catalog, piece) } else { 0 }
+    })
+
+  if pack_ids.last() is some(last) {
+    lapsed_count_once(catalog, account, pack_ids[..pack_ids.size - 1], missing)
+    prove price_of_lapsed(catalog, account, last, missing) == missing.keys().sum(piece => {
+      is_counted = has_bought(account.orders, piece) and catalog.is_in(last, piece)
+      if is_counted { renewal_fee(catalog, piece) } else { 0 }
+    })
+  }
+}
+
+// By worth, all of a pack's pieces cost just what the pack does.
+proof fn all_of_a_pack(catalog: Catalog, pack: Pack, counted: fn(Id) -> Bool) {
+  require are_known(catalog, pack.artwork), every id in pack.artwork { counted(id) }
+  claim price_by_worth(catalog, pack, counted) == pack.price_cents
+
+  spec whole = pack.artwork.keys().sum(id => worth_of(catalog, id))
+  prove every id in pack.artwork.keys() { worth_of(catalog, id) >= 1 }
+  prove whole > 0
+  prove pack.artwork.keys().sum(id => if counted(id) { worth_of(catalog, id) } else { 0 }) == whole
 }
 
 // The order of the pieces makes no difference to the price of renewing them.
