@@ -134,7 +134,14 @@ pub fn Account.add_order(edit self, take order: Order, shares: [Share]) {
     }
   }
 
-  // It leaves the credit for all other artwork as it was.
+  // It leaves all other artwork as it was: whether it's owned, its updates and its credit.
+  claim every id: Text {
+    if not (old order).artwork.has(id) {
+      has_bought(@orders, id) == has_bought(old @orders, id)
+        and paid_through(@orders, id) == paid_through(old @orders, id)
+    }
+  }
+
   claim every other: Set<Id> {
     moves_no_cents = not counts_as_pack((old order).item) and (old order).credit_cents == 0
     if moves_no_cents or are_apart((old order).artwork, other) {
@@ -152,6 +159,14 @@ pub fn Account.add_order(edit self, take order: Order, shares: [Share]) {
   @orders.push(order)
   prove every id: Text { paid_through(old @orders, id) <= paid_through(@orders, id) } by {
     rights.one_more_order(old @orders, old order, id)
+  }
+
+  prove every id: Text {
+    if not (old order).artwork.has(id) {
+      paid_through(@orders, id) == paid_through(old @orders, id)
+    }
+  } by {
+    rights.other_artwork_is_untouched(old @orders, old order, id)
   }
 }
 

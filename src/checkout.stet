@@ -7,7 +7,9 @@ import ./account { Account, Item, Order }
 import ./catalog { ArtworkIds, Catalog }
 import ./ledger { Share, are_apart, free_for }
 import ./pricing { usable_credit, worth_of }
-import ./rights { counts_as_pack, entitles, has_bought, has_bought_color, keeps_rights }
+import ./rights {
+  counts_as_pack, entitles, has_bought, has_bought_color, keeps_rights, paid_through,
+}
 import ./values { Cents, Id, date_or_today }
 
 // The shop has the last word on what was paid, since it may give discounts. It doesn't on
@@ -112,6 +114,20 @@ pub fn record(catalog: Catalog, edit account: Account, report: Report, now: Mome
 
   claim if succeeds and is_new and report.item is :variant(variant) {
     has_bought_color(account.orders, variant.artwork, variant.color)
+  }
+
+  // It changes nothing for the pieces that it doesn't name, such as the rest of a part's pack.
+  claim every id: Text {
+    if not report.has_artwork(catalog, id) {
+      has_bought(account.orders, id) == has_bought((old account).orders, id)
+        and paid_through(account.orders, id) == paid_through((old account).orders, id)
+    }
+  }
+
+  claim every other: Set<Id> {
+    if every id in other { not report.has_artwork(catalog, id) } {
+      free_for(account.ledger.lots, other) == free_for((old account).ledger.lots, other)
+    }
   }
 
   // Only buying some of a pack's or a part's artwork changes the credit that it can take.

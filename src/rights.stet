@@ -200,6 +200,25 @@ pub proof fn one_more_order(orders: [Order], added: Order, artwork: Str) {
   }
 }
 
+// An order changes nothing for artwork that it doesn't name.
+pub proof fn other_artwork_is_untouched(orders: [Order], added: Order, artwork: Str) {
+  require not added.artwork.has(artwork)
+
+  spec all = orders + [added]
+  claim has_bought(all, artwork) == has_bought(orders, artwork)
+  claim paid_through(all, artwork) == paid_through(orders, artwork)
+
+  spec bought = last_bought(orders, artwork)
+  prove last_bought(all, artwork) == bought
+  prove every order: Order {
+    reach(order, all, artwork, bought) == reach(order, orders, artwork, bought)
+  }
+
+  prove every order in all {
+    reach(order, all, artwork, bought) <= paid_through(orders, artwork)
+  }
+}
+
 // ## Counting one order at a time
 
 // Whether the first order counts no later than the second.
