@@ -140,3 +140,28 @@ pub fn paying_grants_the_variant(
   again = for_variant(catalog, account, edit included, variant) catch _ { return false }
   again.granted
 }
+
+// Once the buyer has paid for a pack's part, they own all of the pack, and have every release so
+// far of what they lacked.
+pub fn paying_completes_the_pack(
+  quoted: Catalog,
+  catalog: Catalog,
+  edit account: Account,
+  pack_id: Id,
+  order_ids: [Id],
+  now: Moment,
+) -> ProofOnly<Bool> fails nothing {
+  proved require quoted.is_valid() and may_follow(catalog, quoted)
+  claim result
+
+  quote = pricing.for_part(quoted, account, pack_id) catch _ { return proof_only(true) }
+  if not pay(quoted, catalog, edit account, quote, order_ids, now) { return proof_only(true) }
+  proof_only(
+    every id: Text {
+      if quoted.is_in(pack_id, id) {
+        has_bought(account.orders, id)
+          and (has_bought((old account).orders, id) or entitles(account.orders, id, time.date(now)))
+      }
+    }
+  )
+}

@@ -1,17 +1,21 @@
 // The proofs say nothing of a quote that `pay` gives up on, so this shows that it pays one.
+import ./account { PackPart }
 import ./catalog { Artwork, Listing }
 
-test "the proofs' shop pays each line of a quote" {
-  var sky = Catalog(), ann = Account(), included = IncludedColors {}
-  sky.add_artwork("moon", Artwork {
+fn theme() -> Artwork {
+  Artwork {
     title: "A",
     kind: :theme,
     worth_cents: 1,
     included_variants: 0,
     renewal_cents: 5,
     variant_cents: 2,
-  })
+  }
+}
 
+test "the proofs' shop pays each line of a quote" {
+  var sky = Catalog(), ann = Account(), included = IncludedColors {}
+  sky.add_artwork("moon", theme())
   sky.add_pack(Listing { id: "night", title: "P", price_cents: 30 }, Set.of([Id("moon")]))
   red = Variant { artwork: "moon", color: "#ff0000" }
   quote = for_variant(sky, ann, edit included, red).quote else panic("Ann owns nothing")
@@ -20,4 +24,22 @@ test "the proofs' shop pays each line of a quote" {
   expect pay(sky, later, edit ann, quote, [Id("o1"), "o2"], Moment.epoch())
   expect ann.orders.map(order => Int(order.paid_cents)) == [30, 2]
   expect for_variant(later, ann, edit included, red).granted
+}
+
+test "the proofs' shop pays for a part" {
+  var sky = Catalog(), ann = Account()
+  for id in [Id("moon"), "sun"] { sky.add_artwork(id, theme()) }
+  sky.add_pack(Listing { id: "orbs", title: "P", price_cents: 31 }, Set.of([Id("moon"), "sun"]))
+  moon = PackPart { pack: "orbs", artwork: Set.of([Id("moon")]) }
+  _ = checkout.record(
+    sky,
+    edit ann,
+    Report { id: "o1", item: :part(moon), paid_cents: 9 },
+    Moment.epoch(),
+  )
+
+  quote = pricing.for_part(sky, ann, "orbs")
+  expect pay(sky, sky, edit ann, quote, [Id("o2")], Moment.epoch())
+  expect ann.orders.map(order => Int(order.paid_cents)) == [9, 16]
+  expect ann.owns("sun")
 }
