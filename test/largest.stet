@@ -73,6 +73,15 @@ fn order(id: Str, take item: json.Writer) -> json.Writer {
 
 fn pack_order(id: Str, pack: Str) -> json.Writer { order(id, json.object().put("pack", pack)) }
 
+// Nothing is paid, so that no credit makes the whole bundle cheaper than its part.
+fn part_order(id: Str, artwork: List<Text>) -> json.Writer {
+  part = json.object().put("pack", "bundle-0").put("artwork", artwork)
+  json.object()
+    .put("id", long_id(id))
+    .object("item", json.object().object("part", part))
+    .put("paid_cents", 0)
+}
+
 // This leaves room for one more order, of the largest size.
 fn fill_account(api: web.Client) {
   for at in 0..962 {
@@ -130,6 +139,21 @@ fn main() {
     post(api, "/buyers/ann/variants", variant).at("quote").at("due_cents").int() == 0
   })
 
+  _ = post(api, "/buyers/cy/orders", part_order("first", [long_id("s0")]))
+  check("a part's price", () => {
+    api.get_json<json.Tree>("/buyers/cy/packs/bundle-0/part").at("due_cents").int() == 99_800_000
+  })
+
+  check("a release's price in parts", () => {
+    api.get_json<json.Tree>("/buyers/cy/releases/split-1").at("quote").at("due_cents").int()
+      == 99_800_000
+  })
+
+  check("a part", () => {
+    bought = post(api, "/buyers/cy/orders", part_order("all", long_ids("s").reversed()))
+    bought.at("artwork").decode<List<Text>>() == long_ids("s")
+  })
+
   check("an upgrade", () => {
     upgrade = pack_order("last", "bundle-0").put("credit_cents", 100_000_000)
     post(api, "/buyers/ann/orders", upgrade).at("status").text() == "standing"
@@ -158,8 +182,10 @@ fn main() {
   })
 
   before = api.get_json<json.Tree>("/buyers/ann")
+  parts_before = api.get_json<json.Tree>("/buyers/cy")
   _ = exec.stop(server, :kill, 0s)
   server = start()
   check("after a kill", () => api.get_json<json.Tree>("/buyers/ann") == before)
+  check("parts after a kill", () => api.get_json<json.Tree>("/buyers/cy") == parts_before)
   if exec.stop(server, :term, 10s) is not :exited(0) { panic("the server didn't stop cleanly") }
 }
