@@ -40,6 +40,30 @@ The shop reports the upgrade, and then the release and a color variant are grant
     send $ANN /buyers/ann/releases/sun-1.0
     send $ANN /buyers/ann/variants '{"artwork":"sun","color":"#ff8800"}'
 
+Later the artist merges a new piece into one of her packs, and releases that:
+
+    send $ARTIST /artwork '{"id":"star","title":"A theme","kind":"theme","worth_cents":3000,
+      "included_variants":2,"renewal_cents":500,"variant_cents":200}'
+    send $ARTIST /packs '{"id":"star-pack","title":"A pack","price_cents":3000,"artwork":["star"]}'
+    send $ARTIST /merges '{"id":"lights","title":"Lights","price_cents":6000,"packs":["sun-pack","star-pack"]}'
+    send $ARTIST /packs/lights/releases '{"id":"lights-1.0"}'
+    send $ANN /buyers/ann/releases/lights-1.0
+
+The whole pack would cost her $40 after credit, so she's quoted just the *part* that she lacks:
+
+    {"granted":false,"granted_artwork":["sun"],"missing_artwork":["star"],"quote":{"lines":[
+      {"item":{"part":{"pack":"lights","artwork":["star"]}},"price_cents":3000,"credit_cents":0,"due_cents":3000}],
+      "due_cents":3000}}
+
+She can also ask for that quote by itself. The shop reports the part, and the release is granted:
+
+    send $ANN /buyers/ann/packs/lights/part
+    send $SHOP /buyers/ann/orders '{"id":"1003","item":{"part":{"pack":"lights","artwork":["star"]}},"paid_cents":3000}'
+    send $ANN /buyers/ann/releases/lights-1.0
+
+Data from before parts were sold opens as it is. Once a part has been reported, a build from before
+then can't read that data.
+
 Each order rewrites its buyer's whole account, so very large accounts are costly to import. Reporting
 1,000 orders without a pause for a buyer with 19,000 pieces left 2 GB in `DATA`, and the next start
 took 17 s.
@@ -74,11 +98,14 @@ and a date is then today. A refusal is `{"error":CODE,"message":…}`.
 
 Those last two take an empty body or `{}`, and refuse any other, such as an amount to refund.
 
-An `item` is `{"pack":ID}` (which may be a bundle), `{"renewal":[ARTWORK,…]}` or
-`{"variant":{"artwork":ID,"color":"#1a2b3c"}}`. Each line of a quote is one order, to report in
-sequence. A quote reserves nothing, so **report an order before capturing its payment**: if another
-order or a refund has since taken the credit or artwork that it counted on, it gets 409
-`not_enough_credit` or `not_owned`, and needs a new quote. A change of price never gets it refused.
+An `item` is `{"pack":ID}`, `{"part":{"pack":ID,"artwork":[ARTWORK,…]}}`, `{"renewal":[ARTWORK,…]}` or
+`{"variant":{"artwork":ID,"color":"#1a2b3c"}}`. The pack may be a bundle. A part names 1 to 500 pieces,
+none twice, and gets 409 `not_in_pack` if its pack lacks any of them.
+
+Each line of a quote is one order, to report in sequence. A quote reserves nothing, so **report an order
+before capturing its payment**: if another order or a refund has since taken the credit or artwork that
+it counted on, it gets 409 `not_enough_credit` or `not_owned`, and needs a new quote. A change of price
+never gets it refused.
 
 A refund that comes before its order gets 404 `no_such_order`, and isn't remembered. **Send it again**
 once the order has been reported, or the order will stand.
@@ -93,15 +120,18 @@ listed in `voided_orders`, and refunding it then voids that upgrade too.
 | `POST /buyers/:buyer/variants` | Asks for an `artwork` in a `color`. `granted`, or a `quote` |
 | `GET /buyers/:buyer/artwork/:id/variants` | Their `colors`, and `included_left` |
 | `GET /buyers/:buyer/packs/:id/price` | A quote for a pack or a bundle, after credit |
+| `GET /buyers/:buyer/packs/:id/part` | A quote for just what they lack of it, or 409 `not_owned` if they own none |
 | `GET /buyers/:buyer/packs/:id/renewal` | A quote for renewing what they own of it |
 
-A release's quote offers a pack or a bundle in place of renewals if that's cheaper. **It never mixes a
-bundle with other packs,** or with another bundle, so such a mix may cost less than the quote.
+A release's quote offers a pack or a bundle in place of renewals if that's cheaper, and a part in place
+of the whole if that is. **It never mixes a bundle or its part with other packs,** or with another
+bundle, so such a mix may cost less than the quote.
 
 ## What's proved, and what isn't
 
 The proofs take the libraries on trust, including that stored rows read back unchanged. They get
-what an order entitles a buyer to from src/rights.stet, which calls none of the service's code.
+what an order entitles a buyer to from src/rights.stet, which calls none of the service's code. What's
+said here of a pack that's bought goes for a part too, as a pack of just its pieces.
 
 ### Proved of the stored data, whichever route changes it
 - **No cent is credited twice.** Every cent that a buyer paid for a pack, and wasn't refunded, is in
@@ -134,22 +164,28 @@ what an order entitles a buyer to from src/rights.stet, which calls none of the 
   that's missing, at today's prices, and only from packs that are on sale. An owner who asks for a
   variant is charged for that alone.
 - **A release's quote never costs more** than buying, after credit, the packs that its missing artwork
-  is in today.
+  is in today. Nor does it cost more than the price by worth of what the buyer lacks in those packs,
+  each rounded up to a cent, plus renewing the missing pieces that they own.
+- **A quoted part** names just what the buyer lacks of a pack on sale, of which they own some. Its price
+  is the pack's by worth, rounded up, and never more than the pack's. Any such buyer can get that quote.
+- **An order changes nothing for the pieces that it doesn't name,** such as the rest of a part's pack:
+  not whether they're owned, their last day of updates or their unspent credit.
 - **What a buyer is shown** as their artwork, its last day of updates, their colors, and the missing
   part of a release agrees with what they're granted.
 - **Credit** toward a pack is the unspent cents that were paid for its own artwork, or nothing if it's
   wholly owned. A quote's credit stops at the price, and no two of its lines count on the same cent.
 - **Paying a quote gets what was asked for** (src/paying.stet), even if prices or the rest of the
   catalog have changed since. Each line is accepted in turn, and then the release or the variant is
-  granted. That supposes that the orders have new ids and today's date, that the buyer stays within
-  their limit on orders, and that their account doesn't otherwise change in between.
+  granted, or the pack whose part was asked for is wholly owned. That supposes that the orders have new
+  ids and today's date, that the buyer stays within their limit on orders, and that their account
+  doesn't otherwise change in between.
 - **A report** counts once, and is recorded as it was given. A new one is accepted if it takes no more
-  than that credit, whatever the price, is for a known pack or for artwork that's owned, isn't in the
-  future and is within the limits. A refund of a known order is always accepted.
+  than that credit, whatever the price, is for a known pack, some of its pieces or artwork that's
+  owned, isn't in the future and is within the limits. A refund of a known order is always accepted.
 - **A payment's shares** add up to it, and go to the artwork that it added, if it added any. Each is
   less than a cent from its exact part by worth.
 - **Nothing that a buyer is told about an account depends on another buyer's** orders or colors, not
-  even a refusal (src/privacy.stet). That covers the six routes that a buyer may call under /buyers.
+  even a refusal (src/privacy.stet). That covers the seven routes that a buyer may call under /buyers.
   It says nothing of timing, and nor does any test.
 
 ### Where the proofs stop
@@ -159,6 +195,8 @@ what an order entitles a buyer to from src/rights.stet, which calls none of the 
 - The claims about the catalog would still hold if every merge, split or bundle were refused. That a
   valid one is accepted, with the price that it was given, is only tested.
 - That an order's shares go into the ledger as they were worked out is only tested.
+- That a part's pieces are quoted and counted in the pack's order is only tested. So is which refusal a
+  report or a quote of a part gets.
 - That a handler passes the right caller and rows to those functions, and then saves and sends what
   they return, is only tested. So is signing in.
 
@@ -167,9 +205,9 @@ A change to the catalog by anyone but the artist is refused. That isn't proved.
 
 ### Only tested
 - Against a slow model, with generated histories that have uneven prices and dates around
-  anniversaries and leap days: which packs, bundle and renewals a quote chooses, even in a tie, exactly
-  how many cents each piece is left with, that the credit that was reported first is spent first, and
-  the count of included variants that are left.
+  anniversaries and leap days: which packs, parts, bundle and renewals a quote chooses, even in a tie,
+  exactly how many cents each piece is left with, that the credit that was reported first is spent
+  first, and the count of included variants that are left.
 - On such histories, without the model: that a refund adds no updates, and that buying again the packs
   that it undid brings back all that the buyer had.
 - On a simulated server: races, crashes, and that no other route tells a buyer or a stranger what
