@@ -690,10 +690,6 @@ proof fn lapsed_count_once(catalog: Catalog, account: Account, pack_ids: [Text],
 
   if pack_ids.last() is some(last) {
     lapsed_count_once(catalog, account, pack_ids[..pack_ids.size - 1], missing)
-    prove price_of_lapsed(catalog, account, last, missing) == missing.keys().sum(piece => {
-      is_counted = has_bought(account.orders, piece) and catalog.is_in(last, piece)
-      if is_counted { renewal_fee(catalog, piece) } else { 0 }
-    })
   }
 }
 
@@ -701,11 +697,6 @@ proof fn lapsed_count_once(catalog: Catalog, account: Account, pack_ids: [Text],
 proof fn all_of_a_pack(catalog: Catalog, pack: Pack, counted: fn(Id) -> Bool) {
   require are_known(catalog, pack.artwork), every id in pack.artwork { counted(id) }
   claim price_by_worth(catalog, pack, counted) == pack.price_cents
-
-  spec whole = pack.artwork.keys().sum(id => worth_of(catalog, id))
-  prove every id in pack.artwork.keys() { worth_of(catalog, id) >= 1 }
-  prove whole > 0
-  prove pack.artwork.keys().sum(id => if counted(id) { worth_of(catalog, id) } else { 0 }) == whole
 }
 
 // The order of the pieces makes no difference to the price of renewing them.

@@ -141,15 +141,16 @@ pub proof fn sequence_is_ignored(reported: [Order], reordered: [Order], artwork:
   claim paid_through(reordered, artwork) == paid_through(reported, artwork)
 
   spec bought = last_bought(reported, artwork)
-  prove last_bought(reordered, artwork) == bought
   prove every order: Order {
     reach(order, reordered, artwork, bought) == reach(order, reported, artwork, bought)
   }
 
+  // Neither sequence has an order that reaches past the other's last day.
   prove every order in reordered {
     reach(order, reordered, artwork, bought) <= paid_through(reported, artwork)
   }
 
+  // This is the other half of that.
   prove every order in reported {
     reach(order, reported, artwork, bought) <= paid_through(reordered, artwork)
   }
@@ -209,7 +210,6 @@ pub proof fn other_artwork_is_untouched(orders: [Order], added: Order, artwork: 
   claim paid_through(all, artwork) == paid_through(orders, artwork)
 
   spec bought = last_bought(orders, artwork)
-  prove last_bought(all, artwork) == bought
   prove every order: Order {
     reach(order, all, artwork, bought) == reach(order, orders, artwork, bought)
   }
