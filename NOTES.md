@@ -1,7 +1,13 @@
 # Notes
 
 ## Open questions
-There are none.
+1. **Should correcting a release to a later day take it from anyone?** It doesn't. The ticket treats
+   the release as having come out on the new day, but rule 1 and SPEC.md say that a release that a
+   buyer was entitled to stays theirs. So it shows the new day, and buyers whose updates cover an
+   earlier date that it has had keep it, with its repairs. That goes by their orders' dates, even for
+   an order that's reported after the correction, so that a late report loses nothing. The cost is
+   that a date that's typed too early gives the release away for good. Taking it back would need an
+   exception to rule 1.
 
 ## Rules that must always hold
 1. A release that I was entitled to stays mine after my updates lapse, unless I get a refund.
@@ -26,6 +32,9 @@ There are none.
     artwork, plus renewing its missing pieces that I own.
 13. Buying a part changes nothing for the pieces that it doesn't name: not whether I own them, their
     updates or their unspent credit.
+14. Once a release's date is corrected, if I own its artwork with updates through that day, it's mine,
+    and so are its repairs.
+15. A correction changes none of my orders, my credit or my last days of updates.
 
 ## Other rules
 **Parts**
@@ -55,6 +64,16 @@ There are none.
 - A renewal or a bought variant gives nothing while its artwork isn't owned, as after a refund. It
   counts again if the artwork is bought again. So does the year of a refunded or voided pack that's
   dated no later than the new purchase.
+
+**Correcting a release's date**
+- The new date may be earlier or later, up to today, and may be corrected again. The pack may be off
+  sale. No other release's `released_on` changes.
+- A release counts as of the earliest date that it has had, and so do its repairs, and theirs. That's
+  their `counts_as_of` (question 1).
+- A repair's own date has no bearing on who is granted it.
+- A repair can't be dated before what it repairs, whichever of them is corrected. The same day is
+  allowed.
+- A bad or future date is refused first, then an unknown release, and then a repair that's too early.
 
 **Credit and prices**
 - Credit is what was really paid for packs, and never expires. Renewals and variants earn none.
