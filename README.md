@@ -89,6 +89,12 @@ and a date is then today. A refusal is `{"error":CODE,"message":…}`.
 | `PUT /packs/:id/price` | `price_cents` |
 | `PUT /artwork/:id/prices` | `renewal_cents`, `variant_cents` |
 | `POST /packs/:id/releases`, `/releases/:id/repairs` | `id`, `released_on?` |
+| `PUT /releases/:id/date` | `released_on`. It corrects the date, and answers with the release |
+
+A correction gets 409 `repair_too_early` if it would put a repair before what it repairs. **A later date
+takes a release from nobody.** Buyers are granted it by its `counts_as_of`, which is the earliest date
+that it has had, or for a repair that of the release that it repairs. So a date that's too early gives
+the release away for good.
 
 | The shop or the artist | |
 |-|-|

@@ -64,13 +64,23 @@ pub PackIndexes is store.Indexes<Text, Pack> {
 }
 
 // A version of all the artwork in a pack. A repair has the pack and the `counts_as_of` of the
-// release that it repairs, and those two alone decide who is entitled to it.
+// release that it repairs, and those two alone decide who is entitled to it. Any other release
+// counts as of the earliest date that it has had, so that a correction takes it from nobody.
 pub data Release is Json { pack: Id, released_on: Date, counts_as_of: Date, repairs: Id? }
 
-pub data ReleaseIndexes { pack: store.Index<Text> }
+pub fn Release.may_repair(self, repaired: Release) -> Bool {
+  @pack == repaired.pack
+    and @counts_as_of == repaired.counts_as_of
+    and @released_on >= repaired.released_on
+}
+
+pub data ReleaseIndexes { pack: store.Index<Text>, repairs: store.Index<Text> }
 
 pub ReleaseIndexes is store.Indexes<Text, Release> {
-  fn add_keys(edit self, _id: Text, release: Release) { @pack.add(release.pack) }
+  fn add_keys(edit self, _id: Text, release: Release) {
+    @pack.add(release.pack)
+    if release.repairs is some(repaired_id) { @repairs.add(repaired_id) }
+  }
 }
 
 pub type Catalog {
@@ -119,6 +129,18 @@ pub spec fn Catalog.is_valid(self) -> Bool {
   @sells_all() and @has_one_home_each() and @knows_all()
 }
 
+// Nothing checks this of every release either, and `State.rules` proves the same of it.
+pub spec fn Catalog.has_valid_releases(self) -> Bool {
+  every id: Text {
+    if @releases.row(id) is some(release) {
+      release.counts_as_of <= release.released_on
+        and if release.repairs is some(repaired_id) {
+          @releases.row(repaired_id) is some(repaired) and release.may_repair(repaired)
+        }
+    }
+  }
+}
+
 // How things stand partway through a merge or a split, while this artwork waits for a new home.
 spec fn Catalog.is_valid_without(self, homeless: Set<Id>) -> Bool {
   @has_one_home_each() and every pack_id: Text, artwork: Text {
@@ -152,6 +174,11 @@ pub fn Catalog.home_of(self, artwork_id: Str) -> Text? {
 
 pub fn Catalog.bundles_with(self, artwork_id: Str) -> List<Text> {
   @packs.all_with_key(it => it.bundles, artwork_id).keys()
+}
+
+// Returns the release's own repairs, and not those of its repairs.
+pub fn Catalog.repairs_of(self, id: Str) -> List<Text> {
+  @releases.all_with_key(it => it.repairs, id).keys()
 }
 
 pub fn Catalog.add_artwork(edit self, id: Id, take artwork: Artwork) {
@@ -379,12 +406,37 @@ pub fn Catalog.add_repair(edit self, id: Id, repaired_id: Id, released_on: Date)
   }
 
   repaired = @find_release(repaired_id)
-  if released_on < repaired.released_on {
-    fail error.conflict("A repair can't come before what it repairs.", code: "repair_too_early")
-  }
-
+  if released_on < repaired.released_on { fail repair_too_early() }
   if @releases.has(id) { fail id_taken() }
   @releases.insert(id, Release { ..repaired, released_on, repairs: repaired_id })
+}
+
+pub fn Catalog.correct_date(edit self, id: Str, released_on: Date) {
+  release = @find_release(id)
+  if release.repairs is some(repaired_id) and released_on < @find_release(repaired_id).released_on {
+    fail repair_too_early()
+  }
+
+  for repair_id in @repairs_of(id) {
+    if @find_release(repair_id).released_on < released_on { fail repair_too_early() }
+  }
+
+  @releases.put(id, Release { ..release, released_on })
+  if release.repairs is none and released_on < release.counts_as_of { @backdate(id, released_on) }
+}
+
+// Makes a release count as of that day at the latest, along with its repairs, and theirs.
+fn Catalog.backdate(edit self, id: Str, day: Date) {
+  var waiting: List<Text> = [id]
+  while waiting.pop() is some(next) {
+    release = @find_release(next)
+    @releases.put(next, Release { ..release, counts_as_of: min(release.counts_as_of, day) })
+    waiting.append(@repairs_of(next))
+  }
+}
+
+fn repair_too_early() -> error.Error {
+  error.conflict("A repair can't come before what it repairs.", code: "repair_too_early")
 }
 
 fn id_taken() -> error.Error { error.conflict("That id is in use.", code: "id_taken") }

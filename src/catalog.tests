@@ -28,8 +28,10 @@ fn night_and_day() -> Catalog {
 }
 
 // Returns the name of the rule that stops the artist from making this edit, or "" if none does.
-fn stopped_by(make_edit: fn(edit Catalog)) -> Text {
-  before = State { catalog: night_and_day() }
+fn stopped_by(make_edit: fn(edit Catalog)) -> Text { stopped_in(night_and_day(), make_edit) }
+
+fn stopped_in(catalog: Catalog, make_edit: fn(edit Catalog)) -> Text {
+  before = State { catalog: copy catalog }
   var after = copy before
   var tx = saved_state.fake_tx("artist:mira", march.start_of_day(), artist_role)
   make_edit(edit after.catalog)
@@ -77,5 +79,44 @@ test "a repair has the pack and the date of a release that exists" {
     Release { ..repair, repairs: "v0" },
   ] {
     expect stopped_by(it => it.releases.insert("v1.1", wrong)).contains("a repair counts as")
+  }
+}
+
+test "a release that's been made keeps its pack, and counts as of the earliest date that it's had" {
+  release = night_and_day().find_release("v1")
+  (earlier, earliest) = (Date { ..march, year: 2026 }, Date { ..march, year: 2025 })
+  expect stopped_by(it => it.correct_date("v1", earlier)) == ""
+  expect stopped_by(it => it.releases.remove("v1")).contains("never removed")
+  for wrong in [
+    Release { ..release, pack: "day" },
+    Release { ..release, repairs: "v1" },
+    Release { ..release, counts_as_of: march.with_day(2) },
+  ] {
+    expect stopped_by(it => it.releases.put("v1", wrong)).contains("never removed")
+  }
+
+  for wrong in [
+    Release { ..release, released_on: earlier },
+    Release { ..release, released_on: earlier, counts_as_of: earliest },
+    Release { ..release, released_on: march.with_day(2) },
+  ] {
+    expect stopped_by(it => it.releases.put("v1", wrong)).contains("its earliest date")
+  }
+}
+
+test "a correction can't leave a repair behind, or put it before what it repairs" {
+  (january, february) = (Date { ..march, month: 1 }, Date { ..march, month: 2 })
+  var repaired = night_and_day()
+  repaired.add_release("v0", "night", february)
+  repaired.add_repair("v0.1", "v0", february)
+  (release, repair) = (repaired.find_release("v0"), repaired.find_release("v0.1"))
+  expect stopped_in(repaired, it => it.correct_date("v0", january)) == ""
+  for (id, wrong) in [
+    ("v0", Release { ..release, released_on: january, counts_as_of: january }),
+    ("v0", Release { ..release, released_on: march }),
+    ("v0.1", Release { ..repair, released_on: january }),
+    ("v0.1", Release { ..repair, counts_as_of: january }),
+  ] {
+    expect stopped_in(repaired, it => it.releases.put(id, wrong)).contains("a repair counts as")
   }
 }

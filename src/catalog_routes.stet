@@ -26,6 +26,7 @@ pub fn add_routes(edit router: http.Router<Text>) {
   router.read("GET /packs/:id/releases", list_releases)
   router.read("GET /releases/:id", show_release)
   router.write("POST /releases/:id/repairs", add_repair)
+  router.write("PUT /releases/:id/date", correct_date)
 }
 
 type PageSize = Int where 1 <= it <= 200
@@ -142,6 +143,15 @@ fn add_repair(artist: Artist, request: Request, id: Id, new: NewRelease) -> Resp
   database.write(request, artist.caller, (state, tx) => {
     state.catalog.add_repair(new.id, id, date_or_today(new.released_on, tx.now))
     Created(named_release(state.catalog, new.id)).respond()
+  })
+}
+
+data Correction is Json { released_on: Date }
+
+fn correct_date(artist: Artist, request: Request, id: Id, correction: Correction) -> Response {
+  database.write(request, artist.caller, (state, tx) => {
+    state.catalog.correct_date(id, date_or_today(correction.released_on, tx.now))
+    http.json_of(200, named_release(state.catalog, id))
   })
 }
 

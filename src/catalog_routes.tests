@@ -1,7 +1,7 @@
 import server/scenarios { anonymous, kill, start }
 import ./scene {
-  artist, artwork_json, bundle_packs, is_refused, merge_packs, split_pack, pack_json, publish,
-  repair, sell_pack, with_server,
+  artist, artwork_json, buyer, correct, order_json, refund, shop, bundle_packs, is_refused,
+  merge_packs, split_pack, pack_json, publish, repair, sell_pack, with_server,
 }
 
 with scenarios
@@ -151,5 +151,161 @@ test "a repair, even of a repair, counts as the first release" {
     latest = anonymous().get("/releases/v1.2")
     expect latest.text_at("pack") == "night" and latest.text_at("repairs") == "v1.1"
     expect latest.text_at("counts_as_of") == "2025-05-05"
+  })
+}
+
+// ## Correcting a date
+
+fn buy_moon(name: Str, date: Str) {
+  report = order_json("o1", `{"pack":"moon-pack"}`, 3000).put("purchased_on", date)
+  expect shop().post("/buyers/{name}/orders", report.finish()).status() == 201
+}
+
+const v2_and_repairs: List<Text> = ["v2", "v2.1", "v2.2"]
+const first_dates = "2026-03-01 2026-06-01 2026-07-01 2026-09-01"
+
+// Ann's updates ended on 2025-03-10, and Bo's on 2027-02-01.
+fn with_moon_history(scene: fn()) {
+  with_server(() => {
+    sell_pack("moon-pack", 3000, ["moon"])
+    expect publish("moon-pack", "v2", "2026-03-01").status() == 201
+    expect publish("moon-pack", "v3", "2026-09-01").status() == 201
+    expect repair("v2", "v2.1", "2026-06-01").status() == 201
+    expect repair("v2.1", "v2.2", "2026-07-01").status() == 201
+    buy_moon("ann", "2024-03-10")
+    buy_moon("bo", "2026-02-01")
+    scene()
+  })
+}
+
+// The dates of v2, v2.1, v2.2 and v3, which have to be the same in the pack's list as by
+// themselves.
+fn dates() -> Text {
+  listed = anonymous().get("/packs/moon-pack/releases")
+  List
+    .filled_by(listed.int_at("releases.size"), at => {
+      shown = anonymous().get("/releases/{listed.text_at("releases.{at}.id")}")
+      expect shown.body == listed.json_at("releases.{at}")
+      shown.text_at("released_on")
+    })
+    .join(" ")
+}
+
+// Returns none if the release is granted.
+fn due(name: Str, release: Str) -> Int? {
+  answer = shop().get("/buyers/{name}/releases/{release}")
+  if answer.json_at("granted") == "true" { none } else { answer.int_at("quote.due_cents") }
+}
+
+test "an earlier date grants a release and its repairs, and changes nothing else" {
+  with_moon_history(() => {
+    account = shop().get("/buyers/ann").body
+    for id in v2_and_repairs { expect due("ann", id) == 500 }
+    corrected = correct("v2", "2025-03-10")
+    expect corrected.status() == 200
+
+    for restarts in [false, true] {
+      if restarts {
+        kill()
+        start([])
+      }
+
+      expect anonymous().get("/releases/v2").body == corrected.body
+      for id in v2_and_repairs { expect due("ann", id) is none }
+      expect due("ann", "v3") == 500
+      expect dates() == "2025-03-10 2026-06-01 2026-07-01 2026-09-01"
+      expect shop().get("/buyers/ann").body == account
+    }
+  })
+}
+
+test "a date can be corrected again, and counts for a repair that's added later" {
+  with_moon_history(() => {
+    expect correct("v2", "2025-03-11").status() == 200
+    expect due("ann", "v2") == 500
+
+    (first, again) = (correct("v2", "2025-03-01"), correct("v2", "2025-03-01"))
+    expect first.status() == 200 and again.status() == 200 and again.body == first.body
+    expect due("ann", "v2") is none
+    expect repair("v2", "v2.3", "2027-01-01").status() == 201
+    expect due("ann", "v2.3") is none
+  })
+}
+
+test "a release can be moved up to the day of its repair, and no later" {
+  with_moon_history(() => {
+    expect correct("v2", "2026-06-01").status() == 200
+    expect is_refused(correct("v2", "2026-06-02"), 409, "repair_too_early")
+    expect dates() == "2026-06-01 2026-06-01 2026-07-01 2026-09-01"
+    for id in v2_and_repairs { expect due("bo", id) is none and due("ann", id) == 500 }
+  })
+}
+
+test "a repair's date stays between what it repairs and its own repair" {
+  with_moon_history(() => {
+    for date in ["2026-02-28", "2026-07-02"] {
+      expect is_refused(correct("v2.1", date), 409, "repair_too_early")
+    }
+
+    expect dates() == first_dates
+    expect correct("v2.1", "2026-03-01").status() == 200
+    expect dates() == "2026-03-01 2026-03-01 2026-07-01 2026-09-01"
+    expect due("bo", "v2.1") is none and due("ann", "v2.1") == 500
+  })
+}
+
+test "a release of a pack that's off sale can be corrected" {
+  with_moon_history(() => {
+    sell_pack("sun-pack", 3000, ["sun"])
+    expect merge_packs("sky", 5000, ["moon-pack", "sun-pack"]).status() == 201
+    expect correct("v3", "2020-01-01").status() == 200
+    expect due("ann", "v3") is none and due("ann", "v2") == 500
+    expect due("cy", "v3") == 5000
+  })
+}
+
+test "a correction needs the artist, a known release and a day that has come" {
+  with_moon_history(() => {
+    body = `{"released_on":"2025-03-01"}`
+    for client in [shop(), buyer("ann")] {
+      expect client.put("/releases/v3/date", body).status() == 403
+    }
+
+    expect anonymous().put("/releases/v3/date", body).status() == 401
+    expect is_refused(correct("v9", "2025-03-01"), 404, "no_such_release")
+    for wrong in [`{}`, `{"released_on":null}`, `{"released_on":"2025-02-29"}`] {
+      expect artist().put("/releases/v3/date", wrong).status() == 400
+    }
+
+    for id in ["v2", "v3", "v9"] {
+      expect is_refused(correct(id, "2027-03-02"), 400, "future_date")
+    }
+
+    expect dates() == first_dates
+    expect correct("v3", "2027-03-01").status() == 200
+  })
+}
+
+test "a later date takes a release and its repairs from nobody who had them" {
+  with_moon_history(() => {
+    buy_moon("di", "2025-03-01")
+    expect due("di", "v2") is none
+    corrected = correct("v2", "2026-05-01")
+    expect corrected.text_at("released_on") == "2026-05-01"
+    expect corrected.text_at("counts_as_of") == "2026-03-01"
+    expect is_refused(repair("v2", "v2.3", "2026-04-30"), 409, "repair_too_early")
+    expect repair("v2", "v2.3", "2026-05-01").status() == 201
+
+    // Ed bought on the same day as Di, and loses nothing by being reported late.
+    buy_moon("ed", "2025-03-01")
+    for id in v2_and_repairs + ["v2.3"] {
+      expect due("di", id) is none and due("ed", id) is none and due("ann", id) == 500
+    }
+
+    // Ann keeps what one correction gave her when another undoes it, until she has a refund.
+    for date in ["2025-03-10", "2026-05-01"] { expect correct("v2", date).status() == 200 }
+    for id in v2_and_repairs + ["v2.3"] { expect due("ann", id) is none }
+    expect refund("o1").status() == 200
+    expect due("ann", "v2") == 3000
   })
 }

@@ -63,7 +63,7 @@ fn set_up_buyer(name: Str) -> Customer {
       "POST /merges",
       "POST /splits",
       "POST DELETE /bundles/*",
-      "POST /releases/*",
+      "POST PUT /releases/*",
       "POST /buyers/:buyer/key",
       "POST /buyers/:buyer/orders/*",
     ],
@@ -138,7 +138,7 @@ test "neither the shop nor a buyer can change the catalog" {
     ]
     for client in [shop(), buyer("ann")] {
       for path in posts { expect client.post(path, "\{}").status() == 403 }
-      for path in ["/artwork/sun/prices", "/packs/day/price"] {
+      for path in ["/artwork/sun/prices", "/packs/day/price", "/releases/day-1/date"] {
         expect client.put(path, "\{}").status() == 403
       }
 
@@ -157,6 +157,7 @@ test "no POST or PUT acts on a body that has a field that it doesn't know" {
       ("/packs/storm/price", `{"price_cents":2}`),
       ("/packs/storm/releases", `{"id":"storm-1"}`),
       ("/releases/storm-1/repairs", `{"id":"storm-1.1"}`),
+      ("/releases/storm-1/date", `{"released_on":"2027-01-01"}`),
       ("/bundles", listing("both", 1).put("packs", ["day", "storm"]).finish()),
       ("/merges", listing("weather", 1).put("packs", ["day", "storm"]).finish()),
       ("/splits", json.object().put("pack", "night").raw_list("into", parts).finish()),
@@ -175,7 +176,8 @@ test "no POST or PUT acts on a body that has a field that it doesn't know" {
 }
 
 fn send(path: Str, body: Str) -> Int {
-  reply = if path.contains("/price") { artist().put(path, body) } else { artist().post(path, body) }
+  is_put = path.contains("/price") or path.ends_with("/date")
+  reply = if is_put { artist().put(path, body) } else { artist().post(path, body) }
   reply.status()
 }
 

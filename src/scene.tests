@@ -97,6 +97,10 @@ pub fn repair(release: Str, id: Str, date: Str) -> Reply {
   artist().post("/releases/{release}/repairs", release_json(id, date))
 }
 
+pub fn correct(release: Str, date: Str) -> Reply {
+  artist().put("/releases/{release}/date", json.object().put("released_on", date).finish())
+}
+
 // `item` is JSON, as in {"pack":"night"}.
 pub fn order_json(id: Str, item: Str, paid_cents: Int) -> json.Writer {
   json.object().put("id", id).raw("item", item).put("paid_cents", paid_cents)

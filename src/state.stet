@@ -26,7 +26,9 @@ pub type State {
 
 pub State is store.Tables
 
-pub proof fn new_catalog_is_valid() { claim State {}.catalog.is_valid() }
+pub proof fn new_catalog_is_valid() {
+  claim State {}.catalog.is_valid() and State {}.catalog.has_valid_releases()
+}
 
 pub const database = saved_state.Database<State>.new()
 
@@ -130,6 +132,23 @@ fn changed_packs_have_homes(before: Catalog, after: Catalog) -> Bool {
   })
 }
 
+// Either a repair or the release that it repairs may be what changed.
+fn changed_repairs_match(before: Catalog, after: Catalog) -> Bool {
+  claim if after.has_valid_releases() { result }
+
+  after.releases.all_changes(before.releases, (id, _, later) => {
+    release = later else return true  // Another rule refuses that.
+    repairs_match = after.repairs_of(id).all(repair_id => {
+      after.releases.get(repair_id) is some(repair) and repair.may_repair(release)
+    })
+
+    repaired_id = release.repairs else return repairs_match
+    repairs_match
+      and after.releases.get(repaired_id) is some(repaired)
+      and release.may_repair(repaired)
+  })
+}
+
 fn catalog_rules(before: Catalog, after: Catalog, edit tx: Tx) {
   Catalog { artwork, packs, releases } = after
 
@@ -157,32 +176,36 @@ fn catalog_rules(before: Catalog, after: Catalog, edit tx: Tx) {
     proved require if before.is_valid() { after.is_valid() and stays_on_sale }
   }
 
+  // A release that counted as of a later day would be lost to some who had it.
+  releases_are_kept = releases.all_changes(before.releases, (_, earlier, later) => {
+    was = earlier else return true
+    later is some(release)
+      and release.pack == was.pack
+      and release.repairs == was.repairs
+      and release.counts_as_of <= was.counts_as_of
+  })
+
   kept_releases =
-    tx.keeps_rule("a release never changes", releases.all_old_rows(before.releases, _ => false))
+    tx.keeps_rule("a release is never removed, moved or taken from a buyer", releases_are_kept)
   proved require kept_releases
 
   // Paying a quote gives every release through today, and might not reach a later one.
-  can_be_bought = releases.all_changes(before.releases, (_, _, later) => {
+  can_be_bought = releases.all_changes(before.releases, (_, earlier, later) => {
     release = later else return true
     if release.repairs is not none { return true }  // The next rule covers those.
-    packs.has(release.pack)
-      and release.counts_as_of == release.released_on
+    counted_as_of = earlier?.counts_as_of else release.released_on
+    (earlier is not none or packs.has(release.pack))
+      and release.counts_as_of == min(counted_as_of, release.released_on)
       and release.released_on <= time.date(tx.now)
   })
 
   kept_can_be_bought =
-    tx.keeps_rule("a release has a pack, and counts as of a day that has come", can_be_bought)
+    tx.keeps_rule("a release has a pack, and counts as of its earliest date", can_be_bought)
   proved require kept_can_be_bought
 
-  repairs_match = releases.all_changes(before.releases, (_, _, later) => {
-    repair = later else return true
-    repaired_id = repair.repairs else return true
-    releases.get(repaired_id) is some(repaired)
-      and repaired.pack == repair.pack
-      and repaired.counts_as_of == repair.counts_as_of
-  })
-
-  kept_repairs_match =
-    tx.keeps_rule("a repair counts as the release that it repairs", repairs_match)
-  proved require kept_repairs_match
+  repairs_match = changed_repairs_match(before, after)
+  tx.guard_rule("a repair counts as the release that it repairs, and follows it", repairs_match)
+  if not tx.skips_proof {
+    proved require if before.has_valid_releases() { after.has_valid_releases() and repairs_match }
+  }
 }

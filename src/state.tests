@@ -93,7 +93,7 @@ test "the artist can't rewrite what buyers' rights rest on" {
   expect stops_artist(state => state.catalog = catalog_with(packed: "sun"))
     .contains("keeps its artwork")
   expect stops_artist(state => state.catalog = catalog_with(released_on: march.with_day(2)))
-    .contains("a release never changes")
+    .contains("taken from a buyer")
 }
 
 test "a buyer can't change an account or a key" {
