@@ -69,6 +69,34 @@ pub fn Buyer.may_have(self, artwork: Text, day: Day) -> Bool {
   @last_day(artwork) is some(last) and day <= last
 }
 
+// A release with every date that it has had, of which it shows the last.
+pub data Published { artwork: List<Text>, days: List<Day>, repairs: Text? = none }
+
+pub data History { releases: Map<Text, Published> = Map() }
+
+fn Published.day(self) -> Day { @days[@days.size - 1] }
+
+pub fn History.day_of(self, id: Text) -> Day { @releases[id].day() }
+
+// Returns false, and changes nothing, if some repair would then come before what it repairs.
+pub fn History.correct(edit self, id: Text, day: Day) -> Bool {
+  @releases[id].days.push(day)
+  is_in_order = @releases.all((_, each) => {
+    repaired = each.repairs else return true
+    @day_of(repaired) <= each.day()
+  })
+
+  if not is_in_order { _ = @releases[id].days.pop() }
+  is_in_order
+}
+
+// A repair goes with what it repairs. Any other release stays with whoever its dates have given it.
+pub fn History.grants(self, buyer: Buyer, id: Text, artwork: Text) -> Bool {
+  release = @releases[id]
+  if release.repairs is some(repaired) { return @grants(buyer, repaired, artwork) }
+  release.days.any(day => buyer.may_have(artwork, day))
+}
+
 pub data Offer { id: Text, artwork: List<Text>, price: Int, is_bundle: Bool, is_part: Bool = false }
 
 pub fn Buyer.renewal_price(self, artwork: [Text]) -> Int {

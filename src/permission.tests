@@ -7,7 +7,7 @@ import time { Date }
 import ./account { Item, Order, PackPart }
 import ./catalog { Artwork, ArtworkIds, Listing, PackIds, Part, Parts }
 import ./checkout { Report }
-import ./model { Bought, Buyer, Day, Offer, Plan, Purchase, SmallFee, Terms }
+import ./model { Bought, Buyer, Day, History, Offer, Plan, Published, Purchase, SmallFee, Terms }
 
 // Chooses among whatever there is by then.
 type Pick = Int where 0 <= it < 12
@@ -27,6 +27,7 @@ type When =
 type Step =
   | release(Pick)
   | repair(Pick)
+  | correct(Pick)
   | merge(Pick, Pick, SmallPrice)
   | split(Pick, SmallPrice)
   | bundle(Pick, Pick, SmallPrice)
@@ -42,18 +43,16 @@ type Step =
   | pay_for_color(Pick, Pick)
   | refund(Pick)
 
-// What the model knows of a release. A repair has the day of what it repairs.
-data Published { id: Id, artwork: List<Text>, day: Day }
-
 data World {
   catalog: Catalog = Catalog(),
   account: Account = Account(),
   colors: Map<Text, IncludedColors> = Map(),
   buyer: Buyer,
   on_sale: Map<Id, Offer> = Map(),  // the model's own record of the catalog
-  published: List<Published> = [],
+  history: History = History {},
   today: Date = Date { year: 2023, month: 12, day: 31 },
-  dated: Date = Date { year: 2023, month: 12, day: 31 },  // for this step's order or release
+  // for this step's order, release or correction
+  dated: Date = Date { year: 2023, month: 12, day: 31 },
   names: Int = 0,
 }
 
@@ -148,6 +147,11 @@ fn World.go_to(edit self, when: When) {
 }
 
 fn World.pack(self, pick: Pick) -> Id { @on_sale.keys().sorted()[pick % @on_sale.size] }
+fn World.published(self) -> List<Id> { @history.releases.keys().map(id => id_of(id)) }
+
+// It counts back from the latest.
+fn World.release(self, pick: Pick) -> Id { @published().reversed()[pick % @history.releases.size] }
+
 fn World.pieces_of(self, pack: Id) -> List<Text> { @on_sale[pack].artwork }
 fn World.is_bundle(self, pack: Id) -> Bool { @on_sale[pack].is_bundle }
 
@@ -207,12 +211,24 @@ fn World.play(edit self, step: Step) {
     :release(pick) => {
       (id, pack) = (@new_id(), @pack(pick))
       @catalog.add_release(id, pack, @dated)
-      @published.push(Published { id, artwork: @pieces_of(pack), day: day_of(@dated) })
+      @history.releases[id] = Published { artwork: @pieces_of(pack), days: [day_of(@dated)] }
     }
     :repair(pick) => {
-      (id, repaired) = (@new_id(), copy @published[pick % @published.size])
-      @catalog.add_repair(id, repaired.id, @today)
-      @published.push(Published { ..repaired, id })
+      (id, repaired) = (@new_id(), @release(pick))
+      @catalog.add_repair(id, repaired, @today)
+      @history.releases[id] = Published {
+        ..@history.releases[repaired],
+        days: [day_of(@today)],
+        repairs: repaired,
+      }
+    }
+    :correct(pick) => {
+      id = @release(pick)
+      if @history.correct(id, day_of(@dated)) {
+        @catalog.correct_date(id, @dated)
+      } else {
+        expect @catalog.correct_date(id, @dated) fails error.Error { status: 409, .. }
+      }
     }
     :merge(a, b, price) => {
       packs = PackIds.of(Set.of([@pack(a), @pack(b)])) else return
@@ -282,7 +298,7 @@ fn World.play(edit self, step: Step) {
       for line in quote.lines { @order(line.item, line.due_cents, line.credit_cents) }
     }
     :pay_for_release(pick) => {
-      id = copy @published[@published.size - 1 - pick % @published.size].id
+      id = @release(pick)
       if for_release(@catalog, @account, id).quote is some(quote) { @pay(quote) }
       expect for_release(@catalog, @account, id).granted
     }
@@ -345,13 +361,14 @@ fn World.expect_agreement(self) {
   }
 
   on_sale = @on_sale.values()
-  for release in @published {
-    answer = for_release(@catalog, @account, release.id)
-    expect texts(answer.granted_artwork)
-      == release.artwork.filter(id => @buyer.may_have(id, release.day))
+  for release_id, release in @history.releases {
+    expect day_of(@catalog.find_release(release_id).released_on) == @history.day_of(release_id)
+    answer = for_release(@catalog, @account, release_id)
+    granted = release.artwork.filter(id => @history.grants(@buyer, release_id, id))
+    expect texts(answer.granted_artwork) == granted
     expect plan_of(answer.quote else Quote([]))
       == @buyer.plan_for(texts(answer.missing_artwork), on_sale)
-    expect answer.granted == release.artwork.all(id => @buyer.may_have(id, release.day))
+    expect answer.granted == (granted == release.artwork)
   }
 
   for id, _ in @on_sale { @expect_same_part(id) }
@@ -366,9 +383,8 @@ fn World.expect_agreement(self) {
 }
 
 fn World.all_granted(self) -> List<(Id, Id)> {
-  @published.flat_map(release => {
-    for_release(@catalog, @account, release.id).granted_artwork
-      .map(id => (copy release.id, copy id))
+  @published().flat_map(release => {
+    for_release(@catalog, @account, release).granted_artwork.map(id => (copy release, copy id))
   })
 }
 
@@ -392,6 +408,30 @@ fn play_all(terms: [Terms; 5], steps: [(When, Step)]) {
 test "the service agrees with the model" (terms: [Terms; 5], steps: [(When, Step); 40]) {
   set_time_limit(120s)
   play_all(terms, steps)
+}
+
+// Among all the other steps, a release seldom has repairs of repairs by the time it's corrected.
+type DateStep = repair(Pick) | correct(Pick)
+
+test "the service agrees with the model on repairs and corrections" (
+  terms: [Terms; 5],
+  steps: [(When, DateStep); 20],
+) {
+  set_time_limit(120s)
+  var history: List<(When, Step)> = [(:days_ago(400), :buy(3, 35)), (:days_ago(380), :buy(2, 10))]
+  for (when, step) in steps {
+    history.push(
+      (
+        when,
+        match step {
+          :repair(pick) => :repair(pick)
+          :correct(pick) => :correct(pick)
+        },
+      )
+    )
+  }
+
+  play_all(terms, history)
 }
 
 fn world_after(terms: [Terms; 5], steps: [(When, Step)]) -> World {
@@ -467,10 +507,10 @@ test "no change of prices gets a quoted order refused" (
   for id, _ in quoted.on_sale { repriced.reprice_pack(id, price) }
   for id in pieces { repriced.reprice_artwork(id, fee, fee) }
 
-  for release in quoted.published {
-    quote = for_release(quoted.catalog, quoted.account, release.id).quote else continue
+  for release in quoted.published() {
+    quote = for_release(quoted.catalog, quoted.account, release).quote else continue
     var world = World { ..quoted, catalog: copy repriced }
     world.pay(quote)
-    expect for_release(world.catalog, world.account, release.id).granted
+    expect for_release(world.catalog, world.account, release).granted
   }
 }
