@@ -129,6 +129,10 @@ pub spec fn Catalog.is_valid(self) -> Bool {
   @sells_all() and @has_one_home_each() and @knows_all()
 }
 
+pub spec fn Catalog.is_repair_of(self, id: Text, repaired_id: Text) -> Bool {
+  @releases.row(id) is some(release) and release.repairs is some(it) and it == repaired_id
+}
+
 // Nothing checks this of every release either, and `State.rules` proves the same of it.
 pub spec fn Catalog.has_valid_releases(self) -> Bool {
   every id: Text {
@@ -178,6 +182,8 @@ pub fn Catalog.bundles_with(self, artwork_id: Str) -> List<Text> {
 
 // Returns the release's own repairs, and not those of its repairs.
 pub fn Catalog.repairs_of(self, id: Str) -> List<Text> {
+  claim every other: Text { result.has(other) == @is_repair_of(other, id) }
+
   @releases.all_with_key(it => it.repairs, id).keys()
 }
 
@@ -411,7 +417,40 @@ pub fn Catalog.add_repair(edit self, id: Id, repaired_id: Id, released_on: Date)
   @releases.insert(id, Release { ..repaired, released_on, repairs: repaired_id })
 }
 
+spec fn Catalog.may_be_dated(self, id: Text, day: Date) -> Bool {
+  @releases.row(id) is not none and every other_id: Text {
+    if @releases.row(other_id) is some(other) {
+      (not @is_repair_of(id, other_id) or other.released_on <= day)
+        and (not @is_repair_of(other_id, id) or day <= other.released_on)
+    }
+  }
+}
+
 pub fn Catalog.correct_date(edit self, id: Str, released_on: Date) {
+  claim if (old self).is_valid() { @is_valid() }
+
+  // It's refused just for an unknown release, or if a repair would come before what it repairs.
+  claim if (old self).has_valid_releases() { succeeds == (old self).may_be_dated(id, released_on) }
+
+  claim if (old self).has_valid_releases() {
+    @has_valid_releases() and (succeeds or identical(self, old self))
+  }
+
+  // The release shows that day, and no other's day changes.
+  claim every other: Text {
+    if succeeds {
+      @releases.row(other)?.released_on
+        == if other == id { some(released_on) } else { (old @releases).row(other)?.released_on }
+    }
+  }
+
+  // A repair's date has no bearing on what any release counts as of.
+  claim every other: Text {
+    if (old @releases).row(id)?.repairs is not none {
+      @releases.row(other)?.counts_as_of == (old @releases).row(other)?.counts_as_of
+    }
+  }
+
   release = @find_release(id)
   if release.repairs is some(repaired_id) and released_on < @find_release(repaired_id).released_on {
     fail repair_too_early()
@@ -425,10 +464,41 @@ pub fn Catalog.correct_date(edit self, id: Str, released_on: Date) {
   if release.repairs is none and released_on < release.counts_as_of { @backdate(id, released_on) }
 }
 
+spec fn Catalog.counts_by(self, id: Text, day: Date) -> Bool {
+  @releases.row(id) is some(release) and release.counts_as_of <= day
+}
+
+// How things stand partway through `backdate`. It reaches a repair only after what that repairs,
+// and each repair of a release that it has changed is done or is waiting.
+spec fn Catalog.is_backdated(self, before: Catalog, id: Text, day: Date, waiting: [Text]) -> Bool {
+  (waiting.has(id) or @counts_by(id, day)) and every other: Text {
+    match before.releases.row(other) {
+      none => @releases.row(other) is none and not waiting.has(other)
+      some(was) => {
+        backdated = Release { ..was, counts_as_of: min(was.counts_as_of, day) }
+        is_reached = waiting.has(other) or @releases.row(other) != some(was)
+        (@releases.row(other) == some(was) or @releases.row(other) == some(backdated))
+          and match was.repairs {
+            none => other == id or not is_reached
+            some(repaired_id) => (not is_reached or @counts_by(repaired_id, day))
+              and (@releases.row(repaired_id) == before.releases.row(repaired_id)
+                or waiting.has(other)
+                or @counts_by(other, day))
+          }
+      }
+    }
+  }
+}
+
 // Makes a release count as of that day at the latest, along with its repairs, and theirs.
 fn Catalog.backdate(edit self, id: Str, day: Date) {
+  proved require @releases.row(id) is some(release) and release.repairs is none
+  claim succeeds and @is_backdated(old self, id, day, [])
+
   var waiting: List<Text> = [id]
   while waiting.pop() is some(next) {
+    invariant @is_backdated(old self, id, day, waiting)
+
     release = @find_release(next)
     @releases.put(next, Release { ..release, counts_as_of: min(release.counts_as_of, day) })
     waiting.append(@repairs_of(next))

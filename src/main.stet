@@ -12,6 +12,7 @@ import ./access
 import ./account
 import ./buyer_routes
 import ./catalog_routes
+import ./correcting
 import ./paying
 import ./privacy
 import ./shop_routes

@@ -10,14 +10,18 @@ import ./pricing { Line, Quote, usable_credit }
 import ./rights { entitles, has_bought, has_bought_color, keeps_rights }
 import ./values { Cents, Id }
 
-// `State.rules` keeps this much through every change, and any price may differ.
+// `State.rules` keeps this much through every change, and any price or release's date may differ.
 spec fn may_follow(catalog: Catalog, quoted: Catalog) -> Bool {
   catalog.is_valid() and every id: Text {
     (quoted.packs.row(id) is none
         or catalog.packs.row(id)?.artwork == quoted.packs.row(id)?.artwork)
       and (quoted.artwork.row(id) is none
         or catalog.artwork.row(id)?.included_variants == quoted.artwork.row(id)?.included_variants)
-      and (quoted.releases.row(id) is none or catalog.releases.row(id) == quoted.releases.row(id))
+      and if quoted.releases.row(id) is some(was) {
+        catalog.releases.row(id) is some(release)
+          and release.pack == was.pack
+          and release.counts_as_of <= was.counts_as_of
+      }
   }
 }
 
