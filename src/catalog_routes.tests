@@ -1,3 +1,4 @@
+import tasks
 import server/scenarios { anonymous, kill, start }
 import ./scene {
   artist, artwork_json, buyer, correct, order_json, refund, shop, bundle_packs, is_refused,
@@ -307,5 +308,27 @@ test "a later date takes a release and its repairs from nobody who had them" {
     for id in v2_and_repairs + ["v2.3"] { expect due("ann", id) is none }
     expect refund("o1").status() == 200
     expect due("ann", "v2") == 3000
+  })
+}
+
+test "whatever fails, a correction reaches all of the repairs or none, even one that it races" {
+  set_time_limit(120s)
+  with_moon_history(() => {
+    (corrected, added) = simulate(() => {
+      tasks.all(() => correct("v2", "2025-03-10"), () => repair("v2.2", "v2.3", "2027-01-01"))
+    })
+
+    was_saved = anonymous().get("/releases/v2").text_at("released_on") == "2025-03-10"
+    if corrected.end is :status(200) { expect was_saved }
+    if added.end is not :status(201) { _ = repair("v2.2", "v2.3", "2027-01-01") }
+    for id in v2_and_repairs + ["v2.3"] { expect (due("ann", id) is none) == was_saved }
+  })
+}
+
+test "of two corrections at once that would put a repair too early, just one is made" {
+  with_moon_history(() => {
+    (release, repaired) =
+      tasks.all(() => correct("v2", "2026-05-01"), () => correct("v2.1", "2026-04-01"))
+    expect [release.status(), repaired.status()].sorted() == [200, 409]
   })
 }

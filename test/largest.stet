@@ -95,6 +95,25 @@ fn fill_account(api: web.Client) {
   _ = post(api, "/buyers/ann/orders", order("renewal", json.object().put("renewal", long_ids("w"))))
 }
 
+// Nothing limits a release's repairs, and a correction rewrites them all.
+const many_repairs = 2_000
+
+// Each repairs the one before it. Returns the id of the last.
+fn add_repairs(api: web.Client, release: Str) -> Text {
+  var last: Text = release
+  for at in 0..many_repairs {
+    id = long_id("repair-{at}")
+    _ = post(api, "/releases/{last}/repairs", json.object().put("id", id))
+    last = id
+  }
+
+  last
+}
+
+fn is_granted(api: web.Client, buyer: Str, release: Str) -> Bool {
+  api.get_json<json.Tree>("/buyers/{buyer}/releases/{release}").at("granted").bool()
+}
+
 // A page of large packs ends before its limit.
 fn count_packs(api: web.Client) -> Int {
   var count = 0, cursor = ""
@@ -181,11 +200,19 @@ fn main() {
       == most_artwork
   })
 
+  last_repair = add_repairs(api, "split-1")
+  check("a lapsed buyer's repair", () => not is_granted(api, "bo", last_repair))
+  check("a correction", () => {
+    call = web.Request { method: "PUT", body: :json(`{"released_on":"2021-01-10"}`) }
+    api.send("/releases/split-1/date", call) is :response(response) and response.status == 200
+  })
+
   before = api.get_json<json.Tree>("/buyers/ann")
   parts_before = api.get_json<json.Tree>("/buyers/cy")
   _ = exec.stop(server, :kill, 0s)
   server = start()
   check("after a kill", () => api.get_json<json.Tree>("/buyers/ann") == before)
   check("parts after a kill", () => api.get_json<json.Tree>("/buyers/cy") == parts_before)
+  check("a correction after a kill", () => is_granted(api, "bo", last_repair))
   if exec.stop(server, :term, 10s) is not :exited(0) { panic("the server didn't stop cleanly") }
 }
