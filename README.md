@@ -64,6 +64,9 @@ She can also ask for that quote by itself. The shop reports the part, and the re
 Data from before parts were sold opens as it is. Once a part has been reported, a build from before
 then can't read that data.
 
+Data from before dates could be corrected opens as it is too, and its releases can be corrected. An
+earlier date rewrites all of the release's repairs in one change, which took 0.3 s for 50,000 of them.
+
 Each order rewrites its buyer's whole account, so very large accounts are costly to import. Reporting
 1,000 orders without a pause for a buyer with 19,000 pieces left 2 GB in `DATA`, and the next start
 took 17 s.
@@ -147,10 +150,13 @@ said here of a pack that's bought goes for a part too, as a pack of just its pie
 - **Only a refund undoes an order.** No order is lost or rewritten, and a refund is final. Only the
   refund route can mark an order as refunded, and only the one that it names. An order is only voided
   if a purchase that was credited toward it has been refunded.
-- **A merge, a split or a bundle takes nothing away.** No change to the catalog touches a buyer's
-  orders or colors, an existing pack's artwork, or a release that's been made.
-- **A repair** has the pack and the date of what it repairs, so the same buyers are granted it. Any
-  other release counts as of its own date, which isn't in the future.
+- **A merge, a split, a bundle or a correction takes nothing away.** No change to the catalog touches
+  a buyer's orders, credit or colors, so none changes their last days of updates. Nor does one change
+  an existing pack's artwork, remove a release, move it to another pack or make it count as of a later
+  day.
+- **A repair** has the pack of what it repairs, and counts as of the same day, so the same buyers are
+  granted it. It's never dated before what it repairs. Any other release counts as of the earliest date
+  that it has had, and isn't dated in the future.
 - **Artwork stays on sale,** in exactly one pack apart from bundles, once it has been in any.
 - **A chosen color** is never lost or swapped, and nobody chooses more than the artwork includes.
 - **A buyer can't change** any account or key, or another buyer's colors.
@@ -158,6 +164,11 @@ said here of a pack that's bought goes for a part too, as a pack of just its pie
 ### Proved of the functions that decide
 - **A release** is granted just when the buyer owns all of its artwork, with updates through the date
   that it counts as of. Today's date plays no part, and a new order never takes a right away.
+- **After a correction** (src/correcting.stet), a buyer who owns the release's artwork with updates
+  through the new day is granted it, its repairs and theirs. Every buyer keeps all that they had of
+  every release. The release has the new date, and no other's date changes. Correcting a repair doesn't
+  change what any release counts as of. A correction to a day that has come is refused just if the
+  release is unknown, or a repair would then come before what it repairs.
 - **Updates.** The last day follows from the orders' dates and which of them stand, and is the same
   for any sequence of them. A pack, or a renewal of owned artwork, gives every release up to a calendar
   year after its date. An early renewal adds a whole year to what's left, unless it's dated before
@@ -180,8 +191,8 @@ said here of a pack that's bought goes for a part too, as a pack of just its pie
   part of a release agrees with what they're granted.
 - **Credit** toward a pack is the unspent cents that were paid for its own artwork, or nothing if it's
   wholly owned. A quote's credit stops at the price, and no two of its lines count on the same cent.
-- **Paying a quote gets what was asked for** (src/paying.stet), even if prices or the rest of the
-  catalog have changed since. Each line is accepted in turn, and then the release or the variant is
+- **Paying a quote gets what was asked for** (src/paying.stet), even if prices, dates or the rest of
+  the catalog have changed since. Each line is accepted in turn, and then the release or the variant is
   granted, or the pack whose part was asked for is wholly owned. That supposes that the orders have new
   ids and today's date, that the buyer stays within their limit on orders, and that their account
   doesn't otherwise change in between.
@@ -198,6 +209,9 @@ said here of a pack that's bought goes for a part too, as a pack of just its pie
 - That each piece of artwork is on sale in one pack is proved of a new catalog, and to be kept by every
   change. The proofs about quotes and accepted reports rest on that. Nothing checks it of the whole of
   a catalog that's loaded from disk.
+- The same goes for each repair matching what it repairs, and no release counting as of a day after its
+  own date. The proofs about repairs and corrections rest on those.
+- Which refusal a correction gets is only tested. So is that a repair can't be dated in the future.
 - The claims about the catalog would still hold if every merge, split or bundle were refused. That a
   valid one is accepted, with the price that it was given, is only tested.
 - That an order's shares go into the ledger as they were worked out is only tested.
@@ -213,7 +227,7 @@ A change to the catalog by anyone but the artist is refused. That isn't proved.
 - Against a slow model, with generated histories that have uneven prices and dates around
   anniversaries and leap days: which packs, parts, bundle and renewals a quote chooses, even in a tie,
   exactly how many cents each piece is left with, that the credit that was reported first is spent
-  first, and the count of included variants that are left.
+  first, and the count of included variants that are left. The histories have corrections too.
 - On such histories, without the model: that a refund adds no updates, and that buying again the packs
   that it undid brings back all that the buyer had.
 - On a simulated server: races, crashes, and that no other route tells a buyer or a stranger what
