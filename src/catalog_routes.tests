@@ -145,6 +145,7 @@ test "a repair, even of a repair, counts as the first release" {
     sell_pack("night", 3000, ["moon"])
     expect publish("night", "v1", "2025-05-05").status() == 201
     expect is_refused(repair("v1", "v1.1", "2025-05-04"), 409, "repair_too_early")
+    expect is_refused(repair("v1", "v1.1", "2027-03-02"), 400, "future_date")
     expect is_refused(repair("v1", "v1", "2026-01-01"), 409, "id_taken")
     expect repair("v1", "v1.1", "2026-01-01").status() == 201
     expect repair("v1.1", "v1.2", "2027-01-01").status() == 201
@@ -278,7 +279,7 @@ test "a correction needs the artist, a known release and a day that has come" {
       expect artist().put("/releases/v3/date", wrong).status() == 400
     }
 
-    for id in ["v2", "v3", "v9"] {
+    for id in ["v2", "v2.2", "v3", "v9"] {
       expect is_refused(correct(id, "2027-03-02"), 400, "future_date")
     }
 
