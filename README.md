@@ -138,15 +138,17 @@ bundle, so such a mix may cost less than the quote.
 
 ## What's proved, and what isn't
 
-The proofs take the libraries on trust, including that stored rows read back unchanged. They get
-what an order entitles a buyer to from src/rights.stet, which calls none of the service's code. What's
-said here of a pack that's bought goes for a part too, as a pack of just its pieces.
+Here "pack" also means a part, as a pack of just its pieces. An order *stands* unless it's refunded or
+voided. A release *counts as of* the day in its `counts_as_of`, which buyers' updates have to reach.
+
+The proofs take the libraries on trust, including that stored rows read back unchanged. What an order
+entitles a buyer to is defined for them in src/rights.stet, which calls none of the service's code.
 
 ### Proved of the stored data, whichever route changes it
-- **No cent is credited twice.** Every cent that a buyer paid for a pack, and wasn't refunded, is in
-  their ledger once. It's credited toward one order at most, which was reported later and has the
-  artwork that it was paid for. Every standing order's credit is made up of such cents, and a refunded
-  or voided order holds no credit, so the cents that it took can be credited again.
+- **No cent is credited twice.** Each cent that was paid for a pack, and not refunded, is credited
+  toward one order at most. That order stands, was reported later, and has the artwork that the cent
+  was paid for. All of a standing order's credit is made up of such cents. If it's refunded or voided,
+  they can be credited again.
 - **Only a refund undoes an order.** No order is lost or rewritten, and a refund is final. Only the
   refund route can mark an order as refunded, and only the one that it names. An order is only voided
   if a purchase that was credited toward it has been refunded.
@@ -154,82 +156,88 @@ said here of a pack that's bought goes for a part too, as a pack of just its pie
   a buyer's orders, credit or colors, so none changes their last days of updates. Nor does one change
   an existing pack's artwork, remove a release, move it to another pack or make it count as of a later
   day.
-- **A repair** has the pack of what it repairs, and counts as of the same day, so the same buyers are
-  granted it. It's never dated before what it repairs. Any other release counts as of the earliest date
-  that it has had, and isn't dated in the future.
-- **Artwork stays on sale,** in exactly one pack apart from bundles, once it has been in any.
+- **A repair** goes to the same buyers as what it repairs, and is never dated before it.
+- **Any other release** counts as of the earliest date that it has had, and isn't dated in the future.
+- **Artwork stays on sale** once it has been in a pack. Bundles aside, it's on sale in exactly one.
 - **A chosen color** is never lost or swapped, and nobody chooses more than the artwork includes.
 - **A buyer can't change** any account or key, or another buyer's colors.
 
 ### Proved of the functions that decide
-- **A release** is granted just when the buyer owns all of its artwork, with updates through the date
+- **A release** is granted just when the buyer owns all of its artwork, with updates through the day
   that it counts as of. Today's date plays no part, and a new order never takes a right away.
 - **After a correction** (src/correcting.stet), a buyer who owns the release's artwork with updates
-  through the new day is granted it, its repairs and theirs. Every buyer keeps all that they had of
-  every release. The release has the new date, and no other's date changes. Correcting a repair doesn't
-  change what any release counts as of. A correction to a day that has come is refused just if the
-  release is unknown, or a repair would then come before what it repairs.
-- **Updates.** The last day follows from the orders' dates and which of them stand, and is the same
-  for any sequence of them. A pack, or a renewal of owned artwork, gives every release up to a calendar
-  year after its date. An early renewal adds a whole year to what's left, unless it's dated before
-  another pack or renewal of that artwork. Updates end: no order reaches further than a year, plus a
-  year for each other renewal since its date, and a refunded or voided pack counts as no later than
-  the last one that stands.
+  through the new day is granted it, its repairs and their repairs. Nobody loses any release. It shows
+  the new date, and no other's date changes. Correcting a repair doesn't change who is granted anything.
+- **A correction** to today or earlier is accepted, unless the release is unknown or a repair would
+  then come before what it repairs.
+- **The last day of updates** follows from the orders' dates and which of them stand, whatever sequence
+  they were reported in.
+  - A pack, or a renewal of owned artwork, gives every release up to a calendar year after its date.
+  - An early renewal adds a whole year to what's left, unless it's dated before another pack or renewal
+    of that artwork.
+  - Updates end. They never run past a year from some pack or renewal, plus a year for each other
+    renewal since then. A refunded or voided pack can still be that start, but no later than the date
+    of the last pack that stands.
 - **A variant** is granted just when the buyer owns the artwork, and has that color already or an
   included variant left. Asking uses one up only if it's granted, and is new.
-- **Anyone else gets a quote,** unless the artwork has never been in a pack. It buys or renews all
-  that's missing, at today's prices, and only from packs that are on sale. An owner who asks for a
-  variant is charged for that alone.
-- **A release's quote never costs more** than buying, after credit, the packs that its missing artwork
-  is in today. Nor does it cost more than the price by worth of what the buyer lacks in those packs,
-  each rounded up to a cent, plus renewing the missing pieces that they own.
-- **A quoted part** names just what the buyer lacks of a pack on sale, of which they own some. Its price
-  is the pack's by worth, rounded up, and never more than the pack's. Any such buyer can get that quote.
+- **A buyer who isn't granted a release or a variant gets a quote,** unless the artwork has never been
+  in a pack. It buys or renews all that's missing, at today's prices, and only from packs that are on
+  sale. An owner who asks for a variant is charged for that alone.
+- **A release's quote never costs more** than either of these, though it isn't always the cheapest way:
+  - buying, after credit, the packs that its missing artwork is in today
+  - buying just what the buyer lacks of those packs, priced as parts, and renewing the missing pieces
+    that they own
+- **A buyer who owns some of a pack on sale, and lacks some, can get a quote for its part.** A quoted
+  part names just what they lack. Its price is its share of the pack's by worth, rounded up to a cent,
+  and never more than the pack's.
 - **An order changes nothing for the pieces that it doesn't name,** such as the rest of a part's pack:
   not whether they're owned, their last day of updates or their unspent credit.
-- **What a buyer is shown** as their artwork, its last day of updates, their colors, and the missing
-  part of a release agrees with what they're granted.
+- **What a buyer is shown** agrees with what they're granted: their artwork, its last day of updates,
+  their colors, and which of a release's pieces are missing.
 - **Credit** toward a pack is the unspent cents that were paid for its own artwork, or nothing if it's
   wholly owned. A quote's credit stops at the price, and no two of its lines count on the same cent.
-- **Paying a quote gets what was asked for** (src/paying.stet), even if prices, dates or the rest of
-  the catalog have changed since. Each line is accepted in turn, and then the release or the variant is
-  granted, or the pack whose part was asked for is wholly owned. That supposes that the orders have new
-  ids and today's date, that the buyer stays within their limit on orders, and that their account
+- **Paying the quote for a release, a variant or a part gets what was asked for** (src/paying.stet),
+  even if the catalog or its prices have changed since. Each line is accepted in turn, and then the
+  release or the variant is granted, or the part's pack is wholly owned. That supposes that the orders
+  have new ids and today's date, that the buyer stays within their limits, and that their account
   doesn't otherwise change in between.
-- **A report** counts once, and is recorded as it was given. A new one is accepted if it takes no more
-  than that credit, whatever the price, is for a known pack, some of its pieces or artwork that's
-  owned, isn't in the future and is within the limits. A refund of a known order is always accepted.
-- **A payment's shares** add up to it, and go to the artwork that it added, if it added any. Each is
-  less than a cent from its exact part by worth.
+- **A report** counts once, and is recorded as it was given. Whatever today's price is, a new one is
+  accepted if it's within the buyer's credit and limits, and isn't dated in the future. It has to be for
+  a known pack, some of that pack's pieces, or a renewal or a variant of artwork that's owned.
+- **A refund** of a known order is accepted.
+- **A payment is shared** among the artwork that it added, if it added any. The shares add up to the
+  payment, and each is less than a cent from its exact share by worth.
 - **Nothing that a buyer is told about an account depends on another buyer's** orders or colors, not
   even a refusal (src/privacy.stet). That covers the seven routes that a buyer may call under /buyers.
   It says nothing of timing, and nor does any test.
 
 ### Where the proofs stop
-- That each piece of artwork is on sale in one pack is proved of a new catalog, and to be kept by every
-  change. The proofs about quotes and accepted reports rest on that. Nothing checks it of the whole of
-  a catalog that's loaded from disk.
-- The same goes for each repair matching what it repairs, and no release counting as of a day after its
-  own date. The proofs about repairs and corrections rest on those.
-- Which refusal a correction gets is only tested. So is that a repair can't be dated in the future.
-- The claims about the catalog would still hold if every merge, split or bundle were refused. That a
-  valid one is accepted, with the price that it was given, is only tested.
-- That an order's shares go into the ledger as they were worked out is only tested.
-- That a part's pieces are quoted and counted in the pack's order is only tested. So is which refusal a
-  report or a quote of a part gets.
-- That a handler passes the right caller and rows to those functions, and then saves and sends what
-  they return, is only tested. So is signing in.
+- They suppose that a saved catalog is sound: that its artwork is on sale in one pack each, and that
+  its releases and repairs follow the rules above. That's proved of a new catalog, and every change is
+  proved to keep it so. Nothing checks the whole catalog when it's loaded from disk.
+- They leave out the server's limit on a request's time. A request that they call accepted can still be
+  refused for that, as when an earlier date for a release with 300,000 repairs got 422 `over_cpu`.
+- They would still hold if every merge, split or bundle were refused. That a valid one is accepted,
+  with the price that it was given, is only tested.
+- These are only tested too:
+  - signing in, and that each route passes the right caller and data to the proved functions, and then
+    saves and sends what they return
+  - which refusal is given for a correction, a report or the quote of a part
+  - that a repair can't be dated in the future
+  - that a payment's shares are saved as they were worked out
+  - that a part's pieces are quoted and counted in the pack's order
 
 ### Checked at run time
 A change to the catalog by anyone but the artist is refused. That isn't proved.
 
 ### Only tested
-- Against a slow model, with generated histories that have uneven prices and dates around
+- Against a slow model, on generated histories with uneven prices, corrections, and dates around
   anniversaries and leap days: which packs, parts, bundle and renewals a quote chooses, even in a tie,
   exactly how many cents each piece is left with, that the credit that was reported first is spent
-  first, and the count of included variants that are left. The histories have corrections too.
+  first, and the count of included variants that are left.
 - On such histories, without the model: that a refund adds no updates, and that buying again the packs
-  that it undid brings back all that the buyer had.
+  that it undid brings back the buyer's artwork and updates. **It may not bring back their credit**
+  (question 1 in REVIEWS.md).
 - On a simulated server: races, crashes, and that no other route tells a buyer or a stranger what
   someone else has bought, returned or chosen.
 - In counted steps: that listing and quoting a full account stays within a request's CPU limit.
