@@ -7,7 +7,7 @@ import server/scenarios { anonymous }
 import server/two_worlds
 import ./scene {
   artist, buyer, bundle_packs, order_json, pack_json, publish, is_refused, order, refund, upgrade,
-  artwork_json, listing, sell_pack, shop, split_pack, with_server, part_json,
+  artwork_json, listing, sell_pack, shop, split_pack, with_server, part_json, with_mistyped_comet,
 }
 
 with scenarios
@@ -201,5 +201,47 @@ test "whatever fails, an acknowledged report is kept, and a retry counts once" {
     ann = shop().get("/buyers/ann")
     expect ann.int_at("orders.size") == 3
     expect ann.text_at("artwork.1.updates_through") == "2028-03-01"
+  })
+}
+
+// ## Queries
+
+fn is_bad_request(reply: scenarios.Reply) -> Bool { is_refused(reply, 400, "bad_request") }
+
+test "a refund with an amount in its query is refused, and isn't taken for a whole one" {
+  with_mistyped_comet(() => {
+    for query in ["amount_cents=100", "note=x"] {
+      for body in ["", `{}`] {
+        expect is_bad_request(shop().post("/buyers/ann/orders/1/refund?{query}", body))
+      }
+    }
+
+    expect shop().get("/buyers/ann").text_at("orders.0.status") == "standing"
+    expect refund("1").body == `{"voided_orders":[]}`
+  })
+}
+
+test "an upgrade with its credit in the query is refused, and isn't saved without it" {
+  with_mistyped_comet(() => {
+    report = order_json("2", `{"pack":"sky"}`, 2000).finish()
+    expect is_bad_request(shop().post("/buyers/ann/orders?credit_cents=3000", report))
+    expect shop().get("/buyers/ann").int_at("orders.size") == 1
+    expect upgrade("2", "sky", 2000, 3000).status() == 201
+  })
+}
+
+test "a query stops a release, a withdrawal or a new key, but not a GET" {
+  with_mistyped_comet(() => {
+    ann = buyer("ann")
+    releases = "/packs/moon-pack/releases"
+    expect is_bad_request(artist().post("{releases}?released_on=2025-01-01", `{"id":"m1"}`))
+    expect anonymous().get(releases).int_at("releases.size") == 0
+
+    expect is_bad_request(artist().delete("/bundles/sky?x=1"))
+    expect anonymous().get("/packs/sky").json_at("is_on_sale") == "true"
+
+    expect is_bad_request(shop().post("/buyers/ann/key?x=1", ""))
+    expect ann.get("/buyers/ann?x=1").status() == 200
+    expect anonymous().get("/packs?limit=1").int_at("packs.size") == 1
   })
 }

@@ -180,6 +180,25 @@ pub fn with_grown_pack(scene: fn()) {
   })
 }
 
+// moon, sun and star are each worth $30, and comet's worth was mistyped as 30 cents. Each has a
+// pack of its own for $30. sky bundles moon with sun, and duo moon with comet, for $50 each. c1 is
+// a release of comet, and Ann's order 1 is moon-pack.
+pub fn with_mistyped_comet(scene: fn()) {
+  with_server(() => {
+    for id in ["moon", "sun", "star", "comet"] {
+      body = artwork_json(id, if id == "comet" { 30 } else { 3000 }, included: 0)
+      expect artist().post("/artwork", body).status() == 201
+      expect artist().post("/packs", pack_json("{id}-pack", 3000, [id])).status() == 201
+    }
+
+    expect bundle_packs("sky", 5000, ["moon-pack", "sun-pack"]).status() == 201
+    expect bundle_packs("duo", 5000, ["moon-pack", "comet-pack"]).status() == 201
+    expect publish("comet-pack", "c1", "2026-12-01").status() == 201
+    expect order("1", `{"pack":"moon-pack"}`, 3000).status() == 201
+    scene()
+  })
+}
+
 pub fn part_json(pack: Str, artwork: List<Text>) -> Text {
   json.object().object("part", json.object().put("pack", pack).put("artwork", artwork)).finish()
 }
