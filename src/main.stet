@@ -29,6 +29,11 @@ claim never uses private_rows.read_as except [
 // Only the route that reports a refund can undo an order.
 claim never uses account.Account.refund except [shop_routes.report_refund]
 
+// A route that can change anything never runs for a request with a query. A bare ? isn't one.
+claim before http.Arrived<Text>.run(arrived, _, route) {
+  not route.writes or not arrived.request().target().trim_suffix("?").contains("?")
+}
+
 fn add_routes(edit router: http.Router<Text>) {
   catalog_routes.add_routes(edit router)
   shop_routes.add_routes(edit router)

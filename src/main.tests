@@ -3,7 +3,7 @@ import json
 import tasks
 import server/access_test { Customer }
 import server/request_search
-import server/scenarios { anonymous }
+import server/scenarios { anonymous, served_routes, stored_rows }
 import server/two_worlds
 import ./scene {
   artist, buyer, bundle_packs, order_json, pack_json, publish, is_refused, order, refund, upgrade,
@@ -147,38 +147,37 @@ test "neither the shop nor a buyer can change the catalog" {
   })
 }
 
-test "no POST or PUT acts on a body that has a field that it doesn't know" {
-  with_catalog(() => {
-    parts = [pack_json("evening", 1, ["dusk"]), pack_json("midnight", 1, ["moon"])]
-    calls: List<(Text, Text)> = [
-      ("/artwork", artwork_json("rain")),
-      ("/artwork/rain/prices", `{"renewal_cents":1,"variant_cents":1}`),
-      ("/packs", pack_json("storm", 1, ["rain"])),
-      ("/packs/storm/price", `{"price_cents":2}`),
-      ("/packs/storm/releases", `{"id":"storm-1"}`),
-      ("/releases/storm-1/repairs", `{"id":"storm-1.1"}`),
-      ("/releases/storm-1/date", `{"released_on":"2027-01-01"}`),
-      ("/bundles", listing("both", 1).put("packs", ["day", "storm"]).finish()),
-      ("/merges", listing("weather", 1).put("packs", ["day", "storm"]).finish()),
-      ("/splits", json.object().put("pack", "night").raw_list("into", parts).finish()),
-      ("/buyers/ann/orders", order_json("o1", `{"pack":"all"}`, 1).finish()),
-      ("/buyers/ann/variants", `{"artwork":"moon","color":"#ff0000"}`),
-      ("/buyers/ann/key", `{}`),
-      ("/buyers/ann/orders/o1/refund", `{}`),
-    ]
-
-    for (path, body) in calls {
-      with_extra = if body == `{}` { `{"extra":1}` } else { `{"extra":1,` + body[1..] }
-      expect (path, send(path, with_extra)) == (path, 400)
-      expect 200 <= send(path, body) < 300
-    }
-  })
+// A method, a path and a body for each route but a GET. After `with_catalog`, each works in turn.
+fn every_change() -> List<(Text, Text, Text)> {
+  parts = [pack_json("evening", 1, ["dusk"]), pack_json("midnight", 1, ["moon"])]
+  [
+    ("POST", "/artwork", artwork_json("rain")),
+    ("PUT", "/artwork/rain/prices", `{"renewal_cents":1,"variant_cents":1}`),
+    ("POST", "/packs", pack_json("storm", 1, ["rain"])),
+    ("PUT", "/packs/storm/price", `{"price_cents":2}`),
+    ("POST", "/packs/storm/releases", `{"id":"storm-1"}`),
+    ("POST", "/releases/storm-1/repairs", `{"id":"storm-1.1"}`),
+    ("PUT", "/releases/storm-1/date", `{"released_on":"2027-01-01"}`),
+    ("POST", "/bundles", listing("both", 1).put("packs", ["day", "storm"]).finish()),
+    ("DELETE", "/bundles/both", ""),
+    ("POST", "/merges", listing("weather", 1).put("packs", ["day", "storm"]).finish()),
+    ("POST", "/splits", json.object().put("pack", "night").raw_list("into", parts).finish()),
+    ("POST", "/buyers/ann/orders", order_json("o1", `{"pack":"all"}`, 1).finish()),
+    ("POST", "/buyers/ann/variants", `{"artwork":"moon","color":"#ff0000"}`),
+    ("POST", "/buyers/ann/key", `{}`),
+    ("POST", "/buyers/ann/orders/o1/refund", `{}`),
+  ]
 }
 
-fn send(path: Str, body: Str) -> Int {
-  is_put = path.contains("/price") or path.ends_with("/date")
-  reply = if is_put { artist().put(path, body) } else { artist().post(path, body) }
-  reply.status()
+test "no POST or PUT acts on a body that has a field that it doesn't know" {
+  with_catalog(() => {
+    for (method, path, body) in every_change() {
+      if method == "DELETE" { continue }
+      with_extra = if body == `{}` { `{"extra":1}` } else { `{"extra":1,` + body[1..] }
+      expect (path, artist().call(method, path, with_extra).status()) == (path, 400)
+      expect 200 <= artist().call(method, path, body).status() < 300
+    }
+  })
 }
 
 // This runs many times, with a crash, a power loss or a disk's fault at each write and sync in
@@ -243,5 +242,29 @@ test "a query stops a release, a withdrawal or a new key, but not a GET" {
     expect is_bad_request(shop().post("/buyers/ann/key?x=1", ""))
     expect ann.get("/buyers/ann?x=1").status() == 200
     expect anonymous().get("/packs?limit=1").int_at("packs.size") == 1
+  })
+}
+
+// These also make queries that name nothing, or can't be decoded.
+const query_pieces: List<Text> = ["x", "limit", "1", "=", "&", "?", ";", "+", "/", "%20", "%"]
+
+type QueryPiece = Int where 0 <= it < query_pieces.size
+
+test "no route but a GET acts on any query, and a bare ? is none" (
+  first: QueryPiece,
+  rest: [QueryPiece?; 3],
+) {
+  set_time_limit(120s)
+  query =
+    query_pieces[first] + rest.map(piece => piece.map(at => query_pieces[at]) else "").join("")
+  with_catalog(() => {
+    expect every_change().size == served_routes().count(((method, _)) => method != "GET")
+    for (method, path, body) in every_change() {
+      saved = stored_rows()
+      expect (path, is_bad_request(artist().call(method, "{path}?{query}", body))) == (path, true)
+      expect stored_rows() == saved
+      expect 200 <= artist().call(method, "{path}?", body).status() < 300
+      expect stored_rows() != saved
+    }
   })
 }
