@@ -35,6 +35,7 @@
 14. Once a release's date is corrected, if I own its artwork with updates through that day, it's mine,
     and so are its repairs.
 15. A correction changes none of my orders, my credit or my last days of updates.
+16. A POST, PUT or DELETE with a query changes nothing.
 
 ## Other rules
 **Parts**
@@ -106,7 +107,7 @@
 - An order's id only has to be unique for its buyer.
 
 **Refunds**
-- A refund is of a whole order, and one that names an amount is refused.
+- A refund is of a whole order, and one that names an amount is refused, in its body or its query.
 - A refund voids any upgrade that its order was credited toward. What the buyer paid for that upgrade
   stays theirs as credit.
 - It takes away what only the refunded order, or an upgrade that it voids, gave.

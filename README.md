@@ -76,6 +76,9 @@ took 17 s.
 Bodies are JSON, amounts are whole cents, and dates are in UTC. A field marked `?` may be left out,
 and a date is then today. A refusal is `{"error":CODE,"message":…}`.
 
+**Only a GET takes a query.** A POST, PUT or DELETE that has one gets 400 `bad_request`, whoever sent
+it, and changes nothing. A bare `?` counts as no query.
+
 | Anyone | |
 |-|-|
 | `GET /packs`, `/packs/:id/releases` | A page, with `?limit=`. Pass its `next` as `?from=` |
@@ -211,6 +214,9 @@ entitles a buyer to is defined for them in src/rights.stet, which calls none of 
   even a refusal (src/privacy.stet). That covers the seven routes that a buyer may call under /buyers.
   It says nothing of timing, and nor does any test.
 
+### Proved of the server
+- **A route that can change anything never runs for a request with a query.**
+
 ### Where the proofs stop
 - They suppose that a saved catalog is sound: that its artwork is on sale in one pack each, and that
   its releases and repairs follow the rules above. That's proved of a new catalog, and every change is
@@ -222,7 +228,8 @@ entitles a buyer to is defined for them in src/rights.stet, which calls none of 
 - These are only tested too:
   - signing in, and that each route passes the right caller and data to the proved functions, and then
     saves and sends what they return
-  - which refusal is given for a correction, a report or the quote of a part
+  - which refusal is given for a query, a correction, a report or the quote of a part
+  - that a bare `?` is accepted
   - that a repair can't be dated in the future
   - that a payment's shares are saved as they were worked out
   - that a part's pieces are quoted and counted in the pack's order

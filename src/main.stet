@@ -15,6 +15,7 @@ import ./catalog_routes
 import ./correcting
 import ./paying
 import ./privacy
+import ./queries
 import ./shop_routes
 import ./state { database }
 
@@ -60,6 +61,7 @@ fn main() {
         http.coded_errors,
         add_routes,
         store: database.upkeep(),
+        order: queries.RefuseOnWrites {},
       )
     })
   }
