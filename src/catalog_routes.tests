@@ -2,7 +2,8 @@ import tasks
 import server/scenarios { anonymous, kill, start }
 import ./scene {
   artist, artwork_json, buyer, correct, order_json, refund, shop, bundle_packs, is_refused,
-  merge_packs, split_pack, pack_json, publish, repair, sell_pack, with_server,
+  merge_packs, split_pack, pack_json, publish, repair, sell_pack, with_server, with_mistyped_comet,
+  order, part_json, is_granted,
 }
 
 with scenarios
@@ -331,5 +332,80 @@ test "of two corrections at once that would put a repair too early, just one is 
     (release, repaired) =
       tasks.all(() => correct("v2", "2026-05-01"), () => correct("v2.1", "2026-04-01"))
     expect [release.status(), repaired.status()].sorted() == [200, 409]
+  })
+}
+
+// ## Correcting a worth
+
+const right_worth = `{"renewal_cents":500,"variant_cents":200,"worth_cents":3000}`
+
+fn correct_comet() {
+  expect artist().put("/artwork/comet/prices", right_worth).status() == 204
+}
+
+fn price_of_sky(name: Str) -> Int {
+  shop().get("/buyers/{name}/packs/sky/price").int_at("due_cents")
+}
+
+test "a corrected worth prices parts from then on, and an earlier quote can still be paid" {
+  with_mistyped_comet(() => {
+    expect shop().get("/buyers/ann/packs/duo/part").int_at("due_cents") == 50
+    correct_comet()
+
+    for restarts in [false, true] {
+      if restarts {
+        kill()
+        start([])
+      }
+
+      expect anonymous().get("/artwork/comet").int_at("worth_cents") == 3000
+      expect shop().get("/buyers/ann/packs/duo/part").int_at("due_cents") == 2500
+      expect shop().get("/buyers/ann/releases/c1").json_at("quote.lines")
+        == `[{"item":{"pack":"duo"},"price_cents":5000,"credit_cents":3000,"due_cents":2000}]`
+    }
+
+    expect order("2", part_json("duo", ["comet"]), 50).status() == 201
+    expect is_granted(shop(), "c1")
+  })
+}
+
+test "a corrected worth shares the payments that are reported after it, whatever their dates" {
+  with_mistyped_comet(() => {
+    report = order_json("1", `{"pack":"duo"}`, 3030).finish()
+    expect shop().post("/buyers/bo/orders", report).status() == 201
+    expect price_of_sky("bo") == 2000
+    account = shop().get("/buyers/bo").body
+
+    correct_comet()
+    expect shop().post("/buyers/bo/orders", report).status() == 200
+    expect price_of_sky("bo") == 2000
+    expect shop().get("/buyers/bo").body == account
+
+    backdated = order_json("1", `{"pack":"duo"}`, 3030).put("purchased_on", "2025-01-01").finish()
+    expect shop().post("/buyers/cy/orders", backdated).status() == 201
+    expect price_of_sky("cy") == 3485
+  })
+}
+
+test "a worth needs the artist, both prices and its usual limits, and stays if it's left out" {
+  with_mistyped_comet(() => {
+    path = "/artwork/comet/prices"
+    for wrong in [
+      `{"renewal_cents":600,"variant_cents":200,"worth_cents":0}`,
+      `{"renewal_cents":600,"variant_cents":200,"worth_cents":100000001}`,
+      `{"renewal_cents":600,"variant_cents":200,"worth_cents":null}`,
+      `{"renewal_cents":600,"worth_cents":3000}`,
+      `{"variant_cents":200,"worth_cents":3000}`,
+      `{"worth_cents":3000}`,
+    ] {
+      expect artist().put(path, wrong).status() == 400
+    }
+
+    expect shop().put(path, right_worth).status() == 403
+    expect is_refused(artist().put("/artwork/fog/prices", right_worth), 404, "no_such_artwork")
+    expect anonymous().get("/artwork/comet").body == artwork_json("comet", 30, included: 0)
+
+    expect artist().put(path, `{"renewal_cents":600,"variant_cents":200}`).status() == 204
+    expect anonymous().get("/artwork/comet").body == artwork_json("comet", 30, 600, included: 0)
   })
 }
