@@ -409,3 +409,36 @@ test "a worth needs the artist, both prices and its usual limits, and stays if i
     expect anonymous().get("/artwork/comet").body == artwork_json("comet", 30, 600, included: 0)
   })
 }
+
+// Returns a body that sets each amount of money in this one.
+fn amounts_in(body: Str) -> Text {
+  var amounts = json.object()
+  for field in json.parse(body).root().entries() {
+    if field.name.ends_with("_cents") { amounts = amounts.put(field.name, field.value.int()) }
+  }
+
+  amounts.finish()
+}
+
+// This finds the amounts by their names, so it covers any that artwork or a pack gains later.
+test "whatever amounts were typed for artwork and its pack, they can be put right" (
+  typed: Artwork,
+  meant: Artwork,
+  typed_price: Price,
+  meant_price: Price,
+) {
+  set_time_limit(120s)
+  with_server(() => {
+    for (id, artwork, price) in [("typed", typed, typed_price), ("meant", meant, meant_price)] {
+      body = json.encode(NamedArtwork { id: Id(id), artwork: Flat(artwork) })
+      expect artist().post("/artwork", body).status() == 201
+      expect artist().post("/packs", pack_json(id, price, [id])).status() == 201
+    }
+
+    for (kind, route) in [("artwork", "prices"), ("packs", "price")] {
+      right = amounts_in(anonymous().get("/{kind}/meant").body)
+      expect artist().put("/{kind}/typed/{route}", right).status() == 204
+      expect amounts_in(anonymous().get("/{kind}/typed").body) == right
+    }
+  })
+}
