@@ -36,6 +36,7 @@
     and so are its repairs.
 15. A correction changes none of my orders, my credit or my last days of updates.
 16. A POST, PUT or DELETE with a query changes nothing.
+17. Correcting a worth changes none of my orders, my rights or my unspent credit.
 
 ## Other rules
 **Parts**
@@ -80,6 +81,9 @@
 - Credit is what was really paid for packs, and never expires. Renewals and variants earn none.
 - A payment is shared by `worth_cents` among the artwork that it added, or among all of the pack's if
   it added none. A share is only credited toward a pack that has its artwork.
+- A corrected worth prices parts from then on, and shares the payments that are reported from then on,
+  whatever their dates. Payments that were already reported keep their shares. A `worth_cents` of
+  `null` is refused, and isn't taken for one that was left out.
 - Credit is taken first from the payment that was reported first. Within one payment, it's taken in the
   order of the artwork in the pack that was paid for.
 - Credit doesn't pass through a second upgrade. Someone who pays $30 for a pack, and then $20 plus that

@@ -93,11 +93,15 @@ it, and changes nothing. A bare `?` counts as no query.
 | `POST /splits` | `pack`, and `into`, which lists bodies like those of `POST /packs` |
 | `DELETE /bundles/:id` | None. It takes the bundle off sale |
 | `PUT /packs/:id/price` | `price_cents` |
-| `PUT /artwork/:id/prices` | `renewal_cents`, `variant_cents` |
+| `PUT /artwork/:id/prices` | `renewal_cents`, `variant_cents`, `worth_cents?` |
 | `POST /packs/:id/releases`, `/releases/:id/repairs` | `id`, `released_on?` |
 | `PUT /releases/:id/date` | `released_on`. It corrects the date, and answers with the release |
 
-A correction gets 409 `repair_too_early` if it would put a repair before what it repairs. **A later date
+A new `worth_cents` has the same limits as for new artwork, and the worth stays if it's left out. It
+prices parts from then on, and shares the payments that are reported from then on, whatever their
+dates. Payments that were already reported keep their shares, and an earlier quote can still be paid.
+
+A date's correction gets 409 `repair_too_early` if it would put a repair before what it repairs. **A later date
 takes a release from nobody.** Buyers are granted it by its `counts_as_of`, which is the earliest date
 that it has had, or for a repair that of the release that it repairs. So a date that's too early gives
 the release away for good.

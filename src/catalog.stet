@@ -194,10 +194,23 @@ pub fn Catalog.add_artwork(edit self, id: Id, take artwork: Artwork) {
   @artwork.insert(id, artwork)
 }
 
-pub fn Catalog.reprice_artwork(edit self, id: Str, renewal_cents: Price, variant_cents: Price) {
+// The worth stays as it is if none is given.
+pub fn Catalog.reprice_artwork(
+  edit self,
+  id: Str,
+  renewal_cents: Price,
+  variant_cents: Price,
+  worth_cents: Worth?,
+) {
   claim if succeeds and (old self).is_valid() { @is_valid() }
 
-  @artwork.put(id, Artwork { ..@find_artwork(id), renewal_cents, variant_cents })
+  was = @find_artwork(id)
+  @artwork.put(id, Artwork {
+    ..was,
+    renewal_cents,
+    variant_cents,
+    worth_cents: worth_cents else was.worth_cents,
+  })
 }
 
 pub fn Catalog.add_pack(edit self, listing: Listing, artwork: ArtworkIds) {

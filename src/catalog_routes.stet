@@ -5,7 +5,7 @@ import time { Date }
 import server/http { Anyone, Created, Reply, Request, Response }
 import server/verbs { Verbs }
 import ./access { Artist }
-import ./catalog { Artwork, ArtworkIds, Catalog, Listing, Pack, PackIds, Parts, Release }
+import ./catalog { Artwork, ArtworkIds, Catalog, Listing, Pack, PackIds, Parts, Release, Worth }
 import ./state { database }
 import ./values { Price, Id, date_or_today }
 
@@ -45,11 +45,16 @@ fn show_artwork(_: Anyone, id: Id) -> NamedArtwork {
   NamedArtwork { id, artwork: Flat(database.state().catalog.find_artwork(id)) }
 }
 
-data ArtworkPrices is Json { renewal_cents: Price, variant_cents: Price }
+data ArtworkPrices { renewal_cents: Price, variant_cents: Price, worth_cents: Worth? }
+
+// A null worth is refused, as it is for new artwork, so that it can't pass for a correction.
+ArtworkPrices is Json { null_is_none = false }
 
 fn reprice_artwork(artist: Artist, request: Request, id: Id, prices: ArtworkPrices) -> Response {
   database.write(request, artist.caller, (state, _) => {
-    state.catalog.reprice_artwork(id, prices.renewal_cents, prices.variant_cents)
+    state.catalog.reprice_artwork(
+      id, prices.renewal_cents, prices.variant_cents, prices.worth_cents,
+    )
     http.empty(204)
   })
 }

@@ -442,3 +442,24 @@ test "whatever amounts were typed for artwork and its pack, they can be put righ
     }
   })
 }
+
+test "whatever fails, a payment that races a correction is shared by one worth or the other" {
+  set_time_limit(120s)
+  with_mistyped_comet(() => {
+    report = order_json("1", `{"pack":"duo"}`, 3030).finish()
+    (corrected, reported) = simulate(() => {
+      tasks.all(
+        () => artist().put("/artwork/comet/prices", right_worth),
+        () => shop().post("/buyers/bo/orders", report),
+      )
+    })
+
+    worth = anonymous().get("/artwork/comet").int_at("worth_cents")
+    if corrected.end is :status(204) { expect worth == 3000 }
+    if reported.end is not :status(201) { _ = shop().post("/buyers/bo/orders", report) }
+    price = price_of_sky("bo")
+    expect price == 2000 or (price == 3485 and worth == 3000)
+    correct_comet()
+    expect price_of_sky("bo") == price
+  })
+}

@@ -7,7 +7,9 @@ import time { Date }
 import ./account { Item, Order, PackPart }
 import ./catalog { Artwork, ArtworkIds, Listing, PackIds, Part, Parts }
 import ./checkout { Report }
-import ./model { Bought, Buyer, Day, History, Offer, Plan, Published, Purchase, SmallFee, Terms }
+import ./model {
+  Bought, Buyer, Day, History, Offer, Plan, Published, Purchase, SmallFee, SmallWorth, Terms,
+}
 
 // Chooses among whatever there is by then.
 type Pick = Int where 0 <= it < 12
@@ -33,7 +35,7 @@ type Step =
   | bundle(Pick, Pick, SmallPrice)
   | withdraw(Pick)
   | reprice_pack(Pick, SmallPrice)
-  | reprice_artwork(Pick, SmallFee, SmallFee)
+  | reprice_artwork(Pick, SmallFee, SmallFee, SmallWorth?)
   | buy(Pick, SmallPrice)
   | buy_with_less_credit(Pick, SmallPrice, Pick)
   | buy_part(Pick, [Pick; 3], SmallPrice, Pick)
@@ -263,10 +265,11 @@ fn World.play(edit self, step: Step) {
       @catalog.reprice_pack(pack, price)
       @on_sale[pack].price = price
     }
-    :reprice_artwork(pick, renewal, variant) => {
+    :reprice_artwork(pick, renewal, variant, worth) => {
       id = pieces[pick % pieces.size]
-      @catalog.reprice_artwork(id, renewal, variant)
+      @catalog.reprice_artwork(id, renewal, variant, worth)
       @buyer.terms[id] = Terms { ..@buyer.terms[id], renewal, variant }
+      if worth is some(corrected) { @buyer.terms[id].worth = corrected }
     }
     :buy(pick, paid) => {
       pack = @pack(pick)
@@ -495,17 +498,18 @@ test "in any sequence, the same orders give the same last days, and none makes o
 }
 
 // This is about harm, and doesn't rely on the model.
-test "no change of prices gets a quoted order refused" (
+test "no change of prices or worths gets a quoted order refused" (
   terms: [Terms; 5],
   steps: [(When, Step); 10],
   price: SmallPrice,
   fee: SmallFee,
+  worths: [SmallWorth?; 5],
 ) {
   set_time_limit(120s)
   quoted = world_after(terms, steps)
   var repriced = copy quoted.catalog
   for id, _ in quoted.on_sale { repriced.reprice_pack(id, price) }
-  for id in pieces { repriced.reprice_artwork(id, fee, fee) }
+  for at, id in pieces { repriced.reprice_artwork(id, fee, fee, worths[at]) }
 
   for release in quoted.published() {
     quote = for_release(quoted.catalog, quoted.account, release).quote else continue
