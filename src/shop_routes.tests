@@ -3,7 +3,7 @@ import server/scenarios { anonymous, day, move_clock }
 import ./scene {
   artwork_json, order_on, is_refused, merge_packs, order, pack_json, sell_pack, sell_sky, refund,
   shop, split_pack, upgrade, artist, bundle_packs, with_server, is_granted, upgrade_on,
-  with_lapsed_moon, reprice, with_grown_pack, buy_pack, buy_part, owned,
+  with_lapsed_moon, reprice, with_grown_pack, buy_pack, buy_part, owned, with_mistyped_comet,
 }
 
 with scenarios
@@ -327,6 +327,47 @@ test "a refund that names an amount is refused, and isn't taken for a whole one"
 
     expect shop().post(path, "\{}").status() == 200
     expect owned_count() == 0
+  })
+}
+
+// ## Idle orders
+
+const navy_moon = `{"artwork":"moon","color":"#112233"}`
+
+test "a refund lists the renewals and variants that are idle then, and they still stand" {
+  with_mistyped_comet(() => {
+    expect order("2", `{"renewal":["moon"]}`, 500).status() == 201
+    expect order("3", `{"variant":` + navy_moon + `}`, 200).status() == 201
+    expect refund("1").body == `{"voided_orders":[],"idle_orders":["2","3"]}`
+    expect refund("2").body == `{"voided_orders":[],"idle_orders":["3"]}`
+    expect shop().get("/buyers/ann").text_at("orders.2.status") == "standing"
+
+    expect order("4", `{"pack":"moon-pack"}`, 3000).status() == 201
+    expect shop().post("/buyers/ann/variants", navy_moon).json_at("granted") == "true"
+    expect refund("1").body == `{"voided_orders":[],"idle_orders":[]}`
+  })
+}
+
+test "a voided upgrade leaves orders idle too, but not a renewal of any piece that's owned" {
+  with_mistyped_comet(() => {
+    expect upgrade("2", "sky", 2000, 3000).status() == 201
+    expect order("3", `{"pack":"star-pack"}`, 3000).status() == 201
+    expect order("4", `{"renewal":["sun"]}`, 500).status() == 201
+    expect order("5", `{"renewal":["moon","star"]}`, 1000).status() == 201
+    expect refund("1").body == `{"voided_orders":["2"],"idle_orders":["4"]}`
+    expect refund("3").body == `{"voided_orders":["2"],"idle_orders":["4","5"]}`
+  })
+}
+
+test "a refund that's repeated with its idempotency key doesn't list what has stopped being idle" {
+  with_mistyped_comet(() => {
+    keyed = shop().with_header("idempotency-key", "refund-1")
+    expect order("2", `{"renewal":["moon"]}`, 500).status() == 201
+    expect keyed.post("/buyers/ann/orders/1/refund", "").json_at("idle_orders") == `["2"]`
+    expect order("3", `{"pack":"moon-pack"}`, 3000).status() == 201
+    expect keyed.post("/buyers/ann/orders/1/refund", "").json_at("idle_orders") == `[]`
+
+    expect is_refused(keyed.post("/buyers/ann/orders/2/refund", ""), 409, "key_reused")
   })
 }
 
