@@ -8,6 +8,7 @@ import server/verbs { Verbs }
 import ./access
 import ./account { Account }
 import ./checkout { Report }
+import ./rights { has_bought }
 import ./state { BuyerKey, database }
 import ./values { Id }
 
@@ -32,6 +33,20 @@ fn report_order(shop: Staff<Text>, request: Request, buyer: Id, report: Report) 
 // can offer to refund them too. That voids any upgrade that they've been credited toward since.
 data RefundAnswer is Json { voided_orders: List<Id> }
 
+spec fn RefundAnswer.names(self, id: Id) -> Bool { @voided_orders.has(id) }
+
+fn refund_answer(account: Account) -> RefundAnswer {
+  // The shop hears of every order that it hasn't refunded, and that gives the buyer nothing.
+  claim every order in account.orders {
+    order.status is :refunded
+      or result.names(order.id)
+      or (order.status is :standing and any id in order.artwork { has_bought(account.orders, id) })
+  }
+
+  voided_orders = account.orders.filter(order => order.status is :voided).map(order => order.id)
+  RefundAnswer { voided_orders }
+}
+
 fn report_refund(
   shop: Staff<Text>,
   request: Request,
@@ -49,8 +64,7 @@ fn report_refund(
     var account = viewer.account(state)
     account.refund(id)
     viewer.save(edit state, account)
-    voided_orders = account.orders.filter(order => order.status is :voided).map(order => order.id)
-    http.json_of(200, RefundAnswer { voided_orders })
+    http.json_of(200, refund_answer(account))
   })
 }
 
