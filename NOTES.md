@@ -37,6 +37,8 @@
 15. A correction changes none of my orders, my credit or my last days of updates.
 16. A POST, PUT or DELETE with a query changes nothing.
 17. Correcting a worth changes none of my orders, my rights or my unspent credit.
+18. Refunding an order that's listed as idle takes away no artwork, release, color or credit that I
+    have now.
 
 ## Other rules
 **Parts**
@@ -115,6 +117,8 @@
 - A refund voids any upgrade that its order was credited toward. What the buyer paid for that upgrade
   stays theirs as credit.
 - It takes away what only the refunded order, or an upgrade that it voids, gave.
+- An order is idle if it's a standing renewal or variant, and the buyer owns none of its pieces. A
+  refund lists all that are idle when it answers, even if it repeats an `Idempotency-Key`.
 - An upgrade that's refunded or voided gives back the credit that it took from purchases that weren't
   refunded. Those cents can then go toward one other upgrade.
 - A refund moves no credit between pieces. Someone who owns X, pays in full for a bundle of X and Y,

@@ -109,7 +109,7 @@ the release away for good.
 | The shop or the artist | |
 |-|-|
 | `POST /buyers/:buyer/orders` | Reports `id`, `item`, `paid_cents`, `credit_cents?` and `purchased_on?`. A repeat gets 200, and counts once |
-| `POST /buyers/:buyer/orders/:id/refund` | Reports a refund. It answers with all of the buyer's `voided_orders` |
+| `POST /buyers/:buyer/orders/:id/refund` | Reports a refund. It answers with all of the buyer's `voided_orders` and `idle_orders` |
 | `POST /buyers/:buyer/key` | Issues the buyer's bearer token, in place of any earlier one |
 
 Those last two take an empty body or `{}`, and refuse any other, such as an amount to refund.
@@ -128,6 +128,10 @@ once the order has been reported, or the order will stand.
 
 What was paid for a voided order may since have been credited toward another upgrade. It's still
 listed in `voided_orders`, and refunding it then voids that upgrade too.
+
+`idle_orders` has the ids of the buyer's standing renewals and variants of which they now own no piece,
+in the sequence reported, so that the shop can offer to refund those too. They still stand, and count
+again if the artwork is bought again. A repeat of the refund lists those that are idle at that time.
 
 | That buyer, the shop or the artist | |
 |-|-|

@@ -8,7 +8,7 @@ import ./catalog { ArtworkIds }
 import ./ledger { Ledger, Share, are_apart, credited_toward, free_for }
 import ./rights {
   anniversary, day_of, entitles, has_bought, has_bought_color, keeps_rights, last_bought,
-  paid_through, furthest_reach, is_latest, are_by_date, extended, counts_as_pack,
+  paid_through, furthest_reach, is_latest, are_by_date, extended, counts_as_pack, is_idle,
 }
 import ./values { Cents, Color, Id }
 
@@ -278,6 +278,19 @@ pub fn Account.owned_artwork(self) -> Set<Id> {
   }
 
   owned
+}
+
+pub fn Account.idle_orders(self) -> List<Id> {
+  claim result == @orders.filter(order => is_idle(order, @orders)).map(order => order.id)
+
+  owned = @owned_artwork()
+  idle = @orders.filter(order => order.is_idle_given(owned))
+  proof filter_same(@orders, order => order.is_idle_given(owned), order => is_idle(order, @orders))
+  idle.map(order => order.id)
+}
+
+fn Order.is_idle_given(self, owned: Set<Id>) -> Bool {
+  @status is :standing and not @item.gives_artwork() and not owned.has_any(@artwork)
 }
 
 pub fn Account.bought_colors(self, artwork: Str) -> List<Color> {

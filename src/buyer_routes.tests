@@ -124,7 +124,7 @@ test "after a refund of the rest of its pack, a part stands and the rest is quot
   with_grown_pack(() => {
     expect buy_pack("o1", "p3", 3000).status() == 201
     expect buy_part("o2", "p5", ["d", "e"], 2000).status() == 201
-    expect refund("o1").body == `{"voided_orders":[]}`
+    expect refund("o1").body == `{"voided_orders":[],"idle_orders":[]}`
     expect owned() == "d e"
     expect part_quote("p5").json_at("lines.0")
       == line_json(part_json("p5", ["a", "b", "c"]), 3000, 0, 3000)
@@ -135,7 +135,7 @@ test "a part's quote has the credit of its own pieces, up to its price" {
   with_grown_pack(() => {
     expect buy_pack("o1", "p4", 4000).status() == 201
     expect buy_pack("o2", "p5", 600, 4000).status() == 201
-    expect refund("o1").body == `{"voided_orders":["o2"]}`
+    expect refund("o1").body == `{"voided_orders":["o2"],"idle_orders":[]}`
     expect buy_pack("o3", "p3", 3000).status() == 201
 
     rest = part_json("p5", ["d", "e"])

@@ -216,7 +216,7 @@ test "a refund with an amount in its query is refused, and isn't taken for a who
     }
 
     expect shop().get("/buyers/ann").text_at("orders.0.status") == "standing"
-    expect refund("1").body == `{"voided_orders":[]}`
+    expect refund("1").body == `{"voided_orders":[],"idle_orders":[]}`
   })
 }
 

@@ -213,6 +213,15 @@ pub fn Buyer.refund(edit self, number: Int) {
   }
 }
 
+// The numbers of the renewals and colors that count for some artwork, but none that's owned.
+pub fn Buyer.idle(self) -> List<Int> {
+  List.filled_by(@purchases.size, number => number).filter(number => {
+    purchase = @purchases[number]
+    counted = purchase.artwork.filter(id => purchase.counts_for(id))
+    purchase.bought is not :pack and not counted.is_empty() and not counted.any(id => @owns(id))
+  })
+}
+
 pub fn Buyer.included_left(self, artwork: Text) -> Int {
   @terms[artwork].included - @free_colors.count(((id, _)) => id == artwork)
 }

@@ -363,6 +363,7 @@ fn World.expect_agreement(self) {
     @expect_same_colors(id)
   }
 
+  expect @account.idle_orders() == @buyer.idle().map(number => @account.orders[number].id)
   on_sale = @on_sale.values()
   for release_id, release in @history.releases {
     expect day_of(@catalog.find_release(release_id).released_on) == @history.day_of(release_id)

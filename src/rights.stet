@@ -37,6 +37,13 @@ pub spec fn has_bought_color(orders: [Order], artwork: Str, color: Str) -> Bool 
   }
 }
 
+// Whether it's a standing renewal or variant, of which the buyer owns no piece.
+pub spec fn is_idle(order: Order, orders: [Order]) -> Bool {
+  order.status is :standing
+    and order.item is :renewal(_) | :variant(_)
+    and every id in order.artwork { not has_bought(orders, id) }
+}
+
 // The day of the latest standing pack that has the artwork, or 0 if there's none.
 pub spec fn last_bought(orders: [Order], artwork: Str) -> Int {
   claim result >= 0 and (result > 0) == has_bought(orders, artwork)

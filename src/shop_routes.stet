@@ -31,20 +31,20 @@ fn report_order(shop: Staff<Text>, request: Request, buyer: Id, report: Report) 
 
 // `voided_orders` are all of the buyer's that were paid for and no longer stand, so that the shop
 // can offer to refund them too. That voids any upgrade that they've been credited toward since.
-data RefundAnswer is Json { voided_orders: List<Id> }
-
-spec fn RefundAnswer.names(self, id: Id) -> Bool { @voided_orders.has(id) }
+// `idle_orders` still stand, but give nothing unless their artwork is bought again.
+data RefundAnswer is Json { voided_orders: List<Id>, idle_orders: List<Id> }
 
 fn refund_answer(account: Account) -> RefundAnswer {
   // The shop hears of every order that it hasn't refunded, and that gives the buyer nothing.
   claim every order in account.orders {
     order.status is :refunded
-      or result.names(order.id)
+      or result.voided_orders.has(order.id)
+      or result.idle_orders.has(order.id)
       or (order.status is :standing and any id in order.artwork { has_bought(account.orders, id) })
   }
 
   voided_orders = account.orders.filter(order => order.status is :voided).map(order => order.id)
-  RefundAnswer { voided_orders }
+  RefundAnswer { voided_orders, idle_orders: account.idle_orders() }
 }
 
 fn report_refund(
@@ -59,13 +59,22 @@ fn report_refund(
   claim before access.writer_for(_, owner) { owner == buyer }
 
   check_has_no_fields(body)
-  database.write(request, shop, (state, tx) => {
+  response = database.write(request, shop, (state, tx) => {
     viewer = access.writer_for(tx, buyer)
     var account = viewer.account(state)
     account.refund(id)
     viewer.save(edit state, account)
     http.json_of(200, refund_answer(account))
   })
+
+  if not response.is_repeat { return response }
+
+  // The answer that was stored under an idempotency key may list orders that are no longer idle.
+  answer = database.change(shop, (state, tx) => {
+    refund_answer(access.writer_for(tx, buyer).account(state))
+  })
+
+  http.json_of(200, answer).as_repeat()
 }
 
 // The shop passes the key on to the buyer. It replaces any that they had.

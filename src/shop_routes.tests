@@ -244,7 +244,10 @@ test "a refund ends an order's rights and its credit, even if the order is repor
     expect is_refused(refund("o1"), 404, "no_such_order")
     expect order("o1", `{"pack":"night"}`, 3000).status() == 201
     expect order("o2", `{"renewal":["moon"]}`, 500).status() == 201
-    for _ in 0..2 { expect refund("o1").body == `{"voided_orders":[]}` }
+    for _ in 0..2 {
+      expect refund("o1").body == `{"voided_orders":[],"idle_orders":["o2"]}`
+    }
+
     expect order("o1", `{"pack":"night"}`, 3000).text_at("status") == "refunded"
     expect owned_count() == 0
     expect lacks_credit(upgrade("o3", "all", 6999, 1))
@@ -282,7 +285,7 @@ test "refunding what was credited voids the upgrade, which the same amount buys 
     expect order("o1", `{"pack":"night"}`, 3000).status() == 201
     expect order("o2", `{"pack":"day"}`, 2500).status() == 201
     expect upgrade("o3", "all", 1500, 5500).status() == 201
-    expect refund("o1").body == `{"voided_orders":["o3"]}`
+    expect refund("o1").body == `{"voided_orders":["o3"],"idle_orders":[]}`
     expect owned_count() == 1
     expect lacks_credit(upgrade("o4", "all", 2999, 4001))
     expect upgrade("o4", "all", 3000, 4000).status() == 201
@@ -298,7 +301,7 @@ test "a renewal counts again once its artwork is bought again, after a refund or
     renewed = shop().get("/buyers/ann").json_at("artwork")
     expect renewed.contains(`{"id":"sun","updates_through":"2029-03-01"}`)
 
-    expect refund("o1").body == `{"voided_orders":["o2"]}`
+    expect refund("o1").body == `{"voided_orders":["o2"],"idle_orders":["o3"]}`
     expect upgrade("o4", "night-day", 3000, 2000).status() == 201
     expect shop().get("/buyers/ann").json_at("artwork") == renewed
   })
@@ -365,7 +368,8 @@ test "a refund that's repeated with its idempotency key doesn't list what has st
     expect order("2", `{"renewal":["moon"]}`, 500).status() == 201
     expect keyed.post("/buyers/ann/orders/1/refund", "").json_at("idle_orders") == `["2"]`
     expect order("3", `{"pack":"moon-pack"}`, 3000).status() == 201
-    expect keyed.post("/buyers/ann/orders/1/refund", "").json_at("idle_orders") == `[]`
+    again = keyed.post("/buyers/ann/orders/1/refund", "")
+    expect again.json_at("idle_orders") == `[]` and again.contains("x-already-done")
 
     expect is_refused(keyed.post("/buyers/ann/orders/2/refund", ""), 409, "key_reused")
   })
@@ -417,7 +421,7 @@ test "a part takes no credit from the rest of its pack, and earns its own" {
       == `[{"item":{"pack":"all"},"price_cents":7000,"credit_cents":5000,"due_cents":2000}]`
 
     expect buy_pack("o3", "all", 2000, 5000).status() == 201
-    expect refund("o2").body == `{"voided_orders":["o3"]}`
+    expect refund("o2").body == `{"voided_orders":["o3"],"idle_orders":[]}`
     expect owned() == "a b c"
   })
 }
@@ -432,7 +436,7 @@ test "a part outlasts a refund of the rest of its pack, unless it took credit fr
     expect lacks_credit(buy_part("o3", "all", ["a", "f"], 0, 1001))
     expect buy_part("o3", "all", ["a", "f"], 0, 1000).status() == 201
 
-    expect refund("o1").body == `{"voided_orders":["o3"]}`
+    expect refund("o1").body == `{"voided_orders":["o3"],"idle_orders":[]}`
     expect owned() == "d e"
   })
 }
