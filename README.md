@@ -215,7 +215,12 @@ entitles a buyer to is defined for them in src/rights.stet, which calls none of 
 - **A report** counts once, and is recorded as it was given. Whatever today's price is, a new one is
   accepted if it's within the buyer's credit and limits, and isn't dated in the future. It has to be for
   a known pack, some of that pack's pieces, or a renewal or a variant of artwork that's owned.
-- **A refund** of a known order is accepted.
+- **A refund** of a known order is accepted. Its answer names every order that isn't refunded, unless
+  that stands and the buyer owns some of its artwork. `idle_orders` has just the standing renewals and
+  variants of which they own no piece, in the sequence reported.
+- **Refunding an idle order takes nothing away** (src/refunding.stet). The buyer has the same artwork,
+  with the same updates and bought colors, and no less unspent credit. That's of an order that's still
+  idle when it's refunded.
 - **A payment is shared** among the artwork that it added, if it added any. The shares add up to the
   payment, and each is less than a cent from its exact share by worth.
 - **Nothing that a buyer is told about an account depends on another buyer's** orders or colors, not
@@ -229,6 +234,9 @@ entitles a buyer to is defined for them in src/rights.stet, which calls none of 
 - They suppose that a saved catalog is sound: that its artwork is on sale in one pack each, and that
   its releases and repairs follow the rules above. That's proved of a new catalog, and every change is
   proved to keep it so. Nothing checks the whole catalog when it's loaded from disk.
+- The proof about refunding an idle order supposes that no two of a saved account's orders have the
+  same id, and that only its packs have earned credit. That too is proved of a new account, is kept by
+  every order and refund, and isn't checked on loading.
 - They leave out the server's limit on a request's time. A request that they call accepted can still be
   refused for that, as when an earlier date for a release with 300,000 repairs got 422 `over_cpu`.
 - They would still hold if every merge, split or bundle were refused. That a valid one is accepted,
@@ -238,6 +246,7 @@ entitles a buyer to is defined for them in src/rights.stet, which calls none of 
     saves and sends what they return
   - which refusal is given for a query, a correction, a report or the quote of a part
   - that a bare `?` is accepted
+  - that a refund's repeat under an `Idempotency-Key` is answered afresh
   - that a repair can't be dated in the future
   - that a payment's shares are saved as they were worked out
   - that a part's pieces are quoted and counted in the pack's order

@@ -81,10 +81,26 @@ pub type Account { pub readonly orders: List<Order> = [], pub readonly ledger: L
     @orders.size >= (old @orders).size
       and every at, order in old @orders { identical(@orders[at], order) }
   }
+  claim every method {
+    if (old self).is_valid() { @is_valid() }
+  }
 
 pub Account is store.Row
 
-pub fn Account.new() -> Account { Account {} }
+// No two orders have the same id, and only a pack or a part has any lots. It's apart from the
+// type's claims so that reading a stored account doesn't have to test it.
+pub spec fn Account.is_valid(self) -> Bool {
+  (every at, order in @orders, earlier in 0..at { @orders[earlier].id != order.id })
+    and every lot in @ledger.lots {
+      @orders.get(lot.order) is some(order) and counts_as_pack(order.item)
+    }
+}
+
+pub fn Account.new() -> Account {
+  claim result.is_valid()
+
+  Account {}
+}
 
 pub fn Account.find_order(self, id: Str) -> read Order? {
   @orders.first_where(order => order.id == id)
@@ -102,6 +118,7 @@ pub fn Account.add_order(edit self, take order: Order, shares: [Share]) {
   require shares.sum(share => share.cents)
     == if order.item.gives_artwork() { order.paid_cents } else { 0 }
   proved require every share in shares { order.artwork.has(share.artwork) }
+  proved require counts_as_pack(order.item) or shares.is_empty()
   claim succeeds == (old self).has_room_for((old order).artwork.size)
   claim if succeeds {
     identical(@orders, old @orders + [old order])
@@ -191,6 +208,13 @@ pub fn Account.refund(edit self, id: Str) {
   }
 
   claim @continues(old self) and @voids_only_by_refund(old self)
+
+  // The only credit that it takes away is what was paid for that order.
+  claim every artwork: Set<Id> {
+    if every lot in (old @ledger).lots { (old @orders)[lot.order].id != id } {
+      free_for(@ledger.lots, artwork) >= free_for((old @ledger).lots, artwork)
+    }
+  }
 
   number = @orders.find_where(order => order.id == id)
     else fail error.new(404, "There's no such order.", code: "no_such_order")

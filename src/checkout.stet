@@ -242,7 +242,9 @@ fn shares_of(catalog: Catalog, account: Account, order: Order) -> List<Share> {
   }
 
   claim if succeeds {
-    every share in result { order.artwork.has(share.artwork) }
+    every share in result {
+      counts_as_pack(order.item) and order.artwork.has(share.artwork)
+    }
   }
 
   // Each piece that it adds has a share. If there are any, no other piece has one.

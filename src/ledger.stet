@@ -191,6 +191,8 @@ pub fn Ledger.free_credit(edit self, upgrades: Set<OrderNumber>) {
     credited_toward(@lots, n) == if upgrades.has(n) { 0 } else { credited_toward(old @lots, n) }
   }
 
+  claim every artwork: Set<Id> { free_for(@lots, artwork) >= free_for(old @lots, artwork) }
+
   for edit lot in @lots {
     if lot.credited_to is some(upgrade) and upgrades.has(upgrade) { lot.credited_to = none }
   }
@@ -204,6 +206,7 @@ pub fn Ledger.withdraw(edit self, order: OrderNumber) {
   }
 
   claim every n: Int { credited_toward(@lots, n) == credited_toward(old @lots, n) }
+  claim if every lot in old @lots { lot.order != order } { identical(@lots, old @lots) }
 
   @lots.retain(lot => lot.order != order)
 }

@@ -16,6 +16,7 @@ import ./correcting
 import ./paying
 import ./privacy
 import ./queries
+import ./refunding
 import ./shop_routes
 import ./state { database }
 

@@ -226,6 +226,31 @@ pub proof fn other_artwork_is_untouched(orders: [Order], added: Order, artwork: 
   }
 }
 
+// Nor does a change to such orders, as when one is refunded.
+pub proof fn other_orders_are_ignored(before: [Order], after: [Order], artwork: Str) {
+  require after.size == before.size
+  require every at, order in before {
+    identical(after[at], order)
+      or not (order.artwork.has(artwork) or after[at].artwork.has(artwork))
+  }
+
+  claim paid_through(after, artwork) == paid_through(before, artwork)
+
+  spec bought = last_bought(before, artwork)
+  prove last_bought(after, artwork) == bought
+  prove every order: Order {
+    reach(order, after, artwork, bought) == reach(order, before, artwork, bought)
+  }
+
+  prove every order in after {
+    reach(order, after, artwork, bought) <= paid_through(before, artwork)
+  }
+
+  prove every order in before {
+    reach(order, before, artwork, bought) <= paid_through(after, artwork)
+  }
+}
+
 // ## Counting one order at a time
 
 // Whether the first order counts no later than the second.

@@ -43,6 +43,8 @@ fn refund_answer(account: Account) -> RefundAnswer {
       or (order.status is :standing and any id in order.artwork { has_bought(account.orders, id) })
   }
 
+  claim result.idle_orders == account.idle_orders()
+
   voided_orders = account.orders.filter(order => order.status is :voided).map(order => order.id)
   RefundAnswer { voided_orders, idle_orders: account.idle_orders() }
 }
