@@ -176,11 +176,13 @@ entitles a buyer to is defined for them in src/rights.stet, which calls none of 
 ### Proved of the functions that decide
 - **A release** is granted just when the buyer owns all of its artwork, with updates through the day
   that it counts as of. Today's date plays no part, and a new order never takes a right away.
-- **After a correction** (src/correcting.stet), a buyer who owns the release's artwork with updates
+- **After a date's correction** (src/correcting.stet), a buyer who owns the release's artwork with updates
   through the new day is granted it, its repairs and their repairs. Nobody loses any release. It shows
   the new date, and no other's date changes. Correcting a repair doesn't change who is granted anything.
-- **A correction** to today or earlier is accepted, unless the release is unknown or a repair would
+- **A date's correction** to today or earlier is accepted, unless the release is unknown or a repair would
   then come before what it repairs.
+- **Correcting a worth** changes no pack, release or number of included variants. Like any change to
+  the catalog, it touches no buyer's orders, credit or colors. So they're granted just what they were.
 - **The last day of updates** follows from the orders' dates and which of them stand, whatever sequence
   they were reported in.
   - A pack, or a renewal of owned artwork, gives every release up to a calendar year after its date.
@@ -208,7 +210,7 @@ entitles a buyer to is defined for them in src/rights.stet, which calls none of 
 - **Credit** toward a pack is the unspent cents that were paid for its own artwork, or nothing if it's
   wholly owned. A quote's credit stops at the price, and no two of its lines count on the same cent.
 - **Paying the quote for a release, a variant or a part gets what was asked for** (src/paying.stet),
-  even if the catalog or its prices have changed since. Each line is accepted in turn, and then the
+  even if the catalog, its prices or its worths have changed since. Each line is accepted in turn, and then the
   release or the variant is granted, or the part's pack is wholly owned. That supposes that the orders
   have new ids and today's date, that the buyer stays within their limits, and that their account
   doesn't otherwise change in between.
@@ -248,6 +250,7 @@ entitles a buyer to is defined for them in src/rights.stet, which calls none of 
   - that a bare `?` is accepted
   - that a refund's repeat under an `Idempotency-Key` is answered afresh
   - that a repair can't be dated in the future
+  - that a new worth is saved, and that one that's left out stays
   - that a payment's shares are saved as they were worked out
   - that a part's pieces are quoted and counted in the pack's order
 
@@ -255,8 +258,8 @@ entitles a buyer to is defined for them in src/rights.stet, which calls none of 
 A change to the catalog by anyone but the artist is refused. That isn't proved.
 
 ### Only tested
-- Against a slow model, on generated histories with uneven prices, corrections, and dates around
-  anniversaries and leap days: which packs, parts, bundle and renewals a quote chooses, even in a tie,
+- Against a slow model, on generated histories with uneven prices, corrected dates and worths, and dates
+  around anniversaries and leap days: which packs, parts, bundle and renewals a quote chooses, even in a tie,
   exactly how many cents each piece is left with, that the credit that was reported first is spent
   first, and the count of included variants that are left.
 - On such histories, without the model: that a refund adds no updates, and that buying again the packs

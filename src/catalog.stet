@@ -204,6 +204,12 @@ pub fn Catalog.reprice_artwork(
 ) {
   claim if succeeds and (old self).is_valid() { @is_valid() }
 
+  // It changes nothing that a buyer's rights rest on.
+  claim identical(@packs, old @packs) and identical(@releases, old @releases)
+  claim every other: Text {
+    @artwork.row(other)?.included_variants == (old @artwork).row(other)?.included_variants
+  }
+
   was = @find_artwork(id)
   @artwork.put(id, Artwork {
     ..was,
