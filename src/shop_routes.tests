@@ -375,6 +375,17 @@ test "a refund that's repeated with its idempotency key doesn't list what has st
   })
 }
 
+test "when a refund races with a renewal, the renewal is refused or is listed as idle" {
+  with_mistyped_comet(() => {
+    (refunded, renewed) = simulate(only: [], () => {
+      tasks.all(() => refund("1"), () => order("2", `{"renewal":["moon"]}`, 500))
+    })
+
+    expect renewed.status() == 201 or is_refused(renewed, 409, "not_owned")
+    expect refunded.json_at("idle_orders") == if renewed.status() == 201 { `["2"]` } else { `[]` }
+  })
+}
+
 // ## Parts
 
 test "a part names some of a known pack's pieces, once each" {

@@ -95,6 +95,17 @@ fn fill_account(api: web.Client) {
   _ = post(api, "/buyers/ann/orders", order("renewal", json.object().put("renewal", long_ids("w"))))
 }
 
+// Di has one pack, and as many renewals of it as fit. Returns their ids.
+fn fill_with_renewals(api: web.Client) -> List<Text> {
+  _ = post(api, "/buyers/di/orders", pack_order("pack", "whole"))
+  for at in 0..999 {
+    pieces = long_ids("w").first_items(if at < 962 { 1 } else { most_artwork })
+    _ = post(api, "/buyers/di/orders", order("renewal-{at}", json.object().put("renewal", pieces)))
+  }
+
+  List.filled_by(999, at => long_id("renewal-{at}"))
+}
+
 // Nothing limits a release's repairs, and a correction rewrites them all.
 const many_repairs = 2_000
 
@@ -168,6 +179,13 @@ fn main() {
       == 99_800_000
   })
 
+  check("a worth", () => {
+    prices = `{"renewal_cents":100000000,"variant_cents":100000000,"worth_cents":1}`
+    call = web.Request { method: "PUT", body: :json(prices) }
+    _ = api.request("/artwork/{long_id("s0")}/prices", call)
+    api.get_json<json.Tree>("/buyers/cy/packs/bundle-0/part").at("due_cents").int() == 100_000_000
+  })
+
   check("a part", () => {
     bought = post(api, "/buyers/cy/orders", part_order("all", long_ids("s").reversed()))
     bought.at("artwork").decode<List<Text>>() == long_ids("s")
@@ -190,6 +208,12 @@ fn main() {
   check("a refund", () => {
     refunded = post(api, "/buyers/ann/orders/{long_id("small-0")}/refund", json.object())
     refunded.at("voided_orders").items().count() == 1
+  })
+
+  renewals = fill_with_renewals(api)
+  check("a refund that leaves every other order idle", () => {
+    refunded = post(api, "/buyers/di/orders/{long_id("pack")}/refund", json.object())
+    refunded.at("idle_orders").decode<List<Text>>() == renewals
   })
 
   check("a merge", () => {
