@@ -1,13 +1,7 @@
 # Notes
 
 ## Open questions
-1. **Should correcting a release to a later day take it from anyone?** It doesn't. The ticket treats
-   the release as having come out on the new day, but rule 1 and SPEC.md say that a release that a
-   buyer was entitled to stays theirs. So it shows the new day, and buyers whose updates cover an
-   earlier date that it has had keep it, with its repairs. That goes by their orders' dates, even for
-   an order that's reported after the correction, so that a late report loses nothing. The cost is
-   that a date that's typed too early gives the release away for good. Taking it back would need an
-   exception to rule 1.
+None.
 
 ## Rules that must always hold
 1. A release that I was entitled to stays mine after my updates lapse, unless I get a refund.
@@ -23,7 +17,9 @@
    buyer can see or change what's mine.
 8. Artwork that has been in a pack stays on sale, so if I'm not granted a release or a variant of it,
    I'm given a price.
-9. A refund never adds to my updates, and if I buy again what it undid, I have all that I had before.
+9. A refund never adds to my updates, and if I buy again what it undid, I have all the artwork,
+   updates and colors that I had before. I may not have the same credit, since no cent may go toward
+   two upgrades.
 10. My last day of updates follows from my orders' dates and which of them stand, whatever their
     sequence. A new order never makes it earlier.
 11. A release's quote never costs more than buying, after credit, the packs that its missing artwork
@@ -34,7 +30,7 @@
     updates or their unspent credit.
 14. Once a release's date is corrected, if I own its artwork with updates through that day, it's mine,
     and so are its repairs.
-15. A correction changes none of my orders, my credit or my last days of updates.
+15. Correcting a date changes none of my orders, my credit or my last days of updates.
 16. A POST, PUT or DELETE with a query changes nothing.
 17. Correcting a worth changes none of my orders, my rights or my unspent credit.
 18. Refunding an order that's listed as idle takes away no artwork, release, color or credit that I
@@ -73,7 +69,10 @@
 - The new date may be earlier or later, up to today, and may be corrected again. The pack may be off
   sale. No other release's `released_on` changes.
 - A release counts as of the earliest date that it has had, and so do its repairs, and theirs. That's
-  their `counts_as_of` (question 1).
+  their `counts_as_of`.
+- So a later date takes a release from nobody. It shows the new day, and buyers whose updates cover an
+  earlier date that it has had keep it, with its repairs. That goes by their orders' dates, even for an
+  order that's reported after the correction. A date that's typed too early gives it away for good.
 - A repair's own date has no bearing on who is granted it.
 - A repair can't be dated before what it repairs, whichever of them is corrected. The same day is
   allowed.
@@ -116,7 +115,9 @@
 - A refund is of a whole order, and one that names an amount is refused, in its body or its query.
 - A refund voids any upgrade that its order was credited toward. What the buyer paid for that upgrade
   stays theirs as credit.
-- It takes away what only the refunded order, or an upgrade that it voids, gave.
+- It takes away what only the refunded order, or an upgrade that it voids, gave. The exception is an
+  undone pack's year of updates, which counts while a pack of that artwork with the same or a later date
+  stands, even if the buyer never lost the artwork. Rules 9 and 10 together call for that.
 - An order is idle if it's a standing renewal or variant, and the buyer owns none of its pieces. A
   refund lists all that are idle when it answers, even if it repeats an `Idempotency-Key`.
 - An upgrade that's refunded or voided gives back the credit that it took from purchases that weren't

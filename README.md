@@ -5,7 +5,7 @@ prices renewals and bundle upgrades around what they already own.
 
 Buyers own *artwork*: single themes, icon sets and cursors. A *pack* is only a way to sell and
 release some artwork, so the artist can merge, split and bundle packs without touching anyone's
-rights. NOTES.md has the rules, and the questions that the brief left open.
+rights. NOTES.md has the rules.
 
 ## Running it
 
@@ -133,6 +133,10 @@ listed in `voided_orders`, and refunding it then voids that upgrade too.
 in the sequence reported, so that the shop can offer to refund those too. They still stand, and count
 again if the artwork is bought again. A repeat of the refund lists those that are idle at that time.
 
+**A part keeps its discount when the rest is refunded.** A buyer who has one pack of a bundle, buys the
+rest as a part and then has that pack refunded keeps the part, which may have cost less than a newcomer
+would pay for it. The refund's answer doesn't list it, so check for one before agreeing to a refund.
+
 | That buyer, the shop or the artist | |
 |-|-|
 | `GET /buyers/:buyer` | Their artwork, each piece's last day of updates, and their orders |
@@ -258,13 +262,13 @@ entitles a buyer to is defined for them in src/rights.stet, which calls none of 
 A change to the catalog by anyone but the artist is refused. That isn't proved.
 
 ### Only tested
-- Against a slow model, on generated histories with uneven prices, corrected dates and worths, and dates
-  around anniversaries and leap days: which packs, parts, bundle and renewals a quote chooses, even in a tie,
-  exactly how many cents each piece is left with, that the credit that was reported first is spent
-  first, and the count of included variants that are left.
+- Against a slow model, on generated histories with uneven prices, corrected dates and worths, and
+  dates around anniversaries and leap days: which packs, parts, bundle and renewals a quote chooses,
+  even in a tie, exactly how many cents each piece is left with, that the credit that was reported
+  first is spent first, and the count of included variants that are left.
 - On such histories, without the model: that a refund adds no updates, and that buying again the packs
-  that it undid brings back the buyer's artwork and updates. **It may not bring back their credit**
-  (question 1 in REVIEWS.md).
+  that it undid brings back the buyer's artwork and updates. **It may not bring back their credit,**
+  since no cent may go toward two upgrades.
 - On a simulated server: races, crashes, and that no other route tells a buyer or a stranger what
   someone else has bought, returned or chosen.
 - In counted steps: that listing and quoting a full account stays within a request's CPU limit.

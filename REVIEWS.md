@@ -1,5 +1,8 @@
 # Reviews
 
+The owner has settled all nine questions below. Questions 7 to 9 were faults, and are fixed. The others
+stand as built, and NOTES.md and README.md have their rules.
+
 ## 2027-01-07, of da1d384
 **No bug was found.** Five things that could cost a buyer or the artist are listed below.
 
