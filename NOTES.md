@@ -1,13 +1,11 @@
 # Notes
 
-## Open questions
-None.
-
 ## Rules that must always hold
 1. A release that I was entitled to stays mine after my updates lapse, unless I get a refund.
 2. Every repair of a release that's mine is mine too, however late it comes.
-3. Splitting, merging or bundling packs never takes away my artwork, its updates or its variants.
-   Only a refund undoes an order of mine.
+3. No change to the catalog, such as a split, a merge, a bundle or a corrected date or worth, changes my
+   orders, my unspent credit, my artwork, its last days of updates or its variants. Only a corrected
+   date changes which of the existing releases are mine, and only a refund undoes an order of mine.
 4. No cent that I paid is credited toward two upgrades, or both refunded and credited.
 5. If I pay the price that I'm quoted, I get what I asked for, and no change of price gets my order
    refused. The only exceptions are my account's limits, and that another order or a refund has since
@@ -22,18 +20,15 @@ None.
    two upgrades.
 10. My last day of updates follows from my orders' dates and which of them stand, whatever their
     sequence. A new order never makes it earlier.
-11. A release's quote never costs more than buying, after credit, the packs that its missing artwork
-    is in today.
-12. A release never costs me more than the price by worth of what I lack in today's packs of its
-    artwork, plus renewing its missing pieces that I own.
-13. Buying a part changes nothing for the pieces that it doesn't name: not whether I own them, their
+11. A release's quote never costs more than either of two ways through the packs that its missing
+    artwork is in today. One is buying those packs, after credit. The other is paying the price by worth
+    of what I lack in them, plus renewing its missing pieces that I own.
+12. Buying a part changes nothing for the pieces that it doesn't name: not whether I own them, their
     updates or their unspent credit.
-14. Once a release's date is corrected, if I own its artwork with updates through that day, it's mine,
+13. Once a release's date is corrected, if I own its artwork with updates through that day, it's mine,
     and so are its repairs.
-15. Correcting a date changes none of my orders, my credit or my last days of updates.
-16. A POST, PUT or DELETE with a query changes nothing.
-17. Correcting a worth changes none of my orders, my rights or my unspent credit.
-18. Refunding an order that's listed as idle takes away no artwork, release, color or credit that I
+14. A POST, PUT or DELETE with a query changes nothing.
+15. Refunding an order that's listed as idle takes away no artwork, release, color or credit that I
     have now.
 
 ## Other rules
@@ -43,7 +38,7 @@ None.
 - Its pieces count in the pack's order, and its order's `artwork` lists them that way. The order's
   `item` stays as it was first reported, and a repeat may list the pieces in any order.
 - Its price is the pack's price, times the `worth_cents` of its pieces, over that of the whole pack,
-  rounded up to a cent. Each part is rounded by itself, also in rule 12.
+  rounded up to a cent. Each part is rounded by itself, also in rule 11.
 - A quoted part names all that the buyer lacks of the pack, even pieces that they didn't ask for. It's
   only quoted for a pack that's on sale, of which they own some and lack some.
 - The shop may report any pieces of a known pack as a part, even all of them, whatever the buyer owns.
