@@ -2,9 +2,9 @@ import json
 import tasks
 import server/scenarios { TestClient, day, move_clock, power_loss, start }
 import ./scene {
-  buyer, is_refused, merge_packs, order, order_on, pack_json, publish, repair, sell_pack, sell_sky,
-  refund, upgrade, artist, bundle_packs, shop, split_pack, with_server, is_granted, reprice,
-  with_lapsed_moon, with_grown_pack, buy_pack, buy_part, owned, part_json, upgrade_on, order_json,
+  artist, bundle_packs, buyer, is_granted, is_refused, merge_packs, order, owned, pack_json,
+  part_item, publish, refund, repair, reprice, sell_pack, sell_sky, shop, split_pack,
+  with_grown_pack, with_lapsed_moon, with_server,
 }
 
 with scenarios
@@ -29,7 +29,7 @@ test "a buyer keeps every release up to the last day of their updates, and its r
     expect publish("night", "after", "2026-06-16").status() == 201
     ann = buyer("ann")
     expect not is_granted(ann, "before")
-    expect order_on("2025-06-15", "o1", `{"pack":"night"}`, 3000).status() == 201
+    expect order("o1", `{"pack":"night"}`, 3000, on: "2025-06-15").status() == 201
 
     move_clock(day * 3650)
     expect repair("last", "last.1", "2030-01-01").status() == 201
@@ -107,7 +107,7 @@ fn line_json(item: Str, price_cents: Int, credit_cents: Int, due_cents: Int) -> 
 
 test "a part is quoted for a pack on sale, of which the buyer owns some and lacks some" {
   with_grown_pack(() => {
-    expect buy_pack("o1", "p4", 4000).status() == 201
+    expect order("o1", `{"pack":"p4"}`, 4000).status() == 201
     expect buyer("ann").get("/buyers/ann/packs/p5/part").body
       == `{"lines":[{"item":{"part":{"pack":"p5","artwork":["e"]}},"price_cents":1000,"credit_cents":0,"due_cents":1000}],"due_cents":1000}`
     expect is_refused(buyer("bo").get("/buyers/ann/packs/p5/part"), 403, "not_your_account")
@@ -115,34 +115,34 @@ test "a part is quoted for a pack on sale, of which the buyer owns some and lack
     expect is_refused(part_quote("p4"), 409, "not_on_sale")
     expect is_refused(part_quote("f-pack"), 409, "not_owned")
 
-    expect buy_pack("o2", "p5", 1000, 4000).status() == 201
+    expect order("o2", `{"pack":"p5"}`, 1000, credit: 4000).status() == 201
     expect is_refused(part_quote("p5"), 409, "already_owned")
   })
 }
 
 test "after a refund of the rest of its pack, a part stands and the rest is quoted" {
   with_grown_pack(() => {
-    expect buy_pack("o1", "p3", 3000).status() == 201
-    expect buy_part("o2", "p5", ["d", "e"], 2000).status() == 201
+    expect order("o1", `{"pack":"p3"}`, 3000).status() == 201
+    expect order("o2", part_item("p5", ["d", "e"]), 2000).status() == 201
     expect refund("o1").body == `{"voided_orders":[],"idle_orders":[]}`
     expect owned() == "d e"
     expect part_quote("p5").json_at("lines.0")
-      == line_json(part_json("p5", ["a", "b", "c"]), 3000, 0, 3000)
+      == line_json(part_item("p5", ["a", "b", "c"]), 3000, 0, 3000)
   })
 }
 
 test "a part's quote has the credit of its own pieces, up to its price" {
   with_grown_pack(() => {
-    expect buy_pack("o1", "p4", 4000).status() == 201
-    expect buy_pack("o2", "p5", 600, 4000).status() == 201
+    expect order("o1", `{"pack":"p4"}`, 4000).status() == 201
+    expect order("o2", `{"pack":"p5"}`, 600, credit: 4000).status() == 201
     expect refund("o1").body == `{"voided_orders":["o2"],"idle_orders":[]}`
-    expect buy_pack("o3", "p3", 3000).status() == 201
+    expect order("o3", `{"pack":"p3"}`, 3000).status() == 201
 
-    rest = part_json("p5", ["d", "e"])
+    rest = part_item("p5", ["d", "e"])
     expect part_quote("p5").json_at("lines.0") == line_json(rest, 2000, 600, 1400)
     reprice("p5", 1000)
     expect part_quote("p5").json_at("lines.0") == line_json(rest, 400, 400, 0)
-    expect buy_part("o4", "p5", ["d", "e"], 1400, 600).status() == 201
+    expect order("o4", part_item("p5", ["d", "e"]), 1400, credit: 600).status() == 201
   })
 }
 
@@ -153,7 +153,7 @@ fn quote_for(release: Str) -> scenarios.Reply { shop().get("/buyers/ann/releases
 test "a lapsed buyer is quoted a renewal of just the artwork that has lapsed" {
   with_server(() => {
     sell_sky()
-    expect order_on("2025-01-01", "o1", `{"pack":"night"}`, 3000).status() == 201
+    expect order("o1", `{"pack":"night"}`, 3000, on: "2025-01-01").status() == 201
     expect order("o2", `{"renewal":["dusk"]}`, 500).status() == 201
     expect publish("night", "v2", "2027-03-01").status() == 201
     expect quote_for("v2").json_at("quote.lines")
@@ -174,10 +174,10 @@ test "the quote is for a bundle if credit makes that cheaper than the pack" {
 
     // At this price 2000 is due for the bundle, and 1667 for its part.
     reprice("night-storm", 5000)
-    expect quote_for("v1").json_at("quote.lines.0.item") == part_json("night-storm", ["rain"])
+    expect quote_for("v1").json_at("quote.lines.0.item") == part_item("night-storm", ["rain"])
     expect order("o2", `{"pack":"day"}`, 3000).status() == 201
     expect quote_for("v1").int_at("quote.due_cents") == 1000
-    expect upgrade("o3", "all", 1000, 6000).status() == 201
+    expect order("o3", `{"pack":"all"}`, 1000, credit: 6000).status() == 201
     expect is_granted(shop(), "v1")
   })
 }
@@ -192,7 +192,7 @@ test "a release of a pack that has been split is quoted in today's packs" {
       pack_json("c", 1300, ["sun"]),
     ]
     expect split_pack("sky", parts).status() == 201
-    expect order_on("2025-01-01", "o1", `{"pack":"a"}`, 1100).status() == 201
+    expect order("o1", `{"pack":"a"}`, 1100, on: "2025-01-01").status() == 201
 
     answer = quote_for("v1")
     items = [0, 1, 2].map(at => answer.json_at("quote.lines.{at}.item"))
@@ -208,7 +208,7 @@ fn with_lapsed_trio(scene: fn()) {
   with_server(() => {
     sell_pack("trio", 900, ["a", "b", "c"])
     expect publish("trio", "trio-2", "2026-12-01").status() == 201
-    expect order_on("2020-01-10", "o1", `{"pack":"trio"}`, 900).status() == 201
+    expect order("o1", `{"pack":"trio"}`, 900, on: "2020-01-10").status() == 201
     scene()
   })
 }
@@ -274,12 +274,12 @@ test "a pack that has to be bought is quoted before one that's only cheaper" {
 
 test "a loyal buyer is quoted just the piece that a pack has gained, which renews no other" {
   with_grown_pack(() => {
-    expect buy_pack("o1", "p3", 3000).status() == 201
-    expect buy_pack("o2", "p4", 1000, 3000).status() == 201
+    expect order("o1", `{"pack":"p3"}`, 3000, on: "2026-11-01").status() == 201
+    expect order("o2", `{"pack":"p4"}`, 1000, credit: 3000, on: "2026-11-01").status() == 201
     expect lines_for("r5")
       == `[{"item":{"part":{"pack":"p5","artwork":["e"]}},"price_cents":1000,"credit_cents":0,"due_cents":1000}]`
 
-    expect order_on("2026-12-15", "o3", part_json("p5", ["e"]), 1000).status() == 201
+    expect order("o3", part_item("p5", ["e"]), 1000, on: "2026-12-15").status() == 201
     expect is_granted(shop(), "r5")
     ann = shop().get("/buyers/ann")
     expect ann.json_at("artwork.0") == `{"id":"a","updates_through":"2027-11-01"}`
@@ -289,9 +289,9 @@ test "a loyal buyer is quoted just the piece that a pack has gained, which renew
 
 test "a lapsed buyer is quoted a part and a renewal, unless the whole pack is cheaper" {
   with_grown_pack(() => {
-    expect upgrade_on("2020-01-10", "o1", "p3", 3000, 0).status() == 201
-    expect upgrade_on("2020-01-10", "o2", "p4", 1000, 3000).status() == 201
-    part = line_json(part_json("p5", ["e"]), 1000, 0, 1000)
+    expect order("o1", `{"pack":"p3"}`, 3000, credit: 0, on: "2020-01-10").status() == 201
+    expect order("o2", `{"pack":"p4"}`, 1000, credit: 3000, on: "2020-01-10").status() == 201
+    part = line_json(part_item("p5", ["e"]), 1000, 0, 1000)
     renewal = line_json(`{"renewal":["a","b","c","d"]}`, 1200, 0, 1200)
     expect lines_for("r5") == "[{part},{renewal}]"
     expect quote_for("r5").int_at("quote.due_cents") == 2200
@@ -304,7 +304,7 @@ test "a lapsed buyer is quoted a part and a renewal, unless the whole pack is ch
 
 test "if a part costs the same as its pack after credit, the quote is for the pack" {
   with_grown_pack(() => {
-    expect buy_pack("o1", "p4", 4000).status() == 201
+    expect order("o1", `{"pack":"p4"}`, 4000).status() == 201
     expect lines_for("r5")
       == `[{"item":{"pack":"p5"},"price_cents":5000,"credit_cents":4000,"due_cents":1000}]`
   })
@@ -312,14 +312,14 @@ test "if a part costs the same as its pack after credit, the quote is for the pa
 
 test "a release or a variant is quoted as the part of a bundle, if that's cheapest" {
   with_grown_pack(() => {
-    expect buy_pack("o1", "p4", 4000).status() == 201
-    expect buy_pack("o2", "p5", 1000, 4000).status() == 201
-    part = line_json(part_json("all", ["f"]), 2334, 0, 2334)
+    expect order("o1", `{"pack":"p4"}`, 4000).status() == 201
+    expect order("o2", `{"pack":"p5"}`, 1000, credit: 4000).status() == 201
+    part = line_json(part_item("all", ["f"]), 2334, 0, 2334)
     expect lines_for("rf") == "[{part}]"
     expect ask(shop(), "f", "#112233").json_at("quote") == quote_for("rf").json_at("quote")
     expect shop().get("/buyers/ann/packs/all/price").int_at("due_cents") == 6000
 
-    expect order("o3", part_json("all", ["f"]), 2334).status() == 201
+    expect order("o3", part_item("all", ["f"]), 2334).status() == 201
     expect is_granted(shop(), "rf") and gets(shop(), "f", "#112233")
   })
 }
@@ -329,9 +329,9 @@ test "a part takes its pack's place in a quote, and has all that the buyer lacks
     expect artist().delete("/bundles/all").status() == 204
     expect publish("all", "all-1", "2026-12-01").status() == 201
     expect publish("p4", "r4", "2026-12-01").status() == 201
-    expect upgrade_on("2020-01-10", "o1", "p3", 0, 0).status() == 201
+    expect order("o1", `{"pack":"p3"}`, 0, credit: 0, on: "2020-01-10").status() == 201
 
-    part = line_json(part_json("p5", ["d", "e"]), 2000, 0, 2000)
+    part = line_json(part_item("p5", ["d", "e"]), 2000, 0, 2000)
     pack = line_json(`{"pack":"f-pack"}`, 3000, 0, 3000)
     renewal = line_json(`{"renewal":["a","b","c"]}`, 900, 0, 900)
     expect lines_for("all-1") == "[{part},{pack},{renewal}]"
@@ -352,9 +352,8 @@ test "a buyer who pays each quote as a pack grows spends what a newcomer does" {
 
       answer = quote_for("v{n}")
       due = answer.int_at("quote.due_cents")
-      report = order_json("o{n}", answer.json_at("quote.lines.0.item"), due)
-        .put("credit_cents", answer.int_at("quote.lines.0.credit_cents"))
-      expect shop().post("/buyers/ann/orders", report.finish()).status() == 201
+      credit = answer.int_at("quote.lines.0.credit_cents")
+      expect order("o{n}", answer.json_at("quote.lines.0.item"), due, credit).status() == 201
       expect is_granted(shop(), "v{n}")
       spent += due
     }
@@ -381,7 +380,7 @@ test "variants are free up to the limit, and then each has a price" {
     sell_sky()
     ann = buyer("ann").with_header("idempotency-key", "always-the-same")
     expect ask(ann, "moon", "#000001").json_at("quote.lines.0.item") == `{"pack":"night"}`
-    expect order_on("2020-01-01", "o1", `{"pack":"night"}`, 3000).status() == 201
+    expect order("o1", `{"pack":"night"}`, 3000, on: "2020-01-01").status() == 201
     for color in ["#ff0000", "#ff0000", "#00ff00"] { expect gets(ann, "moon", color) }
     expect gets(ann, "dusk", "#0000ff")
 

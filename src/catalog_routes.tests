@@ -1,9 +1,9 @@
 import tasks
 import server/scenarios { anonymous, kill, start }
 import ./scene {
-  artist, artwork_json, buyer, correct, order_json, refund, shop, bundle_packs, is_refused,
-  merge_packs, split_pack, pack_json, publish, repair, sell_pack, with_server, with_mistyped_comet,
-  order, part_json, is_granted,
+  artist, artwork_json, bundle_packs, buyer, correct, is_granted, is_refused, merge_packs, order,
+  pack_json, part_item, publish, refund, repair, sell_pack, shop, split_pack, with_mistyped_comet,
+  with_server,
 }
 
 with scenarios
@@ -159,11 +159,6 @@ test "a repair, even of a repair, counts as the first release" {
 
 // ## Correcting a date
 
-fn buy_moon(name: Str, date: Str) {
-  report = order_json("o1", `{"pack":"moon-pack"}`, 3000).put("purchased_on", date)
-  expect shop().post("/buyers/{name}/orders", report.finish()).status() == 201
-}
-
 const v2_and_repairs: List<Text> = ["v2", "v2.1", "v2.2"]
 const first_dates = "2026-03-01 2026-06-01 2026-07-01 2026-09-01"
 
@@ -175,8 +170,8 @@ fn with_moon_history(scene: fn()) {
     expect publish("moon-pack", "v3", "2026-09-01").status() == 201
     expect repair("v2", "v2.1", "2026-06-01").status() == 201
     expect repair("v2.1", "v2.2", "2026-07-01").status() == 201
-    buy_moon("ann", "2024-03-10")
-    buy_moon("bo", "2026-02-01")
+    expect order("o1", `{"pack":"moon-pack"}`, 3000, on: "2024-03-10").status() == 201
+    expect order("o1", `{"pack":"moon-pack"}`, 3000, on: "2026-02-01", of: "bo").status() == 201
     scene()
   })
 }
@@ -291,7 +286,7 @@ test "a correction needs the artist, a known release and a day that has come" {
 
 test "a later date takes a release and its repairs from nobody who had them" {
   with_moon_history(() => {
-    buy_moon("di", "2025-03-01")
+    expect order("o1", `{"pack":"moon-pack"}`, 3000, on: "2025-03-01", of: "di").status() == 201
     expect due("di", "v2") is none
     corrected = correct("v2", "2026-05-01")
     expect corrected.text_at("released_on") == "2026-05-01"
@@ -300,7 +295,7 @@ test "a later date takes a release and its repairs from nobody who had them" {
     expect repair("v2", "v2.3", "2026-05-01").status() == 201
 
     // Ed bought on the same day as Di, and loses nothing by being reported late.
-    buy_moon("ed", "2025-03-01")
+    expect order("o1", `{"pack":"moon-pack"}`, 3000, on: "2025-03-01", of: "ed").status() == 201
     for id in v2_and_repairs + ["v2.3"] {
       expect due("di", id) is none and due("ed", id) is none and due("ann", id) == 500
     }
@@ -364,25 +359,23 @@ test "a corrected worth prices parts from then on, and an earlier quote can stil
         == `[{"item":{"pack":"duo"},"price_cents":5000,"credit_cents":3000,"due_cents":2000}]`
     }
 
-    expect order("2", part_json("duo", ["comet"]), 50).status() == 201
+    expect order("2", part_item("duo", ["comet"]), 50).status() == 201
     expect is_granted(shop(), "c1")
   })
 }
 
 test "a corrected worth shares the payments that are reported after it, whatever their dates" {
   with_mistyped_comet(() => {
-    report = order_json("1", `{"pack":"duo"}`, 3030).finish()
-    expect shop().post("/buyers/bo/orders", report).status() == 201
+    expect order("1", `{"pack":"duo"}`, 3030, of: "bo").status() == 201
     expect price_of_sky("bo") == 2000
     account = shop().get("/buyers/bo").body
 
     correct_comet()
-    expect shop().post("/buyers/bo/orders", report).status() == 200
+    expect order("1", `{"pack":"duo"}`, 3030, of: "bo").status() == 200
     expect price_of_sky("bo") == 2000
     expect shop().get("/buyers/bo").body == account
 
-    backdated = order_json("1", `{"pack":"duo"}`, 3030).put("purchased_on", "2025-01-01").finish()
-    expect shop().post("/buyers/cy/orders", backdated).status() == 201
+    expect order("1", `{"pack":"duo"}`, 3030, on: "2025-01-01", of: "cy").status() == 201
     expect price_of_sky("cy") == 3485
   })
 }
@@ -446,17 +439,16 @@ test "whatever amounts were typed for artwork and its pack, they can be put righ
 test "whatever fails, a payment that races a correction is shared by one worth or the other" {
   set_time_limit(120s)
   with_mistyped_comet(() => {
-    report = order_json("1", `{"pack":"duo"}`, 3030).finish()
     (corrected, reported) = simulate(() => {
       tasks.all(
         () => artist().put("/artwork/comet/prices", right_worth),
-        () => shop().post("/buyers/bo/orders", report),
+        () => order("1", `{"pack":"duo"}`, 3030, of: "bo"),
       )
     })
 
     worth = anonymous().get("/artwork/comet").int_at("worth_cents")
     if corrected.end is :status(204) { expect worth == 3000 }
-    if reported.end is not :status(201) { _ = shop().post("/buyers/bo/orders", report) }
+    if reported.end is not :status(201) { _ = order("1", `{"pack":"duo"}`, 3030, of: "bo") }
     price = price_of_sky("bo")
     expect price == 2000 or (price == 3485 and worth == 3000)
     correct_comet()

@@ -6,8 +6,9 @@ import server/request_search
 import server/scenarios { anonymous, served_routes, stored_rows }
 import server/two_worlds
 import ./scene {
-  artist, buyer, bundle_packs, order_json, pack_json, publish, is_refused, order, refund, upgrade,
-  artwork_json, listing, sell_pack, shop, split_pack, with_server, part_json, with_mistyped_comet,
+  artist, artwork_json, bundle_packs, buyer, is_refused, listing, order, order_json, pack_item,
+  pack_json, part_item, publish, refund, sell_pack, shop, split_pack, with_mistyped_comet,
+  with_server,
 }
 
 with scenarios
@@ -29,13 +30,10 @@ fn set_up_buyer(name: Str) -> Customer {
   expect publish("{name}-1", "{name}-release", "2027-01-01").status() == 201
 
   client = buyer(name)
-  report = order_json("{name}-order", "\{\"pack\":\"{name}-1\"}", 600).finish()
-  expect shop().post("/buyers/{name}/orders", report).status() == 201
-  renewal = order_json("{name}-renewal", `{"renewal":["dusk","moon"]}`, 1000).finish()
-  bundle = order_json("{name}-upgrade", `{"pack":"all"}`, 1000).put("credit_cents", 3000).finish()
-  for body in [order_json("{name}-night", `{"pack":"night"}`, 3000).finish(), renewal, bundle] {
-    expect shop().post("/buyers/{name}/orders", body).status() == 201
-  }
+  expect order("{name}-order", pack_item("{name}-1"), 600, of: name).status() == 201
+  expect order("{name}-night", `{"pack":"night"}`, 3000, of: name).status() == 201
+  expect order("{name}-renewal", `{"renewal":["dusk","moon"]}`, 1000, of: name).status() == 201
+  expect order("{name}-upgrade", `{"pack":"all"}`, 1000, credit: 3000, of: name).status() == 201
 
   expect client.get("/buyers/{name}/releases/{name}-release").status() == 200
   variant = json.object().put("artwork", "{name}-left").put("color", "#1a2b3c").finish()
@@ -43,16 +41,15 @@ fn set_up_buyer(name: Str) -> Customer {
   expect client.get("/buyers/{name}/packs/{name}-2/price").status() == 200
 
   // The tests only try a route that they can make work, so this shows them a refund and a split.
-  returned = order_json("{name}-returned", `{"pack":"day"}`, 2000).finish()
-  expect shop().post("/buyers/{name}/orders", returned).status() == 201
+  expect order("{name}-returned", `{"pack":"day"}`, 2000, of: name).status() == 201
   expect shop().post("/buyers/{name}/orders/{name}-returned/refund", `{}`).status() == 200
   sell_pack("{name}-pair", 1000, ["{name}-up", "{name}-down"])
   parts = [pack_json("{name}-3", 600, ["{name}-up"]), pack_json("{name}-4", 600, ["{name}-down"])]
   expect split_pack("{name}-pair", parts).status() == 201
 
   sell_pack("{name}-duo", 1000, ["{name}-first", "{name}-second"])
-  part = order_json("{name}-part", part_json("{name}-duo", ["{name}-first"]), 500).finish()
-  expect shop().post("/buyers/{name}/orders", part).status() == 201
+  part = part_item("{name}-duo", ["{name}-first"])
+  expect order("{name}-part", part, 500, of: name).status() == 201
   expect client.get("/buyers/{name}/packs/{name}-duo/part").status() == 200
   Customer {
     people: [client],
@@ -99,8 +96,7 @@ test "a buyer can't read another's quotes, or send a report" {
       expect is_refused(bo.get("/buyers/ann/{path}"), 403, "not_your_account")
     }
 
-    expect bo.post("/buyers/bo/orders", order_json("o1", `{"pack":"all"}`, 0).finish()).status()
-      == 403
+    expect bo.post("/buyers/bo/orders", order_json("o1", `{"pack":"all"}`, 0)).status() == 403
   })
 }
 
@@ -162,7 +158,7 @@ fn every_change() -> List<(Text, Text, Text)> {
     ("DELETE", "/bundles/both", ""),
     ("POST", "/merges", listing("weather", 1).put("packs", ["day", "storm"]).finish()),
     ("POST", "/splits", json.object().put("pack", "night").raw_list("into", parts).finish()),
-    ("POST", "/buyers/ann/orders", order_json("o1", `{"pack":"all"}`, 1).finish()),
+    ("POST", "/buyers/ann/orders", order_json("o1", `{"pack":"all"}`, 1)),
     ("POST", "/buyers/ann/variants", `{"artwork":"moon","color":"#ff0000"}`),
     ("POST", "/buyers/ann/key", `{}`),
     ("POST", "/buyers/ann/orders/o1/refund", `{}`),
@@ -187,15 +183,17 @@ test "whatever fails, an acknowledged report is kept, and a retry counts once" {
   with_catalog(() => {
     expect order("o1", `{"pack":"night"}`, 3000).status() == 201
     expect order("o2", `{"renewal":["moon"]}`, 500).status() == 201
-    (upgraded, refunded) =
-      simulate(() => tasks.all(() => upgrade("o3", "all", 1000, 3000), () => refund("o2")))
+    (upgraded, refunded) = simulate(
+      () => tasks.all(() => order("o3", `{"pack":"all"}`, 1000, credit: 3000), () => refund("o2"))
+    )
 
     saved = shop().get("/buyers/ann")
     if upgraded.end is :status(201) { expect saved.int_at("artwork.size") == 3 }
     if refunded.end is :status(200) { expect saved.text_at("orders.1.status") == "refunded" }
 
     was_saved = saved.int_at("orders.size") == 3
-    expect upgrade("o3", "all", 1000, 3000).status() == if was_saved { 200 } else { 201 }
+    expect order("o3", `{"pack":"all"}`, 1000, credit: 3000).status()
+      == if was_saved { 200 } else { 201 }
     expect refund("o2").status() == 200
     ann = shop().get("/buyers/ann")
     expect ann.int_at("orders.size") == 3
@@ -222,10 +220,10 @@ test "a refund with an amount in its query is refused, and isn't taken for a who
 
 test "an upgrade with its credit in the query is refused, and isn't saved without it" {
   with_mistyped_comet(() => {
-    report = order_json("2", `{"pack":"sky"}`, 2000).finish()
+    report = order_json("2", `{"pack":"sky"}`, 2000)
     expect is_bad_request(shop().post("/buyers/ann/orders?credit_cents=3000", report))
     expect shop().get("/buyers/ann").int_at("orders.size") == 1
-    expect upgrade("2", "sky", 2000, 3000).status() == 201
+    expect order("2", `{"pack":"sky"}`, 2000, credit: 3000).status() == 201
   })
 }
 

@@ -101,33 +101,35 @@ pub fn correct(release: Str, date: Str) -> Reply {
   artist().put("/releases/{release}/date", json.object().put("released_on", date).finish())
 }
 
-// `item` is JSON, as in {"pack":"night"}.
-pub fn order_json(id: Str, item: Str, paid_cents: Int) -> json.Writer {
-  json.object().put("id", id).raw("item", item).put("paid_cents", paid_cents)
+// These two make an order's `item`.
+pub fn pack_item(pack: Str) -> Text { json.object().put("pack", pack).finish() }
+
+pub fn part_item(pack: Str, artwork: List<Text>) -> Text {
+  json.object().object("part", json.object().put("pack", pack).put("artwork", artwork)).finish()
 }
 
-// The shop reports an order of Ann's.
-pub fn order(id: Str, item: Str, paid_cents: Int) -> Reply {
-  shop().post("/buyers/ann/orders", order_json(id, item, paid_cents).finish())
+// `item` is JSON, as in {"pack":"night"}. The credit and the date are only sent if they're given.
+pub fn order_json(id: Str, item: Str, paid: Int, credit: Int? = none, on: Str? = none) -> Text {
+  var report = json.object().put("id", id).raw("item", item).put("paid_cents", paid)
+  if credit is some(cents) { report = report.put("credit_cents", cents) }
+  if on is some(date) { report = report.put("purchased_on", date) }
+  report.finish()
 }
 
-pub fn order_on(date: Str, id: Str, item: Str, paid_cents: Int) -> Reply {
-  shop()
-    .post("/buyers/ann/orders", order_json(id, item, paid_cents).put("purchased_on", date).finish())
+// The shop reports an order. It's Ann's unless another buyer is named.
+pub fn order(
+  id: Str,
+  item: Str,
+  paid: Int,
+  credit: Int? = none,
+  on: Str? = none,
+  of: Str = "ann",
+) -> Reply {
+  shop().post("/buyers/{of}/orders", order_json(id, item, paid, credit, on))
 }
 
-fn upgrade_json(id: Str, pack: Str, paid_cents: Int, credit_cents: Int) -> json.Writer {
-  order_json(id, json.object().put("pack", pack).finish(), paid_cents)
-    .put("credit_cents", credit_cents)
-}
-
-pub fn upgrade(id: Str, pack: Str, paid_cents: Int, credit_cents: Int) -> Reply {
-  shop().post("/buyers/ann/orders", upgrade_json(id, pack, paid_cents, credit_cents).finish())
-}
-
-pub fn upgrade_on(date: Str, id: Str, pack: Str, paid_cents: Int, credit_cents: Int) -> Reply {
-  report = upgrade_json(id, pack, paid_cents, credit_cents).put("purchased_on", date)
-  shop().post("/buyers/ann/orders", report.finish())
+pub fn refund(id: Str, of: Str = "ann") -> Reply {
+  shop().post("/buyers/{of}/orders/{id}/refund", "")
 }
 
 // Three packs of $30 each, and bundles of them.
@@ -148,7 +150,7 @@ pub fn with_lapsed_moon(scene: fn()) {
     sell_pack("sun-pack", 3000, ["sun"])
     expect bundle_packs("sky", 5000, ["moon-pack", "sun-pack"]).status() == 201
     expect publish("moon-pack", "moon-2", "2026-12-01").status() == 201
-    expect order_on("2020-01-10", "o1", `{"pack":"moon-pack"}`, 3000).status() == 201
+    expect order("o1", `{"pack":"moon-pack"}`, 3000, on: "2020-01-10").status() == 201
     scene()
   })
 }
@@ -199,28 +201,6 @@ pub fn with_mistyped_comet(scene: fn()) {
   })
 }
 
-pub fn part_json(pack: Str, artwork: List<Text>) -> Text {
-  json.object().object("part", json.object().put("pack", pack).put("artwork", artwork)).finish()
-}
-
-// These two report an order that's dated before the releases of `with_grown_pack`.
-pub fn buy_pack(id: Str, pack: Str, paid_cents: Int, credit_cents: Int = 0) -> Reply {
-  upgrade_on("2026-11-01", id, pack, paid_cents, credit_cents)
-}
-
-pub fn buy_part(
-  id: Str,
-  pack: Str,
-  artwork: List<Text>,
-  paid_cents: Int,
-  credit_cents: Int = 0,
-) -> Reply {
-  report = order_json(id, part_json(pack, artwork), paid_cents)
-    .put("credit_cents", credit_cents)
-    .put("purchased_on", "2026-11-01")
-  shop().post("/buyers/ann/orders", report.finish())
-}
-
 // Ann's artwork, as in "a b c".
 pub fn owned() -> Text {
   ann = shop().get("/buyers/ann")
@@ -230,5 +210,3 @@ pub fn owned() -> Text {
 pub fn is_granted(ann: TestClient, release: Str) -> Bool {
   ann.get("/buyers/ann/releases/{release}").json_at("granted") == "true"
 }
-
-pub fn refund(id: Str) -> Reply { shop().post("/buyers/ann/orders/{id}/refund", "") }

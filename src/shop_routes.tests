@@ -1,9 +1,9 @@
 import tasks
 import server/scenarios { anonymous, day, move_clock }
 import ./scene {
-  artwork_json, order_on, is_refused, merge_packs, order, pack_json, sell_pack, sell_sky, refund,
-  shop, split_pack, upgrade, artist, bundle_packs, with_server, is_granted, upgrade_on,
-  with_lapsed_moon, reprice, with_grown_pack, buy_pack, buy_part, owned, with_mistyped_comet,
+  artist, artwork_json, bundle_packs, is_granted, is_refused, merge_packs, order, owned, pack_item,
+  pack_json, part_item, refund, reprice, sell_pack, sell_sky, shop, split_pack, with_grown_pack,
+  with_lapsed_moon, with_mistyped_comet, with_server,
 }
 
 with scenarios
@@ -14,7 +14,7 @@ test "a pack gives its artwork, with a calendar year of updates" {
     sell_pack("day", 2000, ["sun"])
     expect shop().get("/buyers/ann").body == `{"artwork":[],"orders":[]}`
     expect order("o1", `{"pack":"night"}`, 3000).status() == 201
-    expect order_on("2024-02-29", "o2", `{"pack":"day"}`, 2000).status() == 201
+    expect order("o2", `{"pack":"day"}`, 2000, on: "2024-02-29").status() == 201
 
     ann = shop().get("/buyers/ann")
     expect ann.int_at("artwork.size") == 3
@@ -33,7 +33,7 @@ test "an order that's reported again counts once, however late" {
     again = order("o1", `{"pack":"night"}`, 3000)
     expect again.status() == 200 and again.body == first.body
     expect is_refused(order("o1", `{"pack":"night"}`, 2999), 409, "order_differs")
-    expect is_refused(order_on("2027-03-02", "o1", `{"pack":"night"}`, 3000), 409, "order_differs")
+    expect is_refused(order("o1", `{"pack":"night"}`, 3000, on: "2027-03-02"), 409, "order_differs")
     expect shop().get("/buyers/ann").int_at("orders.size") == 1
   })
 }
@@ -44,7 +44,7 @@ test "an order is for a known pack, which may just have gone off sale" {
     sell_pack("day", 2000, ["sun"])
     expect merge_packs("sky", 4000, ["night", "day"]).status() == 201
     expect is_refused(order("o1", `{"pack":"fog"}`, 3000), 404, "no_such_pack")
-    expect is_refused(order_on("2027-03-02", "o1", `{"pack":"night"}`, 3000), 400, "future_date")
+    expect is_refused(order("o1", `{"pack":"night"}`, 3000, on: "2027-03-02"), 400, "future_date")
     expect order("o1", `{"pack":"night"}`, 3000).status() == 201
   })
 }
@@ -63,8 +63,8 @@ fn updates_through() -> Text {
 test "a renewal adds a year to the updates that are left, or starts a new one" {
   with_server(() => {
     sell_pack("night", 3000, ["dusk", "moon"])
-    expect order_on("2020-05-05", "o1", `{"pack":"night"}`, 3000).status() == 201
-    expect order_on("2020-12-24", "early", `{"renewal":["dusk"]}`, 500).status() == 201
+    expect order("o1", `{"pack":"night"}`, 3000, on: "2020-05-05").status() == 201
+    expect order("early", `{"renewal":["dusk"]}`, 500, on: "2020-12-24").status() == 201
     expect updates_through() == "2022-05-05"
     expect order("late", `{"renewal":["dusk"]}`, 500).status() == 201
     expect updates_through() == "2028-03-01"
@@ -74,8 +74,8 @@ test "a renewal adds a year to the updates that are left, or starts a new one" {
 
 test "a pack that's reported after a later renewal doesn't lose its year" {
   with_lapsed_moon(() => {
-    expect order_on("2025-11-02", "o2", `{"renewal":["moon"]}`, 500).status() == 201
-    expect upgrade_on("2025-11-01", "o3", "sky", 2000, 3000).status() == 201
+    expect order("o2", `{"renewal":["moon"]}`, 500, on: "2025-11-02").status() == 201
+    expect order("o3", `{"pack":"sky"}`, 2000, credit: 3000, on: "2025-11-01").status() == 201
 
     ann = shop().get("/buyers/ann")
     expect ann.json_at("artwork.0") == `{"id":"moon","updates_through":"2027-11-01"}`
@@ -87,8 +87,8 @@ test "a pack that's reported after a later renewal doesn't lose its year" {
 
 test "a renewal that's reported late adds no year to later orders" {
   with_lapsed_moon(() => {
-    expect order_on("2025-06-01", "o2", `{"renewal":["moon"]}`, 500).status() == 201
-    expect order_on("2021-01-05", "o3", `{"renewal":["moon"]}`, 500).status() == 201
+    expect order("o2", `{"renewal":["moon"]}`, 500, on: "2025-06-01").status() == 201
+    expect order("o3", `{"renewal":["moon"]}`, 500, on: "2021-01-05").status() == 201
     expect updates_through() == "2026-06-01"
     expect not is_granted(shop(), "moon-2")
   })
@@ -96,8 +96,8 @@ test "a renewal that's reported late adds no year to later orders" {
 
 test "on the same date, a pack counts before a renewal" {
   with_lapsed_moon(() => {
-    expect order_on("2025-11-01", "o2", `{"renewal":["moon"]}`, 500).status() == 201
-    expect upgrade_on("2025-11-01", "o3", "sky", 2000, 3000).status() == 201
+    expect order("o2", `{"renewal":["moon"]}`, 500, on: "2025-11-01").status() == 201
+    expect order("o3", `{"pack":"sky"}`, 2000, credit: 3000, on: "2025-11-01").status() == 201
     expect updates_through() == "2027-11-01"
     expect refund("o3").status() == 200
     expect updates_through() == "2026-11-01"
@@ -143,14 +143,14 @@ test "credit is what was really paid, and can be spent once" {
   with_server(() => {
     sell_sky()
     expect order("o1", `{"pack":"night"}`, 2400).status() == 201
-    expect lacks_credit(upgrade("o2", "night-day", 2599, 2401))
-    expect upgrade("o2", "night-day", 2600, 2400).status() == 201
-    expect upgrade("o2", "night-day", 2600, 2400).status() == 200
-    expect lacks_credit(upgrade("o3", "night-storm", 4999, 1))
+    expect lacks_credit(order("o2", `{"pack":"night-day"}`, 2599, credit: 2401))
+    expect order("o2", `{"pack":"night-day"}`, 2600, credit: 2400).status() == 201
+    expect order("o2", `{"pack":"night-day"}`, 2600, credit: 2400).status() == 200
+    expect lacks_credit(order("o3", `{"pack":"night-storm"}`, 4999, credit: 1))
 
     // What was paid for the upgrade itself hasn't been credited yet.
-    expect lacks_credit(upgrade("o3", "all", 4399, 2601))
-    expect upgrade("o3", "all", 4400, 2600).status() == 201
+    expect lacks_credit(order("o3", `{"pack":"all"}`, 4399, credit: 2601))
+    expect order("o3", `{"pack":"all"}`, 4400, credit: 2600).status() == 201
   })
 }
 
@@ -159,13 +159,13 @@ test "a report may take more credit than today's price, though a quote doesn't" 
     reprice("sky", 2500)
     expect shop().get("/buyers/ann/packs/sky/price").json_at("lines")
       == `[{"item":{"pack":"sky"},"price_cents":2500,"credit_cents":2500,"due_cents":0}]`
-    expect lacks_credit(upgrade("o2", "sky", 2000, 3001))
-    expect upgrade("o2", "sky", 2000, 3000).status() == 201
+    expect lacks_credit(order("o2", `{"pack":"sky"}`, 2000, credit: 3001))
+    expect order("o2", `{"pack":"sky"}`, 2000, credit: 3000).status() == 201
 
     // All of moon's cents were spent, and not just as many as the price.
     sell_pack("storm", 3000, ["rain"])
     expect bundle_packs("wet-moon", 5000, ["moon-pack", "storm"]).status() == 201
-    expect lacks_credit(upgrade("o3", "wet-moon", 4999, 1))
+    expect lacks_credit(order("o3", `{"pack":"wet-moon"}`, 4999, credit: 1))
   })
 }
 
@@ -173,9 +173,9 @@ test "credit that an upgrade doesn't take is left for the next" {
   with_server(() => {
     sell_sky()
     expect order("o1", `{"pack":"night"}`, 3000).status() == 201
-    expect upgrade("o2", "night-day", 3001, 1999).status() == 201
-    expect lacks_credit(upgrade("o3", "night-storm", 3998, 1002))
-    expect upgrade("o3", "night-storm", 3999, 1001).status() == 201
+    expect order("o2", `{"pack":"night-day"}`, 3001, credit: 1999).status() == 201
+    expect lacks_credit(order("o3", `{"pack":"night-storm"}`, 3998, credit: 1002))
+    expect order("o3", `{"pack":"night-storm"}`, 3999, credit: 1001).status() == 201
   })
 }
 
@@ -184,9 +184,9 @@ test "there's no credit for the same pack again, for another pack, or from a ren
     sell_sky()
     expect order("o1", `{"pack":"night"}`, 3000).status() == 201
     expect order("o2", `{"renewal":["moon"]}`, 500).status() == 201
-    expect lacks_credit(upgrade("o3", "night", 2999, 1))
-    expect lacks_credit(upgrade("o3", "day", 2999, 1))
-    expect lacks_credit(upgrade("o3", "all", 3999, 3001))
+    expect lacks_credit(order("o3", `{"pack":"night"}`, 2999, credit: 1))
+    expect lacks_credit(order("o3", `{"pack":"day"}`, 2999, credit: 1))
+    expect lacks_credit(order("o3", `{"pack":"all"}`, 3999, credit: 3001))
   })
 }
 
@@ -201,8 +201,8 @@ test "after a split, credit follows each piece of artwork by its worth" {
     parts = [pack_json("evening", 900, ["dusk"]), pack_json("midnight", 300, ["moon"])]
     expect split_pack("night", parts).status() == 201
     expect bundle_packs("orbs", 3100, ["midnight", "day"]).status() == 201
-    expect lacks_credit(upgrade("o2", "orbs", 2849, 251))
-    expect upgrade("o2", "orbs", 2850, 250).status() == 201
+    expect lacks_credit(order("o2", `{"pack":"orbs"}`, 2849, credit: 251))
+    expect order("o2", `{"pack":"orbs"}`, 2850, credit: 250).status() == 201
   })
 }
 
@@ -218,7 +218,7 @@ test "within one payment, credit is taken in the order of its pack's artwork" {
     expect bundle_packs("wet-evening", 4000, ["evening", "storm"]).status() == 201
 
     // This takes all 1500 of moon's cents, and then 500 of dusk's.
-    expect upgrade("o2", "sky", 3000, 2000).status() == 201
+    expect order("o2", `{"pack":"sky"}`, 3000, credit: 2000).status() == 201
     expect shop().get("/buyers/ann/packs/wet-evening/price").int_at("lines.0.credit_cents") == 1000
   })
 }
@@ -229,7 +229,7 @@ test "when two upgrades race for the same credit, only one gets it" {
     expect order("o1", `{"pack":"night"}`, 3000).status() == 201
     bundles = ["night-day", "night-storm"]
     statuses = simulate(only: [], () => {
-      tasks.map_index(2, i => upgrade("race-{i}", bundles[i], 2000, 3000).status())
+      tasks.map_index(2, i => order("race-{i}", pack_item(bundles[i]), 2000, credit: 3000).status())
     })
 
     expect statuses.sorted() == [201, 409]
@@ -250,7 +250,7 @@ test "a refund ends an order's rights and its credit, even if the order is repor
 
     expect order("o1", `{"pack":"night"}`, 3000).text_at("status") == "refunded"
     expect owned_count() == 0
-    expect lacks_credit(upgrade("o3", "all", 6999, 1))
+    expect lacks_credit(order("o3", `{"pack":"all"}`, 6999, credit: 1))
   })
 }
 
@@ -271,11 +271,11 @@ test "refunding an upgrade leaves the earlier purchase, and gives its credit bac
   with_server(() => {
     sell_sky()
     expect order("o1", `{"pack":"night"}`, 3000).status() == 201
-    expect upgrade("o2", "night-day", 2000, 3000).status() == 201
+    expect order("o2", `{"pack":"night-day"}`, 2000, credit: 3000).status() == 201
     expect refund("o2").status() == 200
     expect owned_count() == 2
-    expect lacks_credit(upgrade("o3", "all", 3999, 3001))
-    expect upgrade("o3", "all", 4000, 3000).status() == 201
+    expect lacks_credit(order("o3", `{"pack":"all"}`, 3999, credit: 3001))
+    expect order("o3", `{"pack":"all"}`, 4000, credit: 3000).status() == 201
   })
 }
 
@@ -284,25 +284,25 @@ test "refunding what was credited voids the upgrade, which the same amount buys 
     sell_sky()
     expect order("o1", `{"pack":"night"}`, 3000).status() == 201
     expect order("o2", `{"pack":"day"}`, 2500).status() == 201
-    expect upgrade("o3", "all", 1500, 5500).status() == 201
+    expect order("o3", `{"pack":"all"}`, 1500, credit: 5500).status() == 201
     expect refund("o1").body == `{"voided_orders":["o3"],"idle_orders":[]}`
     expect owned_count() == 1
-    expect lacks_credit(upgrade("o4", "all", 2999, 4001))
-    expect upgrade("o4", "all", 3000, 4000).status() == 201
+    expect lacks_credit(order("o4", `{"pack":"all"}`, 2999, credit: 4001))
+    expect order("o4", `{"pack":"all"}`, 3000, credit: 4000).status() == 201
   })
 }
 
 test "a renewal counts again once its artwork is bought again, after a refund or a voided upgrade" {
   with_server(() => {
     sell_sky()
-    expect order_on("2026-06-01", "o1", `{"pack":"night"}`, 3000).status() == 201
-    expect upgrade("o2", "night-day", 2000, 3000).status() == 201
+    expect order("o1", `{"pack":"night"}`, 3000, on: "2026-06-01").status() == 201
+    expect order("o2", `{"pack":"night-day"}`, 2000, credit: 3000).status() == 201
     expect order("o3", `{"renewal":["moon","sun"]}`, 1000).status() == 201
     renewed = shop().get("/buyers/ann").json_at("artwork")
     expect renewed.contains(`{"id":"sun","updates_through":"2029-03-01"}`)
 
     expect refund("o1").body == `{"voided_orders":["o2"],"idle_orders":["o3"]}`
-    expect upgrade("o4", "night-day", 3000, 2000).status() == 201
+    expect order("o4", `{"pack":"night-day"}`, 3000, credit: 2000).status() == 201
     expect shop().get("/buyers/ann").json_at("artwork") == renewed
   })
 }
@@ -313,7 +313,7 @@ test "when a refund races with an upgrade, the buyer doesn't keep both the money
     expect order("o1", `{"pack":"night"}`, 3000).status() == 201
     _ = simulate(
       only: [],
-      () => tasks.all(() => refund("o1"), () => upgrade("o2", "all", 4000, 3000)),
+      () => tasks.all(() => refund("o1"), () => order("o2", `{"pack":"all"}`, 4000, credit: 3000)),
     )
     expect owned_count() == 0
   })
@@ -353,7 +353,7 @@ test "a refund lists the renewals and variants that are idle then, and they stil
 
 test "a voided upgrade leaves orders idle too, but not a renewal of any piece that's owned" {
   with_mistyped_comet(() => {
-    expect upgrade("2", "sky", 2000, 3000).status() == 201
+    expect order("2", `{"pack":"sky"}`, 2000, credit: 3000).status() == 201
     expect order("3", `{"pack":"star-pack"}`, 3000).status() == 201
     expect order("4", `{"renewal":["sun"]}`, 500).status() == 201
     expect order("5", `{"renewal":["moon","star"]}`, 1000).status() == 201
@@ -391,47 +391,47 @@ test "when a refund races with a renewal, the renewal is refused or is listed as
 test "a part names some of a known pack's pieces, once each" {
   with_grown_pack(() => {
     too_many = List.filled_by(501, at => "piece-{at}")
-    expect buy_part("o1", "p5", [], 0).status() == 400
-    expect buy_part("o1", "p5", ["a", "d", "a"], 0).status() == 400
-    expect buy_part("o1", "fog", too_many, 0).status() == 400
+    expect order("o1", part_item("p5", []), 0).status() == 400
+    expect order("o1", part_item("p5", ["a", "d", "a"]), 0).status() == 400
+    expect order("o1", part_item("fog", too_many), 0).status() == 400
 
     // Each of these also takes too much credit, which is checked last.
-    expect is_refused(buy_part("o1", "fog", ["f"], 0, 1), 404, "no_such_pack")
-    expect is_refused(buy_part("o1", "p5", ["d", "f"], 0, 1), 409, "not_in_pack")
-    expect is_refused(buy_part("o1", "p5", ["fog"], 0, 1), 409, "not_in_pack")
-    expect lacks_credit(buy_part("o1", "p5", ["d"], 0, 1))
+    expect is_refused(order("o1", part_item("fog", ["f"]), 0, credit: 1), 404, "no_such_pack")
+    expect is_refused(order("o1", part_item("p5", ["d", "f"]), 0, credit: 1), 409, "not_in_pack")
+    expect is_refused(order("o1", part_item("p5", ["fog"]), 0, credit: 1), 409, "not_in_pack")
+    expect lacks_credit(order("o1", part_item("p5", ["d"]), 0, credit: 1))
 
-    expect is_refused(buy_part("o1", "p5", ["d", "f"], 2000), 409, "not_in_pack")
+    expect is_refused(order("o1", part_item("p5", ["d", "f"]), 2000), 409, "not_in_pack")
     expect owned() == ""
   })
 }
 
 test "a part gives just its pieces, which count in the pack's order" {
   with_grown_pack(() => {
-    first = buy_part("o1", "p4", ["d", "a"], 1001)
-    again = buy_part("o1", "p4", ["a", "d"], 1001)
+    first = order("o1", part_item("p4", ["d", "a"]), 1001, on: "2026-11-01")
+    again = order("o1", part_item("p4", ["a", "d"]), 1001, on: "2026-11-01")
     expect first.status() == 201 and again.status() == 200 and again.body == first.body
-    expect is_refused(buy_part("o1", "p4", ["a"], 1001), 409, "order_differs")
-    expect is_refused(buy_part("o1", "p5", ["a", "d"], 1001), 409, "order_differs")
+    expect is_refused(order("o1", part_item("p4", ["a"]), 1001), 409, "order_differs")
+    expect is_refused(order("o1", part_item("p5", ["a", "d"]), 1001), 409, "order_differs")
     expect owned() == "a d"
     expect updates_through() == "2027-11-01"
     expect shop().get("/buyers/ann").json_at("orders.0.artwork") == `["a","d"]`
 
     // The odd cent went to a.
-    expect lacks_credit(buy_pack("o2", "p3", 2498, 502))
-    expect buy_pack("o2", "p3", 2499, 501).status() == 201
+    expect lacks_credit(order("o2", `{"pack":"p3"}`, 2498, credit: 502))
+    expect order("o2", `{"pack":"p3"}`, 2499, credit: 501).status() == 201
   })
 }
 
 test "a part takes no credit from the rest of its pack, and earns its own" {
   with_grown_pack(() => {
-    expect buy_pack("o1", "p3", 3000).status() == 201
-    expect lacks_credit(buy_part("o2", "p5", ["d", "e"], 1999, 1))
-    expect buy_part("o2", "p5", ["d", "e"], 2000).status() == 201
+    expect order("o1", `{"pack":"p3"}`, 3000).status() == 201
+    expect lacks_credit(order("o2", part_item("p5", ["d", "e"]), 1999, credit: 1))
+    expect order("o2", part_item("p5", ["d", "e"]), 2000).status() == 201
     expect shop().get("/buyers/ann/packs/all/price").json_at("lines")
       == `[{"item":{"pack":"all"},"price_cents":7000,"credit_cents":5000,"due_cents":2000}]`
 
-    expect buy_pack("o3", "all", 2000, 5000).status() == 201
+    expect order("o3", `{"pack":"all"}`, 2000, credit: 5000).status() == 201
     expect refund("o2").body == `{"voided_orders":["o3"],"idle_orders":[]}`
     expect owned() == "a b c"
   })
@@ -439,13 +439,13 @@ test "a part takes no credit from the rest of its pack, and earns its own" {
 
 test "a part outlasts a refund of the rest of its pack, unless it took credit from that" {
   with_grown_pack(() => {
-    expect buy_pack("o1", "p3", 3000).status() == 201
-    expect buy_part("o2", "p5", ["d", "e"], 2000).status() == 201
+    expect order("o1", `{"pack":"p3"}`, 3000).status() == 201
+    expect order("o2", part_item("p5", ["d", "e"]), 2000).status() == 201
 
     // Only the part that has a piece that Ann lacks can take what she paid for a.
-    expect lacks_credit(buy_part("o3", "all", ["a", "b"], 0, 1))
-    expect lacks_credit(buy_part("o3", "all", ["a", "f"], 0, 1001))
-    expect buy_part("o3", "all", ["a", "f"], 0, 1000).status() == 201
+    expect lacks_credit(order("o3", part_item("all", ["a", "b"]), 0, credit: 1))
+    expect lacks_credit(order("o3", part_item("all", ["a", "f"]), 0, credit: 1001))
+    expect order("o3", part_item("all", ["a", "f"]), 0, credit: 1000).status() == 201
 
     expect refund("o1").body == `{"voided_orders":["o3"],"idle_orders":[]}`
     expect owned() == "d e"
@@ -454,12 +454,12 @@ test "a part outlasts a refund of the rest of its pack, unless it took credit fr
 
 test "when a part and an upgrade race for the same credit, only one gets it" {
   with_grown_pack(() => {
-    expect buy_pack("o1", "p3", 3000).status() == 201
+    expect order("o1", `{"pack":"p3"}`, 3000).status() == 201
     (part, pack) = simulate(
       only: [],
       () => tasks.all(
-        () => buy_part("o2", "all", ["a", "f"], 2000, 1000),
-        () => buy_pack("o3", "p5", 2000, 3000),
+        () => order("o2", part_item("all", ["a", "f"]), 2000, credit: 1000),
+        () => order("o3", `{"pack":"p5"}`, 2000, credit: 3000),
       ),
     )
 
