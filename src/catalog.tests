@@ -2,24 +2,12 @@
 // tables. So the tests that break them on purpose are here.
 import server/saved_state
 import ./access { artist_role }
+import ./samples { listing, march, plain_artwork }
 import ./state { State }
-
-const march = Date { year: 2027, month: 3, day: 1 }
-
-fn listing(id: Id) -> Listing { Listing { id, title: "P", price_cents: 30 } }
 
 fn night_and_day() -> Catalog {
   var made = Catalog()
-  artwork = Artwork {
-    title: "A",
-    kind: :theme,
-    worth_cents: 1,
-    included_variants: 0,
-    renewal_cents: 0,
-    variant_cents: 0,
-  }
-
-  for id in [Id("dusk"), "moon", "sun"] { made.add_artwork(id, artwork) }
+  for id in [Id("dusk"), "moon", "sun"] { made.add_artwork(id, plain_artwork) }
   made.add_pack(listing("night"), Set.of([Id("dusk"), "moon"]))
   made.add_pack(listing("day"), Set.of([Id("sun")]))
   made.add_bundle(listing("all"), Set.of([Id("night"), "day"]))

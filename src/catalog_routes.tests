@@ -2,8 +2,8 @@ import tasks
 import server/scenarios { anonymous, kill, start }
 import ./scene {
   artist, artwork_json, bundle_packs, buyer, correct, is_granted, is_refused, merge_packs, order,
-  pack_json, part_item, publish, refund, repair, sell_pack, shop, split_pack, with_mistyped_comet,
-  with_server,
+  pack_json, part_item, publish, refund, repair, sell_alone, sell_pack, shop, split_pack,
+  with_moon_bought, with_server,
 }
 
 with scenarios
@@ -331,6 +331,17 @@ test "of two corrections at once that would put a repair too early, just one is 
 }
 
 // ## Correcting a worth
+
+// comet's worth was mistyped as 30 cents. duo bundles it with Ann's moon for $50, and c1 is its
+// release.
+fn with_mistyped_comet(scene: fn()) {
+  with_moon_bought(() => {
+    sell_alone("comet", 30, included: 0)
+    expect bundle_packs("duo", 5000, ["moon-pack", "comet-pack"]).status() == 201
+    expect publish("comet-pack", "c1", "2026-12-01").status() == 201
+    scene()
+  })
+}
 
 const right_worth = `{"renewal_cents":500,"variant_cents":200,"worth_cents":3000}`
 

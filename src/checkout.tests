@@ -1,25 +1,14 @@
 // Each quota, at its edge.
 import ./account { PackPart }
-import ./catalog { Artwork, ArtworkIds, Listing }
-
-fn id_of(text: Str) -> Id { Id.of(text) else panic("that's no id") }
-fn listing(id: Str) -> Listing { Listing { id: id_of(id), title: "P", price_cents: 100 } }
+import ./catalog { ArtworkIds }
+import ./samples { id_of, listing, plain_artwork }
 
 // It has the packs "1", "499" and "500", each with that many pieces.
 fn sized_packs() -> Catalog {
   var made = Catalog()
-  artwork = Artwork {
-    title: "A",
-    kind: :theme,
-    worth_cents: 1,
-    included_variants: 0,
-    renewal_cents: 0,
-    variant_cents: 0,
-  }
-
   for size in [1, 499, 500] {
     ids = List.filled_by(size, at => id_of("{size}-{at}"))
-    for id in ids { made.add_artwork(id, artwork) }
+    for id in ids { made.add_artwork(id, plain_artwork) }
     made.add_pack(listing("{size}"), ArtworkIds.of(Set.of(ids)) else panic("that many fit"))
   }
 

@@ -7,8 +7,7 @@ import server/scenarios { anonymous, served_routes, stored_rows }
 import server/two_worlds
 import ./scene {
   artist, artwork_json, bundle_packs, buyer, is_refused, listing, order, order_json, pack_item,
-  pack_json, part_item, publish, refund, sell_pack, shop, split_pack, with_mistyped_comet,
-  with_server,
+  pack_json, part_item, publish, refund, sell_pack, shop, split_pack, with_moon_bought, with_server,
 }
 
 with scenarios
@@ -206,7 +205,7 @@ test "whatever fails, an acknowledged report is kept, and a retry counts once" {
 fn is_bad_request(reply: scenarios.Reply) -> Bool { is_refused(reply, 400, "bad_request") }
 
 test "a refund with an amount in its query is refused, and isn't taken for a whole one" {
-  with_mistyped_comet(() => {
+  with_moon_bought(() => {
     for query in ["amount_cents=100", "note=x"] {
       for body in ["", `{}`] {
         expect is_bad_request(shop().post("/buyers/ann/orders/1/refund?{query}", body))
@@ -219,7 +218,7 @@ test "a refund with an amount in its query is refused, and isn't taken for a who
 }
 
 test "an upgrade with its credit in the query is refused, and isn't saved without it" {
-  with_mistyped_comet(() => {
+  with_moon_bought(() => {
     report = order_json("2", `{"pack":"sky"}`, 2000)
     expect is_bad_request(shop().post("/buyers/ann/orders?credit_cents=3000", report))
     expect shop().get("/buyers/ann").int_at("orders.size") == 1
@@ -228,7 +227,7 @@ test "an upgrade with its credit in the query is refused, and isn't saved withou
 }
 
 test "a query stops a release, a withdrawal or a new key, but not a GET" {
-  with_mistyped_comet(() => {
+  with_moon_bought(() => {
     ann = buyer("ann")
     releases = "/packs/moon-pack/releases"
     expect is_bad_request(artist().post("{releases}?released_on=2025-01-01", `{"id":"m1"}`))

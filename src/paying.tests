@@ -1,22 +1,12 @@
 // The proofs say nothing of a quote that `pay` gives up on, so this shows that it pays one.
 import ./account { PackPart }
-import ./catalog { Artwork, Listing }
-
-fn theme() -> Artwork {
-  Artwork {
-    title: "A",
-    kind: :theme,
-    worth_cents: 1,
-    included_variants: 0,
-    renewal_cents: 5,
-    variant_cents: 2,
-  }
-}
+import ./catalog { Artwork }
+import ./samples { listing, plain_artwork }
 
 test "the proofs' shop pays each line of a quote" {
   var sky = Catalog(), ann = Account(), included = IncludedColors {}
-  sky.add_artwork("moon", theme())
-  sky.add_pack(Listing { id: "night", title: "P", price_cents: 30 }, Set.of([Id("moon")]))
+  sky.add_artwork("moon", Artwork { ..plain_artwork, variant_cents: 2 })
+  sky.add_pack(listing("night", 30), Set.of([Id("moon")]))
   red = Variant { artwork: "moon", color: "#ff0000" }
   quote = for_variant(sky, ann, edit included, red).quote else panic("Ann owns nothing")
   var later = copy sky
@@ -28,8 +18,8 @@ test "the proofs' shop pays each line of a quote" {
 
 test "the proofs' shop pays for a part" {
   var sky = Catalog(), ann = Account()
-  for id in [Id("moon"), "sun"] { sky.add_artwork(id, theme()) }
-  sky.add_pack(Listing { id: "orbs", title: "P", price_cents: 31 }, Set.of([Id("moon"), "sun"]))
+  for id in [Id("moon"), "sun"] { sky.add_artwork(id, plain_artwork) }
+  sky.add_pack(listing("orbs", 31), Set.of([Id("moon"), "sun"]))
   moon = PackPart { pack: "orbs", artwork: Set.of([Id("moon")]) }
   _ = checkout.record(
     sky,

@@ -10,6 +10,7 @@ import ./checkout { Report }
 import ./model {
   Bought, Buyer, Day, History, Offer, Plan, Published, Purchase, SmallFee, SmallWorth, Terms,
 }
+import ./samples { id_of, listing, plain_artwork }
 
 // Chooses among whatever there is by then.
 type Pick = Int where 0 <= it < 12
@@ -61,8 +62,6 @@ data World {
 const pieces: List<Id> = ["a", "b", "c", "d", "e"]
 const shades: List<Color> = ["#000000", "#000001", "#000002", "#000003"]
 
-fn id_of(text: Str) -> Id { Id.of(text) else panic("that's no id") }
-
 fn artwork_of(ids: [Text]) -> ArtworkIds {
   ArtworkIds.of(Set.of(ids.map(id => id_of(id)))) else panic("that's no artwork")
 }
@@ -74,8 +73,7 @@ fn new_world(terms: [Terms; 5]) -> World {
   for at, id in pieces {
     world.buyer.terms[id] = terms[at]
     world.catalog.add_artwork(id, Artwork {
-      title: "A",
-      kind: :cursor,
+      ..plain_artwork,
       worth_cents: terms[at].worth,
       included_variants: terms[at].included,
       renewal_cents: terms[at].renewal,
@@ -106,20 +104,15 @@ fn World.new_id(edit self) -> Id {
 }
 
 // Puts a pack on sale in the model, and returns what the service needs to do the same.
-fn World.listing(
-  edit self,
-  price: SmallPrice,
-  artwork: [Text],
-  is_bundle: Bool = false,
-) -> Listing {
+fn World.offer(edit self, price: SmallPrice, artwork: [Text], is_bundle: Bool = false) -> Listing {
   id = @new_id()
   @on_sale[id] = Offer { id, artwork, price, is_bundle }
-  Listing { id, title: "P", price_cents: price }
+  listing(id, price)
 }
 
 fn World.add_pack(edit self, price: SmallPrice, artwork: [Text]) {
-  listing = @listing(price, artwork)
-  @catalog.add_pack(listing, artwork_of(artwork))
+  listed = @offer(price, artwork)
+  @catalog.add_pack(listed, artwork_of(artwork))
 }
 
 fn day_of(date: Date) -> Day { (date.year, date.month, date.day) }
@@ -235,8 +228,8 @@ fn World.play(edit self, step: Step) {
     :merge(a, b, price) => {
       packs = PackIds.of(Set.of([@pack(a), @pack(b)])) else return
       if packs.any(id => @is_bundle(id)) { return }
-      listing = @listing(price, @pieces_in(packs))
-      @catalog.merge(packs, listing)
+      listed = @offer(price, @pieces_in(packs))
+      @catalog.merge(packs, listed)
       @on_sale.retain((id, _) => not packs.has(id))
     }
     :split(pick, price) => {
@@ -244,15 +237,15 @@ fn World.play(edit self, step: Step) {
       artwork = @pieces_of(pack)
       if @is_bundle(pack) or artwork.size < 2 { return }
       (left, right) = (artwork[..1], artwork[1..])
-      first = Part { listing: Flat(@listing(price, left)), artwork: artwork_of(left) }
-      rest = Part { listing: Flat(@listing(price, right)), artwork: artwork_of(right) }
+      first = Part { listing: Flat(@offer(price, left)), artwork: artwork_of(left) }
+      rest = Part { listing: Flat(@offer(price, right)), artwork: artwork_of(right) }
       @catalog.split(pack, [first, rest])
       _ = @on_sale.swap_remove(pack)
     }
     :bundle(a, b, price) => {
       packs = PackIds.of(Set.of([@pack(a), @pack(b)])) else return
-      listing = @listing(price, @pieces_in(packs), is_bundle: true)
-      @catalog.add_bundle(listing, packs)
+      listed = @offer(price, @pieces_in(packs), is_bundle: true)
+      @catalog.add_bundle(listed, packs)
     }
     :withdraw(pick) => {
       pack = @pack(pick)

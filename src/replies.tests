@@ -2,13 +2,12 @@
 import format { Flat }
 import tasks
 import ./account { PackPart }
-import ./catalog { Artwork, ArtworkIds, Catalog, Listing, PackIds, Part, Parts }
+import ./catalog { Artwork, ArtworkIds, Catalog, PackIds, Part, Parts }
 import ./ledger { Share }
 import ./checkout
+import ./samples { id_of, listing, march, plain_artwork }
 
-const march = Date { year: 2027, month: 3, day: 1 }
-
-fn long_id(name: Str) -> Id { Id.of(name.pad_start(64, 'x')) else panic("that's no id") }
+fn long_id(name: Str) -> Id { id_of(name.pad_start(64, 'x')) }
 
 // No two of its packs share any artwork.
 fn account_with(packs: Size, pieces_each: Size) -> Account {
@@ -30,20 +29,10 @@ fn account_with(packs: Size, pieces_each: Size) -> Account {
   made
 }
 
-fn listing(id: Id) -> Listing { Listing { id, title: "P", price_cents: 100 } }
-
 // The release "v1" has 500 pieces, each in a pack of its own and in 100 bundles.
 fn scattered_catalog() -> Catalog {
   var made = Catalog()
-  artwork = Artwork {
-    title: "A",
-    kind: :theme,
-    worth_cents: 1,
-    included_variants: 1,
-    renewal_cents: 1,
-    variant_cents: 0,
-  }
-
+  artwork = Artwork { ..plain_artwork, included_variants: 1, renewal_cents: 1 }
   ids = List.filled_by(500, at => long_id("new-{at}"))
   for id in ids { made.add_artwork(id, artwork) }
   made.add_pack(listing("whole"), ArtworkIds.of(Set.of(ids)) else panic("that many fit"))
@@ -91,7 +80,7 @@ test "a buyer whose 500 pieces have lapsed is quoted within a request's usual CP
   _ = checkout.record(offers, edit lapsed, report, march.start_of_day())
   if each(false, true) {
     pieces = PackIds.of(offers.find_pack("whole").artwork) else panic("that many fit")
-    offers.merge(pieces, Listing { ..listing("merged"), price_cents: 101 })
+    offers.merge(pieces, listing("merged", 101))
   }
 
   release = tasks.isolated(limits: usual_limits, () => permission.for_release(offers, lapsed, "v1"))

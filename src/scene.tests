@@ -182,20 +182,20 @@ pub fn with_grown_pack(scene: fn()) {
   })
 }
 
-// moon, sun and star are each worth $30, and comet's worth was mistyped as 30 cents. Each has a
-// pack of its own for $30. sky bundles moon with sun, and duo moon with comet, for $50 each. c1 is
-// a release of comet, and Ann's order 1 is moon-pack.
-pub fn with_mistyped_comet(scene: fn()) {
-  with_server(() => {
-    for id in ["moon", "sun", "star", "comet"] {
-      body = artwork_json(id, if id == "comet" { 30 } else { 3000 }, included: 0)
-      expect artist().post("/artwork", body).status() == 201
-      expect artist().post("/packs", pack_json("{id}-pack", 3000, [id])).status() == 201
-    }
+// Adds a piece, and a pack of just that for $30, which is named as in moon-pack.
+pub fn sell_alone(id: Str, worth_cents: Int, included: Int) {
+  expect artist().post("/artwork", artwork_json(id, worth_cents, included: included)).status()
+    == 201
+  expect artist().post("/packs", pack_json("{id}-pack", 3000, [id])).status() == 201
+}
 
+// moon, sun and star are each worth $30, have `included` variants and are sold alone. sky bundles
+// the first two for $50, and `all` the three for $70. Ann's order 1 is moon-pack.
+pub fn with_moon_bought(included: Int = 1, scene: fn()) {
+  with_server(() => {
+    for id in ["moon", "sun", "star"] { sell_alone(id, 3000, included) }
     expect bundle_packs("sky", 5000, ["moon-pack", "sun-pack"]).status() == 201
-    expect bundle_packs("duo", 5000, ["moon-pack", "comet-pack"]).status() == 201
-    expect publish("comet-pack", "c1", "2026-12-01").status() == 201
+    expect bundle_packs("all", 7000, ["moon-pack", "sun-pack", "star-pack"]).status() == 201
     expect order("1", `{"pack":"moon-pack"}`, 3000).status() == 201
     scene()
   })

@@ -3,7 +3,7 @@ import server/scenarios { anonymous, day, move_clock }
 import ./scene {
   artist, artwork_json, bundle_packs, is_granted, is_refused, merge_packs, order, owned, pack_item,
   pack_json, part_item, refund, reprice, sell_pack, sell_sky, shop, split_pack, with_grown_pack,
-  with_lapsed_moon, with_mistyped_comet, with_server,
+  with_lapsed_moon, with_moon_bought, with_server,
 }
 
 with scenarios
@@ -338,7 +338,8 @@ test "a refund that names an amount is refused, and isn't taken for a whole one"
 const navy_moon = `{"artwork":"moon","color":"#112233"}`
 
 test "a refund lists the renewals and variants that are idle then, and they still stand" {
-  with_mistyped_comet(() => {
+  // With no included variant, only the order for it can grant the color.
+  with_moon_bought(included: 0, () => {
     expect order("2", `{"renewal":["moon"]}`, 500).status() == 201
     expect order("3", `{"variant":` + navy_moon + `}`, 200).status() == 201
     expect refund("1").body == `{"voided_orders":[],"idle_orders":["2","3"]}`
@@ -352,7 +353,7 @@ test "a refund lists the renewals and variants that are idle then, and they stil
 }
 
 test "a voided upgrade leaves orders idle too, but not a renewal of any piece that's owned" {
-  with_mistyped_comet(() => {
+  with_moon_bought(() => {
     expect order("2", `{"pack":"sky"}`, 2000, credit: 3000).status() == 201
     expect order("3", `{"pack":"star-pack"}`, 3000).status() == 201
     expect order("4", `{"renewal":["sun"]}`, 500).status() == 201
@@ -363,7 +364,7 @@ test "a voided upgrade leaves orders idle too, but not a renewal of any piece th
 }
 
 test "a refund that's repeated with its idempotency key doesn't list what has stopped being idle" {
-  with_mistyped_comet(() => {
+  with_moon_bought(() => {
     keyed = shop().with_header("idempotency-key", "refund-1")
     expect order("2", `{"renewal":["moon"]}`, 500).status() == 201
     expect keyed.post("/buyers/ann/orders/1/refund", "").json_at("idle_orders") == `["2"]`
@@ -376,7 +377,7 @@ test "a refund that's repeated with its idempotency key doesn't list what has st
 }
 
 test "when a refund races with a renewal, the renewal is refused or is listed as idle" {
-  with_mistyped_comet(() => {
+  with_moon_bought(() => {
     (refunded, renewed) = simulate(only: [], () => {
       tasks.all(() => refund("1"), () => order("2", `{"renewal":["moon"]}`, 500))
     })

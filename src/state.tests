@@ -3,23 +3,11 @@
 // so those tests put another history's catalog in its place, or are in catalog.tests.
 import time { Date }
 import ./account { Order }
-import ./catalog { Artwork, Listing, VariantCount }
+import ./catalog { Artwork, VariantCount }
 import ./checkout { Report }
 import ./ledger { Share }
+import ./samples { listing, march, plain_artwork }
 import ./values { Color, Id }
-
-const march = Date { year: 2027, month: 3, day: 1 }
-
-fn artwork_with(included_variants: VariantCount) -> Artwork {
-  Artwork {
-    title: "A",
-    kind: :theme,
-    worth_cents: 1,
-    included_variants,
-    renewal_cents: 5,
-    variant_cents: 2,
-  }
-}
 
 fn catalog_with(
   included_variants: VariantCount = 1,
@@ -27,8 +15,9 @@ fn catalog_with(
   released_on: Date = march,
 ) -> Catalog {
   var made = Catalog()
-  for id in [Id("moon"), "sun"] { made.add_artwork(id, artwork_with(included_variants)) }
-  made.add_pack(Listing { id: "night", title: "N", price_cents: 30 }, Set.of([packed]))
+  artwork = Artwork { ..plain_artwork, included_variants }
+  for id in [Id("moon"), "sun"] { made.add_artwork(id, artwork) }
+  made.add_pack(listing("night", 30), Set.of([packed]))
   made.add_release("v1", "night", released_on)
   made
 }
