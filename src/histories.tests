@@ -1,16 +1,19 @@
-// Plays generated histories on the service's logic and on the model, and compares them at each
-// step.
+// Plays generated histories of the catalog and one buyer's orders on the service's logic. It
+// compares rights, credit, quotes and the catalog with the model at each step, and looks for harm.
 import error
 import format { Flat }
 import random
 import time { Date }
-import ./account { Item, Order, PackPart }
-import ./catalog { Artwork, ArtworkIds, Listing, PackIds, Part, Parts }
+import ./account { Account, Item, Order, PackPart, Variant }
+import ./catalog { Artwork, ArtworkIds, Catalog, Listing, PackIds, Part, Parts }
 import ./checkout { Report }
 import ./model {
   Bought, Buyer, Day, History, Offer, Plan, Published, Purchase, SmallFee, SmallWorth, Terms,
 }
+import ./permission { IncludedColors, VariantAnswer, for_release, for_variant, list_variants }
+import ./pricing { Quote }
 import ./samples { id_of, listing, plain_artwork }
+import ./values { Color, Id }
 
 // Chooses among whatever there is by then.
 type Pick = Int where 0 <= it < 12
