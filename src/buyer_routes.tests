@@ -2,9 +2,9 @@ import json
 import tasks
 import server/scenarios { TestClient, day, move_clock, power_loss, start }
 import ./scene {
-  artist, bundle_packs, buyer, is_granted, is_refused, merge_packs, order, owned, pack_json,
-  part_item, publish, refund, repair, reprice, sell_pack, sell_sky, shop, split_pack,
-  with_grown_pack, with_lapsed_moon, with_server,
+  artist, artwork_json, bundle_packs, buyer, is_granted, is_refused, merge_packs, order, owned,
+  pack_item, pack_json, part_item, publish, refund, repair, reprice, sell_pack, sell_sky, shop,
+  split_pack, with_grown_pack, with_lapsed_moon, with_moon_bought, with_server,
 }
 
 with scenarios
@@ -146,6 +146,22 @@ test "a part's quote has the credit of its own pieces, up to its price" {
   })
 }
 
+test "a withdrawn bundle has no price or part, but can be renewed and reported" {
+  with_moon_bought(() => {
+    for _ in 0..2 { expect artist().delete("/bundles/sky").status() == 204 }
+    ann = buyer("ann")
+    for quote in ["price", "part"] {
+      expect is_refused(ann.get("/buyers/ann/packs/sky/{quote}"), 409, "not_on_sale")
+    }
+
+    renewal = ann.get("/buyers/ann/packs/sky/renewal")
+    expect renewal.json_at("lines") == "[{line_json(`{"renewal":["moon"]}`, 500, 0, 500)}]"
+    expect renewal.int_at("due_cents") == 500
+    expect order("2", part_item("sky", ["sun"]), 2500).status() == 201
+    expect owned() == "moon sun"
+  })
+}
+
 // ## The price of what's missing
 
 fn quote_for(release: Str) -> scenarios.Reply { shop().get("/buyers/ann/releases/{release}") }
@@ -240,6 +256,17 @@ test "a lapsed buyer is quoted a bundle only if credit makes it strictly cheaper
     reprice("sky", 3500)
     expect lines_for("moon-2")
       == `[{"item":{"renewal":["moon"]},"price_cents":500,"credit_cents":0,"due_cents":500}]`
+  })
+}
+
+test "a bundle may have a bundle in it, and of two that tie the first by id is quoted" {
+  with_moon_bought(() => {
+    big = bundle_packs("big", 5000, ["sky", "star-pack"])
+    expect big.json_at("artwork") == `["moon","sun","star"]`
+    expect publish("star-pack", "s1", "2026-12-01").status() == 201
+    expect lines_for("s1") == "[{line_json(pack_item("big"), 5000, 3000, 2000)}]"
+    reprice("all", 5000)
+    expect lines_for("s1") == "[{line_json(pack_item("all"), 5000, 3000, 2000)}]"
   })
 }
 
@@ -426,6 +453,20 @@ test "a variant needs known artwork and a color, and is its buyer's to choose" {
       409,
       "not_owned",
     )
+  })
+}
+
+test "a variant of artwork that's in no pack has no price until a pack sells it" {
+  with_moon_bought(() => {
+    ann = buyer("ann")
+    expect artist().post("/artwork", artwork_json("comet", 3000, included: 1)).status() == 201
+    expect is_refused(ask(ann, "comet", "#112233"), 409, "not_on_sale")
+    expect ann.get("/buyers/ann/artwork/comet/variants").body == `{"colors":[],"included_left":0}`
+
+    expect artist().post("/packs", pack_json("comet-pack", 1000, ["comet"])).status() == 201
+    answer = ask(ann, "comet", "#112233")
+    expect answer.json_at("quote.lines") == "[{line_json(pack_item("comet-pack"), 1000, 0, 1000)}]"
+    expect answer.int_at("quote.due_cents") == 1000
   })
 }
 

@@ -141,6 +141,29 @@ test "a release is dated today or earlier" {
   })
 }
 
+test "a pack's releases are listed by id, a page at a time" {
+  with_moon_bought(() => {
+    for id in ["v1", "v2", "v10"] {
+      expect publish("moon-pack", id, "2026-12-01").status() == 201
+    }
+
+    path = "/packs/moon-pack/releases"
+    first = anonymous().get("{path}?limit=2")
+    expect first.int_at("releases.size") == 2
+    expect first.text_at("releases.0.id") == "v1" and first.text_at("releases.1.id") == "v10"
+
+    last = anonymous().get("{path}?from={first.text_at("next")}")
+    expect last.int_at("releases.size") == 1 and last.text_at("releases.0.id") == "v2"
+    expect not last.body.contains(`"next"`)
+
+    for limit in [0, 201] {
+      expect anonymous().get("{path}?limit={limit}").status() == 400
+    }
+
+    expect is_refused(anonymous().get("/packs/fog/releases"), 404, "no_such_pack")
+  })
+}
+
 test "a repair, even of a repair, counts as the first release" {
   with_server(() => {
     sell_pack("night", 3000, ["moon"])

@@ -307,6 +307,51 @@ test "a renewal counts again once its artwork is bought again, after a refund or
   })
 }
 
+fn quote_for(pack: Str) -> scenarios.Reply { shop().get("/buyers/ann/packs/{pack}/price") }
+
+test "refunding a voided order voids the upgrade that its payment has since gone toward" {
+  with_moon_bought(() => {
+    expect order("2", `{"pack":"sky"}`, 2000, credit: 3000).status() == 201
+    expect refund("1").json_at("voided_orders") == `["2"]`
+    expect order("3", `{"pack":"sky"}`, 3000, credit: 2000).status() == 201
+    expect refund("1").json_at("voided_orders") == `["2"]`
+
+    expect refund("2").body == `{"voided_orders":["3"],"idle_orders":[]}`
+    expect owned() == ""
+    sky = quote_for("sky")
+    expect sky.int_at("due_cents") == 2000 and sky.int_at("lines.0.credit_cents") == 3000
+  })
+}
+
+test "a bundle that took no credit outlasts a refund, and its payment stays with what it added" {
+  with_moon_bought(() => {
+    expect order("2", `{"pack":"sky"}`, 5000).status() == 201
+    expect refund("1").body == `{"voided_orders":[],"idle_orders":[]}`
+    expect owned() == "moon sun"
+
+    expect quote_for("all").int_at("due_cents") == 2000
+    expect bundle_packs("moon-star", 5000, ["moon-pack", "star-pack"]).status() == 201
+    expect quote_for("moon-star").int_at("due_cents") == 5000
+  })
+}
+
+test "a refunded pack's year counts once a later pack has its artwork, even if that wasn't lost" {
+  with_moon_bought(() => {
+    expect order("1", `{"pack":"moon-pack"}`, 3000, on: "2020-01-10", of: "bo").status() == 201
+    expect order("2", `{"pack":"sky"}`, 5000, on: "2025-06-01", of: "bo").status() == 201
+    expect refund("2", of: "bo").status() == 200
+    expect order("3", `{"renewal":["moon"]}`, 500, on: "2025-06-02", of: "bo").status() == 201
+    expect shop().get("/buyers/bo").json_at("artwork")
+      == `[{"id":"moon","updates_through":"2026-06-02"}]`
+
+    expect order("4", `{"pack":"all"}`, 7000, on: "2025-06-03", of: "bo").status() == 201
+    bo = shop().get("/buyers/bo")
+    expect bo.json_at("artwork.0") == `{"id":"moon","updates_through":"2027-06-01"}`
+    expect bo.json_at("artwork.1") == `{"id":"sun","updates_through":"2026-06-03"}`
+    expect bo.json_at("artwork.2") == `{"id":"star","updates_through":"2026-06-03"}`
+  })
+}
+
 test "when a refund races with an upgrade, the buyer doesn't keep both the money and the credit" {
   with_server(() => {
     sell_sky()
