@@ -47,8 +47,8 @@ test "a buyer's artwork and updates follow it through a split and a merge" {
     sell_pack("day", 2000, ["sun"])
     expect publish("night", "night-1", "2027-01-01").status() == 201
     expect order("o1", `{"pack":"night"}`, 3000).status() == 201
-    parts = [pack_json("evening", 1800, ["dusk"]), pack_json("midnight", 1800, ["moon"])]
-    expect split_pack("night", parts).status() == 201
+    into = [pack_json("evening", 1800, ["dusk"]), pack_json("midnight", 1800, ["moon"])]
+    expect split_pack("night", into).status() == 201
     expect publish("evening", "evening-1", "2027-03-01").status() == 201
     expect merge_packs("orbs", 3500, ["midnight", "day"]).status() == 201
     expect publish("orbs", "orbs-1", "2027-03-01").status() == 201
@@ -202,12 +202,12 @@ test "a release of a pack that has been split is quoted in today's packs" {
   with_server(() => {
     sell_pack("sky", 4000, ["dusk", "moon", "sun"])
     expect publish("sky", "v1", "2027-03-01").status() == 201
-    parts = [
+    into = [
       pack_json("a", 1100, ["dusk"]),
       pack_json("b", 1200, ["moon"]),
       pack_json("c", 1300, ["sun"]),
     ]
-    expect split_pack("sky", parts).status() == 201
+    expect split_pack("sky", into).status() == 201
     expect order("o1", `{"pack":"a"}`, 1100, on: "2025-01-01").status() == 201
 
     answer = quote_for("v1")
@@ -270,10 +270,10 @@ test "a bundle may have a bundle in it, and of two that tie the first by id is q
   })
 }
 
-test "each of today's packs is weighed against renewing its own part of a release" {
+test "each of today's packs is weighed against renewing its own pieces of a release" {
   with_lapsed_trio(() => {
-    parts = [pack_json("x", 500, ["a"]), pack_json("y", 499, ["b"]), pack_json("z", 9000, ["c"])]
-    expect split_pack("trio", parts).status() == 201
+    into = [pack_json("x", 500, ["a"]), pack_json("y", 499, ["b"]), pack_json("z", 9000, ["c"])]
+    expect split_pack("trio", into).status() == 201
 
     // Ann lacks d, so this pack gets the 300 that she paid for c.
     sell_pack("extra", 100, ["d"])

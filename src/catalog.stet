@@ -25,6 +25,9 @@ pub type ArtworkIds = Set<Id> where 1 <= it.size <= 500, "must name 1 to 500 pie
 // What the artist chooses about any new pack, however it comes about.
 pub data Listing is Json { id: Id, title: Title, price_cents: Price }
 
+// A pack whose artwork the artist names, either by itself or in a split.
+pub data NewPack is Json { listing: Flat<Listing>, artwork: ArtworkIds }
+
 pub type Origin = original | merge | split | bundle
 
 // Some artwork that's sold together. Which artwork that is never changes, so a merge or a split
@@ -259,60 +262,59 @@ pub fn Catalog.merge(edit self, pack_ids: PackIds, into: Listing) {
   @list(into, artwork, :merge, pack_ids)
 }
 
-pub data Part is Json { listing: Flat<Listing>, artwork: ArtworkIds }
-pub type Parts = List<Part> where 2 <= it.size <= 500, "must have 2 to 500 packs"
+pub type NewPacks = List<NewPack> where 2 <= it.size <= 500, "must have 2 to 500 packs"
 
-pub fn Catalog.split(edit self, pack_id: Id, parts: Parts) {
+pub fn Catalog.split(edit self, pack_id: Id, into: NewPacks) {
   claim if succeeds and (old self).is_valid() { @is_valid() }
 
-  if not is_partition(parts, @find_pack(pack_id).artwork) {
+  if not is_partition(into, @find_pack(pack_id).artwork) {
     fail error.conflict("Each piece of the pack has to be in exactly one part.", code: "bad_split")
   }
 
   @retire(pack_id)
-  for at, part in parts {
+  for at, new in into {
     invariant if (old self).is_valid() { @has_one_home_each() and @knows_all() }
     invariant if (old self).is_valid() {
       every id: Text, piece: Text {
-        if @is_in(id, piece) { @sells(piece) or is_in_any(parts[at..], piece) }
+        if @is_in(id, piece) { @sells(piece) or is_in_any(into[at..], piece) }
       }
     }
 
     invariant if (old self).is_valid() {
       every id: Text, piece: Text {
-        if @is_home(id, piece) { not is_in_any(parts[at..], piece) }
+        if @is_home(id, piece) { not is_in_any(into[at..], piece) }
       }
     }
 
-    @list(part.listing.value, part.artwork, :split, Set.of([pack_id]))
+    @list(new.listing.value, new.artwork, :split, Set.of([pack_id]))
   }
 }
 
-spec fn is_in_any(parts: [Part], artwork: Text) -> Bool {
-  any part in parts { part.artwork.has(artwork) }
+spec fn is_in_any(packs: [NewPack], artwork: Text) -> Bool {
+  any pack in packs { pack.artwork.has(artwork) }
 }
 
-fn is_partition(parts: Parts, whole: ArtworkIds) -> Bool {
+fn is_partition(packs: NewPacks, whole: ArtworkIds) -> Bool {
   claim if result {
-    every id: Text { whole.has(id) == is_in_any(parts, id) }
+    every id: Text { whole.has(id) == is_in_any(packs, id) }
   }
 
   claim if result {
-    every at, part in parts, id in part.artwork { not is_in_any(parts[..at], id) }
+    every at, pack in packs, id in pack.artwork { not is_in_any(packs[..at], id) }
   }
 
   var left: Set<Id> = copy whole
-  for at, part in parts {
+  for at, pack in packs {
     invariant every id: Text {
-      left.has(id) == (whole.has(id) and not is_in_any(parts[..at], id))
+      left.has(id) == (whole.has(id) and not is_in_any(packs[..at], id))
     }
 
-    invariant every done in 0..at, id in parts[done].artwork {
-      whole.has(id) and not is_in_any(parts[..done], id)
+    invariant every done in 0..at, id in packs[done].artwork {
+      whole.has(id) and not is_in_any(packs[..done], id)
     }
 
-    if not left.has_all(part.artwork) { return false }
-    left.remove_all(part.artwork)
+    if not left.has_all(pack.artwork) { return false }
+    left.remove_all(pack.artwork)
   }
 
   left.is_empty()

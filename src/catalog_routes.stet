@@ -5,7 +5,9 @@ import time { Date }
 import server/http { Anyone, Created, Reply, Request, Response }
 import server/verbs { Verbs }
 import ./access { Artist }
-import ./catalog { Artwork, ArtworkIds, Catalog, Listing, Pack, PackIds, Parts, Release, Worth }
+import ./catalog {
+  Artwork, ArtworkIds, Catalog, Listing, NewPack, NewPacks, Pack, PackIds, Release, Worth,
+}
 import ./state { database }
 import ./values { Price, Id, date_or_today }
 
@@ -65,8 +67,6 @@ fn named_pack(catalog: Catalog, id: Str) -> NamedPack {
   NamedPack { id, pack: Flat(catalog.find_pack(id)) }
 }
 
-data NewPack is Json { listing: Flat<Listing>, artwork: ArtworkIds }
-
 fn add_pack(artist: Artist, request: Request, new: NewPack) -> Response {
   database.write(request, artist.caller, (state, _) => {
     state.catalog.add_pack(new.listing.value, new.artwork)
@@ -105,12 +105,12 @@ fn merge(artist: Artist, request: Request, new: Combination) -> Response {
   })
 }
 
-data Split is Json { pack: Id, into: Parts }
+data Split is Json { pack: Id, into: NewPacks }
 
 fn split(artist: Artist, request: Request, new: Split) -> Response {
   database.write(request, artist.caller, (state, _) => {
     state.catalog.split(new.pack, new.into)
-    packs = new.into.map(part => named_pack(state.catalog, part.listing.value.id))
+    packs = new.into.map(pack => named_pack(state.catalog, pack.listing.value.id))
     Created(PackList { packs, next: none }).respond()
   })
 }

@@ -93,12 +93,12 @@ test "a merge replaces its packs with one that has all of their artwork" {
   })
 }
 
-test "a split puts each piece of artwork in exactly one part" {
+test "a split puts each piece of artwork in exactly one new pack" {
   with_server(() => {
     sell_pack("sky", 4000, ["dusk", "moon", "sun"])
     day = pack_json("day", 2000, ["sun"])
-    wrong_parts: List<List<Text>> = [["dusk"], ["dusk", "moon", "sun"], ["dusk", "moon", "fog"]]
-    for wrong in wrong_parts {
+    wrong_artwork: List<List<Text>> = [["dusk"], ["dusk", "moon", "sun"], ["dusk", "moon", "fog"]]
+    for wrong in wrong_artwork {
       expect is_refused(split_pack("sky", [day, pack_json("night", 3000, wrong)]), 409, "bad_split")
     }
 
@@ -107,8 +107,8 @@ test "a split puts each piece of artwork in exactly one part" {
       409,
       "id_taken",
     )
-    parts = split_pack("sky", [day, pack_json("night", 3000, ["dusk", "moon"])])
-    expect parts.status() == 201 and parts.json_at("packs.1.made_from") == `["sky"]`
+    made = split_pack("sky", [day, pack_json("night", 3000, ["dusk", "moon"])])
+    expect made.status() == 201 and made.json_at("packs.1.made_from") == `["sky"]`
     expect is_on_sale("day") and is_on_sale("night") and not is_on_sale("sky")
   })
 }

@@ -258,7 +258,7 @@ fn shares_of(catalog: Catalog, account: Account, order: Order) -> List<Share> {
     every share in result { not has_bought(account.orders, share.artwork) }
   }
 
-  // Each share is less than a cent away from its exact part of the payment.
+  // Each share is less than a cent away from its exact share of the payment.
   claim if succeeds {
     whole = result.sum(share => worth_of(catalog, share.artwork))
     every share in result {

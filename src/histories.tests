@@ -5,7 +5,7 @@ import format { Flat }
 import random
 import time { Date }
 import ./account { Account, Item, Order, PackPart, Variant }
-import ./catalog { Artwork, ArtworkIds, Catalog, Listing, PackIds, Part, Parts }
+import ./catalog { Artwork, ArtworkIds, Catalog, Listing, NewPack, PackIds }
 import ./checkout { Report }
 import ./model {
   Bought, Buyer, Day, History, Offer, Plan, Published, Purchase, SmallFee, SmallWorth, Terms,
@@ -240,8 +240,8 @@ fn World.play(edit self, step: Step) {
       artwork = @pieces_of(pack)
       if @is_bundle(pack) or artwork.size < 2 { return }
       (left, right) = (artwork[..1], artwork[1..])
-      first = Part { listing: Flat(@offer(price, left)), artwork: artwork_of(left) }
-      rest = Part { listing: Flat(@offer(price, right)), artwork: artwork_of(right) }
+      first = NewPack { listing: Flat(@offer(price, left)), artwork: artwork_of(left) }
+      rest = NewPack { listing: Flat(@offer(price, right)), artwork: artwork_of(right) }
       @catalog.split(pack, [first, rest])
       _ = @on_sale.swap_remove(pack)
     }

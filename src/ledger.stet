@@ -7,7 +7,7 @@ import ./values { Cents, Id }
 pub type OrderNumber = Size
 
 // Some cents that one order paid for one piece of artwork. A lot has room for only one upgrade, so
-// crediting part of it splits it in two.
+// crediting some of it splits it in two.
 pub data Lot { order: OrderNumber, artwork: Id, cents: Cents, credited_to: OrderNumber? = none }
 
 fn Lot.is_free_for(self, artwork: Set<Id>) -> Bool {
@@ -86,7 +86,7 @@ proof fn adds_once(before: Map<Id, Int>, after: Map<Id, Int>, ids: [Id], lot: Lo
   if not ids.is_empty() { adds_once(before, after, ids[..ids.size - 1], lot) }
 }
 
-// The part of an order's payment that's for one piece of artwork.
+// The cents of an order's payment that are for one piece of artwork.
 pub data Share { artwork: Id, cents: Cents }
 
 pub fn Ledger.deposit(edit self, order: OrderNumber, shares: [Share]) {

@@ -43,8 +43,8 @@ fn set_up_buyer(name: Str) -> Customer {
   expect order("{name}-returned", `{"pack":"day"}`, 2000, of: name).status() == 201
   expect shop().post("/buyers/{name}/orders/{name}-returned/refund", `{}`).status() == 200
   sell_pack("{name}-pair", 1000, ["{name}-up", "{name}-down"])
-  parts = [pack_json("{name}-3", 600, ["{name}-up"]), pack_json("{name}-4", 600, ["{name}-down"])]
-  expect split_pack("{name}-pair", parts).status() == 201
+  into = [pack_json("{name}-3", 600, ["{name}-up"]), pack_json("{name}-4", 600, ["{name}-down"])]
+  expect split_pack("{name}-pair", into).status() == 201
 
   sell_pack("{name}-duo", 1000, ["{name}-first", "{name}-second"])
   part = part_item("{name}-duo", ["{name}-first"])
@@ -144,7 +144,7 @@ test "neither the shop nor a buyer can change the catalog" {
 
 // A method, a path and a body for each route but a GET. After `with_catalog`, each works in turn.
 fn every_change() -> List<(Text, Text, Text)> {
-  parts = [pack_json("evening", 1, ["dusk"]), pack_json("midnight", 1, ["moon"])]
+  into = [pack_json("evening", 1, ["dusk"]), pack_json("midnight", 1, ["moon"])]
   [
     ("POST", "/artwork", artwork_json("rain")),
     ("PUT", "/artwork/rain/prices", `{"renewal_cents":1,"variant_cents":1}`),
@@ -156,7 +156,7 @@ fn every_change() -> List<(Text, Text, Text)> {
     ("POST", "/bundles", listing("both", 1).put("packs", ["day", "storm"]).finish()),
     ("DELETE", "/bundles/both", ""),
     ("POST", "/merges", listing("weather", 1).put("packs", ["day", "storm"]).finish()),
-    ("POST", "/splits", json.object().put("pack", "night").raw_list("into", parts).finish()),
+    ("POST", "/splits", json.object().put("pack", "night").raw_list("into", into).finish()),
     ("POST", "/buyers/ann/orders", order_json("o1", `{"pack":"all"}`, 1)),
     ("POST", "/buyers/ann/variants", `{"artwork":"moon","color":"#ff0000"}`),
     ("POST", "/buyers/ann/key", `{}`),

@@ -93,9 +93,13 @@ pub spec fn worth_of(catalog: Catalog, id: Text) -> Int {
 // The pack's price, times the worth of the pieces that are `counted` over that of all of them,
 // rounded up.
 spec fn price_by_worth(catalog: Catalog, pack: Pack, counted: fn(Id) -> Bool) -> Int {
-  part = pack.artwork.keys().sum(id => if counted(id) { worth_of(catalog, id) } else { 0 })
-  whole = pack.artwork.keys().sum(id => worth_of(catalog, id))
-  if whole > 0 { (pack.price_cents * part + whole - 1) / whole } else { 0 }
+  counted_worth = pack.artwork.keys().sum(id => if counted(id) { worth_of(catalog, id) } else { 0 })
+  whole_worth = pack.artwork.keys().sum(id => worth_of(catalog, id))
+  if whole_worth > 0 {
+    (pack.price_cents * counted_worth + whole_worth - 1) / whole_worth
+  } else {
+    0
+  }
 }
 
 pub spec fn Line.is_fair(self, catalog: Catalog, account: Account) -> Bool {
@@ -633,7 +637,7 @@ fn buying(
   } {
     renewal_price(catalog, left) <= renewed.sum(piece => renewal_fee(catalog, piece))
   } by {
-    part_sums_to_less(left.keys(), renewed, piece => renewal_fee(catalog, piece))
+    subset_sums_to_no_more(left.keys(), renewed, piece => renewal_fee(catalog, piece))
   }
 
   prove if catalog.has_one_home_each() {
@@ -671,7 +675,7 @@ proof fn homes_cost_least(
   } by {
     prove every id in homes { packs.has(id) }
     prove every id in homes.keys() { packs.keys().has(id) }
-    part_sums_to_less(homes.keys(), packs.keys(), cents)
+    subset_sums_to_no_more(homes.keys(), packs.keys(), cents)
   }
 }
 
@@ -705,20 +709,20 @@ proof fn same_renewal(catalog: Catalog, artwork: Set<Id>, listed: [Id]) {
   require every id: Id { artwork.has(id) == listed.has(id) }
   claim renewal_price(catalog, artwork) == listed.sum(id => renewal_fee(catalog, id))
 
-  part_sums_to_less(artwork.keys(), listed, id => renewal_fee(catalog, id))
-  part_sums_to_less(listed, artwork.keys(), id => renewal_fee(catalog, id))
+  subset_sums_to_no_more(artwork.keys(), listed, id => renewal_fee(catalog, id))
+  subset_sums_to_no_more(listed, artwork.keys(), id => renewal_fee(catalog, id))
 }
 
-proof fn part_sums_to_less<T: Exact>(part: [T], whole: [T], cents: fn(T) -> Int) {
-  require every at, item in part, earlier in 0..at { not identical(part[earlier], item) }
-  require every item in part {
+proof fn subset_sums_to_no_more<T: Exact>(subset: [T], whole: [T], cents: fn(T) -> Int) {
+  require every at, item in subset, earlier in 0..at { not identical(subset[earlier], item) }
+  require every item in subset {
     any other in whole { identical(other, item) }
   }
 
   require every item in whole { cents(item) >= 0 }
-  claim part.sum(cents) <= whole.sum(cents)
+  claim subset.sum(cents) <= whole.sum(cents)
 
-  if part.last() is some(last) and whole.find_where(item => identical(item, last)) is some(at) {
-    part_sums_to_less(part[..part.size - 1], whole.without(at), cents)
+  if subset.last() is some(last) and whole.find_where(item => identical(item, last)) is some(at) {
+    subset_sums_to_no_more(subset[..subset.size - 1], whole.without(at), cents)
   }
 }

@@ -2,7 +2,7 @@
 import format { Flat }
 import tasks
 import ./account { PackPart }
-import ./catalog { Artwork, ArtworkIds, Catalog, PackIds, Part, Parts }
+import ./catalog { Artwork, ArtworkIds, Catalog, NewPack, NewPacks, PackIds }
 import ./ledger { Share }
 import ./checkout
 import ./samples { id_of, listing, march, plain_artwork }
@@ -37,8 +37,8 @@ fn scattered_catalog() -> Catalog {
   for id in ids { made.add_artwork(id, artwork) }
   made.add_pack(listing("whole"), ArtworkIds.of(Set.of(ids)) else panic("that many fit"))
   made.add_release("v1", "whole", march)
-  parts = ids.map(id => Part { listing: Flat(listing(id)), artwork: Set.of([id]) })
-  made.split("whole", Parts.of(parts) else panic("that many fit"))
+  into = ids.map(id => NewPack { listing: Flat(listing(id)), artwork: Set.of([id]) })
+  made.split("whole", NewPacks.of(into) else panic("that many fit"))
   packs = PackIds.of(Set.of(ids)) else panic("that many fit")
   for at in 0..100 { made.add_bundle(listing(long_id("bundle-{at}")), packs) }
   made

@@ -80,9 +80,9 @@ pub fn bundle_packs(id: Str, price_cents: Int, packs: List<Text>) -> Reply {
   artist().post("/bundles", listing(id, price_cents).put("packs", packs).finish())
 }
 
-// Each part is a `pack_json`.
-pub fn split_pack(id: Str, parts: List<Text>) -> Reply {
-  artist().post("/splits", json.object().put("pack", id).raw_list("into", parts).finish())
+// Each new pack is a `pack_json`.
+pub fn split_pack(id: Str, into: List<Text>) -> Reply {
+  artist().post("/splits", json.object().put("pack", id).raw_list("into", into).finish())
 }
 
 fn release_json(id: Str, date: Str) -> Text {

@@ -198,8 +198,8 @@ test "after a split, credit follows each piece of artwork by its worth" {
     sell_pack("day", 3000, ["sun"])
     expect order("o1", `{"pack":"night"}`, 1000).status() == 201
 
-    parts = [pack_json("evening", 900, ["dusk"]), pack_json("midnight", 300, ["moon"])]
-    expect split_pack("night", parts).status() == 201
+    into = [pack_json("evening", 900, ["dusk"]), pack_json("midnight", 300, ["moon"])]
+    expect split_pack("night", into).status() == 201
     expect bundle_packs("orbs", 3100, ["midnight", "day"]).status() == 201
     expect lacks_credit(order("o2", `{"pack":"orbs"}`, 2849, credit: 251))
     expect order("o2", `{"pack":"orbs"}`, 2850, credit: 250).status() == 201
@@ -212,8 +212,8 @@ test "within one payment, credit is taken in the order of its pack's artwork" {
     sell_pack("day", 3000, ["sun"])
     sell_pack("storm", 3000, ["rain"])
     expect order("o1", `{"pack":"night"}`, 3000).status() == 201
-    parts = [pack_json("evening", 1500, ["dusk"]), pack_json("midnight", 1500, ["moon"])]
-    expect split_pack("night", parts).status() == 201
+    into = [pack_json("evening", 1500, ["dusk"]), pack_json("midnight", 1500, ["moon"])]
+    expect split_pack("night", into).status() == 201
     expect bundle_packs("sky", 5000, ["evening", "midnight", "day"]).status() == 201
     expect bundle_packs("wet-evening", 4000, ["evening", "storm"]).status() == 201
 

@@ -60,8 +60,8 @@ fn fill_catalog(api: web.Client) {
   add_pack(api, "whole", long_ids("w"))
   pieces = long_ids("s")
   add_pack(api, "split", pieces)
-  parts = pieces.map(id => listing(id).put("artwork", [id]).finish())
-  _ = post(api, "/splits", json.object().put("pack", "split").raw_list("into", parts))
+  into = pieces.map(id => listing(id).put("artwork", [id]).finish())
+  _ = post(api, "/splits", json.object().put("pack", "split").raw_list("into", into))
   for at in 0..100 {
     _ = post(api, "/bundles", listing("bundle-{at}").put("packs", pieces))
   }
