@@ -5,8 +5,9 @@ import json { Json }
 import time { Date }
 import ./account { Account, Item, Order }
 import ./catalog { ArtworkIds, Catalog }
+import ./credits { credit_toward, usable_credit }
 import ./ledger { Share, are_apart, free_for }
-import ./pricing { usable_credit, worth_of }
+import ./pricing { worth_of }
 import ./rights {
   counts_as_pack, entitles, has_bought, has_bought_color, keeps_rights, paid_through,
 }
@@ -159,11 +160,7 @@ pub fn record(catalog: Catalog, edit account: Account, report: Report, now: Mome
   }
 
   // Today's price doesn't limit this, since it may have been cut since the buyer was quoted.
-  most_credit = if report.item.gives_artwork() {
-    pricing.credit_toward(account, artwork)
-  } else {
-    0
-  }
+  most_credit = if report.item.gives_artwork() { credit_toward(account, artwork) } else { 0 }
 
   if report.credit_cents > most_credit {
     fail error.conflict("The buyer doesn't have that much credit.", code: "not_enough_credit")

@@ -7,6 +7,7 @@ import time { Date }
 import ./account { Account, Item, Order, PackPart, Variant }
 import ./catalog { Artwork, ArtworkIds, Catalog, Listing, NewPack, PackIds }
 import ./checkout { Report }
+import ./credits
 import ./model {
   Bought, Buyer, Day, History, Offer, Plan, Published, Purchase, SmallFee, SmallWorth, Terms,
 }
@@ -374,7 +375,7 @@ fn World.expect_agreement(self) {
   for id, _ in @on_sale { @expect_same_part(id) }
   for (id, pack) in @catalog.packs.all().to_list() {
     expect pack.is_on_sale == @on_sale.has(id_of(id))
-    expect pricing.credit_toward(@account, pack.artwork) == @buyer.credit(texts(pack.artwork))
+    expect credits.credit_toward(@account, pack.artwork) == @buyer.credit(texts(pack.artwork))
     if pack.is_on_sale and not pack.artwork.all(piece => @buyer.owns(piece)) {
       expect pricing.for_pack(@catalog, @account, id_of(id)).due_cents
         == @buyer.due(@on_sale[id_of(id)])

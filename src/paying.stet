@@ -5,8 +5,9 @@ import time { Date }
 import ./account { Account, Variant }
 import ./catalog { Catalog }
 import ./checkout { Report }
+import ./credits { usable_credit }
 import ./permission { IncludedColors, for_release, for_variant }
-import ./pricing { Line, Quote, usable_credit }
+import ./pricing { Line, Quote }
 import ./rights { entitles, has_bought, has_bought_color, keeps_rights }
 import ./values { Cents, Id }
 

@@ -3,53 +3,9 @@ import error
 import json { Json }
 import ./account { Account, Item, PackPart, Variant }
 import ./catalog { ArtworkIds, Catalog, Pack }
-import ./ledger { are_unspent, free_for }
+import ./credits { Holdings, holdings_of, usable_credit }
 import ./rights { has_bought }
 import ./values { Cents, Id }
-
-// A pack that's wholly owned can take no credit. Any other can take the unspent cents that were
-// paid for its own artwork.
-pub spec fn usable_credit(account: Account, artwork: Set<Id>) -> Int {
-  if every id in artwork { has_bought(account.orders, id) } { return 0 }
-  free_for(account.ledger.lots, artwork)
-}
-
-// A quote's credit stops at the price.
-spec fn fair_credit(account: Account, pack: Pack) -> Int {
-  min(usable_credit(account, pack.artwork), pack.price_cents)
-}
-
-// What a price needs to know of an account. A quote may price 600 packs, and works this out once.
-data Holdings { owned: Set<Id>, unspent: Map<Id, Int> }
-
-spec fn Holdings.are_of(self, account: Account) -> Bool {
-  are_unspent(@unspent, account.ledger.lots)
-    and every id: Id { @owned.has(id) == has_bought(account.orders, id) }
-}
-
-fn holdings_of(account: Account) -> Holdings {
-  claim result.are_of(account)
-
-  Holdings { owned: account.owned_artwork(), unspent: account.ledger.unspent_by_artwork() }
-}
-
-// The most that earlier purchases can put toward a pack of this artwork, whatever its price. Only
-// an upgrade gets any, which is a pack with some artwork that the buyer lacks. Otherwise buying a
-// pack again would renew it for free.
-fn Holdings.credit_toward(self, artwork: Set<Id>) -> Int {
-  claim every account: Account {
-    if @are_of(account) { result == usable_credit(account, artwork) }
-  }
-
-  if @owned.has_all(artwork) { return 0 }
-  artwork.keys().sum(id => @unspent.get(id) else 0)
-}
-
-pub fn credit_toward(account: Account, artwork: Set<Id>) -> Int {
-  claim result == usable_credit(account, artwork)
-
-  holdings_of(account).credit_toward(artwork)
-}
 
 // One order for the shop to take, and then report with this `item` and `credit_cents`.
 pub data Line is Json { item: Item, price_cents: Int, credit_cents: Int, due_cents: Int }
@@ -72,6 +28,11 @@ pub spec fn Line.sells(self, catalog: Catalog, artwork: Text) -> Bool {
 // Whether the line is for this pack, or a part of it.
 spec fn Line.is_from(self, pack_id: Text) -> Bool {
   (@item is :pack(id) and id == pack_id) or (@item is :part(part) and part.pack == pack_id)
+}
+
+// A quote's credit stops at the price.
+spec fn fair_credit(account: Account, pack: Pack) -> Int {
+  min(usable_credit(account, pack.artwork), pack.price_cents)
 }
 
 spec fn are_known(catalog: Catalog, artwork: Set<Id>) -> Bool {
