@@ -7,8 +7,8 @@ import server/store
 import ./catalog { ArtworkIds }
 import ./ledger { Ledger, Share, are_apart, credited_toward, free_for }
 import ./rights {
-  anniversary, day_of, entitles, has_bought, has_bought_color, keeps_rights, last_bought,
-  paid_through, furthest_reach, is_latest, are_by_date, extended, counts_as_pack, is_idle,
+  anniversary, counts_as_pack, day_of, entitles, has_bought, has_bought_color, is_idle, is_latest,
+  keeps_rights, paid_through,
 }
 import ./values { Cents, Color, Id }
 
@@ -36,6 +36,9 @@ pub data Order is Json {
   credit_cents: Cents,  // what earlier purchases put toward it
   status: Status = :standing,
 }
+
+// Whether it's a pack or a part that stands. The buyer owns the artwork of just these orders.
+pub fn Order.gives_ownership(self) -> Bool { @item.gives_artwork() and @status is :standing }
 
 // An account is one stored row, which these keep to a few megabytes.
 pub const max_orders = 1_000
@@ -275,22 +278,10 @@ pub fn Account.voids_only_by_refund(self, earlier: Account) -> Bool {
 
 fn Order.applies_to(self, artwork: Str) -> Bool { @status is :standing and @artwork.has(artwork) }
 
-fn Order.gives(self, artwork: Str) -> Bool { @item.gives_artwork() and @applies_to(artwork) }
-
 pub fn Account.owns(self, artwork: Str) -> Bool {
   claim result == has_bought(@orders, artwork)
 
-  @orders.any(order => order.gives(artwork))
-}
-
-// Returns the pieces that the buyer may have as they were released on that date.
-pub fn Account.entitled_among(self, artwork: Set<Id>, date: Date) -> Set<Id> {
-  claim every id: Id {
-    result.has(id) == (artwork.has(id) and entitles(@orders, id, date))
-  }
-
-  last_days = @last_days()
-  artwork.filter(id => last_days.get(id) is some(through) and date <= through)
+  @orders.any(order => order.gives_ownership() and order.artwork.has(artwork))
 }
 
 pub fn Account.owned_artwork(self) -> Set<Id> {
@@ -298,7 +289,7 @@ pub fn Account.owned_artwork(self) -> Set<Id> {
 
   var owned = Set<Id>()
   for order in @orders {
-    if order.item.gives_artwork() and order.status is :standing { owned.add_all(order.artwork) }
+    if order.gives_ownership() { owned.add_all(order.artwork) }
   }
 
   owned
@@ -325,126 +316,4 @@ pub fn Account.bought_colors(self, artwork: Str) -> List<Color> {
   @orders.filter_map(order => {
     if order.item is :variant(variant) and order.applies_to(artwork) { variant.color } else { none }
   })
-}
-
-spec fn is_last_day(date: Date, day: Int) -> Bool { day_of(date) == min(day, 9999_12_31) }
-
-spec fn day_or_zero(date: Date?) -> Int {
-  if date is some(it) { day_of(it) } else { 0 }
-}
-
-// Returns each piece that's owned, with the last day whose releases of it are the buyer's.
-pub fn Account.last_days(self) -> Map<Id, Date> {
-  claim every id: Id { result.has(id) == has_bought(@orders, id) }
-  claim every id: Id {
-    if result.get(id) is some(date) { is_last_day(date, paid_through(@orders, id)) }
-  }
-
-  bought_on = @last_purchases()
-
-  // On the same date, packs count before renewals.
-  by_date = @orders.sorted_by(order => (order.purchased_on, order.item is :renewal(_)))
-  prove are_by_date(by_date)
-
-  var through = Map<Id, Date>()
-  for at, order in by_date {
-    invariant every id: Id {
-      reached = furthest_reach(by_date[..at], id, last_bought(@orders, id))
-      match through.get(id) {
-        some(date) => bought_on.has(id) and is_last_day(date, reached)
-        none => not bought_on.has(id) or reached == 0
-      }
-    }
-
-    prove every id: Id {
-      bought = last_bought(@orders, id)
-      furthest_reach(by_date[..at + 1], id, bought)
-        == extended(furthest_reach(by_date[..at], id, bought), order, id, bought)
-    } by {
-      rights.counting_by_date(by_date[..at], order, id, last_bought(@orders, id))
-    }
-
-    order.extend_all(edit through, bought_on)
-  }
-
-  prove every id: Id {
-    furthest_reach(by_date, id, last_bought(@orders, id)) == paid_through(@orders, id)
-  } by {
-    rights.sequence_is_ignored(@orders, by_date, id)
-  }
-
-  through
-}
-
-// Returns each piece that's owned, with the date of the latest standing pack that has it.
-fn Account.last_purchases(self) -> Map<Id, Date> {
-  claim every id: Id { day_or_zero(result.get(id)) == last_bought(@orders, id) }
-
-  var latest = Map<Id, Date>()
-  for at, order in @orders {
-    invariant every id: Id {
-      day_or_zero(latest.get(id)) == last_bought(@orders[..at], id)
-    }
-
-    if not order.item.gives_artwork() or order.status is not :standing { continue }
-    for piece in order.artwork {
-      invariant every id: Id {
-        day_or_zero(latest.get(id))
-          == last_bought(if _rest.has(id) { @orders[..at] } else { @orders[..at + 1] }, id)
-      }
-
-      latest[piece] = later(latest.get(piece), order.purchased_on)
-    }
-  }
-
-  latest
-}
-
-fn Order.extend_all(self, edit through: Map<Id, Date>, bought_on: Map<Id, Date>) {
-  claim every id: Id {
-    had = (old through).get(id)
-    through.get(id)
-      == if @artwork.has(id) and bought_on.get(id) is some(date) {
-        @extend_updates(had, date)
-      } else {
-        had
-      }
-  }
-
-  for id in @artwork {
-    if bought_on.get(id) is some(date)
-        and @extend_updates(through.get(id), date) is some(last_day) {
-      through[id] = last_day
-    }
-  }
-}
-
-fn Order.extend_updates(self, through: Date?, last_bought_on: Date) -> Date? {
-  match @item {
-    // Even an undone pack counts once its artwork is bought again, so its renewals aren't lost.
-    :pack(_) | :part(_) if @purchased_on <= last_bought_on =>
-      later(through, year_after(@purchased_on))
-    // Renewing early loses no days, and renewing late doesn't pay for the gap.
-    :renewal(_) if @status is :standing => year_after(later(through, @purchased_on))
-    else => through
-  }
-}
-
-fn later(a: Date?, b: Date) -> Date {
-  if a is some(date) and date > b { date } else { b }
-}
-
-const last_date = Date { year: 9999, month: 12, day: 31 }
-
-// No release can be dated after `last_date`, so updates through it are as good as any later ones.
-fn year_after(date: Date) -> Date {
-  claim result >= date
-  claim is_last_day(result, anniversary(day_of(date)))
-  claim if date.year < 9999 {
-    result.year == date.year + 1
-      and result.month == date.month
-      and result.day == if date.month == 2 and date.day == 29 { 28 } else { date.day }
-  }
-
-  date.plus_months(12) else last_date
 }

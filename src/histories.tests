@@ -14,6 +14,7 @@ import ./model {
 import ./permission { IncludedColors, VariantAnswer, for_release, for_variant, list_variants }
 import ./pricing { Quote }
 import ./samples { id_of, listing, plain_artwork }
+import ./updates
 import ./values { Color, Id }
 
 // Chooses among whatever there is by then.
@@ -355,7 +356,7 @@ fn World.expect_same_part(self, pack: Id) {
 
 fn World.expect_agreement(self) {
   for id in pieces {
-    expect @account.last_days().get(id).map(date => day_of(date)) == @buyer.last_day(id)
+    expect updates.last_days(@account).get(id).map(date => day_of(date)) == @buyer.last_day(id)
     expect @account.ledger.unspent(Set.of([id])) == @buyer.unspent([id])
     @expect_same_colors(id)
   }
@@ -446,8 +447,8 @@ fn world_after(terms: [Terms; 5], steps: [(When, Step)]) -> World {
 }
 
 fn reaches_as_far(account: Account, other: Account) -> Bool {
-  last_days = account.last_days()
-  other.last_days().all((id, day) => last_days.get(id) is some(reached) and reached >= day)
+  last_days = updates.last_days(account)
+  updates.last_days(other).all((id, day) => last_days.get(id) is some(reached) and reached >= day)
 }
 
 // This is about harm, and doesn't rely on the model.
@@ -492,7 +493,7 @@ test "in any sequence, the same orders give the same last days, and none makes o
     if order.status is not :standing { account.refund(order.id) }
   }
 
-  expect account.last_days() == reported.last_days()
+  expect updates.last_days(account) == updates.last_days(reported)
 }
 
 // This is about harm, and doesn't rely on the model.

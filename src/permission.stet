@@ -4,6 +4,7 @@ import ./account { Account, Variant }
 import ./catalog { Catalog }
 import ./pricing { Quote }
 import ./rights { entitles, has_bought, has_bought_color }
+import ./updates
 import ./values { Color, Id }
 
 // After a merge, a release may have some artwork that's the buyer's and some that isn't. They may
@@ -68,7 +69,7 @@ pub fn for_release(catalog: Catalog, account: Account, release_id: Str) -> Relea
 
   release = catalog.find_release(release_id)
   artwork = catalog.find_pack(release.pack).artwork
-  granted_artwork = account.entitled_among(artwork, release.counts_as_of)
+  granted_artwork = updates.entitled_among(account, artwork, release.counts_as_of)
   missing_artwork = artwork.difference(granted_artwork)
   granted = missing_artwork.is_empty()
   quote = if granted { none } else { some(pricing.for_missing(catalog, account, missing_artwork)) }

@@ -10,6 +10,7 @@ import ./permission { ReleaseAnswer, VariantAnswer, VariantList }
 import ./pricing { Quote }
 import ./rights { entitles, has_bought }
 import ./state { State }
+import ./updates
 import ./values { Id }
 
 pub data OwnedArtwork is Json { id: Id, updates_through: Date }
@@ -29,7 +30,7 @@ fn view_of(account: Account) -> AccountView {
     entitles(account.orders, owned.id, date) == (date <= owned.updates_through)
   }
 
-  last_days = account.last_days()
+  last_days = updates.last_days(account)
   artwork = account.owned_artwork().map(id => OwnedArtwork {
     id,
     updates_through: last_days.get(id) else panic("owned artwork has updates"),
