@@ -1,5 +1,5 @@
-// One buyer's orders, and the rights that follow from them. A right names artwork and never a pack,
-// and nothing here reads the clock. So neither time nor a change to the catalog can take one away.
+// One buyer's stored orders, and the ledger of what was paid for them. ownership.stet and
+// updates.stet work out what those orders give the buyer.
 import error
 import json { Json }
 import time { Date }
@@ -7,8 +7,7 @@ import server/store
 import ./catalog { ArtworkIds }
 import ./ledger { Ledger, Share, are_apart, credited_toward, free_for }
 import ./rights {
-  anniversary, counts_as_pack, day_of, entitles, has_bought, has_bought_color, is_idle, is_latest,
-  keeps_rights, paid_through,
+  anniversary, counts_as_pack, day_of, entitles, has_bought, is_latest, keeps_rights, paid_through,
 }
 import ./values { Cents, Color, Id }
 
@@ -109,6 +108,8 @@ pub fn Account.find_order(self, id: Str) -> read Order? {
   @orders.first_where(order => order.id == id)
 }
 
+// These are NOTES.md's limits. They're written out so that the claims check `max_orders` and
+// `max_ordered_artwork`, and a slip in one of those can't change what's claimed too.
 pub spec fn Account.has_room_for(self, pieces: Int) -> Bool {
   @orders.size < 1_000 and @orders.sum(order => order.artwork.size) + pieces <= 20_000
 }
@@ -272,48 +273,4 @@ pub fn Account.voids_only_by_refund(self, earlier: Account) -> Bool {
       lot.credited_to == at and @orders.get(lot.order)?.status == :refunded
     })
   }
-}
-
-// ## Rights
-
-fn Order.applies_to(self, artwork: Str) -> Bool { @status is :standing and @artwork.has(artwork) }
-
-pub fn Account.owns(self, artwork: Str) -> Bool {
-  claim result == has_bought(@orders, artwork)
-
-  @orders.any(order => order.gives_ownership() and order.artwork.has(artwork))
-}
-
-pub fn Account.owned_artwork(self) -> Set<Id> {
-  claim every id: Id { result.has(id) == has_bought(@orders, id) }
-
-  var owned = Set<Id>()
-  for order in @orders {
-    if order.gives_ownership() { owned.add_all(order.artwork) }
-  }
-
-  owned
-}
-
-pub fn Account.idle_orders(self) -> List<Id> {
-  claim result == @orders.filter(order => is_idle(order, @orders)).map(order => order.id)
-
-  owned = @owned_artwork()
-  idle = @orders.filter(order => order.is_idle_given(owned))
-  proof filter_same(@orders, order => order.is_idle_given(owned), order => is_idle(order, @orders))
-  idle.map(order => order.id)
-}
-
-fn Order.is_idle_given(self, owned: Set<Id>) -> Bool {
-  @status is :standing and not @item.gives_artwork() and not owned.has_any(@artwork)
-}
-
-pub fn Account.bought_colors(self, artwork: Str) -> List<Color> {
-  claim every color: Color {
-    result.has(color) == has_bought_color(@orders, artwork, color)
-  }
-
-  @orders.filter_map(order => {
-    if order.item is :variant(variant) and order.applies_to(artwork) { variant.color } else { none }
-  })
 }

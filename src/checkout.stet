@@ -7,6 +7,7 @@ import ./account { Account, Item, Order }
 import ./catalog { ArtworkIds, Catalog }
 import ./credits { credit_toward, usable_credit }
 import ./ledger { Share, are_apart, free_for }
+import ./ownership
 import ./pricing { worth_of }
 import ./rights {
   counts_as_pack, entitles, has_bought, has_bought_color, keeps_rights, paid_through,
@@ -155,7 +156,7 @@ pub fn record(catalog: Catalog, edit account: Account, report: Report, now: Mome
       and usable_credit(account, artwork) == usable_credit(account, part.artwork)
   }
 
-  if not report.item.gives_artwork() and not account.owned_artwork().has_all(artwork) {
+  if not report.item.gives_artwork() and not ownership.owned_artwork(account).has_all(artwork) {
     fail error.conflict("The buyer doesn't own that artwork.", code: "not_owned")
   }
 
@@ -265,7 +266,7 @@ fn shares_of(catalog: Catalog, account: Account, order: Order) -> List<Share> {
   }
 
   if not order.item.gives_artwork() { return [] }
-  added = order.artwork.difference(account.owned_artwork())
+  added = order.artwork.difference(ownership.owned_artwork(account))
   artwork = if added.is_empty() { order.artwork.keys() } else { added.keys() }
   worths: List<Int> = artwork.map(id => catalog.find_artwork(id).worth_cents)
   amounts = decimal.split_by_weights(order.paid_cents, worths) else panic("all artwork has worth")

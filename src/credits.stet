@@ -2,6 +2,7 @@
 // reports are held to it.
 import ./account { Account }
 import ./ledger { are_unspent, free_for }
+import ./ownership
 import ./rights { has_bought }
 import ./values { Id }
 
@@ -23,7 +24,7 @@ pub spec fn Holdings.are_of(self, account: Account) -> Bool {
 pub fn holdings_of(account: Account) -> Holdings {
   claim result.are_of(account)
 
-  Holdings { owned: account.owned_artwork(), unspent: account.ledger.unspent_by_artwork() }
+  Holdings { owned: ownership.owned_artwork(account), unspent: account.ledger.unspent_by_artwork() }
 }
 
 // The most that earlier purchases can put toward a pack of this artwork, whatever its price. Only

@@ -11,6 +11,7 @@ import ./credits
 import ./model {
   Bought, Buyer, Day, History, Offer, Plan, Published, Purchase, SmallFee, SmallWorth, Terms,
 }
+import ./ownership
 import ./permission { IncludedColors, VariantAnswer, for_release, for_variant, list_variants }
 import ./pricing { Quote }
 import ./samples { id_of, listing, plain_artwork }
@@ -288,7 +289,7 @@ fn World.play(edit self, step: Step) {
       pack = @pack(pick)
       if @buyer.part_of(@on_sale[pack]) is none { return }
       @pay(pricing.for_part(@catalog, @account, pack))
-      expect @pieces_of(pack).all(id => @account.owns(id))
+      expect @pieces_of(pack).all(id => ownership.owns(@account, id))
     }
     :renew(pick) => {
       pack = @pack(pick)
@@ -361,7 +362,7 @@ fn World.expect_agreement(self) {
     @expect_same_colors(id)
   }
 
-  expect @account.idle_orders() == @buyer.idle().map(number => @account.orders[number].id)
+  expect ownership.idle_orders(@account) == @buyer.idle().map(number => @account.orders[number].id)
   on_sale = @on_sale.values()
   for release_id, release in @history.releases {
     expect day_of(@catalog.find_release(release_id).released_on) == @history.day_of(release_id)

@@ -1,6 +1,7 @@
 // The proofs say nothing of a quote that `pay` gives up on, so this shows that it pays one.
 import ./account { PackPart }
 import ./catalog { Artwork }
+import ./ownership
 import ./samples { listing, plain_artwork }
 
 test "the proofs' shop pays each line of a quote" {
@@ -31,5 +32,5 @@ test "the proofs' shop pays for a part" {
   quote = pricing.for_part(sky, ann, "orbs")
   expect pay(sky, sky, edit ann, quote, [Id("o2")], Moment.epoch())
   expect ann.orders.map(order => Int(order.paid_cents)) == [9, 16]
-  expect ann.owns("sun")
+  expect ownership.owns(ann, "sun")
 }

@@ -2,6 +2,7 @@
 import json { Json }
 import ./account { Account, Variant }
 import ./catalog { Catalog }
+import ./ownership
 import ./pricing { Quote }
 import ./rights { entitles, has_bought, has_bought_color }
 import ./updates
@@ -148,8 +149,8 @@ pub fn for_variant(
 
   Variant { artwork, color } = variant
   has_room = included.colors.size < catalog.find_artwork(artwork).included_variants
-  has_color = included.colors.has(color) or account.bought_colors(artwork).has(color)
-  is_owned = account.owns(artwork)
+  has_color = included.colors.has(color) or ownership.bought_colors(account, artwork).has(color)
+  is_owned = ownership.owns(account, artwork)
   if is_owned and (has_color or has_room) {
     if not has_color { included.colors.add(color) }
     return VariantAnswer { granted: true, quote: none }
@@ -181,9 +182,9 @@ pub fn list_variants(
   }
 
   included_left = catalog.find_artwork(artwork).included_variants - included.colors.size
-  if not account.owns(artwork) { return VariantList { colors: Set(), included_left: 0 } }
+  if not ownership.owns(account, artwork) { return VariantList { colors: Set(), included_left: 0 } }
   VariantList {
-    colors: Set.of(included.colors.keys() + account.bought_colors(artwork)),
+    colors: Set.of(included.colors.keys() + ownership.bought_colors(account, artwork)),
     included_left,
   }
 }

@@ -11,6 +11,7 @@ import json { Json }
 import ./account { Account, Item, PackPart, Variant }
 import ./catalog { ArtworkIds, Catalog, Pack }
 import ./credits { Holdings, holdings_of, usable_credit }
+import ./ownership
 import ./rights { has_bought }
 import ./values { Cents, Id }
 
@@ -74,7 +75,7 @@ pub fn for_renewal(catalog: Catalog, account: Account, pack_id: Id) -> Quote {
     }
   }
 
-  owned = catalog.find_pack(pack_id).artwork.intersection(account.owned_artwork())
+  owned = catalog.find_pack(pack_id).artwork.intersection(ownership.owned_artwork(account))
   line = renewal_line(catalog, owned) else fail not_owned()
   Quote([line])
 }

@@ -2,6 +2,7 @@
 // on the service's own functions. Nothing calls this code.
 import ./account { Account }
 import ./ledger { free_for }
+import ./ownership
 import ./rights { has_bought, has_bought_color, paid_through }
 import ./values { Id }
 
@@ -12,7 +13,7 @@ pub fn refunding_an_idle_order_takes_nothing(edit account: Account, order_id: Id
   proved require account.is_valid()
   claim result
 
-  if not account.idle_orders().has(order_id) { return proof_only(true) }
+  if not ownership.idle_orders(account).has(order_id) { return proof_only(true) }
   spec had = account
   account.refund(order_id) catch _ { return proof_only(false) }
   prove every at, order in had.orders {

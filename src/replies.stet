@@ -6,6 +6,7 @@ import server/http { SignedIn }
 import server/saved_state { Tx }
 import ./access
 import ./account { Account, Order, Variant }
+import ./ownership
 import ./permission { ReleaseAnswer, VariantAnswer, VariantList }
 import ./pricing { Quote }
 import ./rights { entitles, has_bought }
@@ -31,7 +32,7 @@ fn view_of(account: Account) -> AccountView {
   }
 
   last_days = updates.last_days(account)
-  artwork = account.owned_artwork().map(id => OwnedArtwork {
+  artwork = ownership.owned_artwork(account).map(id => OwnedArtwork {
     id,
     updates_through: last_days.get(id) else panic("owned artwork has updates"),
   })

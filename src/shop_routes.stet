@@ -8,6 +8,7 @@ import server/verbs { Verbs }
 import ./access
 import ./account { Account }
 import ./checkout { Report }
+import ./ownership
 import ./rights { has_bought }
 import ./state { BuyerKey, database }
 import ./values { Id }
@@ -43,10 +44,10 @@ fn refund_answer(account: Account) -> RefundAnswer {
       or (order.status is :standing and any id in order.artwork { has_bought(account.orders, id) })
   }
 
-  claim result.idle_orders == account.idle_orders()
+  claim result.idle_orders == ownership.idle_orders(account)
 
   voided_orders = account.orders.filter(order => order.status is :voided).map(order => order.id)
-  RefundAnswer { voided_orders, idle_orders: account.idle_orders() }
+  RefundAnswer { voided_orders, idle_orders: ownership.idle_orders(account) }
 }
 
 fn report_refund(
