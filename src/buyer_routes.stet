@@ -45,7 +45,9 @@ fn ask_for_variant(
   buyer: Id,
   variant: Variant,
 ) -> Response {
-  // Asking twice is harmless, and a stored answer would be wrong after a purchase or a refund.
+  // A stored answer would be wrong after a purchase or a refund. Reading it afresh, as a refund's
+  // repeat does, isn't enough, since the repeat may now have to use up an included variant. Asking
+  // twice is harmless, so this ignores the idempotency key and runs every time.
   database.write(request, rules.caller(caller).ignore_idempotency_key(), (state, tx) => {
     http.json_of(200, replies.ask_for_variant(edit state, tx, buyer, variant))
   })

@@ -70,13 +70,17 @@ fn report_refund(
     http.json_of(200, refund_answer(account))
   })
 
-  if not response.is_repeat { return response }
+  if response.is_repeat { repeat_refund_answer(shop, request, buyer) } else { response }
+}
 
-  // The answer that was stored under an idempotency key may list orders that are no longer idle.
-  answer = database.change(shop, (state, tx) => {
-    refund_answer(access.writer_for(tx, buyer).account(state))
-  })
+// The answer that was stored under an idempotency key may list orders that are no longer idle, so a
+// repeat reads the account again. A refund can't just ignore the key, as `ask_for_variant` does,
+// since it's final: a key that's reused for another order has to be refused.
+fn repeat_refund_answer(shop: Staff<Text>, request: Request, buyer: Id) -> Response {
+  claim before access.viewer_for(_, owner) { owner == buyer }
 
+  viewer = access.viewer_for(http.caller_of_staff(shop), buyer)
+  answer = database.read(request, state => refund_answer(viewer.account(state)))
   http.json_of(200, answer).as_repeat()
 }
 
