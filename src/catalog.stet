@@ -198,7 +198,7 @@ pub fn Catalog.add_artwork(edit self, id: Id, take artwork: Artwork) {
 }
 
 // The worth stays as it is if none is given.
-pub fn Catalog.reprice_artwork(
+pub fn Catalog.set_prices_and_worth(
   edit self,
   id: Str,
   renewal_cents: Price,

@@ -15,7 +15,7 @@ pub fn add_routes(edit router: http.Router<Text>) {
   // allow(mass-assignment): Every field of an Artwork is the artist's to set.
   router.write("POST /artwork", add_artwork)
   router.read("GET /artwork/:id", show_artwork)
-  router.write("PUT /artwork/:id/prices", reprice_artwork)
+  router.write("PUT /artwork/:id/prices", set_prices_and_worth)
   router.write("POST /packs", add_pack)
   router.read("GET /packs", list_packs)
   router.read("GET /packs/:id", show_pack)
@@ -47,16 +47,14 @@ fn show_artwork(_: Anyone, id: Id) -> NamedArtwork {
   NamedArtwork { id, artwork: Flat(database.state().catalog.find_artwork(id)) }
 }
 
-data ArtworkPrices { renewal_cents: Price, variant_cents: Price, worth_cents: Worth? }
+data PricesAndWorth { renewal_cents: Price, variant_cents: Price, worth_cents: Worth? }
 
 // A null worth is refused, as it is for new artwork, so that it can't pass for a correction.
-ArtworkPrices is Json { null_is_none = false }
+PricesAndWorth is Json { null_is_none = false }
 
-fn reprice_artwork(artist: Artist, request: Request, id: Id, prices: ArtworkPrices) -> Response {
+fn set_prices_and_worth(artist: Artist, request: Request, id: Id, new: PricesAndWorth) -> Response {
   database.write(request, artist.caller, (state, _) => {
-    state.catalog.reprice_artwork(
-      id, prices.renewal_cents, prices.variant_cents, prices.worth_cents,
-    )
+    state.catalog.set_prices_and_worth(id, new.renewal_cents, new.variant_cents, new.worth_cents)
     http.empty(204)
   })
 }
@@ -151,9 +149,9 @@ fn add_repair(artist: Artist, request: Request, id: Id, new: NewRelease) -> Resp
   })
 }
 
-data Correction is Json { released_on: Date }
+data DateCorrection is Json { released_on: Date }
 
-fn correct_date(artist: Artist, request: Request, id: Id, correction: Correction) -> Response {
+fn correct_date(artist: Artist, request: Request, id: Id, correction: DateCorrection) -> Response {
   database.write(request, artist.caller, (state, tx) => {
     state.catalog.correct_date(id, date_or_today(correction.released_on, tx.now))
     http.json_of(200, named_release(state.catalog, id))

@@ -1,9 +1,9 @@
 import tasks
 import server/scenarios { anonymous, kill, start }
 import ./scene {
-  artist, artwork_json, bundle_packs, buyer, correct, is_granted, is_refused, merge_packs, order,
-  pack_json, part_item, publish, refund, repair, sell_alone, sell_pack, shop, split_pack,
-  with_moon_bought, with_server,
+  artist, artwork_json, bundle_packs, buyer, correct_release_date, is_granted, is_refused,
+  merge_packs, order, pack_json, part_item, publish, refund, repair, sell_alone, sell_pack, shop,
+  split_pack, with_moon_bought, with_server,
 }
 
 with scenarios
@@ -222,7 +222,7 @@ test "an earlier date grants a release and its repairs, and changes nothing else
   with_moon_history(() => {
     account = shop().get("/buyers/ann").body
     for id in v2_and_repairs { expect due("ann", id) == 500 }
-    corrected = correct("v2", "2025-03-10")
+    corrected = correct_release_date("v2", "2025-03-10")
     expect corrected.status() == 200
 
     for restarts in [false, true] {
@@ -242,10 +242,11 @@ test "an earlier date grants a release and its repairs, and changes nothing else
 
 test "a date can be corrected again, and counts for a repair that's added later" {
   with_moon_history(() => {
-    expect correct("v2", "2025-03-11").status() == 200
+    expect correct_release_date("v2", "2025-03-11").status() == 200
     expect due("ann", "v2") == 500
 
-    (first, again) = (correct("v2", "2025-03-01"), correct("v2", "2025-03-01"))
+    (first, again) =
+      (correct_release_date("v2", "2025-03-01"), correct_release_date("v2", "2025-03-01"))
     expect first.status() == 200 and again.status() == 200 and again.body == first.body
     expect due("ann", "v2") is none
     expect repair("v2", "v2.3", "2027-01-01").status() == 201
@@ -255,8 +256,8 @@ test "a date can be corrected again, and counts for a repair that's added later"
 
 test "a release can be moved up to the day of its repair, and no later" {
   with_moon_history(() => {
-    expect correct("v2", "2026-06-01").status() == 200
-    expect is_refused(correct("v2", "2026-06-02"), 409, "repair_too_early")
+    expect correct_release_date("v2", "2026-06-01").status() == 200
+    expect is_refused(correct_release_date("v2", "2026-06-02"), 409, "repair_too_early")
     expect dates() == "2026-06-01 2026-06-01 2026-07-01 2026-09-01"
     for id in v2_and_repairs { expect due("bo", id) is none and due("ann", id) == 500 }
   })
@@ -265,11 +266,11 @@ test "a release can be moved up to the day of its repair, and no later" {
 test "a repair's date stays between what it repairs and its own repair" {
   with_moon_history(() => {
     for date in ["2026-02-28", "2026-07-02"] {
-      expect is_refused(correct("v2.1", date), 409, "repair_too_early")
+      expect is_refused(correct_release_date("v2.1", date), 409, "repair_too_early")
     }
 
     expect dates() == first_dates
-    expect correct("v2.1", "2026-03-01").status() == 200
+    expect correct_release_date("v2.1", "2026-03-01").status() == 200
     expect dates() == "2026-03-01 2026-03-01 2026-07-01 2026-09-01"
     expect due("bo", "v2.1") is none and due("ann", "v2.1") == 500
   })
@@ -279,7 +280,7 @@ test "a release of a pack that's off sale can be corrected" {
   with_moon_history(() => {
     sell_pack("sun-pack", 3000, ["sun"])
     expect merge_packs("sky", 5000, ["moon-pack", "sun-pack"]).status() == 201
-    expect correct("v3", "2020-01-01").status() == 200
+    expect correct_release_date("v3", "2020-01-01").status() == 200
     expect due("ann", "v3") is none and due("ann", "v2") == 500
     expect due("cy", "v3") == 5000
   })
@@ -293,17 +294,17 @@ test "a correction needs the artist, a known release and a day that has come" {
     }
 
     expect anonymous().put("/releases/v3/date", body).status() == 401
-    expect is_refused(correct("v9", "2025-03-01"), 404, "no_such_release")
+    expect is_refused(correct_release_date("v9", "2025-03-01"), 404, "no_such_release")
     for wrong in [`{}`, `{"released_on":null}`, `{"released_on":"2025-02-29"}`] {
       expect artist().put("/releases/v3/date", wrong).status() == 400
     }
 
     for id in ["v2", "v2.2", "v3", "v9"] {
-      expect is_refused(correct(id, "2027-03-02"), 400, "future_date")
+      expect is_refused(correct_release_date(id, "2027-03-02"), 400, "future_date")
     }
 
     expect dates() == first_dates
-    expect correct("v3", "2027-03-01").status() == 200
+    expect correct_release_date("v3", "2027-03-01").status() == 200
   })
 }
 
@@ -311,7 +312,7 @@ test "a later date takes a release and its repairs from nobody who had them" {
   with_moon_history(() => {
     expect order("o1", `{"pack":"moon-pack"}`, 3000, on: "2025-03-01", of: "di").status() == 201
     expect due("di", "v2") is none
-    corrected = correct("v2", "2026-05-01")
+    corrected = correct_release_date("v2", "2026-05-01")
     expect corrected.text_at("released_on") == "2026-05-01"
     expect corrected.text_at("counts_as_of") == "2026-03-01"
     expect is_refused(repair("v2", "v2.3", "2026-04-30"), 409, "repair_too_early")
@@ -324,7 +325,10 @@ test "a later date takes a release and its repairs from nobody who had them" {
     }
 
     // Ann keeps what one correction gave her when another undoes it, until she has a refund.
-    for date in ["2025-03-10", "2026-05-01"] { expect correct("v2", date).status() == 200 }
+    for date in ["2025-03-10", "2026-05-01"] {
+      expect correct_release_date("v2", date).status() == 200
+    }
+
     for id in v2_and_repairs + ["v2.3"] { expect due("ann", id) is none }
     expect refund("o1").status() == 200
     expect due("ann", "v2") == 3000
@@ -335,7 +339,10 @@ test "whatever fails, a correction reaches all of the repairs or none, even one 
   set_time_limit(120s)
   with_moon_history(() => {
     (corrected, added) = simulate(() => {
-      tasks.all(() => correct("v2", "2025-03-10"), () => repair("v2.2", "v2.3", "2027-01-01"))
+      tasks.all(
+        () => correct_release_date("v2", "2025-03-10"),
+        () => repair("v2.2", "v2.3", "2027-01-01"),
+      )
     })
 
     was_saved = anonymous().get("/releases/v2").text_at("released_on") == "2025-03-10"
@@ -347,8 +354,10 @@ test "whatever fails, a correction reaches all of the repairs or none, even one 
 
 test "of two corrections at once that would put a repair too early, just one is made" {
   with_moon_history(() => {
-    (release, repaired) =
-      tasks.all(() => correct("v2", "2026-05-01"), () => correct("v2.1", "2026-04-01"))
+    (release, repaired) = tasks.all(
+      () => correct_release_date("v2", "2026-05-01"),
+      () => correct_release_date("v2.1", "2026-04-01"),
+    )
     expect [release.status(), repaired.status()].sorted() == [200, 409]
   })
 }
@@ -368,7 +377,7 @@ fn with_mistyped_comet(scene: fn()) {
 
 const right_worth = `{"renewal_cents":500,"variant_cents":200,"worth_cents":3000}`
 
-fn correct_comet() {
+fn correct_comets_worth() {
   expect artist().put("/artwork/comet/prices", right_worth).status() == 204
 }
 
@@ -379,7 +388,7 @@ fn price_of_sky(name: Str) -> Int {
 test "a corrected worth prices parts from then on, and an earlier quote can still be paid" {
   with_mistyped_comet(() => {
     expect shop().get("/buyers/ann/packs/duo/part").int_at("due_cents") == 50
-    correct_comet()
+    correct_comets_worth()
 
     for restarts in [false, true] {
       if restarts {
@@ -404,7 +413,7 @@ test "a corrected worth shares the payments that are reported after it, whatever
     expect price_of_sky("bo") == 2000
     account = shop().get("/buyers/bo").body
 
-    correct_comet()
+    correct_comets_worth()
     expect order("1", `{"pack":"duo"}`, 3030, of: "bo").status() == 200
     expect price_of_sky("bo") == 2000
     expect shop().get("/buyers/bo").body == account
@@ -485,7 +494,7 @@ test "whatever fails, a payment that races a correction is shared by one worth o
     if reported.end is not :status(201) { _ = order("1", `{"pack":"duo"}`, 3030, of: "bo") }
     price = price_of_sky("bo")
     expect price == 2000 or (price == 3485 and worth == 3000)
-    correct_comet()
+    correct_comets_worth()
     expect price_of_sky("bo") == price
   })
 }

@@ -36,13 +36,13 @@ type When =
 type Step =
   | release(Pick)
   | repair(Pick)
-  | correct(Pick)
+  | correct_date(Pick)
   | merge(Pick, Pick, SmallPrice)
   | split(Pick, SmallPrice)
   | bundle(Pick, Pick, SmallPrice)
   | withdraw(Pick)
   | reprice_pack(Pick, SmallPrice)
-  | reprice_artwork(Pick, SmallFee, SmallFee, SmallWorth?)
+  | set_prices_and_worth(Pick, SmallFee, SmallFee, SmallWorth?)
   | buy(Pick, SmallPrice)
   | buy_with_less_credit(Pick, SmallPrice, Pick)
   | buy_part(Pick, [Pick; 3], SmallPrice, Pick)
@@ -223,9 +223,9 @@ fn World.play(edit self, step: Step) {
         repairs: repaired,
       }
     }
-    :correct(pick) => {
+    :correct_date(pick) => {
       id = @release(pick)
-      if @history.correct(id, day_of(@dated)) {
+      if @history.correct_date(id, day_of(@dated)) {
         @catalog.correct_date(id, @dated)
       } else {
         expect @catalog.correct_date(id, @dated) fails error.Error { status: 409, .. }
@@ -264,9 +264,9 @@ fn World.play(edit self, step: Step) {
       @catalog.reprice_pack(pack, price)
       @on_sale[pack].price = price
     }
-    :reprice_artwork(pick, renewal, variant, worth) => {
+    :set_prices_and_worth(pick, renewal, variant, worth) => {
       id = pieces[pick % pieces.size]
-      @catalog.reprice_artwork(id, renewal, variant, worth)
+      @catalog.set_prices_and_worth(id, renewal, variant, worth)
       @buyer.terms[id] = Terms { ..@buyer.terms[id], renewal, variant }
       if worth is some(corrected) { @buyer.terms[id].worth = corrected }
     }
@@ -414,7 +414,7 @@ test "the service agrees with the model" (terms: [Terms; 5], steps: [(When, Step
 }
 
 // Among all the other steps, a release seldom has repairs of repairs by the time it's corrected.
-type DateStep = repair(Pick) | correct(Pick)
+type DateStep = repair(Pick) | correct_date(Pick)
 
 test "the service agrees with the model on repairs and corrections" (
   terms: [Terms; 5],
@@ -428,7 +428,7 @@ test "the service agrees with the model on repairs and corrections" (
         when,
         match step {
           :repair(pick) => :repair(pick)
-          :correct(pick) => :correct(pick)
+          :correct_date(pick) => :correct_date(pick)
         },
       )
     )
@@ -509,7 +509,7 @@ test "no change of prices or worths gets a quoted order refused" (
   quoted = world_after(terms, steps)
   var repriced = copy quoted.catalog
   for id, _ in quoted.on_sale { repriced.reprice_pack(id, price) }
-  for at, id in pieces { repriced.reprice_artwork(id, fee, fee, worths[at]) }
+  for at, id in pieces { repriced.set_prices_and_worth(id, fee, fee, worths[at]) }
 
   for release in quoted.published() {
     quote = for_release(quoted.catalog, quoted.account, release).quote else continue

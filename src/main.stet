@@ -12,7 +12,7 @@ import ./access
 import ./account
 import ./buyer_routes
 import ./catalog_routes
-import ./correcting
+import ./correcting_dates
 import ./paying
 import ./privacy
 import ./queries

@@ -79,7 +79,7 @@ fn Published.day(self) -> Day { @days[@days.size - 1] }
 pub fn History.day_of(self, id: Text) -> Day { @releases[id].day() }
 
 // Returns false, and changes nothing, if some repair would then come before what it repairs.
-pub fn History.correct(edit self, id: Text, day: Day) -> Bool {
+pub fn History.correct_date(edit self, id: Text, day: Day) -> Bool {
   @releases[id].days.push(day)
   is_in_order = @releases.all((_, each) => {
     repaired = each.repairs else return true

@@ -97,7 +97,7 @@ pub fn repair(release: Str, id: Str, date: Str) -> Reply {
   artist().post("/releases/{release}/repairs", release_json(id, date))
 }
 
-pub fn correct(release: Str, date: Str) -> Reply {
+pub fn correct_release_date(release: Str, date: Str) -> Reply {
   artist().put("/releases/{release}/date", json.object().put("released_on", date).finish())
 }
 

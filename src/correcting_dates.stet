@@ -8,7 +8,7 @@ import ./rights { entitles }
 
 // `line` is the release that's corrected, then any repair of it, any repair of that, and so on.
 // A buyer who has its artwork with updates through the new day is granted them all.
-pub fn correcting_grants_the_release(
+pub fn correcting_a_date_grants_the_release(
   edit catalog: Catalog,
   account: Account,
   line: [Text],
@@ -37,7 +37,7 @@ pub fn correcting_grants_the_release(
 }
 
 // Whichever release is corrected, and to whatever day, the buyer keeps all that they had of each.
-pub fn correcting_takes_nothing(
+pub fn correcting_a_date_takes_nothing(
   edit catalog: Catalog,
   account: Account,
   corrected_id: Str,
