@@ -180,7 +180,7 @@ entitles a buyer to is defined for them in src/rights.stet, which calls none of 
 ### Proved of the functions that decide
 - **A release** is granted just when the buyer owns all of its artwork, with updates through the day
   that it counts as of. Today's date plays no part, and a new order never takes a right away.
-- **After a date's correction** (src/correcting.stet), a buyer who owns the release's artwork with updates
+- **After a date's correction** (src/theorems/correcting_dates.stet), a buyer who owns the release's artwork with updates
   through the new day is granted it, its repairs and their repairs. Nobody loses any release. It shows
   the new date, and no other's date changes. Correcting a repair doesn't change who is granted anything.
 - **A date's correction** to today or earlier is accepted, unless the release is unknown or a repair would
@@ -213,7 +213,7 @@ entitles a buyer to is defined for them in src/rights.stet, which calls none of 
   their colors, and which of a release's pieces are missing.
 - **Credit** toward a pack is the unspent cents that were paid for its own artwork, or nothing if it's
   wholly owned. A quote's credit stops at the price, and no two of its lines count on the same cent.
-- **Paying the quote for a release, a variant or a part gets what was asked for** (src/paying.stet),
+- **Paying the quote for a release, a variant or a part gets what was asked for** (src/theorems/paying.stet),
   even if the catalog, its prices or its worths have changed since. Each line is accepted in turn, and then the
   release or the variant is granted, or the part's pack is wholly owned. That supposes that the orders
   have new ids and today's date, that the buyer stays within their limits, and that their account
@@ -224,13 +224,13 @@ entitles a buyer to is defined for them in src/rights.stet, which calls none of 
 - **A refund** of a known order is accepted. Its answer names every order that isn't refunded, unless
   that stands and the buyer owns some of its artwork. `idle_orders` has just the standing renewals and
   variants of which they own no piece, in the sequence reported.
-- **Refunding an idle order takes nothing away** (src/refunding.stet). The buyer has the same artwork,
+- **Refunding an idle order takes nothing away** (src/theorems/refunding.stet). The buyer has the same artwork,
   with the same updates and bought colors, and no less unspent credit. That's of an order that's still
   idle when it's refunded.
 - **A payment is shared** among the artwork that it added, if it added any. The shares add up to the
   payment, and each is less than a cent from its exact share by worth.
 - **Nothing that a buyer is told about an account depends on another buyer's** orders or colors, not
-  even a refusal (src/privacy.stet). That covers the seven routes that a buyer may call under /buyers.
+  even a refusal (src/theorems/privacy.stet). That covers the seven routes that a buyer may call under /buyers.
   It says nothing of timing, and nor does any test.
 
 ### Proved of the server

@@ -12,13 +12,16 @@ import ./access
 import ./account
 import ./buyer_routes
 import ./catalog_routes
-import ./correcting_dates
-import ./paying
-import ./privacy
 import ./queries
-import ./refunding
 import ./shop_routes
 import ./state { database }
+
+// Nothing calls these. Each proves what follows from several calls of the service's functions, and
+// is imported so that it's proved with the program.
+import ./theorems/correcting_dates
+import ./theorems/paying
+import ./theorems/privacy
+import ./theorems/refunding
 
 // Only the rules can read an account without a Viewer, and the two functions that make one have
 // claims about who gets it.

@@ -1,5 +1,5 @@
-// What each of a buyer's routes answers. They're apart from the handlers so that privacy.stet can
-// call them.
+// What each of a buyer's routes answers. They're apart from the handlers so that
+// theorems/privacy.stet can call them.
 import json { Json }
 import time { Date }
 import server/http { SignedIn }

@@ -1,10 +1,10 @@
-// Proves that the shop can safely refund an order that it's told is idle. It plays the shop's part
-// on the service's own functions. Nothing calls this code.
-import ./account { Account }
-import ./ledger { free_for }
-import ./ownership
-import ./rights { has_bought, has_bought_color, paid_through }
-import ./values { Id }
+// Proves that the shop can safely refund an order that it's told is idle. It acts as the shop,
+// with the service's own functions. Nothing calls this code.
+import ../account { Account }
+import ../ledger { free_for }
+import ../ownership
+import ../rights { has_bought, has_bought_color, paid_through }
+import ../values { Id }
 
 // The buyer is left with the same artwork, the same updates and colors of it, and all of their
 // credit.

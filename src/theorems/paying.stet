@@ -1,15 +1,15 @@
 // Proves that a buyer who pays a quote gets what they asked for, even if the catalog has changed
-// from the one that was `quoted`. It plays the shop's part on the service's own functions. Nothing
+// from the one that was `quoted`. It acts as the shop, with the service's own functions. Nothing
 // calls this code.
 import time { Date }
-import ./account { Account, Variant }
-import ./catalog { Catalog }
-import ./checkout { Report }
-import ./credits { usable_credit }
-import ./permission { IncludedColors, for_release, for_variant }
-import ./pricing { Line, Quote }
-import ./rights { entitles, has_bought, has_bought_color, keeps_rights }
-import ./values { Cents, Id }
+import ../account { Account, Variant }
+import ../catalog { Catalog }
+import ../checkout { Report }
+import ../credits { usable_credit }
+import ../permission { IncludedColors, for_release, for_variant }
+import ../pricing { Line, Quote }
+import ../rights { entitles, has_bought, has_bought_color, keeps_rights }
+import ../values { Cents, Id }
 
 // `State.rules` keeps this much through every change, and any price or release's date may differ.
 spec fn may_follow(catalog: Catalog, quoted: Catalog) -> Bool {

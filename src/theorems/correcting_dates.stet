@@ -1,10 +1,10 @@
-// Proves what correcting a release's date does for a buyer. It plays the artist's part on the
+// Proves what correcting a release's date does for a buyer. It acts as the artist, with the
 // service's own functions. Nothing calls this code.
 import time { Date }
-import ./account { Account }
-import ./catalog { Catalog }
-import ./permission { for_release }
-import ./rights { entitles }
+import ../account { Account }
+import ../catalog { Catalog }
+import ../permission { for_release }
+import ../rights { entitles }
 
 // `line` is the release that's corrected, then any repair of it, any repair of that, and so on.
 // A buyer who has its artwork with updates through the new day is granted them all.

@@ -1,8 +1,8 @@
 // The proofs say nothing of a quote that `pay` gives up on, so this shows that it pays one.
-import ./account { PackPart }
-import ./catalog { Artwork }
-import ./ownership
-import ./samples { listing, plain_artwork }
+import ../account { PackPart }
+import ../catalog { Artwork }
+import ../ownership
+import ../samples { listing, plain_artwork }
 
 test "the proofs' shop pays each line of a quote" {
   var sky = Catalog(), ann = Account(), included = IncludedColors {}

@@ -4,12 +4,12 @@ import error
 import server/http { SignedIn }
 import server/private_rows { Private }
 import server/saved_state { Tx }
-import ./account { Account, Variant }
-import ./permission { IncludedColors, ReleaseAnswer, VariantAnswer, VariantList }
-import ./pricing { Quote }
-import ./replies { AccountView }
-import ./state { State }
-import ./values { Id }
+import ../account { Account, Variant }
+import ../permission { IncludedColors, ReleaseAnswer, VariantAnswer, VariantList }
+import ../pricing { Quote }
+import ../replies { AccountView }
+import ../state { State }
+import ../values { Id }
 
 // Any change to what's one buyer's.
 pub type Secret = orders(Account) | colors(Id, IncludedColors)
