@@ -54,8 +54,15 @@ pub State is saved_state.Stored {
   // keeps routes from setting it. `keeps_rule` allows for it, and those two have to by themselves.
   fn rules(before: State, after: State, edit tx: Tx) {
     // A new table won't compile until it's listed here.
-    State { catalog, accounts: _, colors: _, keys: _ } = after
-    catalog_rules(before.catalog, catalog, edit tx)
+    State { catalog, accounts: _, colors: _, keys } = after
+
+    only_artist_changes_catalog(before.catalog, catalog, edit tx)
+    artwork_is_kept(before.catalog, catalog, edit tx)
+    packs_are_kept(before.catalog, catalog, edit tx)
+    artwork_stays_on_sale(before.catalog, catalog, edit tx)
+    releases_are_kept(before.catalog, catalog, edit tx)
+    releases_have_pack_and_earliest_date(before.catalog, catalog, edit tx)
+    repairs_match(before.catalog, catalog, edit tx)
     catalog_changes_touch_no_buyer(before, after, edit tx)
 
     only_staff_change_accounts(before, after, edit tx)
@@ -66,6 +73,10 @@ pub State is saved_state.Stored {
     colors_fit_their_artwork(before, after, edit tx)
     colors_are_kept(before, after, edit tx)
 
-    only_staff_issue_keys(before, after, edit tx)
+    // This one is written out, since a function only passes its helpers' `proved require` lines on
+    // to the routes if it has one of its own.
+    by_staff = keys.all_changes(before.keys, (_, _, _) => tx.role >= shop_role)
+    kept = tx.keeps_rule("only the staff issue keys", by_staff)
+    proved require kept
   }
 }

@@ -1,4 +1,4 @@
-// The rules on buyers' accounts, colors and keys. `State.rules` lists them.
+// The rules on buyers' accounts and colors. `State.rules` lists them.
 part of state
 
 fn catalog_changes_touch_no_buyer(before: State, after: State, edit tx: Tx) {
@@ -19,22 +19,25 @@ fn only_staff_change_accounts(before: State, after: State, edit tx: Tx) {
 }
 
 fn orders_are_kept(before: State, after: State, edit tx: Tx) {
-  holds = after.accounts.all_changes(before.accounts, (buyer, earlier, later) => {
-    is_new_or_follows(buyer, earlier, later, (account, was) => account.continues(was))
-  })
-
+  holds = all_account_edits(before, after, (account, was) => account.continues(was))
   kept = tx.keeps_rule("an order is never lost or rewritten, and a refund is final", holds)
   proved require kept
 }
 
 // A rule can't tell which route marked an order as refunded, so main.stet has a claim for that.
 fn only_refunds_void_orders(before: State, after: State, edit tx: Tx) {
-  holds = after.accounts.all_changes(before.accounts, (buyer, earlier, later) => {
-    is_new_or_follows(buyer, earlier, later, (account, was) => account.voids_only_by_refund(was))
-  })
-
+  holds = all_account_edits(before, after, (account, was) => account.voids_only_by_refund(was))
   kept = tx.keeps_rule("only a refund of its credit voids an order", holds)
   proved require kept
+}
+
+// Whether each account that was there before is still there, and `follows` from what it was.
+fn all_account_edits(before: State, after: State, follows: fn(Account, Account) -> Bool) -> Bool {
+  after.accounts.all_changes(before.accounts, (buyer, earlier, later) => {
+    reader = private_rows.read_as(buyer)
+    was = earlier?.read(reader) else return true
+    later?.read(reader) is some(account) and follows(account, was)
+  })
 }
 
 fn no_other_buyer_chooses_colors(before: State, after: State, edit tx: Tx) {
@@ -59,27 +62,11 @@ fn colors_fit_their_artwork(before: State, after: State, edit tx: Tx) {
 
 fn colors_are_kept(before: State, after: State, edit tx: Tx) {
   holds = after.colors.all_changes(before.colors, ((buyer, _), earlier, later) => {
-    is_new_or_follows(buyer, earlier, later, (included, was) => included.colors.has_all(was.colors))
+    reader = private_rows.read_as(buyer)
+    was = earlier?.read(reader) else return true
+    later?.read(reader) is some(included) and included.colors.has_all(was.colors)
   })
 
   kept = tx.keeps_rule("a color that was chosen is never lost or swapped", holds)
   proved require kept
-}
-
-fn only_staff_issue_keys(before: State, after: State, edit tx: Tx) {
-  holds = after.keys.all_changes(before.keys, (_, _, _) => tx.role >= shop_role)
-  kept = tx.keeps_rule("only the staff issue keys", holds)
-  proved require kept
-}
-
-// Whether the buyer had no such row, or still has it and it `follows` from what it was.
-fn is_new_or_follows<T>(
-  buyer: Str,
-  earlier: read Private<T>?,
-  later: read Private<T>?,
-  follows: fn(T, T) -> Bool,
-) -> Bool {
-  reader = private_rows.read_as(buyer)
-  was = earlier?.read(reader) else return true
-  later?.read(reader) is some(row) and follows(row, was)
 }

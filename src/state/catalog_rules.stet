@@ -1,15 +1,5 @@
-// The rules on the catalog. The comment on `State.rules` says how they're guarded and proved.
+// The rules on the catalog. `State.rules` lists them, and says how they're guarded and proved.
 part of state
-
-fn catalog_rules(before: Catalog, after: Catalog, edit tx: Tx) {
-  only_artist_changes_catalog(before, after, edit tx)
-  artwork_is_kept(before, after, edit tx)
-  packs_are_kept(before, after, edit tx)
-  artwork_stays_on_sale(before, after, edit tx)
-  releases_are_kept(before, after, edit tx)
-  releases_have_pack_and_earliest_date(before, after, edit tx)
-  repairs_match(before, after, edit tx)
-}
 
 // It isn't proved, since the prover doesn't know which role a route's `Artist` has.
 fn only_artist_changes_catalog(before: Catalog, after: Catalog, edit tx: Tx) {
@@ -18,7 +8,7 @@ fn only_artist_changes_catalog(before: Catalog, after: Catalog, edit tx: Tx) {
 }
 
 fn is_unchanged(before: Catalog, after: Catalog) -> Bool {
-  // A new table won't compile until it's listed here. It needs rules of its own too.
+  // A new table won't compile until it's listed here.
   Catalog { artwork, packs, releases } = after
   artwork.all_changes(before.artwork, (_, _, _) => false)
     and packs.all_changes(before.packs, (_, _, _) => false)
