@@ -1,21 +1,26 @@
 # Theme Pack Update Rights
 
-An HTTP service that decides which releases of an artist's themes each buyer is entitled to, and
-prices renewals and bundle upgrades around what they already own.
+This HTTP service is for an artist who sells desktop themes, icon sets and cursors. It decides which
+releases and color variants each buyer is entitled to, and prices renewals and bundle upgrades around
+what they already own. The artist records the catalog, the shop reports purchases and refunds, and
+buyers ask for a release or a variant. They get permission, or a *quote* for what's missing.
 
-Buyers own *artwork*: single themes, icon sets and cursors. A *pack* is only a way to sell and
-release some artwork, so the artist can merge, split and bundle packs without touching anyone's
-rights. NOTES.md has the rules.
+Buyers own *artwork*, a piece at a time. A *pack* is only a way to sell and release some pieces, so the
+artist can merge, split and bundle packs without touching anyone's rights. A buyer who owns some of a
+pack can buy the rest as a *part*. NOTES.md has the detailed rules and the limits.
 
 ## Running it
+
+Build the server, and start it with a token for the artist and one for the shop:
 
     stet build
     export ARTIST=$(openssl rand -hex 16) SHOP=$(openssl rand -hex 16)
     ARTIST_TOKENS=mira:$ARTIST SHOP_TOKENS=till:$SHOP tmp/main &
+    until curl -s 127.0.0.1:8080/healthz > /dev/null; do sleep 1; done
 
-Each of those two settings is a list of `name:token` pairs with commas between them. It listens on
-`HOST` and `PORT` (127.0.0.1:8080), and saves in the folder `DATA` (data/). The artist lists two
-packs and a bundle, and Ann buys one pack:
+Each of those two settings is a list of `name:token` pairs with commas between them. The server listens
+on `HOST` and `PORT` (127.0.0.1:8080). Now the artist lists two packs and a bundle, and Ann buys one
+pack and asks for a release of the other:
 
     send() { curl -s "127.0.0.1:8080$2" -H "Authorization: Bearer $1" ${3:+--json} ${3:+"$3"}; echo; }
     for id in moon sun; do
@@ -40,32 +45,13 @@ The shop reports the upgrade, and then the release and a color variant are grant
     send $ANN /buyers/ann/releases/sun-1.0
     send $ANN /buyers/ann/variants '{"artwork":"sun","color":"#ff8800"}'
 
-Later the artist merges a new piece into one of her packs, and releases that:
+### Keeping the data
+The server saves everything in the folder `DATA` (data/). **If that folder is missing, it starts with
+an empty store,** as if nobody had bought anything. So after the first start, set `DATA_THERE=1`, and
+it will refuse to start instead.
 
-    send $ARTIST /artwork '{"id":"star","title":"A theme","kind":"theme","worth_cents":3000,
-      "included_variants":2,"renewal_cents":500,"variant_cents":200}'
-    send $ARTIST /packs '{"id":"star-pack","title":"A pack","price_cents":3000,"artwork":["star"]}'
-    send $ARTIST /merges '{"id":"lights","title":"Lights","price_cents":6000,"packs":["sun-pack","star-pack"]}'
-    send $ARTIST /packs/lights/releases '{"id":"lights-1.0"}'
-    send $ANN /buyers/ann/releases/lights-1.0
-
-The whole pack would cost her $40 after credit, so she's quoted just the *part* that she lacks:
-
-    {"granted":false,"granted_artwork":["sun"],"missing_artwork":["star"],"quote":{"lines":[
-      {"item":{"part":{"pack":"lights","artwork":["star"]}},"price_cents":3000,"credit_cents":0,"due_cents":3000}],
-      "due_cents":3000}}
-
-She can also ask for that quote by itself. The shop reports the part, and the release is granted:
-
-    send $ANN /buyers/ann/packs/lights/part
-    send $SHOP /buyers/ann/orders '{"id":"1003","item":{"part":{"pack":"lights","artwork":["star"]}},"paid_cents":3000}'
-    send $ANN /buyers/ann/releases/lights-1.0
-
-Data from before parts were sold opens as it is. Once a part has been reported, a build from before
-then can't read that data.
-
-Data from before dates could be corrected opens as it is too, and its releases can be corrected. An
-earlier date rewrites all of the release's repairs in one change, which took 0.3 s for 50,000 of them.
+**Back that folder up,** since the server keeps no other copy. The simplest way is to stop the server
+and copy the whole folder. `stet deploy backup` writes out/backup, which can copy a running store.
 
 Each order rewrites its buyer's whole account, so very large accounts are costly to import. Reporting
 1,000 orders without a pause for a buyer with 19,000 pieces left 2 GB in `DATA`, and the next start
@@ -74,10 +60,8 @@ took 17 s.
 ## Routes
 
 Bodies are JSON, amounts are whole cents, and dates are in UTC. A field marked `?` may be left out,
-and a date is then today. A refusal is `{"error":CODE,"message":…}`.
-
-**Only a GET takes a query.** A POST, PUT or DELETE that has one gets 400 `bad_request`, whoever sent
-it, and changes nothing. A bare `?` counts as no query.
+and a date is then today. A refusal is `{"error":CODE,"message":…}`. A POST, PUT or DELETE with a query
+gets 400 `bad_request`, whoever sent it. A bare `?` counts as no query.
 
 | Anyone | |
 |-|-|
@@ -85,7 +69,9 @@ it, and changes nothing. A bare `?` counts as no query.
 | `GET /packs/:id` | A pack, with its history in `origin`, `made_from` and `is_on_sale` |
 | `GET /artwork/:id`, `/releases/:id`, `/healthz` | |
 
-| The artist | Body |
+### For the artist
+
+| Route | Body |
 |-|-|
 | `POST /artwork` | `id`, `title`, `kind` (`theme`, `icon_set` or `cursor`), `worth_cents`, `included_variants`, `renewal_cents`, `variant_cents` |
 | `POST /packs` | `id`, `title`, `price_cents`, `artwork` |
@@ -97,47 +83,48 @@ it, and changes nothing. A bare `?` counts as no query.
 | `POST /packs/:id/releases`, `/releases/:id/repairs` | `id`, `released_on?` |
 | `PUT /releases/:id/date` | `released_on`. It corrects the date, and answers with the release |
 
-A new `worth_cents` has the same limits as for new artwork, and the worth stays if it's left out. It
-prices parts from then on, and shares the payments that are reported from then on, whatever their
-dates. Payments that were already reported keep their shares, and an earlier quote can still be paid.
+- **Titles can't be corrected, and nor can a piece's `kind` or `included_variants`.** Check them first.
+- A piece's `worth_cents` weighs it against the others in a pack. A new worth prices parts from then on,
+  and shares the payments that are reported from then on, whatever their dates. Earlier payments keep
+  their shares. The worth stays as it is if it's left out.
+- **A date that's too early gives a release away for good,** since a later date takes it from nobody.
+  Buyers are granted a release by its `counts_as_of`, which is the earliest date that it has had, or for
+  a repair that of the release that it repairs.
 
-A date's correction gets 409 `repair_too_early` if it would put a repair before what it repairs. **A later date
-takes a release from nobody.** Buyers are granted it by its `counts_as_of`, which is the earliest date
-that it has had, or for a repair that of the release that it repairs. So a date that's too early gives
-the release away for good.
+### For the shop
+The artist may call these too.
 
-| The shop or the artist | |
+| Route | |
 |-|-|
 | `POST /buyers/:buyer/orders` | Reports `id`, `item`, `paid_cents`, `credit_cents?` and `purchased_on?`. A repeat gets 200, and counts once |
 | `POST /buyers/:buyer/orders/:id/refund` | Reports a refund. It answers with all of the buyer's `voided_orders` and `idle_orders` |
 | `POST /buyers/:buyer/key` | Issues the buyer's bearer token, in place of any earlier one |
 
-Those last two take an empty body or `{}`, and refuse any other, such as an amount to refund.
+The last two take an empty body or `{}`, and refuse any other. So a refund is always of a whole order.
 
 An `item` is `{"pack":ID}`, `{"part":{"pack":ID,"artwork":[ARTWORK,…]}}`, `{"renewal":[ARTWORK,…]}` or
-`{"variant":{"artwork":ID,"color":"#1a2b3c"}}`. The pack may be a bundle. A part names 1 to 500 pieces,
-none twice, and gets 409 `not_in_pack` if its pack lacks any of them.
+`{"variant":{"artwork":ID,"color":"#1a2b3c"}}`. The pack may be a bundle.
 
-Each line of a quote is one order, to report in sequence. A quote reserves nothing, so **report an order
-before capturing its payment**: if another order or a refund has since taken the credit or artwork that
-it counted on, it gets 409 `not_enough_credit` or `not_owned`, and needs a new quote. A change of price
-never gets it refused.
+- **Report an order before capturing its payment.** Each line of a quote is one order, to report in
+  sequence, and a quote reserves nothing. If another order or a refund has since taken the credit or
+  artwork that it counted on, it gets 409 `not_enough_credit` or `not_owned`, and needs a new quote.
+- **Send a refund again if it came before its order.** It gets 404 `no_such_order`, and isn't remembered.
+- A refund *voids* any upgrade that its order was credited toward, and what was paid for that upgrade
+  stays the buyer's as credit. If that has since gone toward another upgrade, refunding the voided
+  order voids that one too. An order *stands* unless it's refunded or voided.
+- An *idle* order is a standing renewal or variant of which the buyer owns no piece. `idle_orders` lists
+  them in the sequence reported, so that the shop can offer to refund them too.
+- **A list of idle orders can go out of date.** If the buyer buys the artwork again, those orders count
+  again, and refunding one takes its year or color away. Repeating the first refund gives a fresh list,
+  even under the same `Idempotency-Key`.
+- **A part keeps its discount when the rest is refunded.** A buyer who has one pack of a bundle, buys the
+  rest as a part and then has that pack refunded may have paid less than a newcomer would. The refund's
+  answer doesn't list the part, so check for one before agreeing to a refund.
 
-A refund that comes before its order gets 404 `no_such_order`, and isn't remembered. **Send it again**
-once the order has been reported, or the order will stand.
+### For a buyer
+The shop and the artist may call these for any buyer.
 
-What was paid for a voided order may since have been credited toward another upgrade. It's still
-listed in `voided_orders`, and refunding it then voids that upgrade too.
-
-`idle_orders` has the ids of the buyer's standing renewals and variants of which they now own no piece,
-in the sequence reported, so that the shop can offer to refund those too. They still stand, and count
-again if the artwork is bought again. A repeat of the refund lists those that are idle at that time.
-
-**A part keeps its discount when the rest is refunded.** A buyer who has one pack of a bundle, buys the
-rest as a part and then has that pack refunded keeps the part, which may have cost less than a newcomer
-would pay for it. The refund's answer doesn't list it, so check for one before agreeing to a refund.
-
-| That buyer, the shop or the artist | |
+| Route | |
 |-|-|
 | `GET /buyers/:buyer` | Their artwork, each piece's last day of updates, and their orders |
 | `GET /buyers/:buyer/releases/:id` | `granted`, or a `quote`. They may have `granted_artwork` in either case |
@@ -151,125 +138,66 @@ A release's quote offers a pack or a bundle in place of renewals if that's cheap
 of the whole if that is. **It never mixes a bundle or its part with other packs,** or with another
 bundle, so such a mix may cost less than the quote.
 
-## What's proved, and what isn't
+## What's proved, and what's only tested
 
-Here "pack" also means a part, as a pack of just its pieces. An order *stands* unless it's refunded or
-voided. A release *counts as of* the day in its `counts_as_of`, which buyers' updates have to reach.
+`stet prove --thorough` checks the proofs, and `stet test --thorough --scripts` runs the tests. In this
+section, "pack" also means a part.
 
-The proofs take the libraries on trust, including that stored rows read back unchanged. What an order
-entitles a buyer to is defined for them in src/rights.stet, which calls none of the service's code.
+### Proved
+These hold of the stored data, whichever route changes it:
+- **No cent is credited twice,** or both refunded and credited. All of a standing order's credit was
+  paid for its own artwork, in packs that were reported before it.
+- **Only a refund undoes an order.** No order is lost or rewritten, and a refund is final.
+- **A change to the catalog takes nothing away.** It touches no buyer's orders, credit or colors. No
+  pack's artwork changes, and no release is removed, moved or made to count as of a later day.
+- **A repair goes to the same buyers as what it repairs,** and is never dated before it.
+- **Artwork stays on sale** once it has been in a pack.
+- **A chosen color is never lost,** and nobody chooses more than the artwork includes.
+- **A buyer can't change any account or key,** or another buyer's colors.
 
-### Proved of the stored data, whichever route changes it
-- **No cent is credited twice.** Each cent that was paid for a pack, and not refunded, is credited
-  toward one order at most. That order stands, was reported later, and has the artwork that the cent
-  was paid for. All of a standing order's credit is made up of such cents. If it's refunded or voided,
-  they can be credited again.
-- **Only a refund undoes an order.** No order is lost or rewritten, and a refund is final. Only the
-  refund route can mark an order as refunded, and only the one that it names. An order is only voided
-  if a purchase that was credited toward it has been refunded.
-- **A merge, a split, a bundle or a correction takes nothing away.** No change to the catalog touches
-  a buyer's orders, credit or colors, so none changes their last days of updates. Nor does one change
-  an existing pack's artwork, remove a release, move it to another pack or make it count as of a later
-  day.
-- **A repair** goes to the same buyers as what it repairs, and is never dated before it.
-- **Any other release** counts as of the earliest date that it has had, and isn't dated in the future.
-- **Artwork stays on sale** once it has been in a pack. Bundles aside, it's on sale in exactly one.
-- **A chosen color** is never lost or swapped, and nobody chooses more than the artwork includes.
-- **A buyer can't change** any account or key, or another buyer's colors.
+These hold of the functions that decide each answer:
+- **A release is granted just when the buyer owns all of its artwork,** with updates through the day
+  that it counts as of. Today's date plays no role, and a new order never takes a right away.
+- **The last day of updates follows from the orders' dates and which of them stand,** whatever sequence
+  they were reported in. A pack or a renewal gives a calendar year from its date. An early renewal adds
+  a year to what's left, unless it's dated before another pack or renewal of that artwork. Updates do
+  end, and the day that a buyer is shown is the one that decides.
+- **A variant is granted just when the buyer owns the artwork,** and has that color already or an
+  included variant left.
+- **A buyer who isn't granted a release or a variant gets a quote** for all that's missing, unless the
+  artwork has never been in a pack. It has today's prices, after credit. A part's price is its share of
+  the pack's by worth, rounded up to a cent.
+- **A release's quote never costs more** than today's packs of its missing artwork after credit, or than
+  what the buyer lacks of those by worth plus renewals. It isn't always the cheapest way.
+- **Paying the quote for a release, a variant or a part gets what was asked for,** even if the catalog
+  has changed since. That supposes new order ids, today's date, and an account that stays within its
+  limits and doesn't otherwise change.
+- **A report counts once,** and changes nothing for the pieces that it doesn't name. A pack's payment is
+  shared by worth among the pieces that it added, if any, to within a cent each.
+- **A refund lists just the orders that are idle.** Refunding one that's still idle takes away no
+  artwork, updates, color or credit.
+- **A corrected date grants the release and its repairs** to a buyer who owns its artwork with updates
+  through the new day.
+- **Nothing that the seven routes for a buyer tell them depends on another's orders or colors,** not even
+  a refusal. That says nothing of timing, and nor does any test.
 
-### Proved of the functions that decide
-- **A release** is granted just when the buyer owns all of its artwork, with updates through the day
-  that it counts as of. Today's date plays no part, and a new order never takes a right away.
-- **After a date's correction** (src/theorems/correcting_dates.stet), a buyer who owns the release's artwork with updates
-  through the new day is granted it, its repairs and their repairs. Nobody loses any release. It shows
-  the new date, and no other's date changes. Correcting a repair doesn't change who is granted anything.
-- **A date's correction** to today or earlier is accepted, unless the release is unknown or a repair would
-  then come before what it repairs.
-- **Correcting a worth** changes no pack, release or number of included variants. Like any change to
-  the catalog, it touches no buyer's orders, credit or colors. So they're granted just what they were.
-- **The last day of updates** follows from the orders' dates and which of them stand, whatever sequence
-  they were reported in.
-  - A pack, or a renewal of owned artwork, gives every release up to a calendar year after its date.
-  - An early renewal adds a whole year to what's left, unless it's dated before another pack or renewal
-    of that artwork.
-  - Updates end. They never run past a year from some pack or renewal, plus a year for each other
-    renewal since then. A refunded or voided pack can still be that start, but no later than the date
-    of the last pack that stands.
-- **A variant** is granted just when the buyer owns the artwork, and has that color already or an
-  included variant left. Asking uses one up only if it's granted, and is new.
-- **A buyer who isn't granted a release or a variant gets a quote,** unless the artwork has never been
-  in a pack. It buys or renews all that's missing, at today's prices, and only from packs that are on
-  sale. An owner who asks for a variant is charged for that alone.
-- **A release's quote never costs more** than either of these, though it isn't always the cheapest way:
-  - buying, after credit, the packs that its missing artwork is in today
-  - buying just what the buyer lacks of those packs, priced as parts, and renewing the missing pieces
-    that they own
-- **A buyer who owns some of a pack on sale, and lacks some, can get a quote for its part.** A quoted
-  part names just what they lack. Its price is its share of the pack's by worth, rounded up to a cent,
-  and never more than the pack's.
-- **An order changes nothing for the pieces that it doesn't name,** such as the rest of a part's pack:
-  not whether they're owned, their last day of updates or their unspent credit.
-- **What a buyer is shown** agrees with what they're granted: their artwork, its last day of updates,
-  their colors, and which of a release's pieces are missing.
-- **Credit** toward a pack is the unspent cents that were paid for its own artwork, or nothing if it's
-  wholly owned. A quote's credit stops at the price, and no two of its lines count on the same cent.
-- **Paying the quote for a release, a variant or a part gets what was asked for** (src/theorems/paying.stet),
-  even if the catalog, its prices or its worths have changed since. Each line is accepted in turn, and then the
-  release or the variant is granted, or the part's pack is wholly owned. That supposes that the orders
-  have new ids and today's date, that the buyer stays within their limits, and that their account
-  doesn't otherwise change in between.
-- **A report** counts once, and is recorded as it was given. Whatever today's price is, a new one is
-  accepted if it's within the buyer's credit and limits, and isn't dated in the future. It has to be for
-  a known pack, some of that pack's pieces, or a renewal or a variant of artwork that's owned.
-- **A refund** of a known order is accepted. Its answer names every order that isn't refunded, unless
-  that stands and the buyer owns some of its artwork. `idle_orders` has just the standing renewals and
-  variants of which they own no piece, in the sequence reported.
-- **Refunding an idle order takes nothing away** (src/theorems/refunding.stet). The buyer has the same artwork,
-  with the same updates and bought colors, and no less unspent credit. That's of an order that's still
-  idle when it's refunded.
-- **A payment is shared** among the artwork that it added, if it added any. The shares add up to the
-  payment, and each is less than a cent from its exact share by worth.
-- **Nothing that a buyer is told about an account depends on another buyer's** orders or colors, not
-  even a refusal (src/theorems/privacy.stet). That covers the seven routes that a buyer may call under /buyers.
-  It says nothing of timing, and nor does any test.
+It's also proved that a route that can change anything never runs for a request with a query.
 
-### Proved of the server
-- **A route that can change anything never runs for a request with a query.**
-
-### Where the proofs stop
-- They suppose that a saved catalog is sound: that its artwork is on sale in one pack each, and that
-  its releases and repairs follow the rules above. That's proved of a new catalog, and every change is
-  proved to keep it so. Nothing checks the whole catalog when it's loaded from disk.
-- The proof about refunding an idle order supposes that no two of a saved account's orders have the
-  same id, and that only its packs have earned credit. That too is proved of a new account, is kept by
-  every order and refund, and isn't checked on loading.
-- They leave out the server's limit on a request's time. A request that they call accepted can still be
-  refused for that, as when an earlier date for a release with 300,000 repairs got 422 `over_cpu`.
-- They would still hold if every merge, split or bundle were refused. That a valid one is accepted,
-  with the price that it was given, is only tested.
-- These are only tested too:
-  - signing in, and that each route passes the right caller and data to the proved functions, and then
-    saves and sends what they return
-  - which refusal is given for a query, a correction, a report or the quote of a part
-  - that a bare `?` is accepted
-  - that a refund's repeat under an `Idempotency-Key` is answered afresh
-  - that a repair can't be dated in the future
-  - that a new worth is saved, and that one that's left out stays
-  - that a payment's shares are saved as they were worked out
-  - that a part's pieces are quoted and counted in the pack's order
-
-### Checked at run time
-A change to the catalog by anyone but the artist is refused. That isn't proved.
+The proofs take the libraries on trust, including that stored rows read back unchanged. They suppose
+that a saved catalog or account is sound, as with unique order ids. Each change to one is proved to keep
+it so, but not all of that is checked on loading. They also leave out the limit on a request's time, which
+refused an earlier date for a release with 300,000 repairs.
 
 ### Only tested
-- Against a slow model, on generated histories with uneven prices, corrected dates and worths, and
-  dates around anniversaries and leap days: which packs, parts, bundle and renewals a quote chooses,
-  even in a tie, exactly how many cents each piece is left with, that the credit that was reported
-  first is spent first, and the count of included variants that are left.
-- On such histories, without the model: that a refund adds no updates, and that buying again the packs
-  that it undid brings back the buyer's artwork and updates. **It may not bring back their credit,**
-  since no cent may go toward two upgrades.
-- On a simulated server: races, crashes, and that no other route tells a buyer or a stranger what
-  someone else has bought, returned or chosen.
-- In counted steps: that listing and quoting a full account stays within a request's CPU limit.
-- On the real server, by test/largest.stet: the largest requests and accounts.
+- That only the artist changes the catalog isn't proved, but it's checked at every change.
+- Tests on a simulated server cover signing in, races, crashes and which refusal is given. They check
+  that each route passes the right caller and data to the proved functions, and saves and sends what
+  they return. They also check that a valid merge, split, bundle or new worth is saved as it was given,
+  that a repair can't be dated in the future, that a refund's repeat is answered afresh, that a bare `?`
+  is accepted, and that no other route tells an outsider what a buyer has.
+- A slow model checks generated histories. It covers which lines a quote chooses, even in a tie, the
+  order of a part's pieces, exactly which cents are saved and spent, and the count of variants left.
+- Those histories also check that a refund adds no updates, and that buying again what it undid brings
+  back the buyer's artwork and updates.
+- The largest requests and accounts are run on the real server by test/largest.stet, and other tests
+  check that listing and quoting a full account stays within a request's CPU limit.
