@@ -33,16 +33,16 @@
 
 ## Other rules
 **Parts**
-- A part counts as a pack of just the pieces that it names, under every rule here for owning, updates,
-  variants, shares, credit, refunds and limits. It may be part of a bundle.
+- A part names 1 to 500 pieces of a pack or a bundle, none twice. It counts as a pack of just those,
+  under every rule here for owning, updates, variants, shares, credit, refunds and limits.
 - Its pieces count in the pack's order, and its order's `artwork` lists them that way. The order's
   `item` stays as it was first reported, and a repeat may list the pieces in any order.
-- Its price is the pack's price, times the `worth_cents` of its pieces, over that of the whole pack,
-  rounded up to a cent. Each part is rounded by itself, also in rule 11.
+- Each part's price is rounded up to a cent by itself, also in rule 11.
 - A quoted part names all that the buyer lacks of the pack, even pieces that they didn't ask for. It's
   only quoted for a pack that's on sale, of which they own some and lack some.
 - The shop may report any pieces of a known pack as a part, even all of them, whatever the buyer owns.
-  An unknown pack is refused first, then a piece that isn't in it, and then too much credit.
+  An unknown pack is refused first, then a piece that isn't in it (409 `not_in_pack`), and then too much
+  credit.
 
 **Updates**
 - A purchase gives all earlier releases, and those up to and including its anniversary. February 29's
@@ -52,34 +52,29 @@
 - A pack with artwork that the buyer already owns gives that a year from the new date, unless it has
   longer already.
 - Updates are counted by `purchased_on`, and on the same date packs count before renewals. So a
-  backdated renewal may add less than a year, or nothing. That goes for every saved order.
+  backdated renewal may add less than a year, or nothing.
 - The sequence of reports decides credit, shares, whether a renewal's artwork is owned, and how orders
   are listed. So a backdated upgrade can take credit from a purchase with a later date.
 - An order or a release may be dated in the past, but not in the future.
-- A renewal or a bought variant gives nothing while its artwork isn't owned, as after a refund. It
-  counts again if the artwork is bought again. So does the year of a refunded or voided pack that's
-  dated no later than the new purchase.
+- A renewal or a bought variant gives nothing while its artwork isn't owned, as after a refund.
+- A refunded or voided pack's year of updates counts while a pack of that artwork with the same or a
+  later date stands, even if the buyer never lost the artwork. Rules 9 and 10 together call for that.
 
 **Correcting a release's date**
 - The new date may be earlier or later, up to today, and may be corrected again. The pack may be off
   sale. No other release's `released_on` changes.
-- A release counts as of the earliest date that it has had, and so do its repairs, and theirs. That's
-  their `counts_as_of`.
-- So a later date takes a release from nobody. It shows the new day, and buyers whose updates cover an
-  earlier date that it has had keep it, with its repairs. That goes by their orders' dates, even for an
-  order that's reported after the correction. A date that's typed too early gives it away for good.
-- A repair's own date has no bearing on who is granted it.
-- A repair can't be dated before what it repairs, whichever of them is corrected. The same day is
-  allowed.
+- Who keeps a release after a later date goes by their orders' dates, even for an order that's reported
+  after the correction.
+- A repair can't be dated before what it repairs, whichever of them is corrected. That gets 409
+  `repair_too_early`, and the same day is allowed.
 - A bad or future date is refused first, then an unknown release, and then a repair that's too early.
 
 **Credit and prices**
 - Credit is what was really paid for packs, and never expires. Renewals and variants earn none.
 - A payment is shared by `worth_cents` among the artwork that it added, or among all of the pack's if
   it added none. A share is only credited toward a pack that has its artwork.
-- A corrected worth prices parts from then on, and shares the payments that are reported from then on,
-  whatever their dates. Payments that were already reported keep their shares. A `worth_cents` of
-  `null` is refused, and isn't taken for one that was left out.
+- A new `worth_cents` has the same limits as for new artwork. A `null` is refused, and isn't taken for
+  one that was left out.
 - Credit is taken first from the payment that was reported first. Within one payment, it's taken in the
   order of the artwork in the pack that was paid for.
 - Credit doesn't pass through a second upgrade. Someone who pays $30 for a pack, and then $20 plus that
@@ -88,6 +83,7 @@
   piece that's earlier in the pack.
 - A pack only gets credit if it has some artwork that the buyer lacks. So a quoted upgrade's credit is
   refused if another order has since given them the rest of that pack.
+- A quote only offers packs that are on sale, though an off-sale pack's pieces can be renewed.
 - A quote's credit stops at the price of the pack or the part. A report may take any unspent credit for
   its artwork, whatever today's price is. What it doesn't take stays for later.
 - A quote for a release weighs each pack on sale, bundles aside, that has missing artwork. It's quoted
@@ -107,14 +103,8 @@
 - An order's id only has to be unique for its buyer.
 
 **Refunds**
-- A refund is of a whole order, and one that names an amount is refused, in its body or its query.
-- A refund voids any upgrade that its order was credited toward. What the buyer paid for that upgrade
-  stays theirs as credit.
-- It takes away what only the refunded order, or an upgrade that it voids, gave. The exception is an
-  undone pack's year of updates, which counts while a pack of that artwork with the same or a later date
-  stands, even if the buyer never lost the artwork. Rules 9 and 10 together call for that.
-- An order is idle if it's a standing renewal or variant, and the buyer owns none of its pieces. A
-  refund lists all that are idle when it answers, even if it repeats an `Idempotency-Key`.
+- A refund takes away what only its order, or an upgrade that it voids, gave. The exception is an undone
+  pack's year of updates, as above.
 - An upgrade that's refunded or voided gives back the credit that it took from purchases that weren't
   refunded. Those cents can then go toward one other upgrade.
 - A refund moves no credit between pieces. Someone who owns X, pays in full for a bundle of X and Y,
@@ -122,6 +112,9 @@
 
 **Variants**
 - A variant is one color of one piece of artwork, and doesn't need current updates.
+- Asking uses up an included variant only if the color is granted, and is new. An owner who has none
+  left is quoted for that color alone.
+- A variant of artwork that's in no pack yet gets 409 `not_on_sale`.
 - An included variant can't be swapped for another color. Renewing, or buying the artwork again, brings
   no more of them.
 
